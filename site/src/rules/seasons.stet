@@ -1,0 +1,38 @@
+// Reading periods: the parts of each year in which a magazine takes submissions.
+import time { Date }
+
+const leap_year = 2000
+
+// A day that comes round each year.
+pub data MonthDay { month: time.Month, day: time.Day }
+  where day <= time.days_in_month(leap_year, month)
+
+// Both ends are included. If `to` is before `from`, the period runs over the new year.
+pub data Period { from: MonthDay, to: MonthDay }
+
+fn MonthDay.is_after(self, other: MonthDay) -> Bool { (@month, @day) > (other.month, other.day) }
+
+pub fn Period.has(self, date: Date) -> Bool {
+  day = MonthDay { month: date.month, day: date.day }
+  has_begun = not @from.is_after(day)
+  has_ended = day.is_after(@to)
+  if @from.is_after(@to) { has_begun or not has_ended } else { has_begun and not has_ended }
+}
+
+// A magazine that names no periods reads all year.
+pub fn is_in_season(periods: [Period], date: Date) -> Bool {
+  periods.is_empty() or periods.any(period => period.has(date))
+}
+
+// Returns the first day after `date` on which a closed season opens, or an open one is closed. It's
+// none if that isn't within a year.
+pub fn next_change(periods: [Period], date: Date) -> Date? {
+  if periods.is_empty() { return none }
+  is_open = is_in_season(periods, date)
+  for days in 1..=366 {
+    later = try date.plus_days(days)
+    if is_in_season(periods, later) != is_open { return later }
+  }
+
+  none
+}

@@ -1,0 +1,66 @@
+// One sending of a piece to a magazine, and what came of it.
+import time { Date }
+import ./magazines { MagazineId, Months }
+import ./pieces { PieceId }
+
+pub type SubmissionId = distinct Int
+
+// The terms of an acceptance. `published` may be in the future, or not yet known.
+pub data Sale { accepted: Date, published: Date? = none, rights_months: Months }
+
+pub type Outcome =
+  | waiting
+  | accepted(Sale)
+  | rejected(Date)
+  | withdrawn(Date)
+  // The magazine never answered, and the writer has given it up.
+  | unanswered(Date)
+
+pub data Submission {
+  key id: SubmissionId,
+  piece: PieceId,
+  magazine: MagazineId,
+  sent: Date,
+  outcome: Outcome = :waiting,
+  // The days on which the writer asked the magazine for news.
+  inquiries: List<Date> = [],
+  note: Text = "",
+}
+
+// The day that the rights come back to the writer. It's none until there's a publication date.
+pub fn Sale.rights_return(self) -> Date? { (try @published).plus_months(@rights_months) }
+
+pub fn Sale.has_rights_back(self, date: Date) -> Bool {
+  // The rights never come back before the piece has appeared.
+  claim if result { @published is some(published) and published <= date }
+
+  @rights_return() is some(returns) and returns <= date
+}
+
+pub fn Submission.is_open(self) -> Bool { @outcome is :waiting }
+
+pub fn Submission.sale(self) -> Sale? {
+  if @outcome is :accepted(sale) { sale } else { none }
+}
+
+pub fn Submission.ended(self) -> Date? {
+  match @outcome {
+    :waiting => none
+    :accepted(sale) => sale.accepted
+    :rejected(date) | :withdrawn(date) | :unanswered(date) => date
+  }
+}
+
+// Whether the magazine gave its decision.
+pub fn Submission.was_answered(self) -> Bool { @outcome is :accepted(_) | :rejected(_) }
+
+// How long it was out, or has been so far. A computer whose clock has been set back can put today
+// before the day that it was sent, which counts as no wait.
+pub fn Submission.days_out(self, today: Date) -> Int {
+  max(0, time.days_between(@sent, @ended() else today))
+}
+
+pub fn Submission.has_dates_in_order(self) -> Bool {
+  if @ended() is some(ended) and ended < @sent { return false }
+  not (@sale() is some(sale) and sale.published is some(published) and published < sale.accepted)
+}

@@ -1,0 +1,56 @@
+// Who has to be told when a piece is accepted.
+//
+// The list is worked out from the log and never stored, so it can't go stale. A magazine stays on
+// it until its submission is closed, and leaves it if the acceptance turns out to be a mistake.
+import ./logbook { Logbook }
+import ./pieces { PieceId }
+import ./submissions { Sale, Submission }
+
+// The open submissions of a piece that have to be withdrawn because it has been accepted.
+pub fn to_withdraw(book: Logbook, piece: PieceId) -> List<Submission> {
+  // An acceptance lists every other open submission of its piece exactly once. The only ones let
+  // off are reprints, which were sent later, when the rights had come back.
+  claim every _, sold in book.submissions {
+    if sold.piece == piece and sold.outcome is :accepted(sale) {
+      every id, other in book.submissions {
+        if other.piece == piece and other.outcome is :waiting {
+          result.count(it => it.id == id) == 1
+            or (other.sent > sale.accepted and sale.has_rights_back(other.sent))
+        }
+      }
+    }
+  }
+
+  // Nobody is asked to withdraw a different piece, or one that has been answered or withdrawn.
+  claim every listed in result {
+    book.submissions.get(listed.id) == listed
+      and listed.piece == piece
+      and listed.outcome is :waiting
+  }
+
+  // Nothing is withdrawn unless an acceptance stands in its way.
+  claim every listed in result {
+    any _, sold in book.submissions {
+      sold.piece == piece
+        and sold.outcome is :accepted(sale)
+        and (listed.sent <= sale.accepted or not sale.has_rights_back(listed.sent))
+    }
+  }
+
+  history = book.history(piece)
+  history.filter(open => open.is_open() and history.any(other => overrides(other, open)))
+}
+
+fn overrides(sold: Submission, open: Submission) -> Bool {
+  sale = sold.sale() else return false
+  is_reprint = open.sent > sale.accepted and sale.has_rights_back(open.sent)
+  not is_reprint
+}
+
+// The open submissions of a piece that's at an exclusive magazine and somewhere else at once. The
+// page never suggests that, but it logs what a writer really did, and a magazine can change its
+// terms.
+pub fn clashing(book: Logbook, piece: PieceId) -> List<Submission> {
+  open = book.history(piece).filter(it => it.is_open())
+  if open.size > 1 and open.any(it => book.magazine_of(it).is_exclusive) { open } else { [] }
+}

@@ -1,0 +1,73 @@
+// Learns how long a magazine takes to reply.
+//
+// An average of its replies would flatter it, since the slow ones are those that haven't come yet.
+// So this is the Kaplan-Meier estimate, in which a submission with no reply counts as having taken
+// longer than it has been out. That goes for one that was withdrawn or given up, too.
+import time { Date }
+import ./submissions { Submission }
+
+// Fewer replies than this are an anecdote.
+pub const enough_replies = 3
+
+// Shares are whole billionths, so that no rounding can make exactly a half fall short of a half.
+pub const whole = 1_000_000_000
+
+pub type Share = Int where 0 <= it <= whole
+
+pub data Wait { days: Int, was_answered: Bool }
+
+// By this many days, this share of submissions has been answered.
+pub data Step { days: Int, answered: Share }
+
+// `curve` has a step for each reply. Both lists begin with the shortest wait.
+pub data ReplyTimes { waits: List<Wait>, curve: List<Step> }
+
+pub type Typical =
+  | days(Int)
+  // Fewer than half have been answered, even after this many days.
+  | over(Int)
+  | unknown
+
+pub fn learn(sent: [Submission], today: Date) -> ReplyTimes {
+  from_waits(sent.map(it => Wait { days: it.days_out(today), was_answered: it.was_answered() }))
+}
+
+fn from_waits(take waits: List<Wait>) -> ReplyTimes {
+  // On a tie the replies go first, since the others were still waiting when those came.
+  waits.sort_by(wait => (wait.days, not wait.was_answered))
+  var curve = List<Step>(), unanswered: Share = whole
+  for position, wait in waits {
+    if not wait.was_answered { continue }
+    still_out = waits.size - position
+    unanswered = unanswered * (still_out - 1) / still_out
+    curve.push(Step { days: wait.days, answered: whole - unanswered })
+  }
+
+  ReplyTimes { waits, curve }
+}
+
+pub fn ReplyTimes.has_enough(self) -> Bool { @curve.size >= enough_replies }
+
+// The wait by which this percentage has been answered, if there are enough replies to say.
+pub fn ReplyTimes.days_for(self, percent: Int) -> Int? {
+  if not @has_enough() { return none }
+  @curve.first_where(step => step.answered >= whole / 100 * percent)?.days
+}
+
+pub fn ReplyTimes.slowest_reply(self) -> Int? { @curve.last()?.days }
+
+// The wait by which half have been answered.
+pub fn ReplyTimes.typical(self) -> Typical {
+  if @days_for(50) is some(days) { return :days(days) }
+  if @has_enough() and @waits.last() is some(longest) { :over(longest.days) } else { :unknown }
+}
+
+// What the typical wait would seem to be if those with no reply were left out.
+pub fn ReplyTimes.typical_of_replies_alone(self) -> Int? {
+  from_waits(@waits.filter(wait => wait.was_answered)).days_for(50)
+}
+
+pub fn ReplyTimes.percent_answered_by(self, days: Int) -> Int {
+  step = @curve.last_where(it => it.days <= days) else return 0
+  (step.answered * 100 + whole / 2) / whole
+}

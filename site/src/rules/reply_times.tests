@@ -1,0 +1,75 @@
+import ./examples { days_ago, sold, submission, today }
+
+fn times(replies: [Int], unanswered: [Int]) -> ReplyTimes {
+  answered = replies.map(days => Wait { days, was_answered: true })
+  from_waits(unanswered.map(days => Wait { days, was_answered: false }) + answered)
+}
+
+test "it agrees with the textbook's example, Freireich's 6-MP trial" {
+  trial = times([6, 6, 6, 7, 10, 13, 16, 22, 23], [6, 9, 10, 11, 17, 19, 20, 25, 32, 32, 34, 35])
+  days = [5, 6, 7, 10, 13, 16, 22, 23, 99]
+  expect days.map(day => trial.percent_answered_by(day)) == [0, 14, 19, 25, 31, 37, 46, 55, 55]
+  expect trial.typical() == :days(23) and trial.typical_of_replies_alone() == 10
+  expect trial.days_for(90) is none
+}
+
+test "those still unanswered lengthen the wait, unless they've only just gone" {
+  expect times([10, 20, 30], []).typical() == :days(20)
+  expect times([10, 20, 30], [1, 2]).typical() == :days(20)
+  expect times([10, 20, 30], [50, 60]).typical() == :days(30)
+  expect times([10, 20, 30], [50, 60, 70, 80]).typical() == :over(80)
+}
+
+test "exactly a half is a half" {
+  expect times([10, 20, 30, 40, 50, 60], []).typical() == :days(30)
+}
+
+test "two replies aren't enough to go by" {
+  expect times([], []).typical() == :unknown and times([10, 20], [90]).typical() == :unknown
+}
+
+test "an acceptance or a rejection is a reply, and nothing else is" {
+  sent = [
+    submission(1, 1, 1, 50),
+    submission(2, 1, 1, 50, outcome: :rejected(days_ago(10))),
+    submission(3, 1, 1, 50, outcome: :withdrawn(days_ago(20))),
+    submission(4, 1, 1, 50, outcome: sold(30, published: today)),
+    submission(5, 1, 1, 50, outcome: :unanswered(days_ago(40))),
+  ]
+
+  waits = learn(sent, today).waits.map(wait => (wait.days, wait.was_answered))
+  expect waits == [(10, false), (20, true), (30, false), (40, true), (50, false)]
+}
+
+type FewDays = Int where 0 <= it <= 12
+
+// The estimate as the textbook gives it: a product with a factor for each day.
+fn model_unanswered(replies: [FewDays], unanswered: [FewDays], by: Int) -> F64 {
+  var share = 1.0
+  for day in 0..=by {
+    at_risk = replies.count(it => it >= day) + unanswered.count(it => it >= day)
+    if at_risk > 0 {
+      share *= 1.0 - F64(replies.count(it => it == day)) / F64(at_risk)
+    }
+  }
+
+  share
+}
+
+test "the curve agrees with the plain formula" (replies: List<FewDays>, unanswered: List<FewDays>) {
+  curve = times(replies.map(it => Int(it)), unanswered.map(it => Int(it))).curve
+  for day in 0..=12 {
+    answered = F64(curve.last_where(step => step.days <= day)?.answered else 0) / F64(whole)
+    expect (1.0 - answered - model_unanswered(replies, unanswered, day)).abs() < 0.000001
+  }
+}
+
+test "silence never makes a magazine look quicker" (
+  replies: List<FewDays>,
+  unanswered: List<FewDays>,
+) {
+  counted = times(replies.map(it => Int(it)), unanswered.map(it => Int(it)))
+  if counted.days_for(50) is some(days) {
+    expect days >= (counted.typical_of_replies_alone() else 99)
+  }
+}

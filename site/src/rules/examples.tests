@@ -6,7 +6,8 @@ import ./pieces { Member, MemberId, Piece, PieceId }
 import ./seasons { MonthDay, Period }
 import ./submissions { Outcome, Sale, Submission, SubmissionId }
 
-pub const today = Date { year: 2027, month: 1, day: 8 }
+// A page test begins on this day too.
+pub const today = Date { year: 2027, month: 3, day: 1 }
 
 pub fn date(text: Str) -> Date { Date.parse(text) else panic("a test has a bad date") }
 

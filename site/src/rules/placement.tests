@@ -68,7 +68,7 @@ test "a length may be exactly at a limit, and each kind has its own limits" {
 }
 
 test "a magazine has to be reading today" {
-  spring = Magazine { ..magazine(1), periods: [period((3, 1), (5, 31))] }
+  spring = Magazine { ..magazine(1), periods: [period((3, 2), (5, 31))] }
   expect in_the_way(small_book(), story(1), spring) == [:out_of_season]
   expect in_the_way(small_book(), story(1), Magazine { ..magazine(1), is_closed: true })
     == [:closed]

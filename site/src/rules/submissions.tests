@@ -5,7 +5,7 @@ fn sale(published: Date?, rights_months: Months) -> Sale {
 }
 
 test "rights return the agreed months after publication, on that very day" {
-  terms = sale(date("2026-07-08"), 6)
+  terms = sale(date("2026-09-01"), 6)
   expect terms.rights_return() == today
   expect terms.has_rights_back(today) and not terms.has_rights_back(days_ago(1))
 }

@@ -1,0 +1,19 @@
+// The frame round every screen.
+import icons { Icon }
+import router
+
+pub view Layout(children: view()) {
+  live section = router.segments().first() else ""
+
+  <div class="shell side">
+    <header>
+      <a class="brand" href="/"><Icon name={icons.feather}/>"Submission Log"</a>
+      <nav>
+        <a href="/" aria-current={if @section == "" { "page" }}>
+          <Icon name={icons.lamp_desk}/>"Desk"
+        </a>
+      </nav>
+    </header>
+    <main class="flow">children()</main>
+  </div>
+}

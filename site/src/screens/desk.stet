@@ -1,0 +1,57 @@
+// The first screen: what needs doing today, and what's out.
+import locale
+import ../layout { Layout }
+import ../parts/links { MagazineLink, PieceLink }
+import ../parts/wait_meter { WaitMeter }
+import ../parts/writer_picker { WriterPicker }
+import ../rules/tally
+import ../store
+
+view Desk() at "/" in Layout {
+  <title>"Submission Log"</title>
+  <header>
+    <hgroup>
+      <h1>
+        if store.writer is some(writer) { "{writer.name}’s desk" } else { "The group’s desk" }
+      </h1>
+      <p>{locale.date(store.today, :full)}</p>
+    </hgroup>
+  </header>
+  <WriterPicker/>
+  <Totals/>
+  <OutNow/>
+}
+
+view Totals() {
+  live totals =
+    tally.of(store.book.submissions.values().filter(it => store.is_shown(store.book.piece_of(it))))
+
+  <dl class="stats">
+    <div><dt>"Out now"</dt><dd>{@totals.waiting}</dd></div>
+    <div><dt>"Acceptances"</dt><dd>{@totals.accepted}</dd></div>
+    <div><dt>"Rejections survived"</dt><dd>{@totals.rejected}</dd></div>
+  </dl>
+}
+
+view OutNow() {
+  live shown = store.out_now.filter(it => store.is_shown(it.piece))
+
+  <section id="out-now">
+    <h2>"Out now"</h2>
+    if @shown.is_empty() { <p class="muted">"Nothing is waiting for a reply."</p> }
+    <ul class="rows" tabindex="-1">
+      for pending in @shown key pending.submission.id {
+        <li class="pending">
+          <div class="what">
+            <PieceLink piece={pending.piece}/>
+            <small>
+              "at " <MagazineLink magazine={pending.magazine}/>
+              if pending.magazine.is_exclusive { ", exclusively" }
+            </small>
+          </div>
+          <WaitMeter pending={pending}/>
+        </li>
+      }
+    </ul>
+  </section>
+}

@@ -13,7 +13,7 @@
 }
 
 h1 { font-size: 2.125rem; letter-spacing: -0.01em }
-h2 { font-size: 1.375rem }
+h2 { font-family: var(--font-heading); font-size: 1.375rem }
 .brand { font-family: var(--font-heading); font-size: 1.25rem }
 .stats dd:first-of-type { font-family: var(--font-heading); font-size: 2rem }
 
@@ -30,6 +30,12 @@ a.title:hover, a.masthead:hover { color: var(--primary-text); text-decoration: u
 .what small { color: var(--muted-foreground); font-size: 0.8125rem }
 
 .pending > .meter { flex: 1.4 }
+
+dialog { width: min(36rem, 100% - 1.5rem); max-width: none }
+.fields { display: grid; grid-template-columns: repeat(auto-fit, minmax(8.5rem, 1fr)); align-items: start; gap: 1rem }
+.fields > * { margin: 0 }
+.hint { grid-column: 1 / -1; margin-top: -0.5rem; color: var(--muted-foreground) }
+.alert ul { margin: 0.25rem 0 0; padding-inline-start: 1.125rem }
 
 @media (width < 40rem) {
   h1 { font-size: 1.75rem }

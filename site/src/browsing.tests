@@ -1,6 +1,6 @@
 // Helpers that the page tests share.
 import json
-import test_tabs { BrowserTab, open_tab }
+import test_tabs { BrowserTab, css, open_tab, role }
 import ./rules/logbook { Logbook }
 import ./store { Saved }
 
@@ -11,3 +11,16 @@ pub fn open_with(book: Logbook, address: Str = "/") -> BrowserTab {
   tab.reload()
   tab
 }
+
+// The log as the page has saved it.
+pub fn saved(tab: BrowserTab) -> Logbook {
+  json.decode<Saved>(tab.stored(:unsent, "logbook") else panic("nothing is saved")).book
+}
+
+// Picks an item from a submission's menu, such as "Story 1 at Magazine 2".
+pub fn update(tab: BrowserTab, submission: Str, item: Str) {
+  tab.click("Update {submission}")
+  tab.click(role(:menuitem, item))
+}
+
+pub fn problem(tab: BrowserTab) -> List<Text> { tab.texts(css("dialog [role=alert]")) }

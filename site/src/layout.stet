@@ -1,6 +1,8 @@
 // The frame round every screen.
 import icons { Icon }
 import router
+import widgets/toasts
+import ./dialogs { OpenDialog }
 
 pub view Layout(children: view()) {
   live section = router.segments().first() else ""
@@ -13,7 +15,10 @@ pub view Layout(children: view()) {
           <Icon name={icons.lamp_desk}/>"Desk"
         </a>
       </nav>
+      <small class="muted wide-only">"Kept in this browser, on this computer."</small>
     </header>
     <main class="flow">children()</main>
+    <OpenDialog/>
+    <toasts.ToastList/>
   </div>
 }

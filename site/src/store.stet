@@ -3,9 +3,14 @@ import json { Json }
 import locale
 import storage
 import time { Date }
-import ./rules/logbook { Logbook }
+import widgets/toasts
+import ./reasons
+import ./rules/logbook { Logbook, Refusal }
+import ./rules/magazines { Magazine }
 import ./rules/pending
 import ./rules/pieces { MemberId, Piece }
+import ./rules/placement
+import ./rules/reply_times { ReplyTimes }
 import ./sample
 
 pub data Saved is Json { book: Logbook, is_sample: Bool = false }
@@ -15,17 +20,37 @@ var first_visit = Saved { book: sample.logbook(@today), is_sample: true }
 
 // The area `:unsent` is the one that outlasts a crash, or a computer that's switched off at the
 // wall.
-live slot = storage.slot("logbook", @first_visit, area: :unsent)
+live slot =
+  storage.slot("logbook", @first_visit, area: :unsent, on.outside_change: offer_undo.stop())
 
 pub live book = @slot.value.book
 pub live is_sample = @slot.value.is_sample
-pub live reply_times = pending.learn_all(@book, @today)
-pub live out_now = pending.all(@book, @reply_times, @today)
+live learned = pending.learn_all(@book, @today)
+pub live out_now = pending.all(@book, @learned, @today)
 
-pub live members = {
-  var all = @book.members.values()
-  locale.sort_by(edit all, it => it.name)
-  all
+pub live members = alphabetical(@book.members.values(), it => it.name)
+pub live magazines = alphabetical(@book.magazines.values(), it => it.name)
+pub live pieces = alphabetical(@book.pieces.values(), it => it.title)
+
+fn alphabetical<T: Copy + Owned>(take items: List<T>, name: fn(T) -> Text) -> List<T> {
+  locale.sort_by(edit items, name)
+  items
+}
+
+// Where a piece may go today, with the magazines that answer soonest first.
+pub fn suggestions(piece: Piece) -> List<Magazine> {
+  placement.suggestions(@book, piece, @today).sorted_by(it => likely_days(it) else Int.max_value())
+}
+
+pub fn times_of(magazine: Magazine) -> ReplyTimes {
+  @learned.get(magazine.id) else panic("every magazine has reply times")
+}
+
+fn likely_days(magazine: Magazine) -> Int? {
+  match times_of(magazine).typical() {
+    :days(count) | :over(count) => count
+    :unknown => Int(try magazine.stated_days)
+  }
 }
 
 // Whose work is shown. It isn't saved, so the next person to open the page sees everyone's.
@@ -35,6 +60,33 @@ pub live writer = if @chosen is some(id) { @book.members.get(id) } else { none }
 pub fn choose_writer(id: MemberId?) { @chosen = id }
 
 pub fn is_shown(piece: Piece) -> Bool { (@writer?.id else piece.author) == piece.author }
+
+// Ids are random, so that an undo, a backup or a second tab can never give one out again.
+pub fn new_id() -> Int { Random.below(1 << 50) }
+
+// Changes the log, saves it, and says so in a notice that can undo the change.
+pub fn change(notice: Str, make_change: pure fn(edit Logbook) fails Refusal) {
+  before = @slot.change(saved => {
+    was = copy saved
+    make_change(edit saved.book)
+    was
+  })
+
+  if not @slot.has_failed { offer_undo(notice, before) }
+}
+
+// The same, for a button that has no form in which to show a refusal.
+pub fn change_or_explain(notice: Str, make_change: pure fn(edit Logbook) fails Refusal) {
+  change(notice, make_change) catch why { toasts.show(reasons.refusal(why), kind: :error) }
+}
+
+// Only the latest change can be undone, and not once another tab has saved, since putting back the
+// log as it was would erase the later work.
+action offer_undo(notice: Text, before: Saved) {
+  restart if running
+
+  if await toasts.show_with_button(notice, "Undo") { @slot.set(before) }
+}
 
 fn local_today() -> Date {
   locale.local_date(Clock.now()) else panic("the clock is past the year 9999")

@@ -31,6 +31,7 @@ pub Logbook is Json
 
 pub type Refusal =
   | gone
+  | changed_elsewhere
   | name_taken
   | still_used
   | takes_nothing

@@ -16,6 +16,15 @@ pub type Outcome =
   // The magazine never answered, and the writer has given it up.
   | unanswered(Date)
 
+// An outcome without its dates.
+pub table Stage | label: Str {
+  waiting       | "Waiting"
+  accepted      | "Accepted"
+  rejected      | "Rejected"
+  withdrawn     | "Withdrawn"
+  unanswered    | "Never answered"
+}
+
 pub data Submission {
   key id: SubmissionId,
   piece: PieceId,
@@ -35,6 +44,16 @@ pub fn Sale.has_rights_back(self, date: Date) -> Bool {
   claim if result { @published is some(published) and published <= date }
 
   @rights_return() is some(returns) and returns <= date
+}
+
+pub fn Submission.stage(self) -> Stage {
+  match @outcome {
+    :waiting => :waiting
+    :accepted(_) => :accepted
+    :rejected(_) => :rejected
+    :withdrawn(_) => :withdrawn
+    :unanswered(_) => :unanswered
+  }
 }
 
 pub fn Submission.is_open(self) -> Bool { @outcome is :waiting }

@@ -1,7 +1,10 @@
 // The first screen: what needs doing today, and what's out.
+import icons { Icon }
 import locale
+import ../dialogs
 import ../layout { Layout }
 import ../parts/links { MagazineLink, PieceLink }
+import ../parts/submission_menu { SubmissionMenu }
 import ../parts/wait_meter { WaitMeter }
 import ../parts/writer_picker { WriterPicker }
 import ../rules/tally
@@ -16,6 +19,9 @@ view Desk() at "/" in Layout {
       </h1>
       <p>{locale.date(store.today, :full)}</p>
     </hgroup>
+    <button class="primary" on.click={dialogs.open(:send(none, none))}>
+      <Icon name={icons.send}/>"Log a submission"
+    </button>
   </header>
   <WriterPicker/>
   <Totals/>
@@ -50,6 +56,7 @@ view OutNow() {
             </small>
           </div>
           <WaitMeter pending={pending}/>
+          <SubmissionMenu submission={pending.submission}/>
         </li>
       }
     </ul>

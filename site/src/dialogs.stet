@@ -1,0 +1,31 @@
+// The one dialog that's open, which any screen can ask for.
+import ./forms/submission_form { SubmissionForm }
+import ./rules/magazines { MagazineId }
+import ./rules/pieces { PieceId }
+import ./rules/submissions { Stage, Submission }
+
+pub type Dialog =
+  | send(PieceId?, MagazineId?)
+  // The form starts with this stage chosen.
+  | update(Submission, Stage)
+
+var current: Dialog? = none
+
+pub fn open(dialog: Dialog) { @current = dialog }
+
+pub fn close() { @current = none }
+
+pub view OpenDialog() {
+  dialog = @current else return
+
+  match dialog {
+    :send(piece, magazine) => <SubmissionForm piece={piece} magazine={magazine}/>
+    :update(was, stage) => <SubmissionForm
+      key={was.id}
+      was={was}
+      piece={was.piece}
+      magazine={was.magazine}
+      first_stage={stage}
+    />
+  }
+}

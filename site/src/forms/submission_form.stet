@@ -1,0 +1,172 @@
+// Logs a submission, or what came of one.
+import time { Date }
+import ../dialogs
+import ../reasons
+import ../rules/logbook { Refusal }
+import ../rules/magazines { MagazineId, Months }
+import ../rules/pieces { PieceId }
+import ../rules/placement { Situation }
+import ../rules/submissions { Outcome, Sale, Stage, Submission, SubmissionId }
+import ../store
+import ./form_dialog { FormDialog }
+import ./pickers { MagazinePicker, PiecePicker }
+
+pub view SubmissionForm(
+  piece: PieceId?,
+  magazine: MagazineId?,
+  was: Submission? = none,
+  first_stage: Stage = :waiting,
+) {
+  var piece_id = piece
+  var magazine_id = magazine
+  var sent: Date? = was?.sent else store.today
+  var stage = first_stage
+  var ended: Date? = if was?.stage() == first_stage {
+    was?.ended() else store.today
+  } else {
+    store.today
+  }
+
+  var published = was?.sale()?.published
+  var rights_months: Months? = was?.sale()?.rights_months else usual_rights(magazine)
+  var note = was?.note else ""
+  var problem: Text? = none
+
+  live warnings = if was is none and @stage == :waiting {
+    warnings_for(@piece_id, @magazine_id, @sent else store.today) else []
+  } else {
+    []
+  }
+
+  fn outcome() -> Outcome? {
+    match @stage {
+      :waiting => :waiting
+      :accepted => :accepted(Sale {
+        accepted: try @ended,
+        published: @published,
+        rights_months: try @rights_months,
+      })
+      :rejected => :rejected(try @ended)
+      :withdrawn => :withdrawn(try @ended)
+      :unanswered => :unanswered(try @ended)
+    }
+  }
+
+  fn entry() -> Submission? {
+    Submission {
+      id: was?.id else SubmissionId(store.new_id()),
+      piece: try @piece_id,
+      magazine: try @magazine_id,
+      sent: try @sent,
+      outcome: try outcome(),
+      inquiries: was?.inquiries else [],
+      note: @note.trim(),
+    }
+  }
+
+  // The browser doesn't send the form while a required field is blank.
+  fn save() {
+    save_submission(entry() else return, was) catch why { @problem = reasons.refusal(why) }
+  }
+
+  <FormDialog
+    title={if was is none { "Log a submission" } else { "Update a submission" }}
+    save={if @warnings.is_empty() { "Save" } else { "Log it anyway" }}
+    problem={@problem}
+    on.save={save()}
+  >
+    <div class="fields">
+      <PiecePicker chosen={edit @piece_id}/>
+      <MagazinePicker
+        chosen={edit @magazine_id}
+        piece={if was is none { @piece_id } else { none }}
+        on.change={@rights_months = usual_rights(@magazine_id)}
+      />
+    </div>
+    if not @warnings.is_empty() {
+      <div class="alert warning" role="status">
+        <div>
+          <strong>"This wouldn’t be suggested"</strong>
+          <ul>
+            for warning in @warnings { <li>{warning}</li> }
+          </ul>
+        </div>
+      </div>
+    }
+    <div class="fields">
+      <label>"Sent on" <input type="date" required value={edit @sent}/></label>
+      <label>
+        "Outcome"
+        <select value={edit @stage}>
+          for choice in Stage.all { <option value={choice.name}>{choice.label}</option> }
+        </select>
+      </label>
+      if @stage != :waiting {
+        <label>
+          {date_label(@stage)} <input
+            type="date"
+            required
+            autofocus={was is not none}
+            value={edit @ended}
+          />
+        </label>
+      }
+    </div>
+    if @stage == :accepted {
+      <div class="fields">
+        <label>
+          "Publication date"
+          <input type="date" value={edit @published}/>
+        </label>
+        <label>
+          "Months of rights"
+          <input inputmode="numeric" required value={edit @rights_months}/>
+        </label>
+        <small class="hint">
+          "Reprint rights return that many months after publication. Leave the date blank until you know it."
+        </small>
+      </div>
+    }
+    <label>
+      "Note"
+      <textarea
+        placeholder="What the editor said, the fee, a reference number…"
+        value={edit @note}
+      ></textarea>
+    </label>
+  </FormDialog>
+}
+
+table date_label(stage: Stage) -> Str {
+  :withdrawn  => "Withdrawn on"
+  :unanswered => "Given up on"
+  else        => "Replied on"
+}
+
+fn usual_rights(id: MagazineId?) -> Months? { store.book.magazines.get(try id)?.rights_months }
+
+fn warnings_for(piece_id: PieceId?, magazine_id: MagazineId?, sent: Date) -> List<Text>? {
+  piece = try store.book.pieces.get(try piece_id)
+  var warnings = List<Text>()
+  if placement.hold_on(store.book, piece, sent) is some(hold) {
+    warnings.push(reasons.hold(hold, store.book, sent))
+  }
+
+  if magazine_id is some(id) and store.book.magazines.get(id) is some(magazine) {
+    for obstacle in Situation(store.book, piece).obstacles(magazine, sent) {
+      warnings.push("{magazine.name}: {reasons.obstacle(obstacle, piece, magazine, sent)}.")
+    }
+  }
+
+  warnings
+}
+
+fn save_submission(submission: Submission, was: Submission?) {
+  today = store.today
+  store.change(if was is none { "Submission logged." } else { "Submission updated." }, book => {
+    if book.submissions.get(submission.id) != was { fail Refusal.changed_elsewhere }
+    book.put_submission(submission, today)
+  })
+
+  dialogs.close()
+}

@@ -1,0 +1,115 @@
+import test_tabs { BrowserTab, css, open_tab }
+import ../browsing { open_with, problem, saved, update }
+import ../rules/examples { date, days_ago, magazine, send, small_book, today }
+import ../rules/logbook { Logbook }
+import ../rules/magazines { Magazine }
+
+with test_tabs
+
+// Magazine 1 demands exclusivity, and story 1 is out at magazine 2.
+fn one_out() -> Logbook {
+  var book = small_book()
+  book.put_magazine(Magazine { ..magazine(1), is_exclusive: true, rights_months: 6 })
+  send(edit book, 1, 2, 20)
+  book
+}
+
+fn begin(tab: BrowserTab, piece: Str, to: Str) {
+  tab.click("Log a submission")
+  tab.type("Piece", piece)
+  tab.type("Magazine", to)
+}
+
+test "a submission is logged once, even by a double click, and is there after a reload" {
+  tab = open_with(small_book())
+  begin(tab, "Story 2", "Magazine 3")
+  tab.type("Sent on", "2027-02-20")
+  tab.double_click("Save")
+  tab.reload()
+  expect tab.texts(css(".pending .what a")) == ["Story 2", "Magazine 3"]
+  expect tab.texts(css(".waited")) == ["Day 9"]
+}
+
+test "an exclusive magazine isn't offered for a piece that's out, but the mistake can be logged" {
+  tab = open_with(one_out())
+  begin(tab, "Story 1", "Magazine 1")
+  expect tab.count(css("optgroup[label='It may go here today'] option")) == 2
+  expect tab.texts(css("dialog li"))
+    == ["Magazine 1: Demands exclusivity, and this is out elsewhere."]
+  tab.click("Log it anyway")
+  begin(tab, "Story 1", "Magazine 3")
+  expect tab.count(css("optgroup[label='It may go here today'] option")) == 0
+  expect tab.texts(css("dialog li"))
+    == ["Magazine 1 is reading it exclusively, so it can’t go anywhere else."]
+}
+
+test "the magazine that was chosen first stays chosen when a piece regroups the list" {
+  tab = open_with(one_out())
+  tab.click("Log a submission")
+  tab.type("Magazine", "Magazine 3")
+  tab.type("Piece", "Story 2")
+  expect tab.value("Magazine") == "3"
+}
+
+test "a form that's half filled, repeated or misdated saves nothing" {
+  tab = open_with(one_out())
+  tab.click("Log a submission")
+  tab.click("Save")
+  tab.type("Piece", "Story 1")
+  tab.type("Magazine", "Magazine 2")
+  tab.click("Log it anyway")
+  expect problem(tab) == ["This piece is already waiting at that magazine."]
+  tab.type("Magazine", "Magazine 3")
+  tab.type("Sent on", "2027-03-02")
+  tab.click("Save")
+  expect problem(tab) == ["That date hasn’t come yet."]
+  tab.click("Cancel")
+  expect saved(tab) == one_out()
+}
+
+test "a rejection closes a submission, and Undo opens it again" {
+  tab = open_with(one_out())
+  update(tab, "Story 1 at Magazine 2", "Rejected…")
+  tab.type("Replied on", "2027-02-27")
+  tab.type("Note", " Close, they said. ")
+  tab.click("Save")
+  expect saved(tab).submissions.values().map(it => (it.outcome, it.note))
+    == [(:rejected(days_ago(2)), "Close, they said.")]
+  expect tab.is_visible("Nothing is waiting for a reply.")
+  tab.click("Undo")
+  expect saved(tab) == one_out()
+}
+
+test "an old acceptance can be logged in one go, with its magazine's usual rights" {
+  tab = open_with(one_out())
+  begin(tab, "Story 3", "Magazine 1")
+  tab.type("Sent on", "2025-01-10")
+  tab.type("Outcome", "Accepted")
+  tab.type("Replied on", "2025-03-01")
+  tab.type("Publication date", "2025-09-15")
+  tab.click("Save")
+  sale = Sale { accepted: date("2025-03-01"), published: date("2025-09-15"), rights_months: 6 }
+  expect saved(tab).history(PieceId(3)).map(it => it.outcome) == [:accepted(sale)]
+}
+
+test "a form that was left open doesn't overwrite another tab's news" {
+  first = open_with(one_out())
+  second = open_tab("/")
+  update(first, "Story 1 at Magazine 2", "Edit…")
+  update(second, "Story 1 at Magazine 2", "Rejected…")
+  second.click("Save")
+  first.click("Save")
+  expect problem(first) == ["This was changed in another tab. Cancel, and open it again."]
+  expect saved(first).submissions.values().map(it => it.outcome) == [:rejected(today)]
+}
+
+test "two tabs both keep what they log, and Undo goes once it could erase the other's work" {
+  first = open_with(one_out())
+  second = open_tab("/")
+  begin(first, "Story 2", "Magazine 3")
+  begin(second, "Story 3", "Magazine 4")
+  first.click("Save")
+  expect first.is_visible("Undo")
+  second.click("Save")
+  expect not first.is_visible("Undo") and first.count(css(".pending")) == 3
+}

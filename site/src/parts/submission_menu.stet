@@ -1,0 +1,45 @@
+import icons { Icon }
+import widgets/floating
+import widgets/menus { Menu, MenuItem }
+import ../dialogs
+import ../rules/submissions { Submission }
+import ../store
+
+// All that can be done with a submission.
+pub view SubmissionMenu(submission: Submission) {
+  live piece = store.book.pieces.get(submission.piece)?.title else ""
+  live magazine = store.book.magazines.get(submission.magazine)?.name else ""
+
+  <Menu
+    class="small"
+    aria-label="Update {@piece} at {@magazine}"
+    placement={floating.Placement { align: :end }}
+  >
+    view label() { "Update" <Icon name={icons.chevron_down}/> }
+    if submission.is_open() {
+      <MenuItem on.click={dialogs.open(:update(submission, :accepted))}>
+        <Icon name={icons.party_popper}/>"Accepted…"
+      </MenuItem>
+      <MenuItem on.click={dialogs.open(:update(submission, :rejected))}>
+        <Icon name={icons.mail_x}/>"Rejected…"
+      </MenuItem>
+      <MenuItem on.click={dialogs.open(:update(submission, :withdrawn))}>
+        <Icon name={icons.undo_2}/>"Withdrawn…"
+      </MenuItem>
+      <MenuItem on.click={dialogs.open(:update(submission, :unanswered))}>
+        <Icon name={icons.ghost}/>"Never answered…"
+      </MenuItem>
+      <hr/>
+    }
+    <MenuItem on.click={dialogs.open(:update(submission, submission.stage()))}>
+      <Icon name={icons.pencil}/>"Edit…"
+    </MenuItem>
+    <MenuItem class="danger" on.click={delete(submission)}>
+      <Icon name={icons.trash_2}/>"Delete"
+    </MenuItem>
+  </Menu>
+}
+
+fn delete(submission: Submission) {
+  store.change_or_explain("Submission deleted.", book => book.remove_submission(submission.id))
+}

@@ -1,0 +1,69 @@
+// Says in words why something can't be done.
+import time { Date }
+import ./rules/logbook { Logbook, Refusal }
+import ./rules/magazines { Magazine }
+import ./rules/pieces { Piece }
+import ./rules/placement { Hold, Obstacle }
+import ./rules/seasons
+import ./rules/submissions { Submission }
+import ./words
+
+pub table refusal(why: Refusal) -> Str {
+  :gone               => "Something that this refers to has been deleted."
+  :changed_elsewhere  => "This was changed in another tab. Cancel, and open it again."
+  :name_taken         => "That name is already in the log."
+  :still_used         => "That’s still in use."
+  :takes_nothing      => "Choose stories, poems or both."
+  :limits_crossed     => "The fewest words can’t be more than the most."
+  :already_there      => "This piece is already waiting at that magazine."
+  :dates_out_of_order => "The dates are out of order. A piece is sent, then answered, then published."
+  :in_the_future      => "That date hasn’t come yet."
+  :too_long_ago       => "That’s too long ago. Check the year."
+}
+
+pub fn hold(why: Hold, book: Logbook, today: Date) -> Text {
+  match why {
+    :sold(submission) => {
+      buyer = book.magazine_of(submission).name
+      back = submission.sale()?.rights_return()
+        else return "{buyer} has accepted it, and the rights won’t return until after it’s published."
+      "{buyer} has the rights until {words.date(back, today)}."
+    }
+    :exclusive(submission) =>
+      "{book.magazine_of(submission).name} is reading it exclusively, so it can’t go anywhere else."
+    :shelved => "It’s in the drawer for now."
+  }
+}
+
+pub fn obstacle(why: Obstacle, piece: Piece, magazine: Magazine, today: Date) -> Text {
+  match why {
+    :has_seen_it(earlier) => seen(earlier)
+    :wrong_kind => if piece.kind == :story { "Takes only poems" } else { "Takes only stories" }
+    :too_short(least) => "Wants at least {words.length(least, piece.kind)}"
+    :too_long(most) => "Takes up to {words.length(most, piece.kind)}"
+    :no_reprints => "Takes no reprints"
+    :closed | :out_of_season => closure(magazine, today)
+    :wants_exclusivity => "Demands exclusivity, and this is out elsewhere"
+    :queue_full(most) =>
+      "Already has {most.with_noun("piece", "pieces")} by this writer, which is its limit"
+    :resting(days) => "Asks for a pause after a rejection, until {words.date_in(days, today)}"
+  }
+}
+
+pub fn closure(magazine: Magazine, today: Date) -> Text {
+  if not magazine.is_closed and seasons.next_change(magazine.periods, today) is some(opens) {
+    return "Closed until {words.date(opens, today)}"
+  }
+
+  "Closed until further notice"
+}
+
+fn seen(earlier: Submission) -> Str {
+  match earlier.stage() {
+    :waiting => "Is reading it now"
+    :accepted => "Has accepted it already"
+    :rejected => "Has turned it down"
+    :withdrawn => "Had it before it was withdrawn"
+    :unanswered => "Had it, and never answered"
+  }
+}

@@ -30,6 +30,8 @@ a.title:hover, a.masthead:hover { color: var(--primary-text); text-decoration: u
 .what small { color: var(--muted-foreground); font-size: 0.8125rem }
 
 .pending > .meter { flex: 1.4 }
+.chores { display: grid; gap: 0.75rem; padding: 0; list-style: none; outline: none }
+.chores:empty, .rows:empty { display: none }
 
 dialog { width: min(36rem, 100% - 1.5rem); max-width: none }
 .fields { display: grid; grid-template-columns: repeat(auto-fit, minmax(8.5rem, 1fr)); align-items: start; gap: 1rem }

@@ -1,5 +1,7 @@
 // The one dialog that's open, which any screen can ask for.
+import ./forms/letter_form { LetterForm }
 import ./forms/submission_form { SubmissionForm }
+import ./letters { Purpose }
 import ./rules/magazines { MagazineId }
 import ./rules/pieces { PieceId }
 import ./rules/submissions { Stage, Submission }
@@ -8,6 +10,7 @@ pub type Dialog =
   | send(PieceId?, MagazineId?)
   // The form starts with this stage chosen.
   | update(Submission, Stage)
+  | letter(Purpose, Submission)
 
 var current: Dialog? = none
 
@@ -19,6 +22,7 @@ pub view OpenDialog() {
   dialog = @current else return
 
   match dialog {
+    :letter(purpose, about) => <LetterForm key={about.id} purpose={purpose} submission={about}/>
     :send(piece, magazine) => <SubmissionForm piece={piece} magazine={magazine}/>
     :update(was, stage) => <SubmissionForm
       key={was.id}

@@ -1,5 +1,6 @@
 // Says in words why something can't be done.
 import time { Date }
+import ./rules/inquiries { Patience }
 import ./rules/logbook { Logbook, Refusal }
 import ./rules/magazines { Magazine }
 import ./rules/pieces { Piece }
@@ -65,5 +66,18 @@ fn seen(earlier: Submission) -> Str {
     :rejected => "Has turned it down"
     :withdrawn => "Had it before it was withdrawn"
     :unanswered => "Had it, and never answered"
+  }
+}
+
+// Why a magazine is given as long as it is before an inquiry.
+pub fn patience(wait: Patience) -> Text {
+  days = words.days(wait.days)
+  match wait.basis {
+    :stated => "Its guidelines say {days}."
+    :learned => "It answers nine in ten within {days}."
+    :slowest_reply => "Its slowest reply took {days}."
+    :custom => "It states no reply time, so it gets the customary {days}."
+    :least => "Even a quick magazine gets {days}."
+    :most => "Even a slow magazine gets only {days}."
   }
 }

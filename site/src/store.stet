@@ -5,12 +5,14 @@ import storage
 import time { Date }
 import widgets/toasts
 import ./reasons
+import ./rules/chores
 import ./rules/logbook { Logbook, Refusal }
 import ./rules/magazines { Magazine }
 import ./rules/pending
 import ./rules/pieces { MemberId, Piece }
 import ./rules/placement
 import ./rules/reply_times { ReplyTimes }
+import ./rules/submissions { Submission }
 import ./sample
 
 pub data Saved is Json { book: Logbook, is_sample: Bool = false }
@@ -27,6 +29,8 @@ pub live book = @slot.value.book
 pub live is_sample = @slot.value.is_sample
 live learned = pending.learn_all(@book, @today)
 pub live out_now = pending.all(@book, @learned, @today)
+
+pub live to_do = chores.all(@book, @out_now)
 
 pub live members = alphabetical(@book.members.values(), it => it.name)
 pub live magazines = alphabetical(@book.magazines.values(), it => it.name)
@@ -78,6 +82,15 @@ pub fn change(notice: Str, make_change: pure fn(edit Logbook) fails Refusal) {
 // The same, for a button that has no form in which to show a refusal.
 pub fn change_or_explain(notice: Str, make_change: pure fn(edit Logbook) fails Refusal) {
   change(notice, make_change) catch why { toasts.show(reasons.refusal(why), kind: :error) }
+}
+
+// `was` is the submission as the person saw it, which is none for a new one.
+pub fn save_submission(submission: Submission, was: Submission?, notice: Str) {
+  today_now = @today
+  change(notice, book => {
+    if book.submissions.get(submission.id) != was { fail Refusal.changed_elsewhere }
+    book.put_submission(submission, today_now)
+  })
 }
 
 // Only the latest change can be undone, and not once another tab has saved, since putting back the

@@ -2,12 +2,12 @@
 import time { Date }
 import ../dialogs
 import ../reasons
-import ../rules/logbook { Refusal }
 import ../rules/magazines { MagazineId, Months }
 import ../rules/pieces { PieceId }
 import ../rules/placement { Situation }
 import ../rules/submissions { Outcome, Sale, Stage, Submission, SubmissionId }
 import ../store
+import ../words
 import ./form_dialog { FormDialog }
 import ./pickers { MagazinePicker, PiecePicker }
 
@@ -29,6 +29,7 @@ pub view SubmissionForm(
 
   var published = was?.sale()?.published
   var rights_months: Months? = was?.sale()?.rights_months else usual_rights(magazine)
+  var inquiries: List<Date> = was?.inquiries else []
   var note = was?.note else ""
   var problem: Text? = none
 
@@ -59,14 +60,21 @@ pub view SubmissionForm(
       magazine: try @magazine_id,
       sent: try @sent,
       outcome: try outcome(),
-      inquiries: was?.inquiries else [],
+      inquiries: @inquiries,
       note: @note.trim(),
     }
   }
 
   // The browser doesn't send the form while a required field is blank.
   fn save() {
-    save_submission(entry() else return, was) catch why { @problem = reasons.refusal(why) }
+    submission = entry() else return
+    notice = if was is none { "Submission logged." } else { "Submission updated." }
+    store.save_submission(submission, was, notice) catch why {
+      @problem = reasons.refusal(why)
+      return
+    }
+
+    dialogs.close()
   }
 
   <FormDialog
@@ -127,6 +135,14 @@ pub view SubmissionForm(
         </small>
       </div>
     }
+    for asked in @inquiries key asked {
+      <p class="row muted inquiry">
+        "Inquired on {words.date(asked, store.today)}"
+        <button type="button" class="link" on.click={@inquiries.retain(it => it != asked)}>
+          "Remove"
+        </button>
+      </p>
+    }
     <label>
       "Note"
       <textarea
@@ -159,14 +175,4 @@ fn warnings_for(piece_id: PieceId?, magazine_id: MagazineId?, sent: Date) -> Lis
   }
 
   warnings
-}
-
-fn save_submission(submission: Submission, was: Submission?) {
-  today = store.today
-  store.change(if was is none { "Submission logged." } else { "Submission updated." }, book => {
-    if book.submissions.get(submission.id) != was { fail Refusal.changed_elsewhere }
-    book.put_submission(submission, today)
-  })
-
-  dialogs.close()
 }

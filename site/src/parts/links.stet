@@ -1,3 +1,4 @@
+import email { Email }
 import ../rules/magazines { Magazine }
 import ../rules/pieces { Piece }
 
@@ -7,4 +8,15 @@ pub view PieceLink(piece: Piece) {
 
 pub view MagazineLink(magazine: Magazine) {
   <a class="masthead" href="/magazines/{Int(magazine.id)}">{magazine.name}</a>
+}
+
+// An email address or a web address is a link, and anything else is shown as it was typed.
+pub view Contact(contact: Str) {
+  if Email.read(contact) is not none {
+    <a href="mailto:{contact}">{contact}</a>
+  } else if contact.starts_with("http") and safe_href(contact) is some(address) {
+    <a href={address} target="_blank" rel="noreferrer">{contact}</a>
+  } else {
+    {contact}
+  }
 }

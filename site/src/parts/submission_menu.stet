@@ -30,6 +30,9 @@ pub view SubmissionMenu(submission: Submission) {
         <Icon name={icons.ghost}/>"Never answered…"
       </MenuItem>
       <hr/>
+      <MenuItem on.click={dialogs.open(:letter(:inquiry, submission))}>
+        <Icon name={icons.mail}/>"Write an inquiry…"
+      </MenuItem>
     }
     <MenuItem on.click={dialogs.open(:update(submission, submission.stage()))}>
       <Icon name={icons.pencil}/>"Edit…"

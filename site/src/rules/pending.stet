@@ -1,6 +1,6 @@
 // The submissions that are out now, and how each wait is going.
 import time { Date }
-import ./inquiries { Advice }
+import ./inquiries { Advice, Patience }
 import ./logbook { Logbook }
 import ./magazines { Magazine, MagazineId }
 import ./pieces { Piece }
@@ -14,6 +14,7 @@ pub data Pending {
   magazine: Magazine,
   days_out: Int,
   typical: Typical,
+  wait: Patience,
   due_after: Int,
   // It's none if the piece has been accepted elsewhere, when there's nothing to do but withdraw it.
   advice: Advice?,
@@ -36,6 +37,7 @@ pub fn all(book: Logbook, times: Map<MagazineId, ReplyTimes>, today: Date) -> Li
       magazine,
       days_out: submission.days_out(today),
       typical: learned.typical(),
+      wait,
       due_after: inquiries.due_after(submission, wait),
       advice: if is_recalled { none } else { inquiries.advice(submission, wait, today) },
     }

@@ -41,6 +41,12 @@ pub fn to_withdraw(book: Logbook, piece: PieceId) -> List<Submission> {
   history.filter(open => open.is_open() and history.any(other => overrides(other, open)))
 }
 
+// The acceptances that those withdrawals are for.
+pub fn causes(book: Logbook, piece: PieceId) -> List<Submission> {
+  recalled = to_withdraw(book, piece)
+  book.history(piece).filter(sold => recalled.any(open => overrides(sold, open)))
+}
+
 fn overrides(sold: Submission, open: Submission) -> Bool {
   sale = sold.sale() else return false
   is_reprint = open.sent > sale.accepted and sale.has_rights_back(open.sent)

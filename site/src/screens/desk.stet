@@ -3,6 +3,7 @@ import icons { Icon }
 import locale
 import ../dialogs
 import ../layout { Layout }
+import ../parts/chore_card { ChoreCard }
 import ../parts/links { MagazineLink, PieceLink }
 import ../parts/submission_menu { SubmissionMenu }
 import ../parts/wait_meter { WaitMeter }
@@ -25,6 +26,7 @@ view Desk() at "/" in Layout {
   </header>
   <WriterPicker/>
   <Totals/>
+  <ToDo/>
   <OutNow/>
 }
 
@@ -37,6 +39,20 @@ view Totals() {
     <div><dt>"Acceptances"</dt><dd>{@totals.accepted}</dd></div>
     <div><dt>"Rejections survived"</dt><dd>{@totals.rejected}</dd></div>
   </dl>
+}
+
+view ToDo() {
+  live shown = store.to_do.filter(it => store.is_shown(it.piece))
+
+  <section>
+    <h2>"To do today"</h2>
+    if @shown.is_empty() {
+      <p class="muted">"Nobody is owed a letter. Go and write something."</p>
+    }
+    <ul class="chores" tabindex="-1">
+      for chore in @shown key chore.subject() { <ChoreCard chore={chore}/> }
+    </ul>
+  </section>
 }
 
 view OutNow() {

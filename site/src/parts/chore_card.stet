@@ -1,0 +1,105 @@
+// One thing to do today, with the buttons that do it.
+import icons { Icon }
+import locale
+import ../dialogs
+import ../letters { Purpose }
+import ../reasons
+import ../rules/chores { Chore }
+import ../rules/pending { Pending }
+import ../rules/submissions { Submission }
+import ../rules/withdrawals
+import ../store
+import ../words
+import ./links { Contact, MagazineLink, PieceLink }
+
+pub view ChoreCard(chore: Chore) {
+  piece = chore.piece
+  writer = store.book.members.get(piece.author)?.name else return
+
+  match chore.need {
+    :withdraw(recalled) => <li class="chore good-news">
+      <Icon name={icons.party_popper}/>
+      <div>
+        <h3><PieceLink piece={piece}/> " has been accepted"</h3>
+        <p>
+          "{buyers(chore)} said yes to {writer}. Now withdraw it from {recalled.size.with_noun("other magazine", "other magazines")}."
+        </p>
+        <Recalls submissions={recalled} purpose={:sold_elsewhere}/>
+      </div>
+    </li>
+    :untangle(clashing) => <li class="chore trouble">
+      <Icon name={icons.triangle_alert}/>
+      <div>
+        <h3><PieceLink piece={piece}/> " is out against the rules"</h3>
+        <p>
+          "A magazine that demands exclusivity isn’t the only one reading it. {writer} should withdraw it until that’s put right."
+        </p>
+        <Recalls submissions={clashing} purpose={:apology}/>
+      </div>
+    </li>
+    :inquire(pending) => <FollowUp pending={pending} purpose={:inquiry} button="Write an inquiry">
+      <h3>"Ask after " <PieceLink piece={piece}/></h3>
+      <p>"{waited(pending, writer)} {why_ask(pending)}"</p>
+    </FollowUp>
+    :give_up(pending) => <FollowUp pending={pending} purpose={:farewell} button="Write a last note">
+      <h3>"Time to take back " <PieceLink piece={piece}/></h3>
+      <p>
+        "{waited(pending, writer)} {pending.submission.inquiries.size} inquiries have brought no decision."
+      </p>
+    </FollowUp>
+  }
+}
+
+view Recalls(submissions: [Submission], purpose: Purpose) {
+  <ul class="rows recalls">
+    for submission in submissions {
+      magazine = store.book.magazines.get(submission.magazine) else continue
+      <li>
+        <div class="what">
+          <MagazineLink magazine={magazine}/>
+          <small>
+            "Sent {words.date(submission.sent, store.today)}"
+            if purpose == :apology and magazine.is_exclusive { " · demands exclusivity" }
+            if not magazine.contact.is_empty() { " · " <Contact contact={magazine.contact}/> }
+          </small>
+        </div>
+        <button
+          class="small"
+          aria-label="Withdraw from {magazine.name}"
+          on.click={dialogs.open(:letter(purpose, submission))}
+        >
+          "Withdraw"
+        </button>
+      </li>
+    }
+  </ul>
+}
+
+view FollowUp(pending: Pending, purpose: Purpose, button: Str, children: view()) {
+  <li class="chore overdue">
+    <Icon name={icons.hourglass}/>
+    <div>children()</div>
+    <button
+      class="small"
+      aria-label="{button} to {pending.magazine.name}"
+      on.click={dialogs.open(:letter(purpose, pending.submission))}
+    >
+      {button}
+    </button>
+  </li>
+}
+
+fn buyers(chore: Chore) -> Text {
+  locale.list(
+    withdrawals.causes(store.book, chore.piece.id).map(it => store.book.magazine_of(it).name)
+  )
+}
+
+fn waited(pending: Pending, writer: Str) -> Text {
+  "{writer} has waited {words.days(pending.days_out)} for {pending.magazine.name}."
+}
+
+fn why_ask(pending: Pending) -> Text {
+  asked = pending.submission.inquiries.max() else return reasons.patience(pending.wait)
+  "There’s been no decision since the inquiry on {words.date(asked, store.today)}."
+}

@@ -1,0 +1,110 @@
+import test_tabs { css, role }
+import ../browsing { open_with, saved, update }
+import ../rules/examples { days_ago, magazine, send, small_book, submission, today }
+import ../rules/logbook { Logbook }
+import ../rules/magazines { Magazine }
+
+with test_tabs
+
+fn out_everywhere() -> Logbook {
+  var book = small_book()
+  book.put_magazine(Magazine { ..magazine(1), contact: "eds@one.example", stated_days: 40 })
+  send(edit book, 1, 1, 50)
+  send(edit book, 1, 2, 20)
+  send(edit book, 1, 3, 20)
+  send(edit book, 1, 4, 20, outcome: :rejected(days_ago(3)))
+  send(edit book, 2, 4, 20)
+  book
+}
+
+test "an acceptance lists each other open submission once, until it's withdrawn" {
+  tab = open_with(out_everywhere())
+  update(tab, "Story 1 at Magazine 2", "Accepted…")
+  tab.click("Save")
+  expect tab.texts(css(".recalls .masthead")) == ["Magazine 1", "Magazine 3"]
+
+  // The inquiry that was due at magazine 1 is no longer asked for.
+  expect tab.texts(css(".chore p"))
+    == ["Magazine 2 said yes to Member 1. Now withdraw it from 2 other magazines."]
+  tab.click("Withdraw from Magazine 1")
+  expect tab.value("Letter").contains(
+    "withdraw my story “Story 1”, which I sent on January 10, 2027, as it has been accepted"
+  )
+  tab.click("Log the withdrawal")
+  tab.reload()
+  expect tab.texts(css(".recalls .masthead")) == ["Magazine 3"]
+  expect saved(tab).submissions.values()[0].outcome == :withdrawn(today)
+}
+
+test "a second acceptance of the same piece doesn't repeat anyone" {
+  tab = open_with(out_everywhere())
+  for at in ["Magazine 2", "Magazine 1"] {
+    tab.visit("/")
+    update(tab, "Story 1 at {at}", "Accepted…")
+    tab.click("Save")
+  }
+
+  expect tab.texts(css(".recalls .masthead")) == ["Magazine 3"]
+  expect tab.has_text(css(".chore p"), "Magazine 1 and Magazine 2 said yes")
+}
+
+test "a letter that's only read logs nothing, and an undone acceptance asks for no withdrawals" {
+  tab = open_with(out_everywhere())
+  update(tab, "Story 1 at Magazine 2", "Accepted…")
+  tab.click("Save")
+  tab.click("Withdraw from Magazine 3")
+  tab.press("escape")
+  expect tab.count(css(".recalls li")) == 2
+  tab.click("Undo")
+  expect tab.count(css(".recalls li")) == 0 and saved(tab) == out_everywhere()
+}
+
+test "an inquiry says why it's due, can be copied as it's edited, and then waits a month" {
+  tab = open_with(out_everywhere())
+  expect tab.texts(css(".chore p"))
+    == ["Member 1 has waited 50 days for Magazine 1. Its guidelines say 40 days."]
+  tab.click("Write an inquiry to Magazine 1")
+  tab.type("Letter", "News & views?")
+  tab.click("Copy the letter")
+  expect tab.copied() == "News & views?"
+  address = tab.attribute("Open in email", "href") else ""
+  expect address.starts_with("mailto:eds@one.example?subject=Inquiry")
+    and address.ends_with("&body=News%20%26%20views%3F")
+  tab.click("Log the inquiry")
+  expect tab.count(css(".chore")) == 0 and tab.texts(css(".next"))[0] == "Ask again from Mar 31"
+}
+
+test "an early inquiry is discouraged, and one that was logged by mistake can be removed" {
+  tab = open_with(out_everywhere())
+  update(tab, "Story 2 at Magazine 4", "Write an inquiry…")
+  expect tab.is_visible("It’s early to ask. It would be kinder to wait until May 17.")
+  tab.click("Log the inquiry")
+  update(tab, "Story 2 at Magazine 4", "Edit…")
+  tab.click(role(:button, "Remove"))
+  tab.click("Save")
+  expect saved(tab) == out_everywhere()
+}
+
+test "after two inquiries, a silent magazine is given up" {
+  var book = small_book()
+  book.put_submission(
+    Submission { ..submission(1, 1, 1, 200), inquiries: [days_ago(70), days_ago(30)] },
+    today,
+  )
+  tab = open_with(book)
+  tab.click("Write a last note to Magazine 1")
+  tab.click("Close it as unanswered")
+  expect saved(tab).submissions.values()[0].outcome == :unanswered(today)
+}
+
+test "a breach of exclusivity is pointed out until it's put right" {
+  var book = small_book()
+  book.put_magazine(Magazine { ..magazine(1), is_exclusive: true })
+  send(edit book, 1, 1, 5)
+  send(edit book, 1, 2, 3)
+  tab = open_with(book)
+  expect tab.texts(css(".chore h3")) == ["Story 1 is out against the rules"]
+  tab.click("Withdraw from Magazine 2")
+  tab.click("Log the withdrawal")
+  expect tab.count(css(".chore")) == 0
+}

@@ -9,7 +9,7 @@
   --background: light-dark(#fdfbf6, #191614);
   --sidebar: light-dark(#f7f2e8, #13110f);
   /* The color of a wait that needs nothing done. */
-  --calm: light-dark(#3f7383, #79b1c2);
+  --calm: light-dark(#33677a, #79b1c2);
 }
 
 h1 { font-size: 2.125rem; letter-spacing: -0.01em }
@@ -30,6 +30,7 @@ a.title:hover, a.masthead:hover { color: var(--primary-text); text-decoration: u
 .what small { color: var(--muted-foreground); font-size: 0.8125rem }
 
 .pending > .meter { flex: 1.4 }
+.badge.calm { background: color-mix(in srgb, var(--calm) 14%, transparent); color: var(--calm) }
 .chores { display: grid; gap: 0.75rem; padding: 0; list-style: none; outline: none }
 .chores:empty, .rows:empty { display: none }
 

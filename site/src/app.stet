@@ -1,12 +1,7 @@
 // A writing group's log of what it has sent to magazines.
 import calls { CallError }
-import ./layout { Layout }
+import ./layout { Layout, Missing }
 import ./screens/desk
+import ./screens/piece
 
-view NotFound(error: CallError) at else in Layout {
-  <title>"Not found"</title>
-  <div class="empty">
-    <h1>"There's no such page"</h1>
-    <a href="/">"Back to the desk"</a>
-  </div>
-}
+view NotFound(error: CallError) at else in Layout { <Missing what="page"/> }

@@ -22,3 +22,11 @@ pub view Layout(children: view()) {
     <toasts.ToastList/>
   </div>
 }
+
+pub view Missing(what: Str) {
+  <title>"Not found"</title>
+  <div class="empty">
+    <h1>"There’s no such {what}"</h1>
+    <a href="/">"Back to the desk"</a>
+  </div>
+}

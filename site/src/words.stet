@@ -1,8 +1,10 @@
 // Phrases that several screens use.
 import locale
 import time { Date }
+import ./rules/magazines { Magazine }
 import ./rules/pieces { Kind, Piece }
 import ./rules/reply_times { Typical }
+import ./rules/seasons
 
 pub fn days(count: Int) -> Text { count.with_noun("day", "days") }
 
@@ -28,4 +30,18 @@ pub fn typical_wait(typical: Typical) -> Text? {
     :over(count) => "over {days(count)}"
     :unknown => none
   }
+}
+
+// What to expect of a magazine that's reading today.
+pub fn outlook(magazine: Magazine, typical: Typical, today: Date) -> Text {
+  speed = if typical_wait(typical) is some(usual) {
+    "Usually replies in {usual}"
+  } else if magazine.stated_days is some(stated) {
+    "Says it replies within {days(stated)}"
+  } else {
+    "Reply time not known yet"
+  }
+
+  closed_from = seasons.next_change(magazine.periods, today) else return speed
+  "{speed} · open through {date_in(time.days_between(today, closed_from) - 1, today)}"
 }

@@ -1,4 +1,5 @@
 // Logs a submission, or what came of one.
+import router
 import time { Date }
 import ../dialogs
 import ../reasons
@@ -75,6 +76,11 @@ pub view SubmissionForm(
     }
 
     dialogs.close()
+
+    // The piece's page begins with whom to tell.
+    if @stage == :accepted and was?.sale() is none {
+      router.push("/pieces/{Int(submission.piece)}")
+    }
   }
 
   <FormDialog

@@ -49,10 +49,8 @@ pub fn hold_on(book: Logbook, piece: Piece, today: Date) -> Hold? {
   claim (result is none) == is_free(book, piece, today)
 
   history = book.history(piece.id)
-  if history.first_where(it => it.sale() is some(sale) and not sale.has_rights_back(today))
-      is some(sold) {
-    return :sold(sold)
-  }
+  binding = history.filter(it => it.sale() is some(sale) and not sale.has_rights_back(today))
+  if binding.max_by(it => it.rights_order()) is some(sold) { return :sold(sold) }
 
   if history.first_where(it => it.is_open() and book.magazine_of(it).is_exclusive) is some(holder) {
     return :exclusive(holder)

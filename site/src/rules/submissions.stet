@@ -62,6 +62,11 @@ pub fn Submission.sale(self) -> Sale? {
   if @outcome is :accepted(sale) { sale } else { none }
 }
 
+// Orders acceptances by when their rights return, with those that have no date last.
+pub fn Submission.rights_order(self) -> Int {
+  @sale()?.rights_return()?.day_number() else Int.max_value()
+}
+
 pub fn Submission.ended(self) -> Date? {
   match @outcome {
     :waiting => none

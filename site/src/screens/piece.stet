@@ -1,0 +1,108 @@
+// One piece: where it may go today, why not elsewhere, and where it has been.
+import icons { Icon }
+import ../layout { Layout, Missing }
+import ../parts/chore_card { ChoreCard }
+import ../parts/journey { Journey }
+import ../parts/links { MagazineLink }
+import ../parts/send_button { SendButton }
+import ../reasons
+import ../rules/magazines { Magazine }
+import ../rules/pieces { Piece, PieceId }
+import ../rules/placement { Hold, Situation }
+import ../store
+import ../words
+
+view PieceScreen(id: Int) at "/pieces/{id}" in Layout {
+  if store.book.pieces.get(PieceId(id)) is some(piece) {
+    <Details piece={piece}/>
+  } else {
+    <Missing what="piece"/>
+  }
+}
+
+view Details(piece: Piece) {
+  live history = store.book.history(piece.id)
+  live chores = store.to_do.filter(it => it.piece.id == piece.id)
+
+  <title>"{piece.title} · Submission Log"</title>
+  <header>
+    <hgroup>
+      <h1>{piece.title}</h1>
+      <p>"{store.book.members.get(piece.author)?.name else ""} · {words.kind_and_length(piece)}"</p>
+    </hgroup>
+  </header>
+  if not @chores.is_empty() {
+    <ul class="chores">
+      for chore in @chores key chore.subject() { <ChoreCard chore={chore}/> }
+    </ul>
+  }
+  if placement.hold_on(store.book, piece, store.today) is some(hold) {
+    <Held hold={hold}/>
+  } else {
+    <Destinations piece={piece}/>
+  }
+  <section>
+    <h2>"Its travels"</h2>
+    if @history.is_empty() {
+      <p class="muted">"It hasn’t been sent anywhere yet."</p>
+    } else {
+      <Journey history={@history}/>
+    }
+  </section>
+}
+
+view Held(hold: Hold) {
+  <section>
+    <h2>"It can’t go anywhere today"</h2>
+    <p class="hold"><Icon name={icons.lock}/>{reasons.hold(hold, store.book, store.today)}</p>
+  </section>
+}
+
+view Destinations(piece: Piece) {
+  live situation = Situation(store.book, piece)
+  live free = store.suggestions(piece)
+  live others = store.magazines.filter(it => not @free.has(it))
+
+  <div class="columns">
+    <section class="wide" id="free">
+      <h2>
+        "Where it may go today" if @situation.is_reprint() { ", as a reprint" }
+      </h2>
+      if @free.is_empty() {
+        <p class="muted">"None of the group’s magazines can take it today."</p>
+      }
+      <ul class="rows" tabindex="-1">
+        for magazine in @free { <Destination piece={piece} magazine={magazine}/> }
+      </ul>
+    </section>
+    if not @others.is_empty() {
+      <section id="not-today">
+        <h2>"Where it can’t"</h2>
+        <ul class="rows tight">
+          for magazine in @others {
+            obstacle = @situation.obstacles(magazine, store.today).first() else continue
+            <li>
+              <div class="what">
+                <MagazineLink magazine={magazine}/>
+                <small>{reasons.obstacle(obstacle, piece, magazine, store.today)}</small>
+              </div>
+            </li>
+          }
+        </ul>
+      </section>
+    }
+  </div>
+}
+
+view Destination(piece: Piece, magazine: Magazine) {
+  <li>
+    <div class="what">
+      <span>
+        <MagazineLink magazine={magazine}/>
+        if magazine.is_exclusive { " " <span class="badge warning">"Exclusive"</span> }
+      </span>
+      <small>{words.outlook(magazine, store.times_of(magazine).typical(), store.today)}</small>
+    </div>
+    <SendButton piece={piece} magazine={magazine}/>
+  </li>
+}

@@ -1,0 +1,95 @@
+import test_tabs { css }
+import ../browsing { open_with, update }
+import ../rules/examples { date, days_ago, magazine, period, send, small_book, sold }
+import ../rules/logbook { Logbook }
+
+with test_tabs
+
+// Magazine 1 is exclusive, 2 is open until March 20, and 3 takes reprints and has replied in 5
+// days.
+fn varied() -> Logbook {
+  var book = small_book()
+  book.put_magazine(Magazine { ..magazine(1), is_exclusive: true, stated_days: 45 })
+  book.put_magazine(Magazine { ..magazine(2), periods: [period((12, 1), (3, 20))] })
+  book.put_magazine(Magazine { ..magazine(3), takes_reprints: true })
+  book.put_magazine(Magazine { ..magazine(4), periods: [period((9, 1), (9, 30))] })
+  for _ in 0..3 { send(edit book, 3, 3, 50, outcome: :rejected(days_ago(45))) }
+  book
+}
+
+test "the quickest magazine comes first, and the others say why not" {
+  tab = open_with(varied(), address: "/pieces/1")
+  expect tab.texts(css("#free .masthead")) == ["Magazine 3", "Magazine 1", "Magazine 2"]
+  expect tab.texts(css("#free small")) == [
+    "Usually replies in 5 days",
+    "Says it replies within 45 days",
+    "Reply time not known yet · open through Mar 20",
+  ]
+  expect tab.texts(css("#not-today small")) == ["Closed until Sep 1"]
+}
+
+test "sending a piece out takes the exclusive magazine off its list" {
+  tab = open_with(varied(), address: "/pieces/1")
+  tab.click("Log Story 1 as sent to Magazine 2")
+  tab.click("Save")
+  expect tab.texts(css("#free .masthead")) == ["Magazine 3"]
+  expect tab.texts(css("#not-today small"))
+    == ["Demands exclusivity, and this is out elsewhere", "Is reading it now", "Closed until Sep 1"]
+}
+
+test "an exclusive magazine empties the list until it answers" {
+  tab = open_with(varied(), address: "/pieces/1")
+  tab.click("Log Story 1 as sent to Magazine 1")
+  tab.click("Save")
+  expect tab.count(css("#free")) == 0
+  expect tab.texts(css(".hold"))
+    == ["Magazine 1 is reading it exclusively, so it can’t go anywhere else."]
+  update(tab, "Story 1 at Magazine 1", "Rejected…")
+  tab.click("Save")
+  expect tab.texts(css("#free .masthead")) == ["Magazine 3", "Magazine 2"]
+}
+
+test "a publication date sets when the rights return, and then it goes out as a reprint" {
+  var book = varied()
+  send(edit book, 1, 1, 500, outcome: sold(400))
+  tab = open_with(book, address: "/pieces/1")
+  expect tab.texts(css(".terms")) == ["No publication date yet"]
+  update(tab, "Story 1 at Magazine 1", "Edit…")
+  tab.type("Publication date", "2026-03-02")
+  tab.click("Save")
+  expect tab.texts(css(".hold")) == ["Magazine 1 has the rights until Mar 2."]
+  update(tab, "Story 1 at Magazine 1", "Edit…")
+  tab.type("Months of rights", "6")
+  tab.click("Save")
+  expect tab.texts(css(".terms")) == ["Published Mar 2, 2026 · rights returned Sep 2, 2026"]
+  expect tab.is_visible("Where it may go today, as a reprint")
+  expect tab.texts(css("#free .masthead")) == ["Magazine 3"]
+}
+
+test "its travels are drawn to scale, from the first sending to the return of the rights" {
+  var book = varied()
+
+  // The rights return on June 9, which is 100 days from today, so the picture covers 200 days.
+  send(edit book, 1, 2, 60, outcome: sold(20, published: date("2027-03-09"), months: 3))
+  send(edit book, 1, 1, 100, outcome: :rejected(days_ago(70)))
+  send(edit book, 1, 3, 50)
+  tab = open_with(book, address: "/pieces/1")
+  expect tab.texts(css(".dates")) == [
+    "Nov 21, 2026 to Dec 21, 2026 · 30 days",
+    "Dec 31, 2026 to Feb 9 · 40 days",
+    "Sent Jan 10 · 50 days so far",
+  ]
+  bars = [1, 2, 3].map(row => tab.attribute(css(".leg:nth-child({row}) .bar"), "style") else "")
+  expect bars == ["left: 0%; right: 85%;", "left: 20%; right: 60%;", "left: 25%; right: 50%;"]
+  expect tab.attribute(css(".rights"), "style") == "left: 40%; right: 0%;"
+}
+
+test "a deleted submission frees its magazine, and a piece that isn't there says so" {
+  tab = open_with(varied(), address: "/pieces/1")
+  tab.click("Log Story 1 as sent to Magazine 1")
+  tab.click("Save")
+  update(tab, "Story 1 at Magazine 1", "Delete")
+  expect tab.count(css("#free li")) == 3
+  tab.visit("/pieces/99")
+  expect tab.is_visible("There’s no such piece")
+}

@@ -3,5 +3,6 @@ import calls { CallError }
 import ./layout { Layout, Missing }
 import ./screens/desk
 import ./screens/piece
+import ./screens/pieces
 
 view NotFound(error: CallError) at else in Layout { <Missing what="page"/> }

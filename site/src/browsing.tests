@@ -24,3 +24,8 @@ pub fn update(tab: BrowserTab, submission: Str, item: Str) {
 }
 
 pub fn problem(tab: BrowserTab) -> List<Text> { tab.texts(css("dialog [role=alert]")) }
+
+// The cells of one row of a table, counting from 1.
+pub fn cells(tab: BrowserTab, row: Int) -> List<Text> {
+  tab.texts(css("tbody tr:nth-child({row}) :is(th, td)"))
+}

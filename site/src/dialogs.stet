@@ -1,9 +1,10 @@
 // The one dialog that's open, which any screen can ask for.
 import ./forms/letter_form { LetterForm }
+import ./forms/piece_form { PieceForm }
 import ./forms/submission_form { SubmissionForm }
 import ./letters { Purpose }
 import ./rules/magazines { MagazineId }
-import ./rules/pieces { PieceId }
+import ./rules/pieces { Piece, PieceId }
 import ./rules/submissions { Stage, Submission }
 
 pub type Dialog =
@@ -11,6 +12,7 @@ pub type Dialog =
   // The form starts with this stage chosen.
   | update(Submission, Stage)
   | letter(Purpose, Submission)
+  | piece(Piece?)
 
 var current: Dialog? = none
 
@@ -22,6 +24,7 @@ pub view OpenDialog() {
   dialog = @current else return
 
   match dialog {
+    :piece(was) => <PieceForm key={was?.id} was={was}/>
     :letter(purpose, about) => <LetterForm key={about.id} purpose={purpose} submission={about}/>
     :send(piece, magazine) => <SubmissionForm piece={piece} magazine={magazine}/>
     :update(was, stage) => <SubmissionForm

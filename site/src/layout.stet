@@ -1,26 +1,33 @@
 // The frame round every screen.
 import icons { Icon }
 import router
+import widgets/dialog
 import widgets/toasts
 import ./dialogs { OpenDialog }
 
 pub view Layout(children: view()) {
-  live section = router.segments().first() else ""
-
   <div class="shell side">
     <header>
       <a class="brand" href="/"><Icon name={icons.feather}/>"Submission Log"</a>
       <nav>
-        <a href="/" aria-current={if @section == "" { "page" }}>
+        <a href="/" aria-current={current("")}>
           <Icon name={icons.lamp_desk}/>"Desk"
+        </a>
+        <a href="/pieces" aria-current={current("pieces")}>
+          <Icon name={icons.scroll_text}/>"Pieces"
         </a>
       </nav>
       <small class="muted wide-only">"Kept in this browser, on this computer."</small>
     </header>
     <main class="flow">children()</main>
     <OpenDialog/>
+    <dialog.ConfirmDialog/>
     <toasts.ToastList/>
   </div>
+}
+
+fn current(section: Str) -> Literal? {
+  if (router.segments().first() else "") == section { "page" } else { none }
 }
 
 pub view Missing(what: Str) {

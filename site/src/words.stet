@@ -8,6 +8,8 @@ import ./rules/seasons
 
 pub fn days(count: Int) -> Text { count.with_noun("day", "days") }
 
+pub fn magazines(count: Int) -> Text { count.with_noun("magazine", "magazines") }
+
 pub fn length(count: Int, kind: Kind) -> Text { count.with_noun(kind.unit, "{kind.unit}s") }
 
 // For example, "Story, 4,200 words".

@@ -1,3 +1,4 @@
+import ../rules/standing { Standing }
 import ../rules/submissions { Stage }
 
 pub view StageBadge(stage: Stage) {
@@ -8,5 +9,17 @@ pub view StageBadge(stage: Stage) {
     class.primary={stage == :rejected}
   >
     {stage.label}
+  </span>
+}
+
+pub view StandingBadge(standing: Standing) {
+  <span
+    class="badge"
+    class.primary={standing is :ready | :reprintable}
+    class.calm={standing == :out}
+    class.warning={standing == :held}
+    class.success={standing == :sold}
+  >
+    {standing.label}
   </span>
 }

@@ -1,5 +1,8 @@
 // One piece: where it may go today, why not elsewhere, and where it has been.
 import icons { Icon }
+import router
+import widgets/dialog
+import ../dialogs
 import ../layout { Layout, Missing }
 import ../parts/chore_card { ChoreCard }
 import ../parts/journey { Journey }
@@ -30,6 +33,13 @@ view Details(piece: Piece) {
       <h1>{piece.title}</h1>
       <p>"{store.book.members.get(piece.author)?.name else ""} · {words.kind_and_length(piece)}"</p>
     </hgroup>
+    <button class="ghost" on.click={delete(piece, @history.size)}>
+      <Icon name={icons.trash_2}/>"Delete"
+    </button>
+    <button on.click={dialogs.open(:piece(piece))}><Icon name={icons.pencil}/>"Edit"</button>
+    <button class="primary" on.click={dialogs.open(:send(piece.id, none))}>
+      <Icon name={icons.send}/>"Log a submission"
+    </button>
   </header>
   if not @chores.is_empty() {
     <ul class="chores">
@@ -49,6 +59,25 @@ view Details(piece: Piece) {
       <Journey history={@history}/>
     }
   </section>
+}
+
+action delete(piece: Piece, times_sent: Int) {
+  skip if running
+
+  if times_sent > 0 {
+    detail = "Its {times_sent.with_noun("submission", "submissions")} will go too, and no longer count toward reply times. To keep its history, edit it and put it in the drawer."
+    if not await dialog.confirm(
+      "Delete “{piece.title}”?",
+      detail: detail,
+      accept: "Delete it",
+      is_destructive: true,
+    ) {
+      return
+    }
+  }
+
+  store.change_or_explain("“{piece.title}” deleted.", book => book.remove_piece(piece.id))
+  router.replace("/pieces")
 }
 
 view Held(hold: Hold) {

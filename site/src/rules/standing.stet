@@ -1,0 +1,25 @@
+// How a piece stands today, in a word.
+import time { Date }
+import ./logbook { Logbook }
+import ./pieces { Piece }
+import ./placement { Situation }
+
+pub table Standing | label: Str {
+  ready            | "Ready to send"
+  reprintable      | "Ready to reprint"
+  out              | "Out"
+  held             | "Held exclusively"
+  sold             | "Accepted"
+  shelved          | "In the drawer"
+}
+
+pub fn of(book: Logbook, piece: Piece, today: Date) -> Standing {
+  is_out = book.history(piece.id).any(it => it.is_open())
+  match placement.hold_on(book, piece, today) {
+    some(:sold(_)) => :sold
+    some(:exclusive(_)) => :held
+    _ if is_out => :out
+    some(:shelved) => :shelved
+    none => if Situation(book, piece).is_reprint() { :reprintable } else { :ready }
+  }
+}

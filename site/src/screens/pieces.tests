@@ -1,0 +1,78 @@
+import test_tabs { BrowserTab, css, role }
+import ../browsing { cells, open_with, problem, saved }
+import ../rules/examples { days_ago, magazine, send, small_book, sold, story }
+import ../rules/magazines { Magazine }
+
+with test_tabs
+
+fn fill_in(tab: BrowserTab, title: Str, writer: Str, length: Str) {
+  tab.type("Title", title)
+  tab.type("Writer", writer)
+  tab.type("Length in words", length)
+  tab.click("Save")
+}
+
+test "each piece shows how it stands, and how many magazines it may go to" {
+  var book = small_book()
+  book.put_magazine(Magazine { ..magazine(1), is_exclusive: true, takes_reprints: true })
+  for id in 4..=5 { book.put_piece(story(id)) }
+  book.put_piece(Piece { ..story(6), kind: :poem, length: 1, is_shelved: true })
+  send(edit book, 2, 2, 10)
+  send(edit book, 2, 3, 10, outcome: :rejected(days_ago(1)))
+  send(edit book, 3, 1, 10)
+  send(edit book, 4, 2, 10, outcome: sold(1))
+  send(edit book, 5, 2, 500, outcome: sold(450, published: days_ago(400)))
+  tab = open_with(book, address: "/pieces")
+  expect [1, 2, 3, 4, 5, 6].map(row => cells(tab, row).join(" | ")) == [
+    "Story 1 | Member 1 | Story | 3,000 words | Ready to send | 0 | 4 magazines",
+    "Story 2 | Member 1 | Story | 3,000 words | Out | 2 | 1 magazine",
+    "Story 3 | Member 2 | Story | 3,000 words | Held exclusively | 1 | nowhere",
+    "Story 4 | Member 1 | Story | 3,000 words | Accepted | 1 | nowhere",
+    "Story 5 | Member 1 | Story | 3,000 words | Ready to reprint | 1 | 1 magazine",
+    "Story 6 | Member 1 | Poem | 1 line | In the drawer | 0 | nowhere",
+  ]
+}
+
+test "a new piece opens on its page, and only a new name joins the group" {
+  tab = open_with(small_book(), address: "/pieces")
+  tab.click("Add a piece")
+  fill_in(tab, " Frost ", "member 2", "1200")
+  expect tab.texts(css("hgroup > *")) == ["Frost", "Member 2 · Story, 1,200 words"]
+  tab.visit("/pieces")
+  tab.click("Add a piece")
+  fill_in(tab, "Frost", "Noor", "900")
+  expect saved(tab).members.values().map(it => it.name) == ["Member 1", "Member 2", "Noor"]
+}
+
+test "a piece needs a title of its own and a length" {
+  tab = open_with(small_book(), address: "/pieces")
+  tab.click("Add a piece")
+  fill_in(tab, "  ", "Noor", "900")
+  expect problem(tab) == ["A piece needs a title, a writer and a length."]
+  fill_in(tab, "Frost", "Noor", "0")
+  fill_in(tab, "story 1", "Member 1", "900")
+  expect problem(tab) == ["Member 1 already has a piece with that title."]
+  expect saved(tab) == small_book()
+}
+
+test "an edit changes where a piece may go" {
+  tab = open_with(small_book(), address: "/pieces/1")
+  tab.click("Edit")
+  tab.click("Keep it in the drawer, and suggest nothing for it")
+  tab.click("Save")
+  expect tab.texts(css(".hold")) == ["It’s in the drawer for now."]
+}
+
+test "deleting a piece that has been sent asks first, and can be undone" {
+  var book = small_book()
+  send(edit book, 1, 1, 10)
+  tab = open_with(book, address: "/pieces/1")
+  tab.click(role(:button, "Delete"))
+  tab.click("Cancel")
+  expect saved(tab) == book
+  tab.click(role(:button, "Delete"))
+  tab.click("Delete it")
+  expect tab.texts(css("tbody .title")) == ["Story 2", "Story 3"]
+  tab.click("Undo")
+  expect saved(tab) == book
+}

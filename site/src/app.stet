@@ -2,6 +2,8 @@
 import calls { CallError }
 import ./layout { Layout, Missing }
 import ./screens/desk
+import ./screens/magazine
+import ./screens/magazines
 import ./screens/piece
 import ./screens/pieces
 

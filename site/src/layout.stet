@@ -16,6 +16,9 @@ pub view Layout(children: view()) {
         <a href="/pieces" aria-current={current("pieces")}>
           <Icon name={icons.scroll_text}/>"Pieces"
         </a>
+        <a href="/magazines" aria-current={current("magazines")}>
+          <Icon name={icons.newspaper}/>"Magazines"
+        </a>
       </nav>
       <small class="muted wide-only">"Kept in this browser, on this computer."</small>
     </header>

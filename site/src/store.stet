@@ -51,10 +51,7 @@ pub fn times_of(magazine: Magazine) -> ReplyTimes {
 }
 
 fn likely_days(magazine: Magazine) -> Int? {
-  match times_of(magazine).typical() {
-    :days(count) | :over(count) => count
-    :unknown => Int(try magazine.stated_days)
-  }
+  times_of(magazine).typical().at_least() else Int(try magazine.stated_days)
 }
 
 // Whose work is shown. It isn't saved, so the next person to open the page sees everyone's.

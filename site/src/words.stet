@@ -1,6 +1,7 @@
 // Phrases that several screens use.
 import locale
 import time { Date }
+import ./rules/logbook { Logbook }
 import ./rules/magazines { Magazine }
 import ./rules/pieces { Kind, Piece }
 import ./rules/reply_times { Typical }
@@ -12,9 +13,9 @@ pub fn magazines(count: Int) -> Text { count.with_noun("magazine", "magazines") 
 
 pub fn length(count: Int, kind: Kind) -> Text { count.with_noun(kind.unit, "{kind.unit}s") }
 
-// For example, "Story, 4,200 words".
-pub fn kind_and_length(piece: Piece) -> Text {
-  "{piece.kind.label}, {length(piece.length, piece.kind)}"
+// For example, "Amara Okafor · Story, 4,200 words".
+pub fn byline(piece: Piece, book: Logbook) -> Text {
+  "{book.author_of(piece).name} · {piece.kind.label}, {length(piece.length, piece.kind)}"
 }
 
 // The year is left out when it's this one.
@@ -44,6 +45,10 @@ pub fn outlook(magazine: Magazine, typical: Typical, today: Date) -> Text {
     "Reply time not known yet"
   }
 
-  closed_from = seasons.next_change(magazine.periods, today) else return speed
-  "{speed} · open through {date_in(time.days_between(today, closed_from) - 1, today)}"
+  "{speed} · open through {last_open_day(magazine, today) else return speed}"
+}
+
+pub fn last_open_day(magazine: Magazine, today: Date) -> Text? {
+  closed_from = try seasons.next_change(magazine.periods, today)
+  date(try closed_from.plus_days(-1), today)
 }

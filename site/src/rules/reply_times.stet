@@ -62,12 +62,20 @@ pub fn ReplyTimes.typical(self) -> Typical {
   if @has_enough() and @waits.last() is some(longest) { :over(longest.days) } else { :unknown }
 }
 
-// What the typical wait would seem to be if those with no reply were left out.
-pub fn ReplyTimes.typical_of_replies_alone(self) -> Int? {
-  from_waits(@waits.filter(wait => wait.was_answered)).days_for(50)
+pub fn Typical.at_least(self) -> Int? {
+  match self {
+    :days(count) | :over(count) => count
+    :unknown => none
+  }
 }
 
+// How it would seem if those with no reply were left out.
+pub fn ReplyTimes.replies_alone(self) -> ReplyTimes {
+  from_waits(@waits.filter(wait => wait.was_answered))
+}
+
+pub fn Step.percent(self) -> Int { (@answered * 100 + whole / 2) / whole }
+
 pub fn ReplyTimes.percent_answered_by(self, days: Int) -> Int {
-  step = @curve.last_where(it => it.days <= days) else return 0
-  (step.answered * 100 + whole / 2) / whole
+  @curve.last_where(step => step.days <= days)?.percent() else 0
 }

@@ -9,7 +9,7 @@ test "it agrees with the textbook's example, Freireich's 6-MP trial" {
   trial = times([6, 6, 6, 7, 10, 13, 16, 22, 23], [6, 9, 10, 11, 17, 19, 20, 25, 32, 32, 34, 35])
   days = [5, 6, 7, 10, 13, 16, 22, 23, 99]
   expect days.map(day => trial.percent_answered_by(day)) == [0, 14, 19, 25, 31, 37, 46, 55, 55]
-  expect trial.typical() == :days(23) and trial.typical_of_replies_alone() == 10
+  expect trial.typical() == :days(23) and trial.replies_alone().days_for(50) == 10
   expect trial.days_for(90) is none
 }
 
@@ -70,6 +70,6 @@ test "silence never makes a magazine look quicker" (
 ) {
   counted = times(replies.map(it => Int(it)), unanswered.map(it => Int(it)))
   if counted.days_for(50) is some(days) {
-    expect days >= (counted.typical_of_replies_alone() else 99)
+    expect days >= (counted.replies_alone().days_for(50) else 99)
   }
 }

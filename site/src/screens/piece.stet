@@ -31,7 +31,7 @@ view Details(piece: Piece) {
   <header>
     <hgroup>
       <h1>{piece.title}</h1>
-      <p>"{store.book.members.get(piece.author)?.name else ""} · {words.kind_and_length(piece)}"</p>
+      <p>{words.byline(piece, store.book)}</p>
     </hgroup>
     <button class="ghost" on.click={delete(piece, @history.size)}>
       <Icon name={icons.trash_2}/>"Delete"

@@ -37,6 +37,8 @@ a.title:hover, a.masthead:hover { color: var(--primary-text); text-decoration: u
 dialog { width: min(36rem, 100% - 1.5rem); max-width: none }
 .fields { display: grid; grid-template-columns: repeat(auto-fit, minmax(8.5rem, 1fr)); align-items: start; gap: 1rem }
 .fields > * { margin: 0 }
+.fields.pairs { grid-template-columns: repeat(auto-fit, minmax(13rem, 1fr)) }
+legend { font: 600 1.0625rem var(--font-heading) }
 .hint { grid-column: 1 / -1; margin-top: -0.5rem; color: var(--muted-foreground) }
 .alert ul { margin: 0.25rem 0 0; padding-inline-start: 1.125rem }
 

@@ -1,9 +1,10 @@
 // The one dialog that's open, which any screen can ask for.
 import ./forms/letter_form { LetterForm }
+import ./forms/magazine_form { MagazineForm }
 import ./forms/piece_form { PieceForm }
 import ./forms/submission_form { SubmissionForm }
 import ./letters { Purpose }
-import ./rules/magazines { MagazineId }
+import ./rules/magazines { Magazine, MagazineId }
 import ./rules/pieces { Piece, PieceId }
 import ./rules/submissions { Stage, Submission }
 
@@ -13,6 +14,7 @@ pub type Dialog =
   | update(Submission, Stage)
   | letter(Purpose, Submission)
   | piece(Piece?)
+  | magazine(Magazine?)
 
 var current: Dialog? = none
 
@@ -24,6 +26,7 @@ pub view OpenDialog() {
   dialog = @current else return
 
   match dialog {
+    :magazine(was) => <MagazineForm key={was?.id} was={was}/>
     :piece(was) => <PieceForm key={was?.id} was={was}/>
     :letter(purpose, about) => <LetterForm key={about.id} purpose={purpose} submission={about}/>
     :send(piece, magazine) => <SubmissionForm piece={piece} magazine={magazine}/>

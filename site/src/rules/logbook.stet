@@ -60,7 +60,10 @@ pub fn Logbook.put_magazine(edit self, magazine: Magazine) {
   }
 
   if not magazine.takes_stories and not magazine.takes_poems { fail Refusal.takes_nothing }
-  if magazine.min_words is some(least) and magazine.max_words is some(most) and least > most {
+  if magazine.takes_stories
+      and magazine.min_words is some(least)
+      and magazine.max_words is some(most)
+      and least > most {
     fail Refusal.limits_crossed
   }
 

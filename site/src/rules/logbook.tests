@@ -18,6 +18,7 @@ test "a magazine's conditions have to let something in" {
   crossed = Magazine { ..magazine(1), min_words: 101, max_words: 100 }
   expect book.put_magazine(crossed) fails :limits_crossed
   book.put_magazine(Magazine { ..crossed, min_words: 100 })
+  book.put_magazine(Magazine { ..crossed, takes_stories: false })
 }
 
 test "a piece can't be waiting twice at one magazine" {

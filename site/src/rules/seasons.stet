@@ -10,6 +10,11 @@ pub data MonthDay { month: time.Month, day: time.Day }
 // Both ends are included. If `to` is before `from`, the period runs over the new year.
 pub data Period { from: MonthDay, to: MonthDay }
 
+// A day that's past the end of its month becomes that month's last.
+pub fn nearest_day(month: time.Month, day: time.Day) -> MonthDay {
+  MonthDay { month, day: min(day, time.days_in_month(leap_year, month)) }
+}
+
 fn MonthDay.is_after(self, other: MonthDay) -> Bool { (@month, @day) > (other.month, other.day) }
 
 pub fn Period.has(self, date: Date) -> Bool {

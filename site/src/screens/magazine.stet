@@ -1,5 +1,8 @@
 // One magazine: how fast it replies, what it asks for, and which pieces may go to it.
+import icons { Icon }
+import router
 import ../conditions
+import ../dialogs
 import ../layout { Layout, Missing }
 import ../parts/links { Contact, PieceLink }
 import ../parts/reply_curve { ReplyCurve }
@@ -30,6 +33,16 @@ view Details(magazine: Magazine) {
         if not magazine.contact.is_empty() { " · " <Contact contact={magazine.contact}/> }
       </p>
     </hgroup>
+    // One that has had submissions stays, since they refer to it. It can be marked as closed.
+    if store.book.sent_to(magazine.id).is_empty() {
+      <button class="ghost" on.click={delete(magazine)}>
+        <Icon name={icons.trash_2}/>"Delete"
+      </button>
+    }
+    <button on.click={dialogs.open(:magazine(magazine))}><Icon name={icons.pencil}/>"Edit"</button>
+    <button class="primary" on.click={dialogs.open(:send(none, magazine.id))}>
+      <Icon name={icons.send}/>"Log a submission"
+    </button>
   </header>
   <Figures magazine={magazine}/>
   <div class="columns">
@@ -45,6 +58,11 @@ view Details(magazine: Magazine) {
     </section>
   </div>
   <Candidates magazine={magazine}/>
+}
+
+fn delete(magazine: Magazine) {
+  store.change_or_explain("{magazine.name} deleted.", book => book.remove_magazine(magazine.id))
+  router.replace("/magazines")
 }
 
 view Figures(magazine: Magazine) {

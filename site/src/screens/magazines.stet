@@ -1,7 +1,9 @@
 // Every magazine, with what the group has learned about it.
 import fields
+import icons { Icon }
 import extra/data_table { DataTable, column }
 import ../conditions
+import ../dialogs
 import ../layout { Layout }
 import ../rules/magazines { Magazine }
 import ../rules/tally
@@ -62,6 +64,9 @@ view Magazines() at "/magazines" in Layout {
       <h1>"Magazines"</h1>
       <p>"Reply times are learned from the whole group, and count those still waiting."</p>
     </hgroup>
+    <button class="primary" on.click={dialogs.open(:magazine(none))}>
+      <Icon name={icons.plus}/>"Add a magazine"
+    </button>
   </header>
   <DataTable table={@table} label="Magazines" empty="There are no magazines here yet.">
     view cell(row, field) {

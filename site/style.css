@@ -29,7 +29,6 @@ a.title:hover, a.masthead:hover { color: var(--primary-text); text-decoration: u
 .what { display: grid; flex: 1; justify-items: start; min-width: 0 }
 .what small { color: var(--muted-foreground); font-size: 0.8125rem }
 
-.pending > .meter { flex: 1.4 }
 .badge.calm { background: color-mix(in srgb, var(--calm) 14%, transparent); color: var(--calm) }
 .chores { display: grid; gap: 0.75rem; padding: 0; list-style: none; outline: none }
 .chores:empty, .rows:empty { display: none }
@@ -44,6 +43,4 @@ legend { font: 600 1.0625rem var(--font-heading) }
 
 @media (width < 40rem) {
   h1 { font-size: 1.75rem }
-  .pending { flex-wrap: wrap }
-  .pending > .meter { flex-basis: 100%; order: 1 }
 }

@@ -10,6 +10,8 @@ import ../parts/wait_meter { WaitMeter }
 import ../parts/writer_picker { WriterPicker }
 import ../rules/tally
 import ../store
+import ./desk_margin { ReadyToGo, ReprintRights }
+import ./first_steps { FirstSteps }
 
 view Desk() at "/" in Layout {
   <title>"Submission Log"</title>
@@ -20,14 +22,21 @@ view Desk() at "/" in Layout {
       </h1>
       <p>{locale.date(store.today, :full)}</p>
     </hgroup>
-    <button class="primary" on.click={dialogs.open(:send(none, none))}>
-      <Icon name={icons.send}/>"Log a submission"
-    </button>
+    if not store.book.submissions.is_empty() {
+      <button class="primary" on.click={dialogs.open(:send(none, none))}>
+        <Icon name={icons.send}/>"Log a submission"
+      </button>
+    }
   </header>
-  <WriterPicker/>
-  <Totals/>
-  <ToDo/>
-  <OutNow/>
+  if store.book.submissions.is_empty() {
+    <FirstSteps/>
+  } else {
+    <WriterPicker/>
+    <div class="desk">
+      <div><ToDo/><OutNow/></div>
+      <div><Totals/><ReadyToGo/><ReprintRights/></div>
+    </div>
+  }
 }
 
 view Totals() {
@@ -36,8 +45,8 @@ view Totals() {
 
   <dl class="stats">
     <div><dt>"Out now"</dt><dd>{@totals.waiting}</dd></div>
-    <div><dt>"Acceptances"</dt><dd>{@totals.accepted}</dd></div>
-    <div><dt>"Rejections survived"</dt><dd>{@totals.rejected}</dd></div>
+    <div><dt>"Accepted"</dt><dd>{@totals.accepted}</dd></div>
+    <div><dt>"Rejected"</dt><dd>{@totals.rejected}</dd></div>
   </dl>
 }
 

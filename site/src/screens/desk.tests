@@ -1,6 +1,6 @@
 import test_tabs { css, wait }
 import ../browsing { open_with }
-import ../rules/examples { days_ago, magazine, send, small_book, sold }
+import ../rules/examples { date, days_ago, magazine, send, small_book, sold }
 import ../rules/logbook { Logbook }
 import ../rules/magazines { Magazine }
 
@@ -47,4 +47,42 @@ test "a page that's left open overnight moves on to the next day" {
   wait(16h)
   expect tab.is_visible("Tuesday, March 2, 2027")
   expect tab.texts(css(".next")) == ["Inquiry due", "Ask from Apr 7", "Inquiry due"]
+}
+
+test "the margin says what's lying idle, and when rights return" {
+  var book = small_book()
+  book.put_magazine(Magazine { ..magazine(4), takes_reprints: true })
+  for id in 4..=5 { book.put_piece(examples.story(id)) }
+  send(edit book, 1, 1, 500, outcome: sold(450))
+  send(edit book, 2, 1, 500, outcome: sold(450, published: date("2026-03-11")))
+  send(edit book, 3, 1, 500, outcome: sold(450, published: date("2026-03-01")))
+  send(edit book, 4, 1, 5)
+  tab = open_with(book)
+  expect tab.texts(css("#rights :is(a, small)")) == [
+    "Story 3",
+    "Back since Mar 1",
+    "Story 2",
+    "Back on Mar 11, in 10 days",
+    "Story 1",
+    "Needs a publication date",
+  ]
+  expect tab.texts(css("#ready :is(a, small)"))
+    == ["Story 3", "May go to Magazine 4", "Story 5", "May go to Magazine 1 or 3 others"]
+}
+
+test "an empty log leads through its first magazine, piece and submission" {
+  tab = open_with(Logbook())
+  expect tab.is_disabled("Log a submission")
+  tab.click("Add a magazine")
+  tab.type("Name", "Kestrel")
+  tab.click("Save")
+  tab.click("Add a piece")
+  tab.type("Title", "Frost")
+  tab.type("Writer", "Noor")
+  tab.type("Length in words", "900")
+  tab.click("Save")
+  tab.click("Log Frost as sent to Kestrel")
+  tab.click("Save")
+  tab.click("Desk")
+  expect tab.texts(css(".pending .what a")) == ["Frost", "Kestrel"]
 }

@@ -1,0 +1,19 @@
+.desk { display: grid; grid-template-columns: minmax(0, 1fr) 17rem; align-items: start; gap: 2.5rem }
+.desk > div { display: grid; gap: 2rem }
+.desk :global(section) { display: grid; gap: 0.75rem; margin: 0 }
+.desk :global(section > *) { margin: 0 }
+.desk :global(h2) { padding-top: 0.75rem; border-top: 2px solid var(--foreground) }
+
+.stats { grid-template-columns: repeat(3, 1fr); gap: 0; margin: 0 }
+.stats > div { padding-top: 0.875rem; border-top: 2px solid var(--foreground) }
+
+.pending > :global(.meter) { flex: 1.25 }
+
+@media (width < 70rem) {
+  .desk { grid-template-columns: minmax(0, 1fr) }
+}
+
+@media (width < 40rem) {
+  .pending { flex-wrap: wrap }
+  .pending > :global(.meter) { flex-basis: 100%; order: 1 }
+}

@@ -35,6 +35,8 @@ a.title:hover, a.masthead:hover { color: var(--primary-text); text-decoration: u
 
 dialog { width: min(36rem, 100% - 1.5rem); max-width: none }
 .fields { display: grid; grid-template-columns: repeat(auto-fit, minmax(8.5rem, 1fr)); align-items: start; gap: 1rem }
+form .row:has(> label) { gap: 1.5rem }
+.columns { --column-width: 19rem }
 .fields > * { margin: 0 }
 .fields.pairs { grid-template-columns: repeat(auto-fit, minmax(13rem, 1fr)) }
 legend { font: 600 1.0625rem var(--font-heading) }

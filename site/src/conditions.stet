@@ -52,6 +52,6 @@ pub fn kinds(magazine: Magazine) -> Text {
 }
 
 pub fn opening(magazine: Magazine, today: Date) -> Text {
-  if not magazine.is_reading(today) { return reasons.closure(magazine, today) }
+  if not magazine.is_reading(today) { return "Closed until {reasons.reopening(magazine, today)}" }
   "Open through {words.last_open_day(magazine, today) else return "Open"}"
 }

@@ -20,7 +20,7 @@ pub view Layout(children: view()) {
           <Icon name={icons.newspaper}/>"Magazines"
         </a>
       </nav>
-      <small class="muted wide-only">"Kept in this browser, on this computer."</small>
+      <small class="muted wide-only">"Saved on this computer only"</small>
     </header>
     <main class="flow">children()</main>
     <OpenDialog/>

@@ -36,36 +36,37 @@ pub fn hold(why: Hold, book: Logbook, today: Date) -> Text {
   }
 }
 
+// These words follow the magazine's name.
 pub fn obstacle(why: Obstacle, piece: Piece, magazine: Magazine, today: Date) -> Text {
   match why {
     :has_seen_it(earlier) => seen(earlier)
-    :wrong_kind => if piece.kind == :story { "Takes only poems" } else { "Takes only stories" }
-    :too_short(least) => "Wants at least {words.length(least, piece.kind)}"
-    :too_long(most) => "Takes up to {words.length(most, piece.kind)}"
-    :no_reprints => "Takes no reprints"
-    :closed | :out_of_season => closure(magazine, today)
-    :wants_exclusivity => "Demands exclusivity, and this is out elsewhere"
+    :wrong_kind => if piece.kind == :story { "takes only poems" } else { "takes only stories" }
+    :too_short(least) => "wants at least {words.length(least, piece.kind)}"
+    :too_long(most) => "takes up to {words.length(most, piece.kind)}"
+    :no_reprints => "takes no reprints"
+    :closed | :out_of_season => "is closed until {reopening(magazine, today)}"
+    :wants_exclusivity => "demands exclusivity, and this is out elsewhere"
     :queue_full(most) =>
-      "Already has {most.with_noun("piece", "pieces")} by this writer, which is its limit"
-    :resting(days) => "Asks for a pause after a rejection, until {words.date_in(days, today)}"
+      "already has {most.with_noun("piece", "pieces")} by this writer, which is its limit"
+    :resting(days) => "asks for a pause after a rejection, until {words.date_in(days, today)}"
   }
 }
 
-pub fn closure(magazine: Magazine, today: Date) -> Text {
+pub fn reopening(magazine: Magazine, today: Date) -> Text {
   if not magazine.is_closed and seasons.next_change(magazine.periods, today) is some(opens) {
-    return "Closed until {words.date(opens, today)}"
+    return words.date(opens, today)
   }
 
-  "Closed until further notice"
+  "further notice"
 }
 
 fn seen(earlier: Submission) -> Str {
   match earlier.stage() {
-    :waiting => "Is reading it now"
-    :accepted => "Has accepted it already"
-    :rejected => "Has turned it down"
-    :withdrawn => "Had it before it was withdrawn"
-    :unanswered => "Had it, and never answered"
+    :waiting => "is reading it now"
+    :accepted => "has accepted it already"
+    :rejected => "has turned it down"
+    :withdrawn => "had it before it was withdrawn"
+    :unanswered => "had it, and never answered"
   }
 }
 

@@ -23,21 +23,25 @@ type Market =
   | second_wind
   | heron
   | long_acre
+  | stove
+  | harbor
 
-table Work | title: Str                | author: Writer | kind: Kind | length: Count {
-  salt     | "The Salt Orchard"        | :amara         | :story     | 4200
-  bees     | "Telling the Bees"        | :amara         | :poem      | 28
-  ferry    | "Last Ferry to Inch"      | :amara         | :story     | 2900
-  keys     | "Other People's Keys"     | :amara         | :story     | 850
-  clock    | "A Clock for Mr. Adeyemi" | :dev           | :story     | 5400
-  monsoon  | "Monsoon Inventory"       | :dev           | :poem      | 36
-  signal   | "Signal Box"              | :dev           | :story     | 3300
-  winter   | "Winter Rules"            | :ilse          | :story     | 3800
-  plums    | "Ode to Late Plums"       | :ilse          | :poem      | 22
-  maps     | "Maps My Mother Drew"     | :ilse          | :poem      | 54
-  dog      | "The Borrowed Dog"        | :tom           | :story     | 960
-  weir     | "At the Weir"             | :tom           | :poem      | 14
-  lodger   | "The Lodger's Piano"      | :tom           | :story     | 4700
+table Work  | title: Str                | author: Writer | kind: Kind | length: Count {
+  salt      | "The Salt Orchard"        | :amara         | :story     | 4200
+  bees      | "Telling the Bees"        | :amara         | :poem      | 28
+  ferry     | "Last Ferry to Inch"      | :amara         | :story     | 2900
+  keys      | "Other People’s Keys"     | :amara         | :story     | 850
+  clock     | "A Clock for Mr. Adeyemi" | :dev           | :story     | 5400
+  monsoon   | "Monsoon Inventory"       | :dev           | :poem      | 36
+  signal    | "Signal Box"              | :dev           | :story     | 3300
+  winter    | "Winter Rules"            | :ilse          | :story     | 3800
+  plums     | "Ode to Late Plums"       | :ilse          | :poem      | 22
+  maps      | "Maps My Mother Drew"     | :ilse          | :poem      | 54
+  dog       | "The Borrowed Dog"        | :tom           | :story     | 960
+  weir      | "At the Weir"             | :tom           | :poem      | 14
+  lodger    | "The Lodger’s Piano"      | :tom           | :story     | 4700
+  tin       | "Tin Wedding"             | :ilse          | :story     | 990
+  night_bus | "Night Bus Psalm"         | :dev           | :poem      | 18
 }
 
 // What came of a submission, and how many days that took.
@@ -89,6 +93,10 @@ const journeys: List<(Work, Market, Int, Fate)> = [
   (:lodger, :long_acre, 390, :no(188)),
   (:lodger, :lantern, 190, :no(71)),
   (:lodger, :second_wind, 110, :no(40)),
+  (:tin, :flashbulb, 30, :no(4)),
+  (:plums, :stove, 150, :no(18)),
+  (:monsoon, :stove, 220, :no(29)),
+  (:ferry, :stove, 120, :no(24)),
 ]
 
 pub fn logbook(today: Date) -> Logbook {
@@ -197,6 +205,23 @@ fn magazine(market: Market, today: Date) -> Magazine {
       max_words: 5000,
       rights_months: 0,
       notes: "Mostly reprints. Say where it first appeared.",
+    }
+    :stove => Magazine {
+      id,
+      contact,
+      name: "Kitchen Stove",
+      max_words: 5500,
+      stated_days: 30,
+      rights_months: 6,
+    }
+    :harbor => Magazine {
+      id,
+      contact,
+      name: "Harbor Lights",
+      takes_reprints: true,
+      max_at_once: 2,
+      periods: [period(today, -30, 45)],
+      stated_days: 100,
     }
     :heron => Magazine {
       id,

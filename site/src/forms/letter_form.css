@@ -1,6 +1,7 @@
 .envelope {
   display: grid;
   grid-template-columns: auto 1fr;
+  align-items: baseline;
   gap: 0.25rem 0.75rem;
   margin: 0;
 }

@@ -100,7 +100,7 @@ pub view SubmissionForm(
     if not @warnings.is_empty() {
       <div class="alert warning" role="status">
         <div>
-          <strong>"This wouldn’t be suggested"</strong>
+          <strong>"Think twice before sending this"</strong>
           <ul>
             for warning in @warnings { <li>{warning}</li> }
           </ul>
@@ -176,7 +176,7 @@ fn warnings_for(piece_id: PieceId?, magazine_id: MagazineId?, sent: Date) -> Lis
 
   if magazine_id is some(id) and store.book.magazines.get(id) is some(magazine) {
     for obstacle in Situation(store.book, piece).obstacles(magazine, sent) {
-      warnings.push("{magazine.name}: {reasons.obstacle(obstacle, piece, magazine, sent)}.")
+      warnings.push("{magazine.name} {reasons.obstacle(obstacle, piece, magazine, sent)}.")
     }
   }
 

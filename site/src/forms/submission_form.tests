@@ -35,7 +35,7 @@ test "an exclusive magazine isn't offered for a piece that's out, but the mistak
   begin(tab, "Story 1", "Magazine 1")
   expect tab.count(css("optgroup[label='It may go here today'] option")) == 2
   expect tab.texts(css("dialog li"))
-    == ["Magazine 1: Demands exclusivity, and this is out elsewhere."]
+    == ["Magazine 1 demands exclusivity, and this is out elsewhere."]
   tab.click("Log it anyway")
   begin(tab, "Story 1", "Magazine 3")
   expect tab.count(css("optgroup[label='It may go here today'] option")) == 0

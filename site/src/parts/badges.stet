@@ -15,7 +15,7 @@ pub view StageBadge(stage: Stage) {
 pub view StandingBadge(standing: Standing) {
   <span
     class="badge"
-    class.primary={standing is :ready | :reprintable}
+    class.hue-1={standing is :ready | :reprintable}
     class.calm={standing == :out}
     class.warning={standing == :held}
     class.success={standing == :sold}

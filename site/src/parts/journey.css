@@ -1,4 +1,4 @@
-.leg { display: grid; grid-template-columns: 19rem 1fr 5.75rem }
+.rows > .leg { display: grid; grid-template-columns: 22rem 1fr 5.75rem }
 .leg :global(.masthead) { margin-inline-end: 0.25rem; font-weight: 600 }
 .note { font-style: italic; white-space: pre-line; overflow-wrap: anywhere }
 
@@ -23,13 +23,13 @@
 .axis {
   display: flex;
   justify-content: space-between;
-  margin: 0.25rem 6.75rem 0 20rem;
+  margin: 0.25rem 6.75rem 0 23rem;
   color: var(--muted-foreground);
   font-size: 0.75rem;
 }
 
 @media (width < 60rem) {
-  .leg { grid-template-columns: 1fr auto }
+  .rows > .leg { grid-template-columns: 1fr auto }
   .lane { grid-area: 2 / 1 / 3 / 3 }
   .today { inset-block: 0 }
   .axis { margin-inline: 0 }

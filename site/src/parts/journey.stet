@@ -47,6 +47,7 @@ pub view Journey(history: [Submission]) {
   </ul>
   <div class="axis" aria-hidden="true">
     <span>{locale.date(@span.first)}</span>
+    if @span.last != store.today { <span>"The dashed line is today"</span> }
     <span>
       if @span.last == store.today { "Today" } else { {locale.date(@span.last)} }
     </span>
@@ -79,8 +80,7 @@ fn dates(submission: Submission, today: Date) -> Text {
 
 fn terms(sale: Sale, today: Date) -> Text {
   published = sale.published else return "No publication date yet"
-  appears =
-    "{if published > today { "Appears" } else { "Published" }} {words.date(published, today)}"
+  appears = "{if published > today { "Appears" } else { "Published" }} {locale.date(published)}"
   back = sale.rights_return() else return appears
-  "{appears} · rights {if back > today { "return" } else { "returned" }} {words.date(back, today)}"
+  "{appears} · rights {if back > today { "return" } else { "returned" }} {locale.date(back)}"
 }

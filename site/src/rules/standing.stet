@@ -5,8 +5,8 @@ import ./pieces { Piece }
 import ./placement { Situation }
 
 pub table Standing | label: Str {
-  ready            | "Ready to send"
-  reprintable      | "Ready to reprint"
+  ready            | "At home"
+  reprintable      | "Rights returned"
   out              | "Out"
   held             | "Held exclusively"
   sold             | "Accepted"

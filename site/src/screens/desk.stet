@@ -69,13 +69,20 @@ view OutNow() {
 
   <section id="out-now">
     <h2>"Out now"</h2>
-    if @shown.is_empty() { <p class="muted">"Nothing is waiting for a reply."</p> }
+    <p class="muted">
+      if @shown.is_empty() {
+        "Nothing is waiting for a reply."
+      } else {
+        "A bar is full when it’s polite to ask. Its notch is the day by which half have heard."
+      }
+    </p>
     <ul class="rows" tabindex="-1">
       for pending in @shown key pending.submission.id {
         <li class="pending">
           <div class="what">
             <PieceLink piece={pending.piece}/>
             <small>
+              if store.writer is none { "{store.book.author_of(pending.piece).name} · " }
               "at " <MagazineLink magazine={pending.magazine}/>
               if pending.magazine.is_exclusive { ", exclusively" }
             </small>

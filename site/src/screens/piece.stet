@@ -25,6 +25,8 @@ view PieceScreen(id: Int) at "/pieces/{id}" in Layout {
 
 view Details(piece: Piece) {
   live history = store.book.history(piece.id)
+  live hold = placement.hold_on(store.book, piece, store.today)
+  live free = store.suggestions(piece)
   live chores = store.to_do.filter(it => it.piece.id == piece.id)
 
   <title>"{piece.title} · Submission Log"</title>
@@ -46,10 +48,10 @@ view Details(piece: Piece) {
       for chore in @chores key chore.subject() { <ChoreCard chore={chore}/> }
     </ul>
   }
-  if placement.hold_on(store.book, piece, store.today) is some(hold) {
+  if @hold is some(hold) {
     <Held hold={hold}/>
   } else {
-    <Destinations piece={piece}/>
+    <Destinations piece={piece} free={@free}/>
   }
   <section>
     <h2>"Its travels"</h2>
@@ -59,6 +61,9 @@ view Details(piece: Piece) {
       <Journey history={@history}/>
     }
   </section>
+  if @hold is none {
+    <ClosedDoors piece={piece} others={store.magazines.filter(it => not @free.has(it))}/>
+  }
 }
 
 action delete(piece: Piece, times_sent: Int) {
@@ -84,54 +89,57 @@ view Held(hold: Hold) {
   <section>
     <h2>"It can’t go anywhere today"</h2>
     <p class="hold"><Icon name={icons.lock}/>{reasons.hold(hold, store.book, store.today)}</p>
+    if hold is :sold(submission) and submission.sale()?.published is none {
+      <div class="row">
+        <button on.click={dialogs.open(:update(submission, :accepted))}>
+          "Enter the publication date"
+        </button>
+      </div>
+    }
   </section>
 }
 
-view Destinations(piece: Piece) {
-  live situation = Situation(store.book, piece)
-  live free = store.suggestions(piece)
-  live others = store.magazines.filter(it => not @free.has(it))
-
-  <div class="columns">
-    <section class="wide" id="free">
-      <h2>
-        "Where it may go today" if @situation.is_reprint() { ", as a reprint" }
-      </h2>
-      if @free.is_empty() {
-        <p class="muted">"None of the group’s magazines can take it today."</p>
-      }
-      <ul class="rows" tabindex="-1">
-        for magazine in @free { <Destination piece={piece} magazine={magazine}/> }
-      </ul>
-    </section>
-    if not @others.is_empty() {
-      <section id="not-today">
-        <h2>"Where it can’t"</h2>
-        <ul class="rows tight">
-          for magazine in @others {
-            obstacle = @situation.obstacles(magazine, store.today).first() else continue
-            <li>
-              <div class="what">
-                <MagazineLink magazine={magazine}/>
-                <small>{reasons.obstacle(obstacle, piece, magazine, store.today)}</small>
-              </div>
-            </li>
-          }
-        </ul>
-      </section>
+view Destinations(piece: Piece, free: [Magazine]) {
+  <section id="free">
+    <h2>
+      "Where it may go today" if Situation(store.book, piece).is_reprint() { ", as a reprint" }
+    </h2>
+    if free.is_empty() {
+      <p class="muted">"None of the group’s magazines can take it today."</p>
     }
-  </div>
+    <ul class="destinations" tabindex="-1">
+      for magazine in free {
+        <li class="card">
+          <div class="what">
+            <MagazineLink magazine={magazine}/>
+            <small>
+              {words.outlook(magazine, store.times_of(magazine).typical(), store.today)}
+            </small>
+          </div>
+          <div class="row">
+            <SendButton piece={piece} magazine={magazine}/>
+            if magazine.is_exclusive { <span class="badge warning">"Exclusive"</span> }
+          </div>
+        </li>
+      }
+    </ul>
+  </section>
 }
 
-view Destination(piece: Piece, magazine: Magazine) {
-  <li>
-    <div class="what">
-      <span>
-        <MagazineLink magazine={magazine}/>
-        if magazine.is_exclusive { " " <span class="badge warning">"Exclusive"</span> }
-      </span>
-      <small>{words.outlook(magazine, store.times_of(magazine).typical(), store.today)}</small>
-    </div>
-    <SendButton piece={piece} magazine={magazine}/>
-  </li>
+view ClosedDoors(piece: Piece, others: [Magazine]) {
+  live situation = Situation(store.book, piece)
+
+  if others.is_empty() { return }
+  <section id="not-today">
+    <h2>"Where it can’t go, and why"</h2>
+    <ul class="doors">
+      for magazine in others {
+        obstacle = @situation.obstacles(magazine, store.today).first() else continue
+        <li>
+          <MagazineLink magazine={magazine}/>
+          " {reasons.obstacle(obstacle, piece, magazine, store.today)}."
+        </li>
+      }
+    </ul>
+  </section>
 }

@@ -25,7 +25,7 @@ test "the quickest magazine comes first, and the others say why not" {
     "Says it replies within 45 days",
     "Reply time not known yet · open through Mar 20",
   ]
-  expect tab.texts(css("#not-today small")) == ["Closed until Sep 1"]
+  expect tab.texts(css("#not-today li")) == ["Magazine 4 is closed until Sep 1."]
 }
 
 test "sending a piece out takes the exclusive magazine off its list" {
@@ -33,8 +33,11 @@ test "sending a piece out takes the exclusive magazine off its list" {
   tab.click("Log Story 1 as sent to Magazine 2")
   tab.click("Save")
   expect tab.texts(css("#free .masthead")) == ["Magazine 3"]
-  expect tab.texts(css("#not-today small"))
-    == ["Demands exclusivity, and this is out elsewhere", "Is reading it now", "Closed until Sep 1"]
+  expect tab.texts(css("#not-today li")) == [
+    "Magazine 1 demands exclusivity, and this is out elsewhere.",
+    "Magazine 2 is reading it now.",
+    "Magazine 4 is closed until Sep 1.",
+  ]
 }
 
 test "an exclusive magazine empties the list until it answers" {
@@ -54,7 +57,7 @@ test "a publication date sets when the rights return, and then it goes out as a 
   send(edit book, 1, 1, 500, outcome: sold(400))
   tab = open_with(book, address: "/pieces/1")
   expect tab.texts(css(".terms")) == ["No publication date yet"]
-  update(tab, "Story 1 at Magazine 1", "Edit…")
+  tab.click("Enter the publication date")
   tab.type("Publication date", "2026-03-02")
   tab.click("Save")
   expect tab.texts(css(".hold")) == ["Magazine 1 has the rights until Mar 2."]
@@ -92,4 +95,14 @@ test "a deleted submission frees its magazine, and a piece that isn't there says
   expect tab.count(css("#free li")) == 3
   tab.visit("/pieces/99")
   expect tab.is_visible("There’s no such piece")
+}
+
+test "its bars have room to be seen" {
+  var book = varied()
+  send(edit book, 1, 3, 50)
+  tab = open_with(book, address: "/pieces/1")
+  for width in [1280, 390] {
+    tab.resize(width, 800)
+    expect tab.bounding_box(css(".bar")).width > 250.0
+  }
 }

@@ -24,11 +24,11 @@ test "each piece shows how it stands, and how many magazines it may go to" {
   send(edit book, 5, 2, 500, outcome: sold(450, published: days_ago(400)))
   tab = open_with(book, address: "/pieces")
   expect [1, 2, 3, 4, 5, 6].map(row => cells(tab, row).join(" | ")) == [
-    "Story 1 | Member 1 | Story | 3,000 words | Ready to send | 0 | 4 magazines",
+    "Story 1 | Member 1 | Story | 3,000 words | At home | 0 | 4 magazines",
     "Story 2 | Member 1 | Story | 3,000 words | Out | 2 | 1 magazine",
     "Story 3 | Member 2 | Story | 3,000 words | Held exclusively | 1 | nowhere",
     "Story 4 | Member 1 | Story | 3,000 words | Accepted | 1 | nowhere",
-    "Story 5 | Member 1 | Story | 3,000 words | Ready to reprint | 1 | 1 magazine",
+    "Story 5 | Member 1 | Story | 3,000 words | Rights returned | 1 | 1 magazine",
     "Story 6 | Member 1 | Poem | 1 line | In the drawer | 0 | nowhere",
   ]
 }

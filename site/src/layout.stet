@@ -19,6 +19,9 @@ pub view Layout(children: view()) {
         <a href="/magazines" aria-current={current("magazines")}>
           <Icon name={icons.newspaper}/>"Magazines"
         </a>
+        <a href="/history" aria-current={current("history")}>
+          <Icon name={icons.notebook_text}/>"History"
+        </a>
       </nav>
       <small class="muted wide-only">"Saved on this computer only"</small>
     </header>

@@ -58,6 +58,8 @@ fn likely_days(magazine: Magazine) -> Int? {
 var chosen: MemberId? = none
 pub live writer = if @chosen is some(id) { @book.members.get(id) } else { none }
 
+pub live submissions_shown = @book.submissions.values().filter(it => is_shown(@book.piece_of(it)))
+
 pub fn choose_writer(id: MemberId?) { @chosen = id }
 
 pub fn is_shown(piece: Piece) -> Bool { (@writer?.id else piece.author) == piece.author }

@@ -40,8 +40,7 @@ view Desk() at "/" in Layout {
 }
 
 view Totals() {
-  live totals =
-    tally.of(store.book.submissions.values().filter(it => store.is_shown(store.book.piece_of(it))))
+  live totals = tally.of(store.submissions_shown)
 
   <dl class="stats">
     <div><dt>"Out now"</dt><dd>{@totals.waiting}</dd></div>

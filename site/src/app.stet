@@ -2,6 +2,7 @@
 import calls { CallError }
 import ./layout { Layout, Missing }
 import ./screens/desk
+import ./screens/group
 import ./screens/history
 import ./screens/magazine
 import ./screens/magazines

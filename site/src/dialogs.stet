@@ -1,18 +1,23 @@
 // The one dialog that's open, which any screen can ask for.
 import ./forms/letter_form { LetterForm }
 import ./forms/magazine_form { MagazineForm }
+import ./forms/member_form { MemberForm }
 import ./forms/piece_form { PieceForm }
+import ./forms/restore_form { RestoreForm }
 import ./forms/submission_form { SubmissionForm }
 import ./letters { Purpose }
 import ./rules/magazines { Magazine, MagazineId }
-import ./rules/pieces { Piece, PieceId }
+import ./rules/pieces { Member, Piece, PieceId }
 import ./rules/submissions { Stage, Submission }
+import ./store { Saved }
 
 pub type Dialog =
   | send(PieceId?, MagazineId?)
   // The form starts with this stage chosen.
   | update(Submission, Stage)
   | letter(Purpose, Submission)
+  | restore(Saved)
+  | member(Member?)
   | piece(Piece?)
   | magazine(Magazine?)
 
@@ -26,6 +31,8 @@ pub view OpenDialog() {
   dialog = @current else return
 
   match dialog {
+    :restore(backup) => <RestoreForm backup={backup}/>
+    :member(was) => <MemberForm key={was?.id} was={was}/>
     :magazine(was) => <MagazineForm key={was?.id} was={was}/>
     :piece(was) => <PieceForm key={was?.id} was={was}/>
     :letter(purpose, about) => <LetterForm key={about.id} purpose={purpose} submission={about}/>

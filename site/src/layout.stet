@@ -4,6 +4,7 @@ import router
 import widgets/dialog
 import widgets/toasts
 import ./dialogs { OpenDialog }
+import ./parts/banner { Banner }
 
 pub view Layout(children: view()) {
   <div class="shell side">
@@ -22,10 +23,14 @@ pub view Layout(children: view()) {
         <a href="/history" aria-current={current("history")}>
           <Icon name={icons.notebook_text}/>"History"
         </a>
+        <a href="/group" aria-current={current("group")}><Icon name={icons.users}/>"Group"</a>
       </nav>
       <small class="muted wide-only">"Saved on this computer only"</small>
     </header>
-    <main class="flow">children()</main>
+    <main class="flow">
+      <Banner/>
+      children()
+    </main>
     <OpenDialog/>
     <dialog.ConfirmDialog/>
     <toasts.ToastList/>

@@ -17,16 +17,26 @@ import ./sample
 
 pub data Saved is Json { book: Logbook, is_sample: Bool = false }
 
+const storage_key = "logbook"
+
 pub var today = local_today()
 var first_visit = Saved { book: sample.logbook(@today), is_sample: true }
 
 // The area `:unsent` is the one that outlasts a crash, or a computer that's switched off at the
 // wall.
-live slot =
-  storage.slot("logbook", @first_visit, area: :unsent, on.outside_change: offer_undo.stop())
+live slot = storage.slot(
+  storage_key,
+  @first_visit,
+  area: :unsent,
+  shows_notice: false,
+  on.outside_change: offer_undo.stop(),
+)
 
 pub live book = @slot.value.book
 pub live is_sample = @slot.value.is_sample
+pub live is_unreadable = @slot.is_unreadable
+pub live has_save_failed = @slot.has_failed
+
 live learned = pending.learn_all(@book, @today)
 pub live out_now = pending.all(@book, @learned, @today)
 
@@ -75,7 +85,7 @@ pub fn change(notice: Str, make_change: pure fn(edit Logbook) fails Refusal) {
     was
   })
 
-  if not @slot.has_failed { offer_undo(notice, before) }
+  offer_undo(notice, before)
 }
 
 // The same, for a button that has no form in which to show a refusal.
@@ -91,6 +101,14 @@ pub fn save_submission(submission: Submission, was: Submission?, notice: Str) {
     book.put_submission(submission, today_now)
   })
 }
+
+pub fn replace_all(notice: Str, saved: Saved) {
+  before = copy @slot.value
+  @slot.set(saved)
+  offer_undo(notice, before)
+}
+
+pub fn saved_text() -> Text? { Storage.get(:unsent, storage_key) }
 
 // Only the latest change can be undone, and not once another tab has saved, since putting back the
 // log as it was would erase the later work.

@@ -52,3 +52,7 @@ pub fn last_open_day(magazine: Magazine, today: Date) -> Text? {
   closed_from = try seasons.next_change(magazine.periods, today)
   date(try closed_from.plus_days(-1), today)
 }
+
+pub fn contents(book: Logbook) -> Text {
+  "{book.pieces.size.with_noun("piece", "pieces")} and {book.submissions.size.with_noun("submission", "submissions")}"
+}

@@ -150,3 +150,7 @@ pub fn Logbook.history(self, piece: PieceId) -> List<Submission> {
 pub fn Logbook.sent_to(self, magazine: MagazineId) -> List<Submission> {
   @submissions.filter((_, submission) => submission.magazine == magazine).values()
 }
+
+pub fn Logbook.sent_by(self, writer: MemberId) -> List<Submission> {
+  @submissions.filter((_, submission) => @piece_of(submission).author == writer).values()
+}

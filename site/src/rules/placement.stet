@@ -37,12 +37,7 @@ pub type Situation {
 }
 
 pub fn Situation.new(book: Logbook, piece: Piece) -> Situation {
-  Situation {
-    piece,
-    history: book.history(piece.id),
-    authors_history: book.submissions.values()
-      .filter(it => book.piece_of(it).author == piece.author),
-  }
+  Situation { piece, history: book.history(piece.id), authors_history: book.sent_by(piece.author) }
 }
 
 pub fn hold_on(book: Logbook, piece: Piece, today: Date) -> Hold? {

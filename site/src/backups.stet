@@ -1,0 +1,62 @@
+// A library's computer may be wiped at any time, so the log can be kept in a file too.
+import browser
+import json
+import router
+import storage
+import time { Date }
+import widgets/dialog
+import widgets/toasts
+import ./dialogs
+import ./rules/logbook { Logbook }
+import ./store { Saved }
+import ./words
+
+live last = storage.slot<Date?>("last_backup", none)
+
+pub live last_made = @last.value
+
+pub fn download() {
+  text = json.encode(Saved { book: store.book, is_sample: store.is_sample })
+  Files.download(File([text], "submission-log-{store.today}.json"))
+  if not store.is_sample { @last.set(store.today) }
+}
+
+pub action restore(file: File) {
+  skip if running
+
+  text = await Files.read_text(file) else ""
+  backup = json.try_decode<Saved>(text) else {
+    toasts.show(
+      "That file isn’t a backup of a submission log, or it has been damaged.",
+      kind: :error,
+    )
+    return
+  }
+
+  dialogs.open(:restore(backup))
+}
+
+pub action start_afresh() {
+  skip if running
+
+  detail = if store.is_sample {
+    "The sample group will go, along with anything that you’ve added to it."
+  } else {
+    "This erases {words.contents(store.book)} for the whole group, with every member and magazine. Download a backup first if you may want them."
+  }
+
+  if await dialog.confirm(
+    "Start an empty log?",
+    detail: detail,
+    accept: "Start afresh",
+    is_destructive: true,
+  ) {
+    store.replace_all("The log is empty, and yours.", Saved { book: Logbook() })
+    router.push("/")
+  }
+}
+
+// Hands over what was saved but can't be read, which someone may be able to mend.
+pub fn download_unreadable() {
+  Files.download(File([store.saved_text() else ""], "unreadable-log.json"))
+}

@@ -1,0 +1,98 @@
+import test_tabs { BrowserTab, css, open_tab }
+import ../browsing { open_with, problem, saved }
+import ../rules/examples { days_ago, send, small_book, sold }
+import ../rules/logbook { Logbook }
+
+with test_tabs
+
+fn some_history() -> Logbook {
+  var book = small_book()
+  send(edit book, 1, 1, 10)
+  send(edit book, 2, 1, 10, outcome: sold(2))
+  for to in 2..=3 { send(edit book, 2, to, 10, outcome: :rejected(days_ago(3))) }
+  send(edit book, 3, 1, 10)
+  book
+}
+
+fn restore(tab: BrowserTab, contents: [u8]) {
+  tab.add_file("backup.json", "application/json", contents)
+  tab.type(css("input[type=file]"), "backup.json")
+}
+
+fn add_member(tab: BrowserTab, name: Str) {
+  tab.click("Add a member")
+  tab.type("Name", name)
+  tab.click("Save")
+}
+
+test "each member's record is their own" {
+  tab = open_with(some_history(), address: "/group")
+  expect tab.texts(css(".member small"))
+    == ["2 pieces · 1 out · 1 accepted · 2 rejected", "1 piece · 1 out · 0 accepted · 0 rejected"]
+}
+
+test "a member can be added, renamed, and removed while they have no pieces" {
+  tab = open_with(some_history(), address: "/group")
+  add_member(tab, "Noor")
+  tab.click("Rename Noor")
+  tab.type("Name", "member 1")
+  tab.click("Save")
+  expect problem(tab) == ["That name is already in the log."]
+  tab.type("Name", "Asha")
+  tab.click("Save")
+  expect tab.texts(css(".member .title")) == ["Asha", "Member 1", "Member 2"]
+  expect not tab.is_visible("Remove Member 1")
+  tab.click("Remove Asha")
+  expect saved(tab) == some_history()
+}
+
+test "a backup carries the whole log to another computer" {
+  tab = open_with(some_history(), address: "/group")
+  tab.click("Download a backup")
+  expect tab.texts(css("#last-backup")) == ["The last backup was made on Mar 1, 2027."]
+  other = open_tab("/group", browser: "another computer")
+  restore(other, tab.downloads()[0].body)
+  expect other.has_text(css("dialog"), "The backup has 3 pieces and 5 submissions.")
+  other.click("Restore it")
+  expect saved(other) == some_history() and other.count(css(".banner")) == 0
+}
+
+test "a file that isn't a backup changes nothing" {
+  tab = open_with(some_history(), address: "/group")
+  restore(tab, "\{}")
+  expect tab.is_visible("That file isn’t a backup of a submission log, or it has been damaged.")
+  expect saved(tab) == some_history()
+}
+
+test "the sample makes way for an empty log, and doesn't come back" {
+  tab = open_tab("/pieces")
+  tab.click("Start your own log")
+  tab.click("Start afresh")
+  tab.reload()
+  expect tab.count(css(".banner")) == 0 and tab.count(css(".steps li")) == 3
+}
+
+test "erasing the log can be undone" {
+  tab = open_with(some_history(), address: "/group")
+  tab.click("Start an empty log")
+  tab.click("Start afresh")
+  expect saved(tab) == Logbook()
+  tab.click("Undo")
+  expect saved(tab) == some_history()
+}
+
+test "a damaged log is announced, and can be downloaded" {
+  tab = open_tab("/")
+  tab.store(:unsent, "logbook", "damaged")
+  tab.reload()
+  tab.click("Download what was saved")
+  expect tab.downloads()[0].text() == "damaged"
+}
+
+test "when the browser can't save, the page says so, and a backup has the unsaved work" {
+  tab = open_with(some_history(), address: "/group")
+  tab.set_storage_full(true)
+  add_member(tab, "Noor")
+  tab.click(css(".banner button"))
+  expect tab.downloads()[0].text().contains("Noor")
+}

@@ -9,4 +9,4 @@ import ./screens/magazines
 import ./screens/piece
 import ./screens/pieces
 
-view NotFound(error: CallError) at else in Layout { <Missing what="page"/> }
+view NotFound(_error: CallError) at else in Layout { <Missing what="page"/> }

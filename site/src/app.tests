@@ -9,3 +9,22 @@ test "an address that doesn't exist leads back to the desk" {
   tab.click("Back to the desk")
   expect tab.texts(css("h1")) == ["The group’s desk"]
 }
+
+const addresses: List<Text> = [
+  "/", "/pieces", "/pieces/0", "/pieces/5", "/magazines", "/magazines/1", "/history", "/group",
+]
+
+test "every screen fits a phone" {
+  set_time_limit(120s)
+  tab = open_tab("/")
+  tab.resize(360, 740)
+  for address in addresses {
+    tab.visit(address)
+    expect not tab.overflows_horizontally(css("html"))
+  }
+}
+
+test "no screen breaks under random use" {
+  set_time_limit(120s)
+  for address in addresses { open_tab(address, browser: address).run_random_steps(30) }
+}

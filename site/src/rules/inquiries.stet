@@ -84,6 +84,15 @@ pub fn due_after(submission: Submission, wait: Patience) -> Int {
 pub type Advice = wait(days_left: Int) | inquire | give_up
 
 pub fn advice(submission: Submission, wait: Patience, today: Date) -> Advice {
+  // Nobody is told to write, or to give up, before the wait and a week's grace have passed, or
+  // within a month of an inquiry.
+  claim if result is not :wait(_) and submission.outcome is :waiting {
+    waited = max(0, time.days_between(submission.sent, today))
+    waited >= wait.days + 7 and every asked in submission.inquiries {
+      waited >= time.days_between(submission.sent, asked) + 30
+    }
+  }
+
   days_left = due_after(submission, wait) - submission.days_out(today)
   if days_left > 0 { return :wait(days_left) }
   if submission.inquiries.size >= most_inquiries { :give_up } else { :inquire }

@@ -144,6 +144,8 @@ pub fn Logbook.author_of(self, piece: Piece) -> read Member {
 
 // Every submission of a piece, in the order that they were logged.
 pub fn Logbook.history(self, piece: PieceId) -> List<Submission> {
+  claim result == @submissions.values().filter(it => it.piece == piece)
+
   @submissions.filter((_, submission) => submission.piece == piece).values()
 }
 
@@ -152,5 +154,7 @@ pub fn Logbook.sent_to(self, magazine: MagazineId) -> List<Submission> {
 }
 
 pub fn Logbook.sent_by(self, writer: MemberId) -> List<Submission> {
+  claim result == @submissions.values().filter(it => @pieces.get(it.piece)?.author == writer)
+
   @submissions.filter((_, submission) => @piece_of(submission).author == writer).values()
 }

@@ -14,6 +14,8 @@ pub const whole = 1_000_000_000
 
 pub type Share = Int where 0 <= it <= whole
 
+pub type Percent = Int where 0 <= it <= 100
+
 pub data Wait { days: Int, was_answered: Bool }
 
 // By this many days, this share of submissions has been answered.
@@ -49,7 +51,7 @@ fn from_waits(take waits: List<Wait>) -> ReplyTimes {
 pub fn ReplyTimes.has_enough(self) -> Bool { @curve.size >= enough_replies }
 
 // The wait by which this percentage has been answered, if there are enough replies to say.
-pub fn ReplyTimes.days_for(self, percent: Int) -> Int? {
+pub fn ReplyTimes.days_for(self, percent: Percent) -> Int? {
   if not @has_enough() { return none }
   @curve.first_where(step => step.answered >= whole / 100 * percent)?.days
 }

@@ -40,6 +40,11 @@ pub data Submission {
 pub fn Sale.rights_return(self) -> Date? { (try @published).plus_months(@rights_months) }
 
 pub fn Sale.has_rights_back(self, date: Date) -> Bool {
+  claim result
+    == (@published is some(published)
+      and published.plus_months(@rights_months) is some(back)
+      and back <= date)
+
   // The rights never come back before the piece has appeared.
   claim if result { @published is some(published) and published <= date }
 

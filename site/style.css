@@ -8,6 +8,7 @@
   --radius: 0.5rem;
   --background: light-dark(#fdfbf6, #191614);
   --sidebar: light-dark(#f7f2e8, #13110f);
+  --rule: light-dark(var(--foreground), var(--muted-foreground));
   /* The color of a wait that needs nothing done. */
   --calm: light-dark(#33677a, #79b1c2);
 }

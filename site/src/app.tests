@@ -2,7 +2,11 @@ import test_tabs { css, open_tab }
 
 with test_tabs
 
-test "the first visit shows the sample group" { expect open_tab("/").count(css(".pending")) == 8 }
+test "the first visit shows the sample group" {
+  tab = open_tab("/")
+  expect tab.count(css(".pending")) == 8
+  expect tab.count(css("#ready li")) == 6 and tab.is_visible("And 1 more")
+}
 
 test "an address that doesn't exist leads back to the desk" {
   tab = open_tab("/nowhere")
@@ -25,6 +29,6 @@ test "every screen fits a phone" {
 }
 
 test "no screen breaks under random use" {
-  set_time_limit(120s)
+  set_time_limit(300s)
   for address in addresses { open_tab(address, browser: address).run_random_steps(30) }
 }

@@ -1,2 +1,13 @@
-.period { display: flex; align-items: center; gap: 0.375rem }
-select { flex: 1; width: auto; min-width: 0 }
+.period {
+  display: grid;
+  grid-template-columns: auto 1fr 1fr auto 1fr 1fr auto;
+  align-items: center;
+  gap: 0.375rem;
+}
+
+select { width: 100%; min-width: 0 }
+
+@media (width < 40rem) {
+  .period { grid-template-columns: auto 1fr 1fr auto }
+  .period button { grid-area: 1 / 4 / 3 }
+}

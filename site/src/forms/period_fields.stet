@@ -42,8 +42,9 @@ pub view PeriodFields(edit entries: List<PeriodEntry>) {
 
   for i, entry in @entries {
     <div class="period">
+      <span>"From"</span>
       <DayField label="Period {i + 1} opens" entry={edit @entries[i].from}/>
-      "to"
+      <span>"to"</span>
       <DayField label="Period {i + 1} closes" entry={edit @entries[i].to}/>
       <button
         type="button"

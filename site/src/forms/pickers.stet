@@ -2,16 +2,14 @@ import ../rules/magazines { Magazine, MagazineId }
 import ../rules/pieces { PieceId }
 import ../store
 
-// The pieces are grouped by their writers.
+// The pieces are grouped by their writers, beginning with the one whose work is being shown.
 pub view PiecePicker(edit chosen: PieceId?) {
   <label>
     "Piece"
     <select required value={edit @chosen}>
       <option value="">"Choose…"</option>
-      for member in store.members {
-        written = store.pieces.filter(
-          it => it.author == member.id and (store.is_shown(it) or it.id == @chosen)
-        )
+      for member in store.members.sorted_by(it => it.id != store.writer?.id) {
+        written = store.pieces.filter(it => it.author == member.id)
         if written.is_empty() { continue }
         <optgroup label={member.name}>
           for piece in written { <option value={Int(piece.id)}>{piece.title}</option> }

@@ -83,6 +83,8 @@ pub view SubmissionForm(
     }
   }
 
+  is_news = was is some(earlier) and earlier.stage() != first_stage
+
   <FormDialog
     title={if was is none { "Log a submission" } else { "Update a submission" }}
     save={if @warnings.is_empty() { "Save" } else { "Log it anyway" }}
@@ -117,12 +119,7 @@ pub view SubmissionForm(
       </label>
       if @stage != :waiting {
         <label>
-          {date_label(@stage)} <input
-            type="date"
-            required
-            autofocus={was is not none}
-            value={edit @ended}
-          />
+          {date_label(@stage)} <input type="date" required autofocus={is_news} value={edit @ended}/>
         </label>
       }
     </div>
@@ -130,7 +127,7 @@ pub view SubmissionForm(
       <div class="fields">
         <label>
           "Publication date"
-          <input type="date" value={edit @published}/>
+          <input type="date" autofocus={was?.sale() is not none} value={edit @published}/>
         </label>
         <label>
           "Months of rights"

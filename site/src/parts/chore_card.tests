@@ -22,6 +22,7 @@ test "an acceptance lists each other open submission once, until it's withdrawn"
   update(tab, "Story 1 at Magazine 2", "Accepted…")
   tab.click("Save")
   expect tab.texts(css(".recalls .masthead")) == ["Magazine 1", "Magazine 3"]
+  expect not tab.screen().contains("nobody to tell")
 
   // The inquiry that was due at magazine 1 is no longer asked for.
   expect tab.texts(css(".chore p"))

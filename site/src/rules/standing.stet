@@ -6,7 +6,7 @@ import ./placement { Situation }
 
 pub table Standing | label: Str {
   ready            | "At home"
-  reprintable      | "Rights returned"
+  reprintable      | "Free to reprint"
   out              | "Out"
   held             | "Held exclusively"
   sold             | "Accepted"

@@ -2,10 +2,10 @@
 .desk > div { display: grid; gap: 2rem }
 .desk :global(section) { display: grid; gap: 0.75rem; margin: 0 }
 .desk :global(section > *) { margin: 0 }
-.desk :global(h2) { padding-top: 0.75rem; border-top: 2px solid var(--foreground) }
+.desk :global(h2) { padding-top: 0.75rem; border-top: 2px solid var(--rule) }
 
 .stats { grid-template-columns: repeat(3, 1fr); gap: 0; margin: 0 }
-.stats > div { padding-top: 0.875rem; border-top: 2px solid var(--foreground) }
+.stats > div { padding-top: 0.875rem; border-top: 2px solid var(--rule) }
 
 .pending > :global(.meter) { flex: 1 }
 

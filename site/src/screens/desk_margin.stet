@@ -6,6 +6,8 @@ import ../rules/standing
 import ../store
 import ../words
 
+const most_listed = 6
+
 pub view ReadyToGo() {
   live idle = store.pieces.filter(piece => {
     store.is_shown(piece) and standing.of(store.book, piece, store.today) is :ready | :reprintable
@@ -15,7 +17,7 @@ pub view ReadyToGo() {
     <h2>"Ready to go out"</h2>
     if @idle.is_empty() { <p class="muted">"Nothing is lying idle."</p> }
     <ul class="rows">
-      for piece in @idle {
+      for piece in @idle[..min(@idle.size, most_listed)] {
         <li>
           <div class="what">
             <PieceLink piece={piece}/>
@@ -24,6 +26,7 @@ pub view ReadyToGo() {
         </li>
       }
     </ul>
+    if @idle.size > most_listed { <a href="/pieces">"And {@idle.size - most_listed} more"</a> }
   </section>
 }
 

@@ -6,7 +6,8 @@
   list-style: none;
 }
 
-li { display: flex; flex-direction: column; margin: 0 }
+li { display: flex; flex-direction: column; gap: 0.75rem; margin: 0 }
+h2, p { margin: 0 }
 p { flex: 1; font-size: 1rem }
 
 .mark {

@@ -8,14 +8,21 @@ pub view FirstSteps() {
   has_piece = not store.pieces.is_empty()
 
   <ol class="steps">
-    <Step number={1} button="Add a magazine" dialog={:magazine(none)} is_done={has_magazine}>
+    <Step
+      number={1}
+      title="A magazine"
+      button="Add a magazine"
+      dialog={:magazine(none)}
+      is_done={has_magazine}
+    >
       "Copy its conditions from its guidelines: what it takes, when it reads, and whether it demands exclusivity."
     </Step>
-    <Step number={2} button="Add a piece" dialog={:piece(none)} is_done={has_piece}>
+    <Step number={2} title="A piece" button="Add a piece" dialog={:piece(none)} is_done={has_piece}>
       "Name a story or a poem, and its writer. Its page will say where it may go today."
     </Step>
     <Step
       number={3}
+      title="A submission"
       button="Log a submission"
       dialog={:send(none, none)}
       is_ready={has_magazine and has_piece}
@@ -27,6 +34,7 @@ pub view FirstSteps() {
 
 view Step(
   number: Int,
+  title: Str,
   button: Str,
   dialog: Dialog,
   is_done: Bool = false,
@@ -41,6 +49,7 @@ view Step(
         "{number}"
       }
     </span>
+    <h2>{title}</h2>
     <p>children()</p>
     <button
       class.primary={is_ready and not is_done}

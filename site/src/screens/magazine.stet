@@ -70,7 +70,7 @@ view Figures(magazine: Magazine) {
 
   <dl class="stats">
     <div>
-      <dt>"Half hear within"</dt>
+      <dt>"Usual reply (median)"</dt>
       <dd>{words.typical_wait(store.times_of(magazine).typical()) else "–"}</dd>
     </div>
     <div>

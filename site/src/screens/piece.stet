@@ -89,6 +89,10 @@ view Held(hold: Hold) {
   <section>
     <h2>"It can’t go anywhere today"</h2>
     <p class="hold"><Icon name={icons.lock}/>{reasons.hold(hold, store.book, store.today)}</p>
+    if hold is :sold(submission)
+        and store.book.history(submission.piece).all(it => not it.is_open()) {
+      <p class="muted">"No other magazine is reading it, so there’s nobody to tell."</p>
+    }
     if hold is :sold(submission) and submission.sale()?.published is none {
       <div class="row">
         <button on.click={dialogs.open(:update(submission, :accepted))}>
@@ -104,7 +108,11 @@ view Destinations(piece: Piece, free: [Magazine]) {
     <h2>
       "Where it may go today" if Situation(store.book, piece).is_reprint() { ", as a reprint" }
     </h2>
-    if free.is_empty() {
+    if store.magazines.is_empty() {
+      <div class="row">
+        <button on.click={dialogs.open(:magazine(none))}>"Add the group’s first magazine"</button>
+      </div>
+    } else if free.is_empty() {
       <p class="muted">"None of the group’s magazines can take it today."</p>
     }
     <ul class="destinations" tabindex="-1">

@@ -57,7 +57,9 @@ test "a publication date sets when the rights return, and then it goes out as a 
   send(edit book, 1, 1, 500, outcome: sold(400))
   tab = open_with(book, address: "/pieces/1")
   expect tab.texts(css(".terms")) == ["No publication date yet"]
+  expect tab.is_visible("No other magazine is reading it, so there’s nobody to tell.")
   tab.click("Enter the publication date")
+  expect tab.is_focused("Publication date")
   tab.type("Publication date", "2026-03-02")
   tab.click("Save")
   expect tab.texts(css(".hold")) == ["Magazine 1 has the rights until Mar 2."]

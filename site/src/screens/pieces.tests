@@ -28,7 +28,7 @@ test "each piece shows how it stands, and how many magazines it may go to" {
     "Story 2 | Member 1 | Story | 3,000 words | Out | 2 | 1 magazine",
     "Story 3 | Member 2 | Story | 3,000 words | Held exclusively | 1 | nowhere",
     "Story 4 | Member 1 | Story | 3,000 words | Accepted | 1 | nowhere",
-    "Story 5 | Member 1 | Story | 3,000 words | Rights returned | 1 | 1 magazine",
+    "Story 5 | Member 1 | Story | 3,000 words | Free to reprint | 1 | 1 magazine",
     "Story 6 | Member 1 | Poem | 1 line | In the drawer | 0 | nowhere",
   ]
 }
@@ -36,7 +36,7 @@ test "each piece shows how it stands, and how many magazines it may go to" {
 test "a new piece opens on its page, and only a new name joins the group" {
   tab = open_with(small_book(), address: "/pieces")
   tab.click("Add a piece")
-  fill_in(tab, " Frost ", "member 2", "1200")
+  fill_in(tab, " Frost ", "member 2", "1,200")
   expect tab.texts(css("hgroup > *")) == ["Frost", "Member 2 · Story, 1,200 words"]
   tab.visit("/pieces")
   tab.click("Add a piece")

@@ -113,3 +113,22 @@ test "two tabs both keep what they log, and Undo goes once it could erase the ot
   second.click("Save")
   expect not first.is_visible("Undo") and first.count(css(".pending")) == 3
 }
+
+test "an acceptance starts with its magazine's usual months of rights" {
+  var book = one_out()
+  send(edit book, 2, 1, 20)
+  tab = open_with(book)
+  update(tab, "Story 2 at Magazine 1", "Accepted…")
+  expect tab.value("Months of rights") == "6"
+}
+
+test "Undo takes back only the latest change" {
+  tab = open_with(one_out())
+  for piece in ["Story 2", "Story 3"] {
+    begin(tab, piece, "Magazine 3")
+    tab.click("Save")
+  }
+
+  tab.click("Undo")
+  expect tab.texts(css(".pending .title")) == ["Story 1", "Story 2"] and not tab.is_visible("Undo")
+}

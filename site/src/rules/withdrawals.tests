@@ -50,3 +50,11 @@ test "a piece clashes while it's at an exclusive magazine and at another" {
   book.put_submission(submission(1, 1, 1, 30, outcome: :withdrawn(today)), today)
   expect clashing(book, PieceId(1)).is_empty()
 }
+
+test "when a reprint is accepted, the first sale isn't named as a cause" {
+  var book = small_book()
+  send(edit book, 1, 1, 600, outcome: sold(500, published: days_ago(400)))
+  send(edit book, 1, 2, 20, outcome: sold(1))
+  send(edit book, 1, 3, 20)
+  expect to_tell(book) == [3] and causes(book, PieceId(1)).map(it => Int(it.magazine)) == [2]
+}

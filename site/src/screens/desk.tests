@@ -1,4 +1,4 @@
-import test_tabs { css, wait }
+import test_tabs { css, open_blank_tab, wait }
 import ../browsing { open_with }
 import ../rules/examples { date, days_ago, magazine, send, small_book, sold }
 import ../rules/logbook { Logbook }
@@ -85,4 +85,25 @@ test "an empty log leads through its first magazine, piece and submission" {
   tab.click("Save")
   tab.click("Desk")
   expect tab.texts(css(".pending .what a")) == ["Frost", "Kestrel"]
+}
+
+test "a writer's desk and a piece's page have only their own chores and rights" {
+  tab = open_with(busy_book())
+  expect tab.texts(css(".chore h3")) == ["Ask after Story 3"]
+  expect tab.texts(css("#rights a")) == ["Story 2"]
+  tab.click("Member 2")
+  expect tab.count(css(".chore")) == 1 and tab.count(css("#rights a")) == 0
+  tab.click("Member 1")
+  expect tab.count(css(".chore")) == 0 and tab.count(css("#rights a")) == 1
+  tab.visit("/pieces/1")
+  expect tab.count(css(".chore")) == 0
+  tab.visit("/pieces/3")
+  expect tab.count(css(".chore")) == 1
+}
+
+test "today is the computer's own day, and not Greenwich's" {
+  tab = open_blank_tab()
+  tab.set_time_zone("Pacific/Honolulu")
+  tab.visit("/")
+  expect tab.is_visible("Sunday, February 28, 2027")
 }

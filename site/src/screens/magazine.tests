@@ -84,3 +84,12 @@ test "an exclusive magazine is offered only pieces that are out nowhere" {
   tab.visit("/magazines/4")
   expect tab.texts(css("#candidates .title")) == ["Story 1", "Story 3"]
 }
+
+test "a contact that's neither kind of address isn't made a link" {
+  for contact in ["Ask Sam", "sam", "javascript:alert(1)"] {
+    var book = small_book()
+    book.put_magazine(Magazine { ..magazine(1), contact })
+    tab = open_with(book, address: "/magazines/1")
+    expect tab.texts(css("hgroup p")) == ["Open · {contact}"] and tab.count(css("hgroup a")) == 0
+  }
+}

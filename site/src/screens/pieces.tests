@@ -76,3 +76,18 @@ test "deleting a piece that has been sent asks first, and can be undone" {
   tab.click("Undo")
   expect saved(tab) == book
 }
+
+test "a poem that has been on a blog is measured in lines, and offered only as a reprint" {
+  var book = small_book()
+  book.put_magazine(Magazine { ..magazine(3), takes_reprints: true })
+  tab = open_with(book, address: "/pieces")
+  tab.click("Add a piece")
+  tab.type("Title", "Frost")
+  tab.type("Writer", "Noor")
+  tab.type("Kind", "Poem")
+  tab.type("Length in lines", "14")
+  tab.click("It has already appeared elsewhere, such as on a blog")
+  tab.click("Save")
+  expect tab.texts(css("hgroup p")) == ["Noor · Poem, 14 lines"]
+  expect tab.texts(css("#free .masthead")) == ["Magazine 3"]
+}

@@ -47,6 +47,16 @@ pub fn Logbook.new() -> Logbook {
 
 // Each `put` adds a record, or replaces the one that has its id.
 pub fn Logbook.put_member(edit self, member: Member) {
+  claim fails
+    == any id, other in old @members { id != member.id and is_same_name(other.name, member.name) }
+  claim if fails {
+    identical(self, old self)
+  } else {
+    is_put(old @members, @members, member.id, member)
+  }
+
+  claim identical(self, Logbook { ..old self, members: @members })
+
   if @members.any((id, other) => id != member.id and is_same_name(other.name, member.name)) {
     fail Refusal.name_taken
   }
@@ -55,6 +65,27 @@ pub fn Logbook.put_member(edit self, member: Member) {
 }
 
 pub fn Logbook.put_magazine(edit self, magazine: Magazine) {
+  spec is_taken = any id, other in old @magazines {
+    id != magazine.id and is_same_name(other.name, magazine.name)
+  }
+
+  spec has_room_for_a_story =
+    (magazine.min_words else 1) <= (magazine.max_words else Int.max_value())
+  spec takes_something = if magazine.takes_stories {
+    has_room_for_a_story
+  } else {
+    magazine.takes_poems
+  }
+
+  claim succeeds == (takes_something and not is_taken)
+  claim if fails {
+    identical(self, old self)
+  } else {
+    is_put(old @magazines, @magazines, magazine.id, magazine)
+  }
+
+  claim identical(self, Logbook { ..old self, magazines: @magazines })
+
   if @magazines.any((id, other) => id != magazine.id and is_same_name(other.name, magazine.name)) {
     fail Refusal.name_taken
   }
@@ -73,6 +104,19 @@ pub fn Logbook.put_magazine(edit self, magazine: Magazine) {
 // A writer can't have two pieces with one title, since the log couldn't tell that they were the
 // same piece, and might send one out while the other was held.
 pub fn Logbook.put_piece(edit self, piece: Piece) {
+  spec is_taken = any id, other in old @pieces {
+    id != piece.id and other.author == piece.author and is_same_name(other.title, piece.title)
+  }
+
+  claim succeeds == (old @members.has(piece.author) and not is_taken)
+  claim if fails {
+    identical(self, old self)
+  } else {
+    is_put(old @pieces, @pieces, piece.id, piece)
+  }
+
+  claim identical(self, Logbook { ..old self, pieces: @pieces })
+
   if not @members.has(piece.author) { fail Refusal.gone }
   if @pieces.any((id, other) => {
     id != piece.id and other.author == piece.author and is_same_name(other.title, piece.title)
@@ -85,9 +129,33 @@ pub fn Logbook.put_piece(edit self, piece: Piece) {
 
 // This records what happened, even if that was against a magazine's conditions.
 pub fn Logbook.put_submission(edit self, submission: Submission, today: Date) {
+  spec is_known = old @pieces.has(submission.piece) and old @magazines.has(submission.magazine)
+  spec has_happened = submission.sent.year >= 1950
+    and submission.sent <= today
+    and match submission.outcome {
+      :waiting => true
+      :accepted(sale) => sale.accepted <= today
+      :rejected(date) | :withdrawn(date) | :unanswered(date) => date <= today
+    }
+
+  spec is_repeated = submission.outcome is :waiting and any id, other in old @submissions {
+    id != submission.id
+      and other.outcome is :waiting
+      and other.piece == submission.piece
+      and other.magazine == submission.magazine
+  }
+
+  // Only what can't be true is refused. No magazine's conditions come into it.
+  claim succeeds
+    == (is_known and has_happened and submission.has_dates_in_order() and not is_repeated)
   claim if fails { identical(self, old self) }
   claim if succeeds { @submissions.get(submission.id) == submission }
+  claim if succeeds {
+    is_put(old @submissions, @submissions, submission.id, submission)
+  }
+
   claim every id, other in old @submissions { id == submission.id or @submissions.get(id) == other }
+  claim identical(self, Logbook { ..old self, submissions: @submissions })
 
   if not @pieces.has(submission.piece) or not @magazines.has(submission.magazine) {
     fail Refusal.gone
@@ -111,23 +179,54 @@ fn is_open_twin(a: Submission, b: Submission) -> Bool {
 }
 
 pub fn Logbook.remove_member(edit self, id: MemberId) {
+  claim fails == any _, piece in old @pieces { piece.author == id }
+  claim if fails { identical(self, old self) } else { is_removed(old @members, @members, id) }
+  claim identical(self, Logbook { ..old self, members: @members })
+
   if @pieces.any((_, piece) => piece.author == id) { fail Refusal.still_used }
   @members.retain((other, _) => other != id)
 }
 
 pub fn Logbook.remove_magazine(edit self, id: MagazineId) {
+  claim fails == any _, submission in old @submissions { submission.magazine == id }
+  claim if fails { identical(self, old self) } else { is_removed(old @magazines, @magazines, id) }
+  claim identical(self, Logbook { ..old self, magazines: @magazines })
+
   if @submissions.any((_, submission) => submission.magazine == id) { fail Refusal.still_used }
   @magazines.retain((other, _) => other != id)
 }
 
 // The piece's submissions go with it.
 pub fn Logbook.remove_piece(edit self, id: PieceId) {
+  claim is_removed(old @pieces, @pieces, id)
+
+  // Those of every other piece stay as they were.
+  claim every other: SubmissionId {
+    was = (old @submissions).get(other)
+    @submissions.get(other) == if was?.piece == id { none } else { was }
+  }
+
+  claim identical(self, Logbook { ..old self, pieces: @pieces, submissions: @submissions })
+
   @submissions.retain((_, submission) => submission.piece != id)
   @pieces.retain((other, _) => other != id)
 }
 
 pub fn Logbook.remove_submission(edit self, id: SubmissionId) {
+  claim is_removed(old @submissions, @submissions, id)
+  claim identical(self, Logbook { ..old self, submissions: @submissions })
+
   @submissions.retain((other, _) => other != id)
+}
+
+// Whether `record` is now filed under `id`, and every other record is as it was.
+spec fn is_put<K: Key, V: Equal>(was: Map<K, V>, now: Map<K, V>, id: K, record: V) -> Bool {
+  now.get(id) == record and every other: K { other == id or now.get(other) == was.get(other) }
+}
+
+// Whether nothing is now filed under `id`, and every other record is as it was.
+spec fn is_removed<K: Key, V: Equal>(was: Map<K, V>, now: Map<K, V>, id: K) -> Bool {
+  not now.has(id) and every other: K { other == id or now.get(other) == was.get(other) }
 }
 
 pub fn Logbook.piece_of(self, submission: Submission) -> read Piece {
@@ -150,6 +249,8 @@ pub fn Logbook.history(self, piece: PieceId) -> List<Submission> {
 }
 
 pub fn Logbook.sent_to(self, magazine: MagazineId) -> List<Submission> {
+  claim result == @submissions.values().filter(it => it.magazine == magazine)
+
   @submissions.filter((_, submission) => submission.magazine == magazine).values()
 }
 

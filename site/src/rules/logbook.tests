@@ -67,3 +67,11 @@ test "a saved log reads back, unless it refers to something that isn't there" {
   expect json.try_decode<Logbook>(saved) == book
   expect json.try_decode<Logbook>(saved.replace(`"magazine":4`, `"magazine":9`)) is none
 }
+
+test "deleting a submission leaves those that share its day, its piece or its magazine" {
+  var book = small_book()
+  for (piece, to) in [(1, 1), (1, 2), (2, 1), (3, 3)] { send(edit book, piece, to, 10) }
+  kept = book.submissions.values().filter(it => it.id != SubmissionId(1))
+  book.remove_submission(SubmissionId(1))
+  expect book.submissions.values() == kept and kept.size == 3
+}

@@ -90,6 +90,12 @@ pub fn Submission.days_out(self, today: Date) -> Int {
 }
 
 pub fn Submission.has_dates_in_order(self) -> Bool {
+  claim result == match @outcome {
+    :waiting => true
+    :accepted(sale) => @sent <= sale.accepted <= (sale.published else sale.accepted)
+    :rejected(date) | :withdrawn(date) | :unanswered(date) => @sent <= date
+  }
+
   if @ended() is some(ended) and ended < @sent { return false }
   not (@sale() is some(sale) and sale.published is some(published) and published < sale.accepted)
 }

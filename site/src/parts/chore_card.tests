@@ -1,6 +1,6 @@
 import test_tabs { css, role }
 import ../browsing { open_with, saved, update }
-import ../rules/examples { days_ago, magazine, send, small_book, submission, today }
+import ../rules/examples { days_ago, magazine, send, small_book, sold, submission, today }
 import ../rules/logbook { Logbook }
 import ../rules/magazines { Magazine }
 
@@ -108,4 +108,16 @@ test "a breach of exclusivity is pointed out until it's put right" {
   tab.click("Withdraw from Magazine 2")
   tab.click("Log the withdrawal")
   expect tab.count(css(".chore")) == 0
+}
+
+test "a withdrawal that's outstanding doesn't hide a breach among the reprints" {
+  var book = small_book()
+  book.put_magazine(Magazine { ..magazine(3), is_exclusive: true })
+  send(edit book, 1, 1, 600, outcome: sold(500, published: days_ago(400)))
+  send(edit book, 1, 2, 600)
+  send(edit book, 1, 3, 5)
+  send(edit book, 1, 4, 5)
+  tab = open_with(book)
+  expect tab.texts(css(".good-news .masthead")) == ["Magazine 2"]
+  expect tab.texts(css(".trouble .masthead")) == ["Magazine 3", "Magazine 4"]
 }

@@ -1,8 +1,8 @@
 // What the members should do today.
 import ./logbook { Logbook }
 import ./pending { Pending }
-import ./pieces { Piece }
-import ./submissions { Submission }
+import ./pieces { Piece, PieceId }
+import ./submissions { Submission, SubmissionId }
 import ./withdrawals
 
 pub type Need =
@@ -15,13 +15,18 @@ pub data Chore { piece: Piece, need: Need }
 
 // Those that keep an editor reading in vain come first.
 pub fn all(book: Logbook, out_now: [Pending]) -> List<Chore> {
-  book.pieces.values().filter_map(piece => recall(book, piece)) + out_now.filter_map(follow_up)
+  pieces = book.pieces.values()
+  pieces.filter_map(piece => recall(book, piece))
+    + pieces.filter_map(piece => untangle(book, piece))
+    + out_now.filter_map(follow_up)
 }
 
-// A clash isn't listed beside a withdrawal, so that no magazine is named twice.
 fn recall(book: Logbook, piece: Piece) -> Chore? {
   recalled = withdrawals.to_withdraw(book, piece.id)
-  if not recalled.is_empty() { return Chore { piece, need: :withdraw(recalled) } }
+  if recalled.is_empty() { none } else { Chore { piece, need: :withdraw(recalled) } }
+}
+
+fn untangle(book: Logbook, piece: Piece) -> Chore? {
   clashing = withdrawals.clashing(book, piece.id)
   if clashing.is_empty() { none } else { Chore { piece, need: :untangle(clashing) } }
 }
@@ -35,9 +40,12 @@ fn follow_up(pending: Pending) -> Chore? {
 }
 
 // Tells a chore from the others.
-pub fn Chore.subject(self) -> (Int, Int?) {
+pub type Subject = acceptance(PieceId) | clash(PieceId) | wait(SubmissionId)
+
+pub fn Chore.subject(self) -> Subject {
   match @need {
-    :withdraw(_) | :untangle(_) => (Int(@piece.id), none)
-    :inquire(pending) | :give_up(pending) => (Int(@piece.id), Int(pending.submission.id))
+    :withdraw(_) => :acceptance(@piece.id)
+    :untangle(_) => :clash(@piece.id)
+    :inquire(pending) | :give_up(pending) => :wait(pending.submission.id)
   }
 }

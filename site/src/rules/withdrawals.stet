@@ -55,8 +55,9 @@ fn overrides(sold: Submission, open: Submission) -> Bool {
 
 // The open submissions of a piece that's at an exclusive magazine and somewhere else at once. The
 // page never suggests that, but it logs what a writer really did, and a magazine can change its
-// terms.
+// terms. Those that have to be withdrawn anyway are left out, so that no magazine is named twice.
 pub fn clashing(book: Logbook, piece: PieceId) -> List<Submission> {
-  open = book.history(piece).filter(it => it.is_open())
+  history = book.history(piece)
+  open = history.filter(it => it.is_open() and not history.any(other => overrides(other, it)))
   if open.size > 1 and open.any(it => book.magazine_of(it).is_exclusive) { open } else { [] }
 }

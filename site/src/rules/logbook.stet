@@ -3,7 +3,7 @@ import json { Json }
 import time { Date }
 import ./magazines { Magazine, MagazineId }
 import ./pieces { Member, MemberId, Piece, PieceId, is_same_name }
-import ./submissions { Submission, SubmissionId }
+import ./submissions { Submission, SubmissionId, are_distinct }
 
 // A date before this is taken for a typing mistake, such as the year 27 for 2027.
 pub const earliest_year = 1950
@@ -244,6 +244,7 @@ pub fn Logbook.author_of(self, piece: Piece) -> read Member {
 // Every submission of a piece, in the order that they were logged.
 pub fn Logbook.history(self, piece: PieceId) -> List<Submission> {
   claim result == @submissions.values().filter(it => it.piece == piece)
+  claim are_distinct(result)
 
   @submissions.filter((_, submission) => submission.piece == piece).values()
 }

@@ -99,3 +99,10 @@ pub fn Submission.has_dates_in_order(self) -> Bool {
   if @ended() is some(ended) and ended < @sent { return false }
   not (@sale() is some(sale) and sale.published is some(published) and published < sale.accepted)
 }
+
+// Whether no submission is in a list twice.
+pub spec fn are_distinct(listed: [Submission]) -> Bool {
+  every later in 0..listed.size {
+    every earlier in 0..later { listed[earlier].id != listed[later].id }
+  }
+}

@@ -4,7 +4,7 @@
 // it until its submission is closed, and leaves it if the acceptance turns out to be a mistake.
 import ./logbook { Logbook }
 import ./pieces { PieceId }
-import ./submissions { Sale, Submission }
+import ./submissions { Sale, Submission, are_distinct }
 
 // The open submissions of a piece that have to be withdrawn because it has been accepted.
 pub fn to_withdraw(book: Logbook, piece: PieceId) -> List<Submission> {
@@ -37,12 +37,25 @@ pub fn to_withdraw(book: Logbook, piece: PieceId) -> List<Submission> {
     }
   }
 
+  // Put together, that's just those that have to go, once each.
+  claim every _, it in book.submissions {
+    result.has(it) == (it.piece == piece and must_be_withdrawn(book, it))
+  }
+
+  claim are_distinct(result)
+
   history = book.history(piece)
   history.filter(open => open.is_open() and history.any(other => overrides(other, open)))
 }
 
 // The acceptances that those withdrawals are for.
 pub fn causes(book: Logbook, piece: PieceId) -> List<Submission> {
+  claim every sold in result { book.submissions.get(sold.id) == sold }
+  claim every _, sold in book.submissions {
+    result.has(sold)
+      == any _, open in book.submissions { open.piece == piece and calls_back(sold, open) }
+  }
+
   recalled = to_withdraw(book, piece)
   book.history(piece).filter(sold => recalled.any(open => overrides(sold, open)))
 }
@@ -57,7 +70,58 @@ fn overrides(sold: Submission, open: Submission) -> Bool {
 // page never suggests that, but it logs what a writer really did, and a magazine can change its
 // terms. Those that have to be withdrawn anyway are left out, so that no magazine is named twice.
 pub fn clashing(book: Logbook, piece: PieceId) -> List<Submission> {
-  history = book.history(piece)
-  open = history.filter(it => it.is_open() and not history.any(other => overrides(other, it)))
+  // In a breach, each magazine that would still be reading the piece is listed. Otherwise none is.
+  claim every _, it in book.submissions {
+    result.has(it) == (it.piece == piece and stays_open(book, it) and is_in_breach(book, piece))
+  }
+
+  claim every listed in result {
+    book.submissions.get(listed.id) == listed and listed.piece == piece
+  }
+
+  claim are_distinct(result)
+
+  open = staying_open(book, piece)
+  prove if open.size > 1 { open[0].id != open[1].id }
   if open.size > 1 and open.any(it => book.magazine_of(it).is_exclusive) { open } else { [] }
+}
+
+fn staying_open(book: Logbook, piece: PieceId) -> List<Submission> {
+  claim every _, it in book.submissions {
+    result.has(it) == (it.piece == piece and stays_open(book, it))
+  }
+
+  claim every listed in result { book.submissions.get(listed.id) == listed }
+  claim are_distinct(result)
+
+  history = book.history(piece)
+  history.filter(it => it.is_open() and not history.any(other => overrides(other, it)))
+}
+
+// Whether `sold` is an acceptance that means withdrawing `open`.
+spec fn calls_back(sold: Submission, open: Submission) -> Bool {
+  sold.piece == open.piece
+    and open.outcome is :waiting
+    and sold.outcome is :accepted(sale)
+    and (open.sent <= sale.accepted or not sale.has_rights_back(open.sent))
+}
+
+pub spec fn must_be_withdrawn(book: Logbook, submission: Submission) -> Bool {
+  any _, sold in book.submissions { calls_back(sold, submission) }
+}
+
+// Whether a submission would still be open once those withdrawals had been made.
+pub spec fn stays_open(book: Logbook, submission: Submission) -> Bool {
+  submission.outcome is :waiting and not must_be_withdrawn(book, submission)
+}
+
+pub spec fn is_in_breach(book: Logbook, piece: PieceId) -> Bool {
+  any _, held in book.submissions {
+    held.piece == piece
+      and stays_open(book, held)
+      and book.magazines.get(held.magazine)?.is_exclusive == true
+      and any _, other in book.submissions {
+        other.id != held.id and other.piece == piece and stays_open(book, other)
+      }
+  }
 }

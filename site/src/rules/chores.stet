@@ -1,9 +1,13 @@
 // What the members should do today.
+import time { Date }
+import ./inquiries
 import ./logbook { Logbook }
+import ./magazines { Magazine }
 import ./pending { Pending }
 import ./pieces { Piece, PieceId }
 import ./submissions { Submission, SubmissionId, are_distinct }
 import ./withdrawals
+import ./reply_times
 
 pub type Need =
   | withdraw(List<Submission>)
@@ -56,6 +60,23 @@ pub fn all(book: Logbook, out_now: [Pending]) -> List<Chore> {
     }
   }
 
+  // Each piece of advice to write or to give up has its card, and there's no such card without one.
+  claim every it in out_now {
+    if it.advice is some(:inquire) { result.has(Chore { piece: it.piece, need: :inquire(it) }) }
+  }
+
+  claim every it in out_now {
+    if it.advice is some(:give_up) { result.has(Chore { piece: it.piece, need: :give_up(it) }) }
+  }
+
+  claim every chore in result {
+    match chore.need {
+      :inquire(it) => out_now.has(it) and it.advice is some(:inquire) and chore.piece == it.piece
+      :give_up(it) => out_now.has(it) and it.advice is some(:give_up) and chore.piece == it.piece
+      else => true
+    }
+  }
+
   pieces = book.pieces.values()
   recalls = pieces.filter_map(piece => recall(book, piece))
   clashes = pieces.filter_map(piece => untangle(book, piece))
@@ -100,6 +121,60 @@ pub fn Chore.subject(self) -> Subject {
     :withdraw(_) => :acceptance(@piece.id)
     :untangle(_) => :clash(@piece.id)
     :inquire(pending) | :give_up(pending) => :wait(pending.submission.id)
+  }
+}
+
+// Follows one open submission from the log to the desk, joining the parts as the page does.
+pub proof fn inquiries_fall_due(
+  book: Logbook,
+  today: Date,
+  out_now: [Pending],
+  desk: [Chore],
+  sent: Submission,
+  magazine: Magazine,
+) {
+  require pending.all(book, pending.learn_all(book, today), today) returns _
+  require all(book, out_now) returns _
+  require identical(out_now, pending.all(book, pending.learn_all(book, today), today))
+  require identical(desk, all(book, out_now))
+  require book.submissions.get(sent.id) == sent and sent.outcome is :waiting
+  require book.magazines.get(sent.magazine) == magazine
+
+  spec wait = inquiries.patience(magazine, reply_times.learn(book.sent_to(magazine.id), today))
+  spec is_recalled = withdrawals.must_be_withdrawn(book, sent)
+  spec has_card = any chore in desk {
+    chore.need is :inquire(it) | :give_up(it) and it.submission == sent
+  }
+
+  // It has a card from the day that it's due, unless it has to be withdrawn.
+  claim has_card == (inquiries.is_due(sent, wait.days, today) and not is_recalled)
+
+  // Whatever the other replies were, nobody is left waiting in silence for more than a week beyond
+  // a year or the stated time.
+  claim if inquiries.is_due(sent, max(365, magazine.stated_days else 0), today) {
+    has_card or is_recalled
+  }
+
+  prove any it in out_now { it.submission == sent }
+  prove every it in out_now {
+    if it.submission == sent { it.wait == wait }
+  }
+
+  prove (inquiries.advice(sent, wait, today) is not :wait(_))
+    == inquiries.is_due(sent, wait.days, today)
+  prove every it in out_now {
+    if it.submission == sent {
+      (it.advice is some(:inquire | :give_up))
+        == (inquiries.is_due(sent, wait.days, today) and not is_recalled)
+    }
+  }
+
+  prove every it in out_now {
+    if it.submission == sent and it.advice is some(:inquire) { has_card }
+  }
+
+  prove every it in out_now {
+    if it.submission == sent and it.advice is some(:give_up) { has_card }
   }
 }
 

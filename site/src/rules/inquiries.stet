@@ -34,6 +34,28 @@ pub fn patience(magazine: Magazine, times: ReplyTimes) -> Patience {
   // Nobody waits for ever.
   claim result.days <= max(365, magazine.stated_days else 0)
 
+  // It's the latest of a month, the stated time and what the replies show. With neither a stated
+  // time nor a time for nine in ten, it's at least 90 days.
+  spec nine_in_ten = times.days_for(90)
+  spec shown = if times.curve.size >= 3 {
+    nine_in_ten else times.curve.last()?.days else 0
+  } else {
+    0
+  }
+
+  spec given = magazine.stated_days else (if nine_in_ten is none { 90 } else { 0 })
+  claim result.days == max(30, max(given, min(shown, 365)))
+
+  // The reason that the page gives for the wait is true.
+  claim match result.basis {
+    :stated => magazine.stated_days == result.days
+    :learned => nine_in_ten == result.days
+    :slowest_reply => nine_in_ten is none and times.curve.last()?.days == result.days
+    :custom => magazine.stated_days is none and result.days == 90
+    :least => result.days == 30
+    :most => shown > 365 and result.days == 365
+  }
+
   learned = times.days_for(late_percent)
   var wait = Patience { days: least_days, basis: :least }
   if magazine.stated_days is some(stated) {
@@ -73,6 +95,11 @@ pub fn due_after(submission: Submission, wait: Patience) -> Int {
     result >= time.days_between(submission.sent, asked) + 30
   }
 
+  // It's no later than those two call for.
+  claim result == wait.days + 7 or any asked in submission.inquiries {
+    result == time.days_between(submission.sent, asked) + 30
+  }
+
   var due = wait.days + grace_days
   for asked in submission.inquiries {
     due = max(due, time.days_between(submission.sent, asked) + days_between_inquiries)
@@ -93,7 +120,24 @@ pub fn advice(submission: Submission, wait: Patience, today: Date) -> Advice {
     }
   }
 
+  // Once they have passed, the writer is told: to ask, or after two inquiries to give up.
+  claim if submission.outcome is :waiting and is_due(submission, wait.days, today) {
+    result == if submission.inquiries.size < 2 { :inquire } else { :give_up }
+  }
+
+  // Until then, the days that are left count down to the day that it's due.
+  claim if result is :wait(days) and submission.outcome is :waiting {
+    days > 0
+      and max(0, time.days_between(submission.sent, today)) + days == due_after(submission, wait)
+  }
+
   days_left = due_after(submission, wait) - submission.days_out(today)
   if days_left > 0 { return :wait(days_left) }
   if submission.inquiries.size >= most_inquiries { :give_up } else { :inquire }
+}
+
+// Whether a wait of `days` and a week's grace have passed, and so has a month since each inquiry.
+pub spec fn is_due(submission: Submission, days: Int, today: Date) -> Bool {
+  time.days_between(submission.sent, today) >= days + 7
+    and every asked in submission.inquiries { time.days_between(asked, today) >= 30 }
 }

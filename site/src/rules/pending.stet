@@ -21,11 +21,49 @@ pub data Pending {
 }
 
 pub fn learn_all(book: Logbook, today: Date) -> Map<MagazineId, ReplyTimes> {
+  // Each magazine is judged by all that the group has sent to it, and by nothing else.
+  claim every id, _ in book.magazines {
+    result.get(id) == reply_times.learn(book.sent_to(id), today)
+  }
+
   Map.of(book.magazines.keys(), id => (id, reply_times.learn(book.sent_to(id), today)))
 }
 
 // The longest wait comes first.
 pub fn all(book: Logbook, times: Map<MagazineId, ReplyTimes>, today: Date) -> List<Pending> {
+  // Every submission that's out is here once, and no other is.
+  claim is_permutation(
+    result.map(it => it.submission),
+    book.submissions.values().filter(it => it.outcome is :waiting),
+  )
+  claim every _, out in book.submissions {
+    result.any(it => it.submission == out) == (out.outcome is :waiting)
+  }
+
+  claim every i in 1..result.size { result[i - 1].submission.sent <= result[i].submission.sent }
+
+  // Each is measured against its own magazine.
+  claim every it in result {
+    book.submissions.get(it.submission.id) == it.submission
+      and book.pieces.get(it.submission.piece) == it.piece
+      and book.magazines.get(it.submission.magazine) == it.magazine
+      and times.get(it.submission.magazine) is some(learned)
+      and it.typical == learned.typical()
+      and it.wait == inquiries.patience(it.magazine, learned)
+      and it.due_after == inquiries.due_after(it.submission, it.wait)
+      and it.days_out == max(0, time.days_between(it.submission.sent, today))
+  }
+
+  // Only a withdrawal takes the place of advice. A magazine that has stopped reading still owes its
+  // answer, and so does one that has a piece from the drawer.
+  claim every it in result {
+    if withdrawals.must_be_withdrawn(book, it.submission) {
+      it.advice is none
+    } else {
+      it.advice == inquiries.advice(it.submission, it.wait, today)
+    }
+  }
+
   book.submissions.values().filter(it => it.is_open()).sorted_by(it => it.sent).map(submission => {
     magazine = book.magazine_of(submission)
     learned = times.get(magazine.id) else panic("every magazine has reply times")

@@ -53,6 +53,8 @@ fn alphabetical<T: Copy + Owned>(take items: List<T>, name: fn(T) -> Text) -> Li
 
 // Where a piece may go today, with the magazines that answer soonest first.
 pub fn suggestions(piece: Piece) -> List<Magazine> {
+  claim is_permutation(result, placement.suggestions(@book, piece, @today))
+
   placement.suggestions(@book, piece, @today).sorted_by(it => likely_days(it) else Int.max_value())
 }
 

@@ -54,5 +54,7 @@ pub fn Magazine.longest(self, kind: Kind) -> Count? {
 }
 
 pub fn Magazine.is_reading(self, date: Date) -> Bool {
+  claim result == (not @is_closed and (@periods.is_empty() or any it in @periods { it.has(date) }))
+
   not @is_closed and seasons.is_in_season(@periods, date)
 }

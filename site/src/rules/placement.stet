@@ -37,11 +37,30 @@ pub type Situation {
 }
 
 pub fn Situation.new(book: Logbook, piece: Piece) -> Situation {
+  claim result.piece == piece
+  claim result.history == book.submissions.values().filter(it => it.piece == piece.id)
+  claim result.authors_history
+    == book.submissions.values().filter(it => book.pieces.get(it.piece)?.author == piece.author)
+
   Situation { piece, history: book.history(piece.id), authors_history: book.sent_by(piece.author) }
 }
 
 pub fn hold_on(book: Logbook, piece: Piece, today: Date) -> Hold? {
   claim (result is none) == is_free(book, piece, today)
+
+  // The reason that the page gives is true.
+  claim match result {
+    some(:sold(it)) => book.submissions.get(it.id) == it
+      and it.piece == piece.id
+      and it.outcome is :accepted(sale)
+      and not sale.has_rights_back(today)
+    some(:exclusive(it)) => book.submissions.get(it.id) == it
+      and it.piece == piece.id
+      and it.outcome is :waiting
+      and book.magazines.get(it.magazine)?.is_exclusive == true
+    some(:shelved) => piece.is_shelved
+    none => true
+  }
 
   history = book.history(piece.id)
   binding = history.filter(it => it.sale() is some(sale) and not sale.has_rights_back(today))
@@ -150,6 +169,19 @@ pub fn suggestions(book: Logbook, piece: Piece, today: Date) -> List<Magazine> {
   claim every _, magazine in book.magazines {
     result.has(magazine)
       == (is_free(book, piece, today) and Situation(book, piece).is_welcome(magazine, today))
+  }
+
+  // Each is one of the log's magazines, with its present terms.
+  claim every it in result { book.magazines.get(it.id) == it }
+
+  // Following a suggestion never makes an editor share a piece that was promised as exclusive.
+  claim every next in result {
+    every _, out in book.submissions {
+      if out.piece == piece.id and out.outcome is :waiting {
+        book.magazines.get(next.id)?.is_exclusive == false
+          and book.magazines.get(out.magazine)?.is_exclusive == false
+      }
+    }
   }
 
   if hold_on(book, piece, today) is not none { return [] }

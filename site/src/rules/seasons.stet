@@ -18,6 +18,12 @@ pub fn nearest_day(month: time.Month, day: time.Day) -> MonthDay {
 fn MonthDay.is_after(self, other: MonthDay) -> Bool { (@month, @day) > (other.month, other.day) }
 
 pub fn Period.has(self, date: Date) -> Bool {
+  // As numbers, in which March 15 is 315.
+  spec first = @from.month * 100 + @from.day
+  spec last = @to.month * 100 + @to.day
+  spec asked = date.month * 100 + date.day
+  claim result == if first <= last { first <= asked <= last } else { not (last < asked < first) }
+
   day = MonthDay { month: date.month, day: date.day }
   has_begun = not @from.is_after(day)
   has_ended = day.is_after(@to)
@@ -32,6 +38,18 @@ pub fn is_in_season(periods: [Period], date: Date) -> Bool {
 // Returns the first day after `date` on which a closed season opens, or an open one is closed. It's
 // none if that isn't within a year.
 pub fn next_change(periods: [Period], date: Date) -> Date? {
+  claim if result is some(day) {
+    day > date and is_in_season(periods, day) != is_in_season(periods, date)
+  }
+
+  // No earlier change is passed over.
+  claim every days in 1..=366 {
+    if date.plus_days(days) is some(day)
+        and is_in_season(periods, day) != is_in_season(periods, date) {
+      result is some(first) and first <= day
+    }
+  }
+
   if periods.is_empty() { return none }
   is_open = is_in_season(periods, date)
   for days in 1..=366 {

@@ -14,6 +14,18 @@ pub table Standing | label: Str {
 }
 
 pub fn of(book: Logbook, piece: Piece, today: Date) -> Standing {
+  // A piece is ready to go out just when nothing holds it and no magazine is reading it.
+  claim (result is :ready | :reprintable)
+    == (placement.hold_on(book, piece, today) is none
+      and every _, it in book.submissions { it.piece != piece.id or it.outcome is not :waiting })
+
+  // One that has appeared or been sold is never passed off as new.
+  claim if result is :ready | :reprintable {
+    (result == :reprintable)
+      == (piece.was_published
+        or any _, it in book.submissions { it.piece == piece.id and it.outcome is :accepted(_) })
+  }
+
   is_out = book.history(piece.id).any(it => it.is_open())
   match placement.hold_on(book, piece, today) {
     some(:sold(_)) => :sold

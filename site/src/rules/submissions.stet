@@ -37,7 +37,12 @@ pub data Submission {
 }
 
 // The day that the rights come back to the writer. It's none until there's a publication date.
-pub fn Sale.rights_return(self) -> Date? { (try @published).plus_months(@rights_months) }
+pub fn Sale.rights_return(self) -> Date? {
+  claim result
+    == if @published is some(published) { published.plus_months(@rights_months) } else { none }
+
+  (try @published).plus_months(@rights_months)
+}
 
 pub fn Sale.has_rights_back(self, date: Date) -> Bool {
   claim result

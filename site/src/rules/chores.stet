@@ -160,21 +160,16 @@ pub proof fn inquiries_fall_due(
     if it.submission == sent { it.wait == wait }
   }
 
-  prove (inquiries.advice(sent, wait, today) is not :wait(_))
-    == inquiries.is_due(sent, wait.days, today)
-  prove every it in out_now {
-    if it.submission == sent {
-      (it.advice is some(:inquire | :give_up))
-        == (inquiries.is_due(sent, wait.days, today) and not is_recalled)
+  prove has_card == any it in out_now {
+    it.submission == sent and it.advice is some(:inquire | :give_up)
+  } by {
+    prove every it in out_now {
+      if it.submission == sent and it.advice is some(:inquire) { has_card }
     }
-  }
 
-  prove every it in out_now {
-    if it.submission == sent and it.advice is some(:inquire) { has_card }
-  }
-
-  prove every it in out_now {
-    if it.submission == sent and it.advice is some(:give_up) { has_card }
+    prove every it in out_now {
+      if it.submission == sent and it.advice is some(:give_up) { has_card }
+    }
   }
 }
 

@@ -64,6 +64,13 @@ pub fn all(book: Logbook, times: Map<MagazineId, ReplyTimes>, today: Date) -> Li
     }
   }
 
+  // So the writer is told to write on just those days when a letter is due.
+  claim every it in result {
+    (it.advice is some(:inquire | :give_up))
+      == (inquiries.is_due(it.submission, it.wait.days, today)
+        and not withdrawals.must_be_withdrawn(book, it.submission))
+  }
+
   book.submissions.values().filter(it => it.is_open()).sorted_by(it => it.sent).map(submission => {
     magazine = book.magazine_of(submission)
     learned = times.get(magazine.id) else panic("every magazine has reply times")

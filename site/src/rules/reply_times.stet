@@ -31,14 +31,43 @@ pub type Typical =
   | unknown
 
 pub fn learn(sent: [Submission], today: Date) -> ReplyTimes {
+  // Every submission counts, answered or not, and only a decision counts as a reply.
+  claim is_permutation(result.waits, sent.map(it => Wait {
+    days: it.days_out(today),
+    was_answered: it.outcome is :accepted(_) | :rejected(_),
+  }))
+
+  claim result.curve.size == result.waits.count(it => it.was_answered)
+
   from_waits(sent.map(it => Wait { days: it.days_out(today), was_answered: it.was_answered() }))
 }
 
 fn from_waits(take waits: List<Wait>) -> ReplyTimes {
+  claim is_permutation(result.waits, old waits)
+
+  // The curve has a step on the day of each reply, and never goes back or down.
+  claim result.curve.map(it => it.days)
+    == result.waits.filter(it => it.was_answered).map(it => it.days)
+  claim every i in 1..result.curve.size {
+    result.curve[i - 1].days <= result.curve[i].days
+      and result.curve[i - 1].answered <= result.curve[i].answered
+  }
+
   // On a tie the replies go first, since the others were still waiting when those came.
   waits.sort_by(wait => (wait.days, not wait.was_answered))
   var curve = List<Step>(), unanswered: Share = whole
   for position, wait in waits {
+    invariant curve.map(it => it.days)
+      == waits[..position].filter(it => it.was_answered).map(it => it.days)
+    invariant every i in 1..curve.size {
+      curve[i - 1].days <= curve[i].days and curve[i - 1].answered <= curve[i].answered
+    }
+
+    invariant if curve.last() is some(step) {
+      step.answered == whole - unanswered
+        and every later in waits[position..] { step.days <= later.days }
+    }
+
     if not wait.was_answered { continue }
     still_out = waits.size - position
     unanswered = unanswered * (still_out - 1) / still_out
@@ -52,6 +81,16 @@ pub fn ReplyTimes.has_enough(self) -> Bool { @curve.size >= enough_replies }
 
 // The wait by which this percentage has been answered, if there are enough replies to say.
 pub fn ReplyTimes.days_for(self, percent: Percent) -> Int? {
+  claim (result is none)
+    == (@curve.size < 3 or every step in @curve { step.answered * 100 < percent * whole })
+  claim if result is some(days) {
+    any i, step in @curve {
+      step.days == days
+        and step.answered * 100 >= percent * whole
+        and every earlier in @curve[..i] { earlier.answered * 100 < percent * whole }
+    }
+  }
+
   if not @has_enough() { return none }
   @curve.first_where(step => step.answered >= whole / 100 * percent)?.days
 }
@@ -60,6 +99,8 @@ pub fn ReplyTimes.slowest_reply(self) -> Int? { @curve.last()?.days }
 
 // The wait by which half have been answered.
 pub fn ReplyTimes.typical(self) -> Typical {
+  claim if result is :days(days) { @days_for(50) == days } else { @days_for(50) is none }
+
   if @days_for(50) is some(days) { return :days(days) }
   if @has_enough() and @waits.last() is some(longest) { :over(longest.days) } else { :unknown }
 }

@@ -91,6 +91,14 @@ pub fn Submission.was_answered(self) -> Bool { @outcome is :accepted(_) | :rejec
 // How long it was out, or has been so far. A computer whose clock has been set back can put today
 // before the day that it was sent, which counts as no wait.
 pub fn Submission.days_out(self, today: Date) -> Int {
+  spec last_day = match @outcome {
+    :waiting => today
+    :accepted(sale) => sale.accepted
+    :rejected(date) | :withdrawn(date) | :unanswered(date) => date
+  }
+
+  claim result == max(0, time.days_between(@sent, last_day))
+
   max(0, time.days_between(@sent, @ended() else today))
 }
 

@@ -1,8 +1,11 @@
 import test_tabs { css, role }
 import ../browsing { open_with, saved, update }
-import ../rules/examples { days_ago, magazine, send, small_book, sold, submission, today }
+import ../rules/examples {
+  days_ago, magazine, period, send, small_book, sold, story, submission, today,
+}
 import ../rules/logbook { Logbook }
 import ../rules/magazines { Magazine }
+import ../rules/pieces { Piece }
 
 with test_tabs
 
@@ -120,4 +123,56 @@ test "a withdrawal that's outstanding doesn't hide a breach among the reprints" 
   tab = open_with(book)
   expect tab.texts(css(".good-news .masthead")) == ["Magazine 2"]
   expect tab.texts(css(".trouble .masthead")) == ["Magazine 3", "Magazine 4"]
+}
+
+// Story 1 is in the drawer, magazine 2 is closed, and magazine 3 is out of season.
+fn all_shut() -> Logbook {
+  var book = small_book()
+  book.put_piece(Piece { ..story(1), is_shelved: true })
+  book.put_magazine(Magazine { ..magazine(2), is_closed: true })
+  book.put_magazine(Magazine { ..magazine(3), periods: [period((9, 1), (9, 30))] })
+  for to in 2..=4 { send(edit book, 1, to, 97) }
+  book
+}
+
+test "a piece in the drawer is still withdrawn, even from a magazine that isn't reading" {
+  var book = all_shut()
+  send(edit book, 1, 1, 97, outcome: sold(1))
+  for address in ["/", "/pieces/1"] {
+    tab = open_with(book, address: address)
+    expect tab.texts(css(".recalls .masthead")) == ["Magazine 2", "Magazine 3", "Magazine 4"]
+    for to in 2..=4 {
+      tab.click("Withdraw from Magazine {to}")
+      tab.click("Log the withdrawal")
+    }
+
+    expect tab.count(css(".chore")) == 0
+    tab.close()
+  }
+}
+
+test "a piece in the drawer is still asked after, even at a magazine that isn't reading" {
+  tab = open_with(all_shut())
+  expect tab.texts(css(".next")) == ["Inquiry due", "Inquiry due", "Inquiry due"]
+  for to in 2..=4 {
+    tab.click("Write an inquiry to Magazine {to}")
+    tab.click("Log the inquiry")
+  }
+
+  expect saved(tab).submissions.values().all(it => it.is_open() and it.inquiries == [today])
+}
+
+test "a piece at two exclusive magazines is a breach, even once they've closed" {
+  var book = small_book()
+  for id in 1..=2 {
+    book.put_magazine(Magazine { ..magazine(id), is_exclusive: true, is_closed: true })
+    send(edit book, 1, id, 5)
+  }
+
+  tab = open_with(book)
+  expect tab.texts(css(".trouble .masthead")) == ["Magazine 1", "Magazine 2"]
+
+  // The editor isn't told that it has been accepted elsewhere.
+  tab.click("Withdraw from Magazine 2")
+  expect tab.value("Letter").contains("I sent it out by mistake while it wasn’t free")
 }

@@ -1,0 +1,140 @@
+// The rules as README.md words them, worked out the slow way. The page is compared with this, so it
+// reads the log's fields and calls none of the code that it checks.
+import time { Date }
+import ./examples { today }
+import ./logbook { Logbook }
+import ./magazines { Magazine }
+import ./pieces { Piece }
+import ./seasons { Period }
+import ./submissions { Sale, Submission }
+
+pub fn magazine_of(book: Logbook, sent: Submission) -> Magazine {
+  book.magazines.get(sent.magazine) else panic("a test's magazine is in its log")
+}
+
+pub fn piece_of(book: Logbook, sent: Submission) -> Piece {
+  book.pieces.get(sent.piece) else panic("a test's piece is in its log")
+}
+
+fn sendings(book: Logbook, piece: Piece) -> List<Submission> {
+  book.submissions.values().filter(it => it.piece == piece.id)
+}
+
+fn is_back(sale: Sale, day: Date) -> Bool {
+  sale.published?.plus_months(sale.rights_months) is some(back) and back <= day
+}
+
+pub fn to_withdraw(book: Logbook, piece: Piece) -> List<Submission> {
+  all = sendings(book, piece)
+  all.filter(
+    open => open.outcome is :waiting and all.any(other => {
+      other.outcome is :accepted(sale)
+        and not (open.sent > sale.accepted and is_back(sale, open.sent))
+    })
+  )
+}
+
+pub fn in_breach(book: Logbook, piece: Piece) -> List<Submission> {
+  rest = sendings(book, piece)
+    .filter(it => it.outcome is :waiting and not to_withdraw(book, piece).has(it))
+  rest.filter(one => rest.any(other => {
+    other != one and rest.any(it => magazine_of(book, it).is_exclusive)
+  }))
+}
+
+pub fn may_go(book: Logbook, piece: Piece, to: Magazine) -> Bool {
+  if piece.is_shelved or not is_reading(to) or not fits(piece, to) { return false }
+  if piece.was_published and not to.takes_reprints { return false }
+  for sent in sendings(book, piece) {
+    if sent.magazine == to.id { return false }
+    if sent.outcome is :waiting and (to.is_exclusive or magazine_of(book, sent).is_exclusive) {
+      return false
+    }
+
+    if sent.outcome is :accepted(sale) and not (is_back(sale, today) and to.takes_reprints) {
+      return false
+    }
+  }
+
+  writers = book.submissions.values()
+    .filter(it => it.magazine == to.id and piece_of(book, it).author == piece.author)
+  if to.max_at_once is some(most) and writers.count(it => it.outcome is :waiting) >= most {
+    return false
+  }
+
+  not writers.any(
+    it => it.outcome is :rejected(day) and time.days_between(day, today) < (to.rest_days else 0)
+  )
+}
+
+fn fits(piece: Piece, to: Magazine) -> Bool {
+  if piece.kind == :poem {
+    return to.takes_poems and piece.length <= (to.max_lines else 99_999)
+  }
+
+  to.takes_stories and (to.min_words else 0) <= piece.length <= (to.max_words else 99_999)
+}
+
+fn is_reading(magazine: Magazine) -> Bool {
+  not magazine.is_closed and (magazine.periods.is_empty() or magazine.periods.any(has_today))
+}
+
+// Walks the calendar from the period's first day to its last.
+fn has_today(period: Period) -> Bool {
+  var day = Date { year: 2000, month: period.from.month, day: period.from.day }
+  while (day.month, day.day) != (today.month, today.day) {
+    if (day.month, day.day) == (period.to.month, period.to.day) { return false }
+    day = day.plus_days(1) else panic("a period ends")
+  }
+
+  true
+}
+
+// What the desk should ask for about an open submission.
+pub type Step = wait | inquire | give_up | withdraw
+
+pub fn next_step(book: Logbook, open: Submission) -> Step {
+  if to_withdraw(book, piece_of(book, open)).has(open) { return :withdraw }
+  if time.days_between(open.sent, today) < inquiry_day(book, magazine_of(book, open)) {
+    return :wait
+  }
+
+  if open.inquiries.any(asked => time.days_between(asked, today) < 30) { return :wait }
+  if open.inquiries.size < 2 { :inquire } else { :give_up }
+}
+
+pub fn inquiry_day(book: Logbook, magazine: Magazine) -> Int {
+  waits = book.submissions.values().filter(it => it.magazine == magazine.id).map(wait_of)
+  replies = waits.filter(it => it.was_answered).map(it => it.days)
+  learned = if replies.size >= 3 { nine_in_ten(waits) } else { none }
+  var times: List<Int> = [30, magazine.stated_days else 0]
+  if replies.size >= 3 { times.push(min(365, learned else replies.max() else 0)) }
+  if magazine.stated_days is none and learned is none { times.push(90) }
+  (times.max() else 0) + 7
+}
+
+data Wait { days: Int, was_answered: Bool }
+
+fn wait_of(sent: Submission) -> Wait {
+  (last_day, was_answered) = match sent.outcome {
+    :waiting => (today, false)
+    :accepted(sale) => (sale.accepted, true)
+    :rejected(day) => (day, true)
+    :withdrawn(day) | :unanswered(day) => (day, false)
+  }
+
+  Wait { days: time.days_between(sent.sent, last_day), was_answered }
+}
+
+// The share that's unanswered is kept as an exact fraction.
+fn nine_in_ten(waits: [Wait]) -> Int? {
+  var unanswered: i128 = 1, out_of: i128 = 1
+  for day in Set.of(waits.map(it => it.days).sorted()) {
+    at_risk = waits.count(it => it.days >= day)
+    unanswered *= at_risk - waits.count(it => it.days == day and it.was_answered)
+    out_of *= at_risk
+    if unanswered * 10 <= out_of { return day }
+  }
+
+  none
+}

@@ -1,7 +1,7 @@
 // No claim says what a view draws, so these read each list that carries a rule back from the
 // screen, and compare it with the plain model's.
 import test_tabs { BrowserTab, css }
-import ../browsing { open_with }
+import ../browsing { cells, open_with }
 import ../rules/crowded
 import ../rules/examples { today }
 import ../rules/logbook { Logbook }
@@ -71,6 +71,83 @@ test "the desk has the model's chores and waits, for everyone and for each write
     written = book.pieces.values().filter(it => it.author == member.id)
     expect_chores(tab, book, written)
     expect_out_now(tab, book, written)
+  }
+}
+
+// The tests that go through many screens try only this many of the logs.
+const few_seeds = 14
+
+// The names are in the order of the log, which is also alphabetical.
+fn open_to(book: Logbook, piece: Piece) -> List<Text> {
+  book.magazines.values().filter(it => model.may_go(book, piece, it)).map(it => Text(it.name))
+}
+
+test "a piece's page has the model's destinations and chores" {
+  set_time_limit(120s)
+  book = crowded.book(each(0..few_seeds))
+  tab = open_with(book)
+  for id, piece in book.pieces {
+    tab.visit("/pieces/{Int(id)}")
+    free = open_to(book, piece)
+    expect tab.texts(css("#free .masthead")).sorted() == free
+    expect_chores(tab, book, [piece])
+
+    // Unless something holds the piece, each other magazine is given a reason.
+    if tab.count(css(".hold")) == 0 {
+      expect (free + tab.texts(css("#not-today .masthead"))).sorted()
+        == book.magazines.values().map(it => Text(it.name))
+    }
+  }
+}
+
+test "a magazine's page has the model's candidates and day to ask" {
+  set_time_limit(120s)
+  book = crowded.book(each(0..few_seeds))
+  tab = open_with(book)
+  for id, magazine in book.magazines {
+    tab.visit("/magazines/{Int(id)}")
+    welcome = book.pieces.values().filter(it => model.may_go(book, it, magazine))
+    expect tab.texts(css("#candidates .title")) == welcome.map(it => Text(it.title))
+    expect tab.has_text(css(".when-to-ask"), "polite from day {model.inquiry_day(book, magazine)}.")
+  }
+}
+
+test "the desk's margin and the list of pieces count the model's destinations" {
+  set_time_limit(120s)
+  book = crowded.book(each(0..few_seeds))
+  tab = open_with(book)
+  for row, title in tab.texts(css("#ready .title")) {
+    piece = book.pieces.values().first_where(it => it.title == title) else panic("no such piece")
+    free = open_to(book, piece)
+    said = tab.texts(css("#ready small"))[row]
+    named = book.magazines.values().map(it => Text(it.name)).filter(it => said.contains(it))
+    expect named.all(it => free.has(it))
+    expect if free.size <= 2 { named == free } else { said.ends_with(" or {free.size - 1} others") }
+  }
+
+  tab.visit("/pieces")
+  for row, piece in book.pieces.values() {
+    count = open_to(book, piece).size
+    expect cells(tab, row + 1).last()
+      == if count == 0 { "nowhere" } else { count.with_noun("magazine", "magazines") }
+  }
+}
+
+test "the form offers the model's destinations, and warns of every other" {
+  set_time_limit(120s)
+  seed = each(0..few_seeds)
+  book = crowded.book(seed)
+  tab = open_with(book)
+  tab.click("Log a submission")
+  for row, piece in book.pieces.values() {
+    free = open_to(book, piece)
+    tab.type("Piece", piece.title)
+    expect tab.texts(css("optgroup[label='It may go here today'] option")).sorted() == free
+
+    // Trying every pair would be slow, so each piece tries one magazine.
+    to = book.magazines.values()[(seed + row) % book.magazines.size].name
+    tab.type("Magazine", to)
+    expect tab.is_visible("Log it anyway") == not free.has(to)
   }
 }
 

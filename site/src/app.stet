@@ -1,5 +1,7 @@
 // A writing group's log of what it has sent to magazines.
 import calls { CallError }
+import widgets/dialog
+import ./backups
 import ./layout { Layout, Missing }
 import ./screens/desk
 import ./screens/group
@@ -8,5 +10,10 @@ import ./screens/magazine
 import ./screens/magazines
 import ./screens/piece
 import ./screens/pieces
+import ./store
+
+// The group's log is erased only after a yes, and nothing but a backup takes its place otherwise.
+claim before backups.erase() { dialog.confirm returned true }
+claim never uses store.replace_all except [backups.erase, backups.put_back]
 
 view NotFound(_error: CallError) at else in Layout { <Missing what="page"/> }

@@ -51,10 +51,16 @@ pub action start_afresh() {
     accept: "Start afresh",
     is_destructive: true,
   ) {
-    store.replace_all("The log is empty, and yours.", Saved { book: Logbook() })
+    erase()
     router.push("/")
   }
 }
+
+pub fn erase() {
+  store.replace_all("The log is empty, and yours.", Saved { book: Logbook() })
+}
+
+pub fn put_back(backup: Saved) { store.replace_all("Backup restored.", backup) }
 
 // Hands over what was saved but can't be read, which someone may be able to mend.
 pub fn download_unreadable() {

@@ -35,6 +35,16 @@ pub fn draft(purpose: Purpose, submission: Submission, book: Logbook) -> Letter 
 
 // The submission as it is once the letter has gone.
 pub fn after_sending(purpose: Purpose, take submission: Submission, today: Date) -> Submission {
+  // An inquiry is noted beside the earlier ones, and any other letter closes the submission.
+  spec was = old submission
+  claim match purpose {
+    :inquiry => result == Submission { ..was, inquiries: result.inquiries } and every day: Date {
+      result.inquiries.has(day) == (day == today or was.inquiries.has(day))
+    }
+    :sold_elsewhere | :apology => result == Submission { ..was, outcome: :withdrawn(today) }
+    :farewell => result == Submission { ..was, outcome: :unanswered(today) }
+  }
+
   match purpose {
     :inquiry => if not submission.inquiries.has(today) { submission.inquiries.push(today) }
     :sold_elsewhere | :apology => submission.outcome = :withdrawn(today)

@@ -1,3 +1,4 @@
+import ../backups
 import ../dialogs
 import ../store { Saved }
 import ../words
@@ -6,7 +7,7 @@ import ./form_dialog { FormDialog }
 // This isn't a `dialog.confirm`, which can be called off when the file button resets its field.
 pub view RestoreForm(backup: Saved) {
   fn restore() {
-    store.replace_all("Backup restored.", backup)
+    backups.put_back(backup)
     dialogs.close()
   }
 

@@ -1,5 +1,5 @@
-import test_tabs { css, role }
-import ../browsing { open_with, saved, update }
+import test_tabs { css, open_tab, role }
+import ../browsing { open_with, problem, saved, update }
 import ../rules/examples {
   days_ago, magazine, period, send, small_book, sold, story, submission, today,
 }
@@ -175,4 +175,18 @@ test "a piece at two exclusive magazines is a breach, even once they've closed" 
   // The editor isn't told that it has been accepted elsewhere.
   tab.click("Withdraw from Magazine 2")
   expect tab.value("Letter").contains("I sent it out by mistake while it wasn’t free")
+}
+
+test "a letter that was left open doesn't withdraw what another tab has logged as accepted" {
+  var book = out_everywhere()
+  book.put_submission(submission(2, 1, 2, 20, outcome: sold(1)), today)
+  first = open_with(book)
+  second = open_tab("/")
+  first.click("Withdraw from Magazine 3")
+  update(second, "Story 1 at Magazine 3", "Accepted…")
+  second.click("Save")
+  first.click("Log the withdrawal")
+  expect problem(first) == ["This was changed in another tab. Cancel, and open it again."]
+  first.click("Cancel")
+  expect first.texts(css(".recalls .masthead")) == ["Magazine 1"]
 }

@@ -1,7 +1,9 @@
+import json
 import test_tabs { BrowserTab, css, open_tab }
 import ../browsing { open_with, problem, saved }
 import ../rules/examples { days_ago, send, small_book, sold }
 import ../rules/logbook { Logbook }
+import ../store { Saved }
 
 with test_tabs
 
@@ -70,6 +72,33 @@ test "the sample makes way for an empty log, and doesn't come back" {
   tab.click("Start afresh")
   tab.reload()
   expect tab.count(css(".banner")) == 0 and tab.count(css(".steps li")) == 3
+}
+
+test "backing out of erasing or restoring changes nothing" {
+  tab = open_with(some_history(), address: "/group")
+  tab.click("Start an empty log")
+  tab.click("Cancel")
+  expect saved(tab) == some_history()
+  restore(tab, json.encode(Saved { book: small_book() }))
+  tab.click("Cancel")
+  expect saved(tab) == some_history()
+}
+
+test "a backup whose records don't hang together is refused" {
+  whole = json.encode(Saved { book: some_history() })
+  (was, now) = each(
+    (`"piece":3`, `"piece":9`),
+    (`"magazine":3`, `"magazine":9`),
+    (`"author":2`, `"author":9`),
+    (`"id":5`, `"id":4`),
+    ("2027-02-26", "2026-02-26"),
+  )
+
+  expect whole.contains(was)
+  tab = open_with(small_book(), address: "/group")
+  restore(tab, whole.replace(was, now))
+  expect tab.is_visible("That file isn’t a backup of a submission log, or it has been damaged.")
+  expect saved(tab) == small_book()
 }
 
 test "erasing the log can be undone" {

@@ -1,5 +1,5 @@
 import test_tabs { css }
-import ../browsing { cells, open_with, update }
+import ../browsing { cells, open_with, saved, update }
 import ../rules/examples { days_ago, send, small_book, submission, today }
 import ../rules/logbook { Logbook }
 
@@ -44,4 +44,14 @@ test "the spreadsheet has the rows that are shown, and no formulas" {
       "'=Close, try again",
     ],
   ]
+}
+
+test "deleting a submission saves the log with just that one gone" {
+  var book = small_book()
+  for (piece, to) in [(1, 2), (2, 1), (3, 3)] { send(edit book, piece, to, 10) }
+  without = copy book
+  send(edit book, 1, 1, 10)
+  tab = open_with(book, address: "/history")
+  update(tab, "Story 1 at Magazine 1", "Delete")
+  expect saved(tab) == without
 }

@@ -1,7 +1,8 @@
-import test_tabs { BrowserTab, css, role }
-import ../browsing { cells, open_with, problem, saved }
-import ../rules/examples { days_ago, magazine, send, small_book, sold, story }
+import test_tabs { BrowserTab, css, open_tab, role }
+import ../browsing { cells, open_with, problem, saved, update }
+import ../rules/examples { days_ago, magazine, send, small_book, sold, story, submission, today }
 import ../rules/magazines { Magazine }
+import ../rules/submissions { Outcome, Submission }
 
 with test_tabs
 
@@ -75,6 +76,56 @@ test "deleting a piece that has been sent asks first, and can be undone" {
   expect tab.texts(css("tbody .title")) == ["Story 2", "Story 3"]
   tab.click("Undo")
   expect saved(tab) == book
+}
+
+test "deleting a piece saves the log with just it and its submissions gone" {
+  var book = small_book()
+  for piece in 2..=3 { send(edit book, piece, 1, 10) }
+  without = copy book
+  book.put_piece(story(4))
+  send(edit book, 4, 1, 10)
+  send(edit book, 4, 2, 10, outcome: sold(1))
+  tab = open_with(book, address: "/pieces/4")
+  tab.click(role(:button, "Delete"))
+  tab.click("Delete it")
+  expect saved(tab) == without
+}
+
+test "a form that was left open doesn't take a piece back out of the drawer" {
+  first = open_with(small_book(), address: "/pieces/1")
+  second = open_tab("/pieces/1")
+  first.click("Edit")
+  second.click("Edit")
+  second.click("Keep it in the drawer, and suggest nothing for it")
+  second.click("Save")
+  first.click("Save")
+  expect problem(first) == ["This was changed in another tab. Cancel, and open it again."]
+}
+
+test "saving a piece or a submission as it stands changes nothing" {
+  var book = small_book()
+  book.put_piece(Piece {
+    ..story(3, author: 2),
+    kind: :poem,
+    was_published: true,
+    is_shelved: true,
+  })
+
+  outcome = each(
+    Outcome.waiting,
+    :rejected(days_ago(3)),
+    :withdrawn(days_ago(3)),
+    :unanswered(days_ago(3)),
+    sold(3, published: days_ago(2), months: 5),
+  )
+  sent = submission(1, 3, 2, 90, outcome: outcome)
+  book.put_submission(Submission { ..sent, inquiries: [days_ago(9)], note: "No. 7" }, today)
+  tab = open_with(book, address: "/pieces/3")
+  tab.click("Edit")
+  tab.click("Save")
+  update(tab, "Story 3 at Magazine 2", "Edit…")
+  tab.click("Save")
+  expect saved(tab) == book and tab.count(css("dialog form")) == 0
 }
 
 test "a poem that has been on a blog is measured in lines, and offered only as a reprint" {

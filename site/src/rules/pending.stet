@@ -71,7 +71,11 @@ pub fn all(book: Logbook, times: Map<MagazineId, ReplyTimes>, today: Date) -> Li
         and not withdrawals.must_be_withdrawn(book, it.submission))
   }
 
-  book.submissions.values().filter(it => it.is_open()).sorted_by(it => it.sent).map(submission => {
+  open = book.submissions.values().filter(it => it.is_open()).sorted_by(it => it.sent)
+
+  // The claims are proved without this, but only by a long search.
+  prove every it in open { book.submissions.get(it.id) == it }
+  open.map(submission => {
     magazine = book.magazine_of(submission)
     learned = times.get(magazine.id) else panic("every magazine has reply times")
     wait = inquiries.patience(magazine, learned)

@@ -59,9 +59,6 @@ fn from_waits(take waits: List<Wait>) -> ReplyTimes {
   for position, wait in waits {
     invariant curve.map(it => it.days)
       == waits[..position].filter(it => it.was_answered).map(it => it.days)
-    invariant every i in 1..curve.size {
-      curve[i - 1].days <= curve[i].days and curve[i - 1].answered <= curve[i].answered
-    }
 
     invariant if curve.last() is some(step) {
       step.answered == whole - unanswered

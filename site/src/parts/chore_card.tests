@@ -37,6 +37,7 @@ test "an acceptance lists each other open submission once, until it's withdrawn"
   tab.click("Log the withdrawal")
   tab.reload()
   expect tab.texts(css(".recalls .masthead")) == ["Magazine 3"]
+  expect not tab.screen().contains("nobody to tell")
   expect saved(tab).submissions.values()[0].outcome == :withdrawn(today)
 }
 

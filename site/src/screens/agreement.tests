@@ -92,6 +92,8 @@ test "a piece's page has the model's destinations and chores" {
     expect tab.texts(css("#free .masthead")).sorted() == free
     expect_chores(tab, book, [piece])
 
+    if tab.screen().contains("there’s nobody to tell") { expect open_of(book, [piece]).is_empty() }
+
     // Unless something holds the piece, each other magazine is given a reason.
     if tab.count(css(".hold")) == 0 {
       expect (free + tab.texts(css("#not-today .masthead"))).sorted()

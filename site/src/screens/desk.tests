@@ -107,3 +107,24 @@ test "today is the computer's own day, and not Greenwich's" {
   tab.visit("/")
   expect tab.is_visible("Sunday, February 28, 2027")
 }
+
+test "a long list of chores, or of withdrawals, is shown whole" {
+  var book = small_book()
+  for id in 2..=41 {
+    book.put_magazine(magazine(id))
+    send(edit book, 1, id, 10)
+    send(edit book, 2, id, 100)
+  }
+
+  send(edit book, 1, 1, 10, outcome: sold(1))
+  tab = open_with(book)
+  expect tab.texts(css(".recalls .masthead")) == List.filled_by(40, i => "Magazine {i + 2}")
+  expect tab.count(css(".overdue")) == 40 and tab.count(css(".pending")) == 80
+}
+
+test "a submission that was withdrawn or given up counts as neither out nor rejected" {
+  var book = small_book()
+  send(edit book, 1, 1, 200, outcome: :unanswered(days_ago(1)))
+  send(edit book, 1, 2, 200, outcome: :withdrawn(days_ago(1)))
+  expect open_with(book).texts(css(".stats dd")) == ["0", "0", "0"]
+}

@@ -38,20 +38,14 @@ pub fn learn(sent: [Submission], today: Date) -> ReplyTimes {
   }))
 
   claim result.curve.size == result.waits.count(it => it.was_answered)
+  claim steps_at_replies(result)
 
   from_waits(sent.map(it => Wait { days: it.days_out(today), was_answered: it.was_answered() }))
 }
 
 fn from_waits(take waits: List<Wait>) -> ReplyTimes {
   claim is_permutation(result.waits, old waits)
-
-  // The curve has a step on the day of each reply, and never goes back or down.
-  claim result.curve.map(it => it.days)
-    == result.waits.filter(it => it.was_answered).map(it => it.days)
-  claim every i in 1..result.curve.size {
-    result.curve[i - 1].days <= result.curve[i].days
-      and result.curve[i - 1].answered <= result.curve[i].answered
-  }
+  claim steps_at_replies(result)
 
   // On a tie the replies go first, since the others were still waiting when those came.
   waits.sort_by(wait => (wait.days, not wait.was_answered))
@@ -72,6 +66,15 @@ fn from_waits(take waits: List<Wait>) -> ReplyTimes {
   }
 
   ReplyTimes { waits, curve }
+}
+
+// Whether the curve has a step on the day of each reply, and never goes back or down.
+spec fn steps_at_replies(times: ReplyTimes) -> Bool {
+  curve = times.curve
+  curve.map(it => it.days) == times.waits.filter(it => it.was_answered).map(it => it.days)
+    and every i in 1..curve.size {
+      curve[i - 1].days <= curve[i].days and curve[i - 1].answered <= curve[i].answered
+    }
 }
 
 pub fn ReplyTimes.has_enough(self) -> Bool { @curve.size >= enough_replies }

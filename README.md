@@ -38,8 +38,10 @@ These two are the brief's.
 
 Where the brief is silent, these were decided.
 
-- **The log records what happened.** A submission that breaks a magazine's conditions gets a warning,
-  but can be logged. A breach of exclusivity then stays on the desk until it's put right.
+- **The log records what happened.** A new submission that breaks a magazine's conditions gets a
+  warning, but can be logged. One that already has its outcome gets none, and nor does an edit. A
+  breach of exclusivity stays on the desk until it's put right, however it came about. A magazine that
+  has to be told of an acceptance is listed only for that.
 - **A magazine's present terms count,** so one that turns exclusive holds what it already has.
 - **Rights return** the agreed number of months after publication. Until then an accepted piece is
   suggested to nobody, and afterward only as a reprint. A reprint that's sent after the rights are
@@ -58,21 +60,57 @@ Where the brief is silent, these were decided.
 
 The rules are in site/src/rules, which has no state or views. These are proved for every log.
 
-- Rule 1. Also, an accepted piece isn't suggested until its rights are back, or then to a magazine
-  that takes no reprints, and no piece is suggested to a magazine that has had it (placement.stet).
-- A piece that nothing holds is suggested to exactly those magazines whose conditions it meets.
-  Whether a magazine is open on a given day is only tested.
-- Rule 2, with its exception for reprints, however many acceptances a piece has. Nothing else is put on
-  that list (withdrawals.stet).
-- An inquiry is never advised within the stated time, within a month of sending or of another
-  inquiry, or within the learned time, up to a year. The wait before its week's grace is at most a
-  year, or the stated time if that's longer (inquiries.stet). The learned time itself is only tested.
-- No change leaves a submission without its piece or magazine, or a piece without its writer. None
-  puts a reply before its sending, or a publication before its acceptance (logbook.stet).
+**Suggestions** (placement.stet, seasons.stet)
 
-Everything else is only tested. The reply times are compared with a textbook example, and with the
-plain formula on generated data. Page tests cover what the screens do with the rules' answers, the
-forms, the charts, saving, Undo, two tabs at once, backups, a phone's width, and a log of 3,000
+- Rule 1. Also, an accepted piece isn't suggested until its rights are back, or then to a magazine
+  that takes no reprints, and no piece is suggested to a magazine that has had it.
+- A piece that nothing holds is suggested to exactly those magazines whose conditions it meets,
+  reading periods included. Putting the quickest first adds none and drops none (store.stet).
+- The desk never gives a day for a piece's rights on which a magazine would still have them
+  (rights.stet).
+
+**The desk's chores** (chores.stet, withdrawals.stet, pending.stet, inquiries.stet)
+
+- Rule 2, with its exception for reprints, holds of the list of chores, however many acceptances a
+  piece has, and whether or not it's in the drawer or the magazine is reading. Nothing else is put
+  down as accepted elsewhere.
+- While an exclusive magazine and another both have a piece, at least one of the two is listed for
+  withdrawal. If the withdrawals for an acceptance wouldn't mend the breach, all the other magazines
+  that have the piece are listed, once each. No breach is reported where there's none.
+- An inquiry, or after two of them a last note, is a chore from the day that the rule above gives,
+  and never sooner, unless the piece has to be withdrawn. That takes the reply-time curve as given.
+  Whatever the curve says, the first is due within a week after a year, or after the stated time if
+  that's longer.
+- A magazine's curve counts every submission to it and no other, steps on the day of each reply, and
+  never falls (reply_times.stet). The height of each step is only tested.
+
+**Changes** (logbook.stet, letters.stet, app.stet)
+
+- No change leaves a submission without its piece or magazine, or a piece without its writer. None
+  puts a reply before its sending, or a publication before its acceptance.
+- Saving or deleting a record leaves every other as it was, except that a piece takes its own
+  submissions with it. A refusal changes nothing.
+- The log refuses a submission just when its dates can't be right, its piece or magazine has gone, or
+  the piece is already waiting there. So a magazine's conditions never keep one out. That a form won't
+  overwrite another tab's change is only tested.
+- Logging an inquiry only adds today's date, and logging any other letter only closes the submission.
+- **Start an empty log** erases nothing without a yes.
+
+**Where the proofs stop.** They're about calls that return, so they don't rule out a panic. They end
+at the lists and answers that the rules give: that store.stet passes the rules today's log and date,
+that a screen draws all of a list, and that a form saves what was typed are only tested. So is
+telling whether two names are the same. The claims in store.stet and app.stet rest on Stet's
+experimental model of a page.
+
+**Checked at run time.** A saved log or a backup is checked as it's read, and is refused if it has a
+missing piece, magazine or writer, or dates out of order. Repeated names, and a piece that's waiting
+twice at one magazine, are refused only as they're entered, so a file edited by hand can have them.
+
+**Only tested.** rules/model.tests works the rules out again, the slow way. On made-up logs in which
+the cases overlap, screens/agreement.tests compares it with the desk, each piece's and magazine's
+page, the list of pieces, and the form's offers and warnings. The reply times are compared with a
+textbook example, and with the plain formula on generated data. Other page tests cover the wording,
+the forms, the charts, saving, Undo, two tabs at once, backups, a phone's width, and a log of 3,000
 submissions. A browser has no lock on its storage, so if two tabs save within a few milliseconds of
 each other, one change may be lost.
 

@@ -191,3 +191,18 @@ test "a letter that was left open doesn't withdraw what another tab has logged a
   first.click("Cancel")
   expect first.texts(css(".recalls .masthead")) == ["Magazine 1"]
 }
+
+test "the magazine that accepted a piece isn't told that it has been accepted elsewhere" {
+  var book = small_book()
+  for to in 1..=2 { send(edit book, 1, to, 20) }
+
+  // The acceptance was logged as a new submission, and the first one is still waiting.
+  send(edit book, 1, 2, 0, outcome: sold(0))
+  tab = open_with(book)
+  expect tab.is_visible("Withdraw from Magazine 1")
+  expect not tab.is_visible("Withdraw from Magazine 2")
+  expect tab.texts(css(".chore p"))
+    == ["Magazine 2 said yes to Member 1. Now withdraw it from 1 other magazine."]
+  expect tab.texts(css(".recalls .masthead")) == ["Magazine 1", "Magazine 2"]
+  expect tab.texts(css(".next")) == ["To be withdrawn", "Already accepted there"]
+}

@@ -24,14 +24,17 @@ fn is_back(sale: Sale, day: Date) -> Bool {
   sale.published?.plus_months(sale.rights_months) is some(back) and back <= day
 }
 
+// The acceptances that stand in the way of an open submission.
+fn sales_against(book: Logbook, open: Submission) -> List<Submission> {
+  sendings(book, piece_of(book, open)).filter(other => {
+    other.outcome is :accepted(sale)
+      and not (open.sent > sale.accepted and is_back(sale, open.sent))
+  })
+}
+
 pub fn to_withdraw(book: Logbook, piece: Piece) -> List<Submission> {
-  all = sendings(book, piece)
-  all.filter(
-    open => open.outcome is :waiting and all.any(other => {
-      other.outcome is :accepted(sale)
-        and not (open.sent > sale.accepted and is_back(sale, open.sent))
-    })
-  )
+  sendings(book, piece)
+    .filter(it => it.outcome is :waiting and not sales_against(book, it).is_empty())
 }
 
 pub fn in_breach(book: Logbook, piece: Piece) -> List<Submission> {
@@ -91,9 +94,10 @@ fn has_today(period: Period) -> Bool {
 }
 
 // What the desk should ask for about an open submission.
-pub type Step = wait | inquire | give_up | withdraw
+pub type Step = wait | inquire | give_up | withdraw | correct_the_log
 
 pub fn next_step(book: Logbook, open: Submission) -> Step {
+  if sales_against(book, open).any(it => it.magazine == open.magazine) { return :correct_the_log }
   if to_withdraw(book, piece_of(book, open)).has(open) { return :withdraw }
   if time.days_between(open.sent, today) < inquiry_day(book, magazine_of(book, open)) {
     return :wait

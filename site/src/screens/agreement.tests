@@ -30,6 +30,13 @@ fn expect_chores(tab: BrowserTab, book: Logbook, pieces: [Piece]) {
   expect tab.texts(css(".trouble :is(.title, .masthead)")) == breaches
   expect tab.count(css(".recalls button")) == tab.count(css(".recalls .masthead"))
 
+  // Just those editors who haven't accepted the piece are told that someone else has.
+  told = pieces
+    .flat_map(it => model.to_withdraw(book, it))
+    .filter(it => model.next_step(book, it) == :withdraw)
+  expect tab.texts(css(".good-news li:has([aria-label^='Withdraw from']) .masthead"))
+    == told.map(it => Text(model.magazine_of(book, it).name))
+
   due = open_of(book, pieces).filter(it => model.next_step(book, it) is :inquire | :give_up)
   expect tab.count(css(".overdue")) == due.size
   for i, open in due {
@@ -54,10 +61,11 @@ fn expect_out_now(tab: BrowserTab, book: Logbook, pieces: [Piece]) {
 }
 
 table step_shown(words: Text) -> model.Step {
-  "Inquiry due"     => :inquire
-  "Time to move on" => :give_up
-  "To be withdrawn" => :withdraw
-  else              => :wait
+  "Inquiry due"            => :inquire
+  "Time to move on"        => :give_up
+  "To be withdrawn"        => :withdraw
+  "Already accepted there" => :correct_the_log
+  else                     => :wait
 }
 
 test "the desk has the model's chores and waits, for everyone and for each writer" {
@@ -172,7 +180,7 @@ test "the made-up logs have the awkward cases in them" {
     }
   }
 
-  for step in ["withdraw", "breach", "inquire", "give_up", "wait"] {
+  for step in ["withdraw", "correct_the_log", "breach", "inquire", "give_up", "wait"] {
     for circumstance in ["in the drawer", "exclusive", "closed", "out of season"] {
       expect seen.has("{step}, {circumstance}")
     }

@@ -42,6 +42,8 @@ Where the brief is silent, these were decided.
   warning, but can be logged. One that already has its outcome gets none, and nor does an edit. A
   breach of exclusivity stays on the desk until it's put right, however it came about. A magazine that
   has to be told of an acceptance is listed only for that.
+- **The magazine that accepted a piece is never drafted a withdrawal.** If the log also has the piece
+  waiting there, the desk lists that submission with the others, as one to correct.
 - **A magazine's present terms count,** so one that turns exclusive holds what it already has.
 - **Rights return** the agreed number of months after publication. Until then an accepted piece is
   suggested to nobody, and afterward only as a reprint. A reprint that's sent after the rights are

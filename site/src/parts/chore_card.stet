@@ -11,6 +11,7 @@ import ../rules/withdrawals
 import ../store
 import ../words
 import ./links { Contact, MagazineLink, PieceLink }
+import ./submission_menu { SubmissionMenu }
 
 pub view ChoreCard(chore: Chore) {
   piece = chore.piece
@@ -22,7 +23,11 @@ pub view ChoreCard(chore: Chore) {
       <div>
         <h3><PieceLink piece={piece}/> " has been accepted"</h3>
         <p>
-          "{buyers(chore)} said yes to {writer}. Now withdraw it from {recalled.size.with_noun("other magazine", "other magazines")}."
+          "{buyers(chore)} said yes to {writer}."
+          others = recalled.count(it => not withdrawals.is_at_buyer(store.book, it))
+          if others > 0 {
+            " Now withdraw it from {others.with_noun("other magazine", "other magazines")}."
+          }
         </p>
         <Recalls submissions={recalled} purpose={:sold_elsewhere}/>
       </div>
@@ -54,6 +59,7 @@ view Recalls(submissions: [Submission], purpose: Purpose) {
   <ul class="rows recalls">
     for submission in submissions {
       magazine = store.book.magazines.get(submission.magazine) else continue
+      is_at_buyer = withdrawals.is_at_buyer(store.book, submission)
       <li>
         <div class="what">
           <MagazineLink magazine={magazine}/>
@@ -62,14 +68,23 @@ view Recalls(submissions: [Submission], purpose: Purpose) {
             if purpose == :apology and magazine.is_exclusive { " · demands exclusivity" }
             if not magazine.contact.is_empty() { " · " <Contact contact={magazine.contact}/> }
           </small>
+          if is_at_buyer {
+            <small>
+              "It’s also logged as accepted here, so don’t write. If that’s the same submission, delete one of the two."
+            </small>
+          }
         </div>
-        <button
-          class="small"
-          aria-label="Withdraw from {magazine.name}"
-          on.click={dialogs.open(:letter(purpose, submission))}
-        >
-          "Withdraw"
-        </button>
+        if is_at_buyer {
+          <SubmissionMenu submission={submission}/>
+        } else {
+          <button
+            class="small"
+            aria-label="Withdraw from {magazine.name}"
+            on.click={dialogs.open(:letter(purpose, submission))}
+          >
+            "Withdraw"
+          </button>
+        }
       </li>
     }
   </ul>

@@ -60,6 +60,17 @@ pub fn causes(book: Logbook, piece: PieceId) -> List<Submission> {
   book.history(piece).filter(sold => recalled.any(open => overrides(sold, open)))
 }
 
+// Whether one of those is waiting at the very magazine that accepted the piece, as it is when a
+// reply has been logged as a second submission. A letter of withdrawal would call off the sale.
+pub fn is_at_buyer(book: Logbook, open: Submission) -> Bool {
+  claim result
+    == any _, sold in book.submissions { sold.magazine == open.magazine and calls_back(sold, open) }
+
+  open.is_open()
+    and book.history(open.piece)
+      .any(sold => sold.magazine == open.magazine and overrides(sold, open))
+}
+
 fn overrides(sold: Submission, open: Submission) -> Bool {
   sale = sold.sale() else return false
   is_reprint = open.sent > sale.accepted and sale.has_rights_back(open.sent)

@@ -132,3 +132,12 @@ test "Undo takes back only the latest change" {
   tab.click("Undo")
   expect tab.texts(css(".pending .title")) == ["Story 1", "Story 2"] and not tab.is_visible("Undo")
 }
+
+test "a reply that's being logged as a second submission gets a warning" {
+  tab = open_with(one_out())
+  begin(tab, "Story 1", "Magazine 2")
+  tab.type("Outcome", "Rejected")
+  expect tab.texts(css("dialog li")) == [
+    "Magazine 2 is reading it now. To say what came of that, cancel this and use its Update menu.",
+  ]
+}

@@ -7,7 +7,7 @@ import ../rules/examples { today }
 import ../rules/logbook { Logbook }
 import ../rules/model
 import ../rules/pieces { Piece }
-import ../rules/submissions { Submission }
+import ../rules/submissions { Stage, Submission }
 
 with test_tabs
 
@@ -158,6 +158,22 @@ test "the form offers the model's destinations, and warns of every other" {
     to = book.magazines.values()[(seed + row) % book.magazines.size].name
     tab.type("Magazine", to)
     expect tab.is_visible("Log it anyway") == not free.has(to)
+  }
+}
+
+test "the form warns of a new outcome just where the piece is still waiting" {
+  set_time_limit(120s)
+  stage = each(Stage.accepted, :rejected, :withdrawn, :unanswered)
+  book = crowded.book(Int(stage))
+  tab = open_with(book)
+  tab.click("Log a submission")
+  tab.type("Outcome", stage.label)
+  for _, sent in book.submissions {
+    piece = model.piece_of(book, sent)
+    tab.type("Piece", piece.title)
+    tab.type("Magazine", model.magazine_of(book, sent).name)
+    expect tab.is_visible("Log it anyway")
+      == open_of(book, [piece]).any(it => it.magazine == sent.magazine)
   }
 }
 

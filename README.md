@@ -39,9 +39,10 @@ These two are the brief's.
 Where the brief is silent, these were decided.
 
 - **The log records what happened.** A new submission that breaks a magazine's conditions gets a
-  warning, but can be logged. One that already has its outcome gets none, and nor does an edit. A
-  breach of exclusivity stays on the desk until it's put right, however it came about. A magazine that
-  has to be told of an acceptance is listed only for that.
+  warning, but can be logged. One that already has its outcome gets a warning only if the piece is
+  still waiting at that magazine, and an edit gets none. A breach of exclusivity stays on the desk until
+  it's put right, however it came about. A magazine that has to be told of an acceptance is listed only
+  for that.
 - **The magazine that accepted a piece is never drafted a withdrawal.** If the log also has the piece
   waiting there, the desk lists that submission with the others, as one to correct.
 - **A magazine's present terms count,** so one that turns exclusive holds what it already has.

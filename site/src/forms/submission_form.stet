@@ -34,10 +34,12 @@ pub view SubmissionForm(
   var note = was?.note else ""
   var problem: Text? = none
 
-  live warnings = if was is none and @stage == :waiting {
+  live warnings = if was is not none {
+    []
+  } else if @stage == :waiting {
     warnings_for(@piece_id, @magazine_id, @sent else store.today) else []
   } else {
-    []
+    warnings_for_outcome(@piece_id, @magazine_id) else []
   }
 
   fn outcome() -> Outcome? {
@@ -102,7 +104,9 @@ pub view SubmissionForm(
     if not @warnings.is_empty() {
       <div class="alert warning" role="status">
         <div>
-          <strong>"Think twice before sending this"</strong>
+          <strong>
+            "Think twice before {if @stage == :waiting { "sending" } else { "logging" }} this"
+          </strong>
           <ul>
             for warning in @warnings { <li>{warning}</li> }
           </ul>
@@ -178,4 +182,16 @@ fn warnings_for(piece_id: PieceId?, magazine_id: MagazineId?, sent: Date) -> Lis
   }
 
   warnings
+}
+
+// A reply that's logged as a new submission would leave the real one waiting for good.
+fn warnings_for_outcome(piece_id: PieceId?, magazine_id: MagazineId?) -> List<Text>? {
+  magazine = try store.book.magazines.get(try magazine_id)
+  if not store.book.history(try piece_id).any(it => it.is_open() and it.magazine == magazine.id) {
+    return []
+  }
+
+  [
+    "{magazine.name} is reading it now. To say what came of that, cancel this and use its Update menu.",
+  ]
 }

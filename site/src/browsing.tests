@@ -23,6 +23,13 @@ pub fn update(tab: BrowserTab, submission: Str, item: Str) {
   tab.click(role(:menuitem, item))
 }
 
+// The tab has to be on the group's screen.
+pub fn add_member(tab: BrowserTab, name: Str) {
+  tab.click("Add a member")
+  tab.type("Name", name)
+  tab.click("Save")
+}
+
 pub fn problem(tab: BrowserTab) -> List<Text> { tab.texts(css("dialog [role=alert]")) }
 
 // The cells of one row of a table, counting from 1.

@@ -1,6 +1,6 @@
-import test_tabs { css }
-import ./browsing { open_with, update }
-import ./rules/examples { days_ago, magazine, send, story }
+import test_tabs { css, open_tab }
+import ./browsing { add_member, open_with, saved, update }
+import ./rules/examples { days_ago, magazine, send, small_book, story }
 import ./rules/pieces { Member }
 import ./rules/submissions { Outcome }
 
@@ -42,4 +42,14 @@ test "years of submissions can be browsed and added to" {
   for address in ["/pieces", "/magazines", "/magazines/20", "/history", "/group"] {
     tab.visit(address)
   }
+}
+
+test "Undo in a tab whose save failed doesn't erase what another tab has saved since" {
+  first = open_with(small_book(), address: "/group")
+  first.set_storage_full(true)
+  add_member(first, "Noor")
+  first.set_storage_full(false)
+  add_member(open_tab("/group"), "Asha")
+  first.click("Undo")
+  expect saved(first).members.values().map(it => it.name) == ["Member 1", "Member 2", "Asha"]
 }

@@ -1,6 +1,6 @@
 import json
 import test_tabs { BrowserTab, css, open_tab }
-import ../browsing { open_with, problem, saved }
+import ../browsing { add_member, open_with, problem, saved }
 import ../rules/examples { days_ago, send, small_book, sold }
 import ../rules/logbook { Logbook }
 import ../store { Saved }
@@ -19,12 +19,6 @@ fn some_history() -> Logbook {
 fn restore(tab: BrowserTab, contents: [u8]) {
   tab.add_file("backup.json", "application/json", contents)
   tab.type(css("input[type=file]"), "backup.json")
-}
-
-fn add_member(tab: BrowserTab, name: Str) {
-  tab.click("Add a member")
-  tab.type("Name", name)
-  tab.click("Save")
 }
 
 test "each member's record is their own" {

@@ -1,4 +1,5 @@
-import test_tabs { css, open_tab }
+import json
+import test_tabs { BrowserTab, css, open_tab, role }
 import ./browsing { add_member, open_with, saved, update }
 import ./rules/examples { days_ago, magazine, send, small_book, story }
 import ./rules/pieces { Member }
@@ -52,4 +53,50 @@ test "Undo in a tab whose save failed doesn't erase what another tab has saved s
   add_member(open_tab("/group"), "Asha")
   first.click("Undo")
   expect saved(first).members.values().map(it => it.name) == ["Member 1", "Member 2", "Asha"]
+}
+
+type Act = add | add_while_full | miss_a_save | undo | erase_and_undo
+
+fn saved_names(tab: BrowserTab) -> List<Text> {
+  saved(tab).members.values().map(it => Text(it.name))
+}
+
+// A tab that's frozen, or in the browser's back/forward cache, doesn't hear of a save.
+fn add_unheard(tab: BrowserTab, id: Int, name: Text) {
+  var later = saved(tab)
+  later.put_member(Member { id: MemberId(id), name })
+  tab.store(:unsent, "logbook", json.encode(Saved { book: later }), is_heard: false)
+}
+
+test "whatever two tabs do, Undo takes nothing from the saved log but its own tab's latest change" (
+  steps: [(Bool, Act); 8],
+) {
+  set_time_limit(120s)
+  tabs = [open_with(small_book(), address: "/group"), open_tab("/group")]
+  var latest: List<Text> = ["", ""]
+  for number, (is_first, act) in steps {
+    side = if is_first { 0 } else { 1 }
+    (tab, name) = (tabs[side], "Writer {number}")
+    had = saved_names(tab)
+    match act {
+      :add | :add_while_full => {
+        tab.set_storage_full(act == :add_while_full)
+        add_member(tab, name)
+        tab.set_storage_full(false)
+        latest[side] = name
+      }
+      :miss_a_save => add_unheard(tab, 100 + number, name)
+      :undo => {}
+      :erase_and_undo => {
+        tab.click("Start an empty log")
+        tab.click("Start afresh")
+        tab.click(role(:link, "Group"))
+      }
+    }
+
+    is_undone = act is :undo | :erase_and_undo and tab.is_visible("Undo")
+    if is_undone { tab.click("Undo") }
+    lost = had.filter(it => not saved_names(tab).has(it))
+    expect lost.is_empty() or (is_undone and lost == [latest[side]])
+  }
 }

@@ -81,13 +81,13 @@ pub fn new_id() -> Int { Random.below(1 << 50) }
 
 // Changes the log, saves it, and says so in a notice that can undo the change.
 pub fn change(notice: Str, make_change: pure fn(edit Logbook) fails Refusal) {
-  before = @slot.change(saved => {
+  (before, after) = @slot.change(saved => {
     was = copy saved
     make_change(edit saved.book)
-    was
+    (was, copy saved)
   })
 
-  offer_undo(notice, before)
+  offer_undo(notice, before, after)
 }
 
 // The same, for a button that has no form in which to show a refusal.
@@ -104,20 +104,30 @@ pub fn save_submission(submission: Submission, was: Submission?, notice: Str) {
   })
 }
 
-pub fn replace_all(notice: Str, saved: Saved) {
-  before = copy @slot.value
-  @slot.set(saved)
-  offer_undo(notice, before)
+pub fn replace_all(notice: Str, replacement: Saved) {
+  before = @slot.change(saved => replace(edit saved, replacement))
+  offer_undo(notice, before, replacement)
 }
 
 pub fn saved_text() -> Text? { Storage.get(:unsent, storage_key) }
 
 // Only the latest change can be undone, and not once another tab has saved, since putting back the
 // log as it was would erase the later work.
-action offer_undo(notice: Text, before: Saved) {
+action offer_undo(notice: Text, before: Saved, after: Saved) {
   restart if running
 
-  if await toasts.show_with_button(notice, "Undo") { @slot.set(before) }
+  if not await toasts.show_with_button(notice, "Undo") { return }
+  swap(after, before) catch :changed_elsewhere {
+    toasts.show("That can’t be undone now, since the log has changed in another tab.", kind: :error)
+  }
+}
+
+// The slot's own `set` would overwrite a save that this tab hasn't heard of.
+fn swap(expected: Saved, replacement: Saved) {
+  @slot.change(saved => {
+    if saved != expected { fail Refusal.changed_elsewhere }
+    saved = replacement
+  })
 }
 
 fn local_today() -> Date {

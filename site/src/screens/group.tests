@@ -119,3 +119,14 @@ test "when the browser can't save, the page says so, and a backup has the unsave
   tab.click(css(".banner button"))
   expect tab.downloads()[0].text().contains("Noor")
 }
+
+test "a yes to clearing the sample doesn't erase a log that has taken its place since" {
+  first = open_tab("/")
+  first.click("Start your own log")
+  second = open_tab("/group")
+  restore(second, json.encode(Saved { book: some_history() }))
+  second.click("Restore it")
+  expect first.has_text(css("dialog"), "The sample group will go")
+  first.click("Start afresh")
+  expect saved(first) == some_history()
+}

@@ -1,5 +1,5 @@
 import json
-import test_tabs { BrowserTab, css, open_tab }
+import test_tabs { BrowserTab, css, open_tab, role }
 import ../browsing { add_member, open_with, problem, saved }
 import ../rules/examples { days_ago, send, small_book, sold }
 import ../rules/logbook { Logbook }
@@ -129,4 +129,35 @@ test "a yes to clearing the sample doesn't erase a log that has taken its place 
   expect first.has_text(css("dialog"), "The sample group will go")
   first.click("Start afresh")
   expect saved(first) == some_history()
+}
+
+type Destruction = erase | restore | delete_piece
+
+test "a yes destroys nothing that the question didn't count" {
+  destruction = each(Destruction.all)
+  is_heard = each(true, false)
+  tab = open_with(
+    some_history(),
+    address: if destruction == :delete_piece { "/pieces/1" } else { "/group" },
+  )
+  match destruction {
+    :erase => tab.click("Start an empty log")
+    :restore => restore(tab, json.encode(Saved { book: small_book() }))
+    :delete_piece => tab.click(role(:button, "Delete"))
+  }
+
+  // Another tab sends story 1 out again, which makes 2 submissions of it and 6 in all.
+  var later = some_history()
+  send(edit later, 1, 2, 0)
+  tab.store(:unsent, "logbook", json.encode(Saved { book: later }), is_heard: is_heard)
+  (count, yes) = match destruction {
+    :erase => ("6 submissions", "Start afresh")
+    :restore => ("6 submissions", "Restore it")
+    :delete_piece => ("2 submissions", "Delete it")
+  }
+
+  was_counted = tab.has_text(css("dialog"), count)
+  tab.click(yes)
+  expect (saved(tab) == later) == not was_counted
+  expect tab.screen().contains("This was changed in another tab") == not was_counted
 }

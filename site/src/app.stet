@@ -13,7 +13,7 @@ import ./screens/pieces
 import ./store
 
 // The group's log is erased only after a yes, and nothing but a backup takes its place otherwise.
-claim before backups.erase() { dialog.confirm returned true }
+claim before backups.erase(_) { dialog.confirm returned true }
 claim never uses store.replace_all except [backups.erase, backups.put_back]
 
 view NotFound(_error: CallError) at else in Layout { <Missing what="page"/> }

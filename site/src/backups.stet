@@ -16,7 +16,7 @@ live last = storage.slot<Date?>("last_backup", none)
 pub live last_made = @last.value
 
 pub fn download() {
-  text = json.encode(Saved { book: store.book, is_sample: store.is_sample })
+  text = json.encode(store.everything)
   Files.download(File([text], "submission-log-{store.today}.json"))
   if not store.is_sample { @last.set(store.today) }
 }
@@ -39,10 +39,11 @@ pub action restore(file: File) {
 pub action start_afresh() {
   skip if running
 
-  detail = if store.is_sample {
+  was = copy store.everything
+  detail = if was.is_sample {
     "The sample group will go, along with anything that you’ve added to it."
   } else {
-    "This erases {words.contents(store.book)} for the whole group, with every member and magazine. Download a backup first if you may want them."
+    "This erases {words.contents(was.book)} for the whole group, with every member and magazine. Download a backup first if you may want them."
   }
 
   if await dialog.confirm(
@@ -51,16 +52,22 @@ pub action start_afresh() {
     accept: "Start afresh",
     is_destructive: true,
   ) {
-    erase()
+    erase(was) catch _ {
+      toasts.show("This was changed in another tab, so nothing was erased.", kind: :error)
+      return
+    }
+
     router.push("/")
   }
 }
 
-pub fn erase() {
-  store.replace_all("The log is empty, and yours.", Saved { book: Logbook() })
+pub fn erase(was: Saved) {
+  store.replace_all(Saved { book: Logbook() }, was, "The log is empty, and yours.")
 }
 
-pub fn put_back(backup: Saved) { store.replace_all("Backup restored.", backup) }
+pub fn put_back(backup: Saved) {
+  store.replace_all(backup, copy store.everything, "Backup restored.")
+}
 
 // Hands over what was saved but can't be read, which someone may be able to mend.
 pub fn download_unreadable() {

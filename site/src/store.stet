@@ -32,6 +32,7 @@ live slot = storage.slot(
   on.outside_change: offer_undo.stop(),
 )
 
+pub live everything = @slot.value
 pub live book = @slot.value.book
 pub live is_sample = @slot.value.is_sample
 pub live is_unreadable = @slot.is_unreadable
@@ -104,9 +105,10 @@ pub fn save_submission(submission: Submission, was: Submission?, notice: Str) {
   })
 }
 
-pub fn replace_all(notice: Str, replacement: Saved) {
-  before = @slot.change(saved => replace(edit saved, replacement))
-  offer_undo(notice, before, replacement)
+// `was` is the log that the person agreed to lose.
+pub fn replace_all(replacement: Saved, was: Saved, notice: Str) {
+  swap(was, replacement)
+  offer_undo(notice, was, replacement)
 }
 
 pub fn saved_text() -> Text? { Storage.get(:unsent, storage_key) }

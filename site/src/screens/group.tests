@@ -161,3 +161,13 @@ test "a yes destroys nothing that the question didn't count" {
   expect (saved(tab) == later) == not was_counted
   expect tab.screen().contains("This was changed in another tab") == not was_counted
 }
+
+test "a backup can be restored once the question has caught up with another tab's save" {
+  tab = open_with(small_book(), address: "/group")
+  restore(tab, json.encode(Saved { book: Logbook() }))
+  tab.store(:unsent, "logbook", json.encode(Saved { book: some_history() }), is_heard: false)
+  tab.click("Restore it")
+  expect tab.has_text(css("dialog"), "replace the 3 pieces and 5 submissions")
+  tab.click("Restore it")
+  expect saved(tab) == Logbook()
+}

@@ -2,6 +2,7 @@
 import icons { Icon }
 import router
 import widgets/dialog
+import widgets/toasts
 import ../dialogs
 import ../layout { Layout, Missing }
 import ../parts/chore_card { ChoreCard }
@@ -9,9 +10,11 @@ import ../parts/journey { Journey }
 import ../parts/links { MagazineLink }
 import ../parts/send_button { SendButton }
 import ../reasons
+import ../rules/logbook { Refusal }
 import ../rules/magazines { Magazine }
 import ../rules/pieces { Piece, PieceId }
 import ../rules/placement { Hold, Situation }
+import ../rules/submissions { Submission }
 import ../store
 import ../words
 
@@ -35,7 +38,7 @@ view Details(piece: Piece) {
       <h1>{piece.title}</h1>
       <p>{words.byline(piece, store.book)}</p>
     </hgroup>
-    <button class="ghost" on.click={delete(piece, @history.size)}>
+    <button class="ghost" on.click={delete(piece, @history)}>
       <Icon name={icons.trash_2}/>"Delete"
     </button>
     <button on.click={dialogs.open(:piece(piece))}><Icon name={icons.pencil}/>"Edit"</button>
@@ -66,11 +69,11 @@ view Details(piece: Piece) {
   }
 }
 
-action delete(piece: Piece, times_sent: Int) {
+action delete(piece: Piece, history: List<Submission>) {
   skip if running
 
-  if times_sent > 0 {
-    detail = "Its {times_sent.with_noun("submission", "submissions")} will go too, and no longer count toward reply times. To keep its history, edit it and put it in the drawer."
+  if not history.is_empty() {
+    detail = "Its {history.size.with_noun("submission", "submissions")} will go too, and no longer count toward reply times. To keep its history, edit it and put it in the drawer."
     if not await dialog.confirm(
       "Delete “{piece.title}”?",
       detail: detail,
@@ -81,7 +84,14 @@ action delete(piece: Piece, times_sent: Int) {
     }
   }
 
-  store.change_or_explain("“{piece.title}” deleted.", book => book.remove_piece(piece.id))
+  store.change("“{piece.title}” deleted.", book => {
+    if book.history(piece.id) != history { fail Refusal.changed_elsewhere }
+    book.remove_piece(piece.id)
+  }) catch _ {
+    toasts.show("This was changed in another tab, so nothing was deleted.", kind: :error)
+    return
+  }
+
   router.replace("/pieces")
 }
 

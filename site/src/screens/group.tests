@@ -112,6 +112,16 @@ test "a damaged log is announced, and can be downloaded" {
   expect tab.downloads()[0].text() == "damaged"
 }
 
+test "a damaged log is still announced after a change to the sample that stands in for it" {
+  tab = open_tab("/group")
+  tab.store(:unsent, "logbook", "damaged")
+  tab.reload()
+  add_member(tab, "Noor")
+  expect tab.has_text(css(".banner"), "The saved log can’t be read")
+  tab.click("Download what was saved")
+  expect tab.downloads()[0].text() == "damaged"
+}
+
 test "when the browser can't save, the page says so, and a backup has the unsaved work" {
   tab = open_with(some_history(), address: "/group")
   tab.set_storage_full(true)

@@ -45,6 +45,7 @@ test "a member can be added, renamed, and removed while they have no pieces" {
 test "a backup carries the whole log to another computer" {
   tab = open_with(some_history(), address: "/group")
   tab.click("Download a backup")
+  expect not tab.is_visible("Download the log that couldn’t be read")
   expect tab.texts(css("#last-backup")) == ["The last backup was made on Mar 1, 2027."]
   other = open_tab("/group", browser: "another computer")
   restore(other, tab.downloads()[0].body)
@@ -120,6 +121,35 @@ test "a damaged log is still announced after a change to the sample that stands 
   expect tab.has_text(css(".banner"), "The saved log can’t be read")
   tab.click("Download what was saved")
   expect tab.downloads()[0].text() == "damaged"
+}
+
+type Saving = add | erase | restore | undo | reload
+
+test "whatever is saved over a damaged log, it can still be downloaded as it was" {
+  set_time_limit(120s)
+  damaged = json.encode(Saved { book: some_history() }).replace(`"piece":3`, `"piece":9`)
+  tab = open_tab("/group")
+  tab.store(:unsent, "logbook", damaged)
+  tab.reload()
+  for saving in [each(Saving.add, :erase, :restore), each(Saving.all)] {
+    match saving {
+      :add => add_member(tab, "Writer {tab.downloads().size}")
+      :erase => {
+        tab.click("Start an empty log")
+        tab.click("Start afresh")
+        tab.click(role(:link, "Group"))
+      }
+      :restore => {
+        restore(tab, json.encode(Saved { book: small_book() }))
+        tab.click("Restore it")
+      }
+      :undo => tab.click("Undo")
+      :reload => tab.reload()
+    }
+
+    tab.click("Download the log that couldn’t be read")
+    expect tab.downloads().last()?.text() == damaged
+  }
 }
 
 test "when the browser can't save, the page says so, and a backup has the unsaved work" {

@@ -71,5 +71,5 @@ pub fn put_back(backup: Saved) {
 
 // Hands over what was saved but can't be read, which someone may be able to mend.
 pub fn download_unreadable() {
-  Files.download(File([store.saved_text() else ""], "unreadable-log.json"))
+  Files.download(File([store.damaged_text() else ""], "unreadable-log.json"))
 }

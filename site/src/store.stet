@@ -32,10 +32,24 @@ live slot = storage.slot(
   on.outside_change: offer_undo.stop(),
 )
 
+// A slot moves text that it can't read to this key, before it saves over it.
+live set_aside = storage.slot<Text>(
+  "{storage_key}.unread",
+  "",
+  from_text: read_as_is,
+  to_text: write_as_is,
+  area: :unsent,
+)
+
+fn read_as_is(text: Str) -> Text? { text }
+
+fn write_as_is(text: Text) -> Text { text }
+
 pub live everything = @slot.value
 pub live book = @slot.value.book
 pub live is_sample = @slot.value.is_sample
 pub live is_unreadable = @slot.is_unreadable
+pub live has_damaged_log = @is_unreadable or @set_aside.found is not none
 pub live has_save_failed = @slot.has_failed
 
 live learned = pending.learn_all(@book, @today)
@@ -111,7 +125,9 @@ pub fn replace_all(replacement: Saved, was: Saved, notice: Str) {
   offer_undo(notice, was, replacement)
 }
 
-pub fn saved_text() -> Text? { Storage.get(:unsent, storage_key) }
+pub fn damaged_text() -> Text? {
+  if @is_unreadable { Storage.get(:unsent, storage_key) } else { @set_aside.found }
+}
 
 // Only the latest change can be undone, and not once another tab has saved, since putting back the
 // log as it was would erase the later work.

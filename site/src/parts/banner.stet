@@ -3,10 +3,12 @@ import ../store
 
 // Says so when what's on the screen isn't the group's own saved log.
 pub view Banner() {
-  if store.is_unreadable {
+  is_standing_in = store.is_sample and store.has_damaged_log
+
+  if store.is_unreadable or (is_standing_in and not store.has_save_failed) {
     <div class="banner trouble" role="alert">
       <span>
-        "The saved log can’t be read, so this is the sample. Download it before you change anything, or restore a backup."
+        "The saved log can’t be read, so this is the sample. Download it to have it mended, or restore a backup."
       </span>
       <button class="small" on.click={backups.download_unreadable()}>
         "Download what was saved"

@@ -88,6 +88,11 @@ view Safekeeping() {
       >
         <Icon name={icons.upload}/>"Restore a backup"
       </uploads.FileButton>
+      if store.has_damaged_log {
+        <button on.click={backups.download_unreadable()}>
+          <Icon name={icons.download}/>"Download the log that couldn’t be read"
+        </button>
+      }
       <button class="ghost danger" on.click={backups.start_afresh()}>
         <Icon name={icons.eraser}/>"Start an empty log"
       </button>

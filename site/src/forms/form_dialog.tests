@@ -5,7 +5,6 @@ import ../rules/examples { magazine, send, small_book, sold, story, submission, 
 import ../rules/logbook { Logbook }
 import ../rules/magazines { Magazine, MagazineId }
 import ../rules/pieces { Member, MemberId, Piece, PieceId }
-import ../rules/submissions { Submission }
 import ../store { Saved }
 
 with test_tabs

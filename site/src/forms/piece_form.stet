@@ -10,14 +10,15 @@ import ./form_dialog { FormDialog }
 
 pub view PieceForm(was: Piece?) {
   var title: Text = was?.title else ""
-  var writer: Text = first_writer(was) else ""
+  var opened_for = first_writer(was)
+  var writer: Text = @opened_for?.name else ""
   var kind = was?.kind else :story
   var length = was?.length
   var was_published = was?.was_published else false
   var is_shelved = was?.is_shelved else false
   var problem: Text? = none
 
-  live member = store.members.first_where(it => is_same_name(it.name, @writer))
+  live member = member_meant(@writer, @opened_for)
   live names = store.members.map(it => it.name).filter(it => text_search.contains(it, @writer))
 
   fn entry() -> (Member, Piece)? {
@@ -92,8 +93,19 @@ pub view PieceForm(was: Piece?) {
   </FormDialog>
 }
 
-fn first_writer(was: Piece?) -> Text? {
-  if was is some(piece) { store.book.members.get(piece.author)?.name } else { store.writer?.name }
+fn first_writer(was: Piece?) -> Member? {
+  if was is some(piece) { store.book.members.get(piece.author) } else { store.writer }
+}
+
+// The name that the form opened with still means that member, even if they've since been renamed.
+fn member_meant(typed: Str, opened_for: Member?) -> Member? {
+  if opened_for is some(first)
+      and is_same_name(first.name, typed)
+      and store.book.members.get(first.id) is some(member) {
+    return member
+  }
+
+  store.members.first_where(it => is_same_name(it.name, typed))
 }
 
 fn save_piece(author: Member, piece: Piece, was: Piece?) {

@@ -1,6 +1,6 @@
 import test_tabs { BrowserTab, css, open_tab }
 import ../browsing { open_with, problem, saved, update }
-import ../rules/examples { date, days_ago, magazine, send, small_book, today }
+import ../rules/examples { date, days_ago, magazine, send, small_book, sold, today }
 import ../rules/logbook { Logbook }
 import ../rules/magazines { Magazine }
 
@@ -140,4 +140,14 @@ test "a reply that's being logged as a second submission gets a warning" {
   expect tab.texts(css("dialog li")) == [
     "Magazine 2 is reading it now. To say what came of that, cancel this and use its Update menu.",
   ]
+}
+
+test "correcting an acceptance's magazine keeps the months of rights that were agreed" {
+  var book = small_book()
+  send(edit book, 1, 1, 500, outcome: sold(450, published: days_ago(400), months: 24))
+  tab = open_with(book, address: "/pieces/1")
+  update(tab, "Story 1 at Magazine 1", "Edit…")
+  tab.type("Magazine", "Magazine 2")
+  tab.click("Save")
+  expect tab.texts(css(".hold")) == ["Magazine 2 has the rights until Jan 25, 2028."]
 }

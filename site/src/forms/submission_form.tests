@@ -151,3 +151,36 @@ test "correcting an acceptance's magazine keeps the months of rights that were a
   tab.click("Save")
   expect tab.texts(css(".hold")) == ["Magazine 2 has the rights until Jan 25, 2028."]
 }
+
+test "what's entered is what's saved, whichever field is filled in last" {
+  set_time_limit(120s)
+  var book = one_out()
+  send(edit book, 2, 3, 500, outcome: sold(450, published: days_ago(400), months: 24))
+  tab = open_with(book, address: "/pieces/2")
+  if each(true, false) {
+    update(tab, "Story 2 at Magazine 3", "Edit…")
+  } else {
+    tab.click("Log a submission")
+    tab.type("Outcome", "Accepted")
+  }
+
+  entries = [
+    ("Piece", "Story 3"),
+    ("Magazine", "Magazine 1"),
+    ("Sent on", "2025-01-10"),
+    ("Replied on", "2025-03-01"),
+    ("Publication date", "2025-09-15"),
+    ("Months of rights", "18"),
+    ("Note", "No. 7"),
+  ]
+  first = each(0..entries.size)
+  for i in 0..entries.size {
+    (field, text) = entries[(first + i) % entries.size]
+    tab.type(field, text)
+  }
+
+  tab.click("Save")
+  sale = Sale { accepted: date("2025-03-01"), published: date("2025-09-15"), rights_months: 18 }
+  expect saved(tab).history(PieceId(3)).map(it => (Int(it.magazine), it.sent, it.outcome, it.note))
+    == [(1, date("2025-01-10"), :accepted(sale), "No. 7")]
+}

@@ -30,6 +30,9 @@ pub view SubmissionForm(
 
   var published = was?.sale()?.published
   var rights_months: Months? = was?.sale()?.rights_months else usual_rights(magazine)
+
+  // The months follow the magazine's usual terms only until they've been typed or saved.
+  var are_months_agreed = was?.sale() is not none
   var inquiries: List<Date> = was?.inquiries else []
   var note = was?.note else ""
   var problem: Text? = none
@@ -98,7 +101,7 @@ pub view SubmissionForm(
       <MagazinePicker
         chosen={edit @magazine_id}
         piece={if was is none { @piece_id } else { none }}
-        on.change={@rights_months = usual_rights(@magazine_id)}
+        on.change={if not @are_months_agreed { @rights_months = usual_rights(@magazine_id) }}
       />
     </div>
     if not @warnings.is_empty() {
@@ -135,7 +138,12 @@ pub view SubmissionForm(
         </label>
         <label>
           "Months of rights"
-          <input inputmode="numeric" required value={edit @rights_months}/>
+          <input
+            inputmode="numeric"
+            required
+            value={edit @rights_months}
+            on.input={@are_months_agreed = true}
+          />
         </label>
         <small class="hint">
           "Reprint rights return that many months after publication. Leave the date blank until you know it."

@@ -1,6 +1,6 @@
 import test_tabs { BrowserTab, css, open_tab }
 import ../browsing { open_with, problem, saved, update }
-import ../rules/examples { date, days_ago, magazine, send, small_book, sold, today }
+import ../rules/examples { date, days_ago, magazine, send, small_book, sold, submission, today }
 import ../rules/logbook { Logbook }
 import ../rules/magazines { Magazine }
 
@@ -183,4 +183,17 @@ test "what's entered is what's saved, whichever field is filled in last" {
   sale = Sale { accepted: date("2025-03-01"), published: date("2025-09-15"), rights_months: 18 }
   expect saved(tab).history(PieceId(3)).map(it => (Int(it.magazine), it.sent, it.outcome, it.note))
     == [(1, date("2025-01-10"), :accepted(sale), "No. 7")]
+}
+
+test "a submission can't be moved to after its own inquiries" {
+  var book = small_book()
+  asked = [days_ago(250), days_ago(200)]
+  book.put_submission(Submission { ..submission(1, 1, 1, 400), inquiries: asked }, today)
+  tab = open_with(book)
+  update(tab, "Story 1 at Magazine 1", "Edit…")
+  tab.type("Sent on", "{days_ago(100)}")
+  tab.click("Save")
+  expect saved(tab) == book
+  expect problem(tab)
+    == ["An inquiry is dated before this was sent. Edit the date, or remove the inquiry."]
 }

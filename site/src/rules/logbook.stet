@@ -145,9 +145,11 @@ pub fn Logbook.put_submission(edit self, submission: Submission, today: Date) {
       and other.magazine == submission.magazine
   }
 
+  spec is_in_order = submission.has_dates_in_order()
+    and every asked in submission.inquiries { submission.sent <= asked }
+
   // Only what can't be true is refused. No magazine's conditions come into it.
-  claim succeeds
-    == (is_known and has_happened and submission.has_dates_in_order() and not is_repeated)
+  claim succeeds == (is_known and has_happened and is_in_order and not is_repeated)
   claim if fails { identical(self, old self) }
   claim if succeeds { @submissions.get(submission.id) == submission }
   claim if succeeds {

@@ -10,16 +10,17 @@ import ./rules/submissions { Submission }
 import ./words
 
 pub table refusal(why: Refusal) -> Str {
-  :gone               => "Something that this refers to has been deleted."
-  :changed_elsewhere  => "This was changed in another tab. Cancel, and open it again."
-  :name_taken         => "That name is already in the log."
-  :still_used         => "That’s still in use."
-  :takes_nothing      => "Choose stories, poems or both."
-  :limits_crossed     => "The fewest words can’t be more than the most."
-  :already_there      => "This piece is already waiting at that magazine."
-  :dates_out_of_order => "The dates are out of order. A piece is sent, then answered, then published."
-  :in_the_future      => "That date hasn’t come yet."
-  :too_long_ago       => "That’s too long ago. Check the year."
+  :gone                 => "Something that this refers to has been deleted."
+  :changed_elsewhere    => "This was changed in another tab. Cancel, and open it again."
+  :name_taken           => "That name is already in the log."
+  :still_used           => "That’s still in use."
+  :takes_nothing        => "Choose stories, poems or both."
+  :limits_crossed       => "The fewest words can’t be more than the most."
+  :already_there        => "This piece is already waiting at that magazine."
+  :dates_out_of_order   => "The dates are out of order. A piece is sent, then answered, then published."
+  :asked_before_sending => "An inquiry is dated before this was sent. Edit the date, or remove the inquiry."
+  :in_the_future        => "That date hasn’t come yet."
+  :too_long_ago         => "That’s too long ago. Check the year."
 }
 
 pub fn hold(why: Hold, book: Logbook, today: Date) -> Text {

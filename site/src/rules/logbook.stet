@@ -38,6 +38,7 @@ pub type Refusal =
   | limits_crossed
   | already_there
   | dates_out_of_order
+  | asked_before_sending
   | in_the_future
   | too_long_ago
 
@@ -169,6 +170,10 @@ pub fn Logbook.put_submission(edit self, submission: Submission, today: Date) {
   }
 
   if not submission.has_dates_in_order() { fail Refusal.dates_out_of_order }
+  if submission.inquiries.any(asked => asked < submission.sent) {
+    fail Refusal.asked_before_sending
+  }
+
   if submission.is_open() and @submissions.any((_, other) => is_open_twin(other, submission)) {
     fail Refusal.already_there
   }

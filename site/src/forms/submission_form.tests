@@ -197,3 +197,16 @@ test "a submission can't be moved to after its own inquiries" {
   expect problem(tab)
     == ["An inquiry is dated before this was sent. Edit the date, or remove the inquiry."]
 }
+
+test "an old submission isn't warned about a pause that began after it was sent" {
+  var book = small_book()
+  book.put_magazine(Magazine { ..magazine(1), rest_days: 7 })
+  send(edit book, 2, 1, 200, outcome: :rejected(days_ago(20)))
+  tab = open_with(book)
+  begin(tab, "Story 1", "Magazine 1")
+  tab.type("Sent on", "{days_ago(20)}")
+  expect tab.texts(css("dialog li"))
+    == ["Magazine 1 asks for a pause after a rejection, until Feb 16."]
+  tab.type("Sent on", "{days_ago(21)}")
+  expect tab.texts(css("dialog li")) == []
+}

@@ -123,6 +123,9 @@ fn Situation.open_at(self, magazine: MagazineId) -> Int {
 fn Situation.rest_left(self, magazine: Magazine, today: Date) -> Int? {
   claim (result is none) == @has_rested(magazine, today)
 
+  // Whatever day is asked about, nobody is told to wait longer than the magazine asks.
+  claim if result is some(days) { 0 < days <= (magazine.rest_days else 0) }
+
   rest = try magazine.rest_days
   var most_left = 0
   for submission in @authors_history {

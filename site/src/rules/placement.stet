@@ -119,7 +119,8 @@ fn Situation.open_at(self, magazine: MagazineId) -> Int {
   @authors_history.count(it => it.magazine == magazine and it.is_open())
 }
 
-// How many more days the magazine asks this writer to wait, if any.
+// How many more days the magazine asks this writer to wait, if any. For a submission that's logged
+// late, `today` is the day that it was sent, so a rejection may be still to come.
 fn Situation.rest_left(self, magazine: Magazine, today: Date) -> Int? {
   claim (result is none) == @has_rested(magazine, today)
 
@@ -129,7 +130,9 @@ fn Situation.rest_left(self, magazine: Magazine, today: Date) -> Int? {
   rest = try magazine.rest_days
   var most_left = 0
   for submission in @authors_history {
-    if submission.magazine == magazine.id and submission.outcome is :rejected(date) {
+    if submission.magazine == magazine.id
+        and submission.outcome is :rejected(date)
+        and date <= today {
       most_left = max(most_left, rest - time.days_between(date, today))
     }
   }
@@ -231,7 +234,7 @@ spec fn Situation.has_rested(self, magazine: Magazine, today: Date) -> Bool {
   rest = magazine.rest_days else return true
   every it in @authors_history {
     if it.magazine == magazine.id and it.outcome is :rejected(date) {
-      time.days_between(date, today) >= rest
+      not (0 <= time.days_between(date, today) < rest)
     }
   }
 }

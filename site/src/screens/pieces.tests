@@ -56,6 +56,17 @@ test "a piece needs a title of its own and a length" {
   expect saved(tab) == small_book()
 }
 
+test "a piece that's held can't be added again by typing its title with a plain apostrophe" {
+  var book = small_book()
+  book.put_magazine(Magazine { ..magazine(1), is_exclusive: true })
+  book.put_piece(Piece { ..story(1), title: "Other People’s Keys" })
+  send(edit book, 1, 1, 10)
+  tab = open_with(book, address: "/pieces")
+  tab.click("Add a piece")
+  fill_in(tab, "Other People's Keys", "Member 1", "900")
+  expect problem(tab) == ["Member 1 already has a piece with that title."]
+}
+
 test "an edit changes where a piece may go" {
   tab = open_with(small_book(), address: "/pieces/1")
   tab.click("Edit")

@@ -56,6 +56,8 @@ Where the brief is silent, these were decided.
   in which it answers nine in ten (up to a year). If too many are unanswered to know that last time,
   its slowest reply stands in. With neither a stated time nor that time, it gets at least 90 days.
   A second inquiry is due 30 days after the first, and 30 days after that it's time to give up.
+- **Names and titles** are the same if they differ only in case, in spacing, or in whether their
+  quotation marks are curly. No two members or magazines can share one, nor two pieces by one writer.
 - **Deleting** a piece deletes its submissions. A magazine that has submissions can't be deleted, and
   nor can a member who has pieces.
 

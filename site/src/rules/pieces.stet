@@ -27,6 +27,12 @@ pub data Piece {
   is_shelved: Bool = false,
 }
 
-pub fn is_same_name(a: Str, b: Str) -> Bool { unicode.name_key(a) == unicode.name_key(b) }
+pub fn is_same_name(a: Str, b: Str) -> Bool { name_key(a) == name_key(b) }
+
+// A page draws a run of spaces as one, and a word processor curls the marks that a keyboard types.
+fn name_key(name: Str) -> Text {
+  spaced = unicode.words(name).join(" ")
+  unicode.name_key(spaced.replace("‘", "'").replace("’", "'").replace("“", "\"").replace("”", "\""))
+}
 
 expect is_same_name("Zoë Park", " ZOË PARK ") and not is_same_name("Zoë Park", "Zoe Park")

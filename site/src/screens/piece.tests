@@ -71,6 +71,17 @@ test "a publication date sets when the rights return, and then it goes out as a 
   expect tab.texts(css("#free .masthead")) == ["Magazine 3"]
 }
 
+test "a writer whose piece two magazines have accepted isn't told that there's nobody to tell" {
+  var book = varied()
+  send(edit book, 1, 2, 50, outcome: sold(3))
+  send(edit book, 1, 4, 50, outcome: sold(2))
+  tab = open_with(book, address: "/pieces/1")
+  expect not tab.screen().contains("nobody to tell")
+  expect tab.texts(css(".rivals")) == [
+    "Magazine 2 and Magazine 4 have each accepted it. Unless they’ve agreed to share it, choose one and tell the rest.",
+  ]
+}
+
 test "its travels are drawn to scale, from the first sending to the return of the rights" {
   var book = varied()
 

@@ -37,6 +37,13 @@ pub fn to_withdraw(book: Logbook, piece: Piece) -> List<Submission> {
     .filter(it => it.outcome is :waiting and not sales_against(book, it).is_empty())
 }
 
+// The magazines that think the piece is theirs today.
+pub fn owners(book: Logbook, piece: Piece) -> List<Text> {
+  sales =
+    sendings(book, piece).filter(it => it.outcome is :accepted(sale) and not is_back(sale, today))
+  Set.of(sales.map(it => Text(magazine_of(book, it).name))).keys().sorted()
+}
+
 pub fn in_breach(book: Logbook, piece: Piece) -> List<Submission> {
   rest = sendings(book, piece)
     .filter(it => it.outcome is :waiting and not to_withdraw(book, piece).has(it))

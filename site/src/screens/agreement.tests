@@ -100,7 +100,12 @@ test "a piece's page has the model's destinations and chores" {
     expect tab.texts(css("#free .masthead")).sorted() == free
     expect_chores(tab, book, [piece])
 
-    if tab.screen().contains("there’s nobody to tell") { expect open_of(book, [piece]).is_empty() }
+    owners = model.owners(book, piece)
+    expect tab.screen().contains("there’s nobody to tell")
+      == (owners.size == 1 and open_of(book, [piece]).is_empty())
+    rivals = tab.texts(css(".rivals")).join("")
+    expect book.magazines.values().map(it => Text(it.name)).filter(it => rivals.contains(it))
+      == if owners.size > 1 { owners } else { [] }
 
     // Unless something holds the piece, each other magazine is given a reason.
     if tab.count(css(".hold")) == 0 {

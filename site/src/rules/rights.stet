@@ -1,7 +1,8 @@
 // When accepted pieces can be offered again as reprints.
 import time { Date }
 import ./logbook { Logbook }
-import ./pieces { Piece }
+import ./magazines { Magazine }
+import ./pieces { Piece, PieceId }
 import ./submissions { Submission }
 
 // `back` is the day that the rights return, which is none until there's a publication date.
@@ -42,4 +43,21 @@ pub fn all(book: Logbook) -> List<Rights> {
   claim every held in result { of(book, held.piece) == held }
 
   book.pieces.values().filter_map(piece => of(book, piece)).sorted_by(it => it.sold.rights_order())
+}
+
+// The magazines that have accepted a piece and still have the rights. There are several if a second
+// one said yes before it could be told.
+pub fn owners(book: Logbook, piece: PieceId, today: Date) -> List<Magazine> {
+  claim every id, magazine in book.magazines {
+    result.has(magazine) == any _, it in book.submissions {
+      it.piece == piece
+        and it.magazine == id
+        and it.outcome is :accepted(sale)
+        and not sale.has_rights_back(today)
+    }
+  }
+
+  binding =
+    book.history(piece).filter(it => it.sale() is some(sale) and not sale.has_rights_back(today))
+  book.magazines.values().filter(magazine => binding.any(it => it.magazine == magazine.id))
 }

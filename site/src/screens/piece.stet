@@ -1,5 +1,6 @@
 // One piece: where it may go today, why not elsewhere, and where it has been.
 import icons { Icon }
+import locale
 import router
 import widgets/dialog
 import widgets/toasts
@@ -14,6 +15,7 @@ import ../rules/logbook { Refusal }
 import ../rules/magazines { Magazine }
 import ../rules/pieces { Piece, PieceId }
 import ../rules/placement { Hold, Situation }
+import ../rules/rights
 import ../rules/submissions { Submission }
 import ../store
 import ../words
@@ -99,9 +101,15 @@ view Held(hold: Hold) {
   <section>
     <h2>"It can’t go anywhere today"</h2>
     <p class="hold"><Icon name={icons.lock}/>{reasons.hold(hold, store.book, store.today)}</p>
-    if hold is :sold(submission)
-        and store.book.history(submission.piece).all(it => not it.is_open()) {
-      <p class="muted">"No other magazine is reading it, so there’s nobody to tell."</p>
+    if hold is :sold(submission) {
+      owners = rights.owners(store.book, submission.piece, store.today).map(it => it.name)
+      if owners.size > 1 {
+        <p class="alert warning rivals">
+          "{locale.list(owners)} have each accepted it. Unless they’ve agreed to share it, choose one and tell the rest."
+        </p>
+      } else if store.book.history(submission.piece).all(it => not it.is_open()) {
+        <p class="muted">"No other magazine is reading it, so there’s nobody to tell."</p>
+      }
     }
     if hold is :sold(submission) and submission.sale()?.published is none {
       <div class="row">

@@ -46,6 +46,14 @@ test "the spreadsheet has the rows that are shown, and no formulas" {
   ]
 }
 
+test "the spreadsheet keeps a reference number in a note as it was typed" {
+  var book = small_book()
+  book.put_submission(Submission { ..submission(1, 1, 2, 40), note: "00123" }, today)
+  tab = open_with(book, address: "/history")
+  tab.click("Download as a spreadsheet")
+  expect csv.rows(tab.downloads()[0].text(), ',')[1][7] == "'00123"
+}
+
 test "deleting a submission saves the log with just that one gone" {
   var book = small_book()
   for (piece, to) in [(1, 2), (2, 1), (3, 3)] { send(edit book, piece, to, 10) }

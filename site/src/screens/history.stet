@@ -95,7 +95,9 @@ view History() at "/history" in Layout {
 }
 
 fn download(rows: [Row]) {
-  var sheet = csv.Writer.for_people(',', columns: [:words, :words, :words])
+  var sheet = csv.Writer.for_people(',', columns: [
+    :words, :words, :words, :general, :words, :general, :general, :words,
+  ])
   sheet.write_row(["Piece", "Writer", "Magazine", "Sent", "Outcome", "Ended", "Days out", "Note"])
   for row in rows {
     ended = row.ended?.text() else ""

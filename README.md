@@ -14,6 +14,23 @@ tried only in Chromium.
 
 A host has to serve index.html for addresses such as /pieces/3.
 
+## Questions for the owner
+
+The brief doesn't settle these. Each says what the page does now.
+
+1. **Should an acceptance call back a later reprint?** The brief says every other open submission.
+   One that was sent after that acceptance's rights came back is left alone. Listing it would ask for
+   every reprint to be withdrawn as soon as it was sent.
+2. **Should an edit get a warning?** Reopening a submission, or moving it to another magazine, gets
+   none. A breach of exclusivity then shows on the desk, but one of any other condition shows nowhere.
+3. **Should a second acceptance be a chore?** The piece's page names the magazines, but the desk
+   doesn't, since the log has no way to say that they've agreed to share it.
+4. **Should a backup that was edited by hand be refused** if it repeats a name, or has a piece waiting
+   twice at one magazine? It opens, since refusing would lock the group out. Those records have to be
+   renamed, closed or deleted before they can be saved again, and a withdrawal lists both submissions.
+5. **Should a half-filled form be kept?** Cancel, Escape and a reload drop it without asking. Nor does
+   the browser ask before closing a tab whose save has failed, though a banner says to take a backup.
+
 ## Using it
 
 The first visit shows a made-up group to play with. **Start your own log** clears it.
@@ -26,7 +43,9 @@ The first visit shows a made-up group to play with. **Start your own log** clear
 - **Group** has the members and the backups. The log is kept in one browser, with no passwords, so
   take backups.
 
-The page sends nothing itself. The latest change can be undone from its notice.
+The page sends nothing itself. The latest change can be undone from its notice. A form, an Undo or a
+yes to erasing is refused if another tab has since changed what it would overwrite. A saved log that
+can't be read is set aside, and **Group** offers it for download.
 
 ## The rules
 
@@ -43,8 +62,8 @@ Where the brief is silent, these were decided.
   still waiting at that magazine, and an edit gets none. A breach of exclusivity stays on the desk until
   it's put right, however it came about. A magazine that has to be told of an acceptance is listed only
   for that.
-- **The magazine that accepted a piece is never drafted a withdrawal.** If the log also has the piece
-  waiting there, the desk lists that submission with the others, as one to correct.
+- **The magazine that accepted a piece is isn't told that it was accepted elsewhere.** If the log also
+  has the piece waiting there, the desk lists that submission with the others, as one to correct.
 - **A magazine's present terms count,** so one that turns exclusive holds what it already has.
 - **Rights return** the agreed number of months after publication. Until then an accepted piece is
   suggested to nobody, and afterward only as a reprint. A reprint that's sent after the rights are
@@ -71,14 +90,16 @@ The rules are in site/src/rules, which has no state or views. These are proved f
   that takes no reprints, and no piece is suggested to a magazine that has had it.
 - A piece that nothing holds is suggested to exactly those magazines whose conditions it meets,
   reading periods included. Putting the quickest first adds none and drops none (store.stet).
-- The desk never gives a day for a piece's rights on which a magazine would still have them
-  (rights.stet).
+- A pause after a rejection is never longer than the magazine asks, whatever day a piece was sent.
+- The desk never gives a day for a piece's rights on which a magazine would still have them, and the
+  list of a piece's owners has just those of the log's magazines that still do (rights.stet).
 
 **The desk's chores** (chores.stet, withdrawals.stet, pending.stet, inquiries.stet)
 
 - Rule 2, with its exception for reprints, holds of the list of chores, however many acceptances a
   piece has, and whether or not it's in the drawer or the magazine is reading. Nothing else is put
-  down as accepted elsewhere.
+  down as accepted elsewhere. Which of those are at the accepting magazine itself is proved too, and
+  that they get no letter is only tested.
 - While an exclusive magazine and another both have a piece, at least one of the two is listed for
   withdrawal. If the withdrawals for an acceptance wouldn't mend the breach, all the other magazines
   that have the piece are listed, once each. No breach is reported where there's none.
@@ -96,10 +117,11 @@ The rules are in site/src/rules, which has no state or views. These are proved f
 - Saving or deleting a record leaves every other as it was, except that a piece takes its own
   submissions with it. A refusal changes nothing.
 - The log refuses a submission just when its dates can't be right, its piece or magazine has gone, or
-  the piece is already waiting there. So a magazine's conditions never keep one out. That a form won't
-  overwrite another tab's change is only tested.
+  the piece is already waiting there. So a magazine's conditions never keep one out. Of an inquiry's
+  date, it asks only that it isn't before the sending.
 - Logging an inquiry only adds today's date, and logging any other letter only closes the submission.
-- **Start an empty log** erases nothing without a yes.
+- The function that empties the log is called only after a yes. What the question says, that a backup
+  is restored only after one, and that nothing overwrites another tab's change are only tested.
 
 **Where the proofs stop.** They're about calls that return, so they don't rule out a panic. They end
 at the lists and answers that the rules give: that store.stet passes the rules today's log and date,
@@ -108,16 +130,18 @@ telling whether two names are the same. The claims in store.stet and app.stet re
 experimental model of a page.
 
 **Checked at run time.** A saved log or a backup is checked as it's read, and is refused if it has a
-missing piece, magazine or writer, or dates out of order. Repeated names, and a piece that's waiting
-twice at one magazine, are refused only as they're entered, so a file edited by hand can have them.
+missing piece, magazine or writer, a reply before its sending, or a publication before its acceptance.
+Repeated names, an inquiry before its sending, and a piece that's waiting twice at one magazine are
+refused only as they're entered, so an older log or a file edited by hand can have them.
 
 **Only tested.** rules/model.tests works the rules out again, the slow way. On made-up logs in which
 the cases overlap, screens/agreement.tests compares it with the desk, each piece's and magazine's
 page, the list of pieces, and the form's offers and warnings. The reply times are compared with a
 textbook example, and with the plain formula on generated data. Other page tests cover the wording,
-the forms, the charts, saving, Undo, two tabs at once, backups, a phone's width, and a log of 3,000
-submissions. A browser has no lock on its storage, so if two tabs save within a few milliseconds of
-each other, one change may be lost.
+the forms, the charts, saving, backups, a damaged log, a phone's width, and a log of 3,000 submissions.
+Each form and each destructive question is tried against another tab's changes, and Undo on generated
+runs of two tabs with failed and missed saves. A browser has no lock on its storage, so if two tabs
+save within a few milliseconds of each other, one change may be lost.
 
 ## The code
 

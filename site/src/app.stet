@@ -12,7 +12,7 @@ import ./screens/piece
 import ./screens/pieces
 import ./store
 
-// The group's log is erased only after a yes, and nothing but a backup takes its place otherwise.
+// `erase` needs a yes, and only it and a backup may use `replace_all`.
 claim before backups.erase(_) { dialog.confirm returned true }
 claim never uses store.replace_all except [backups.erase, backups.put_back]
 

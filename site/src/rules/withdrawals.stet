@@ -60,7 +60,7 @@ pub fn causes(book: Logbook, piece: PieceId) -> List<Submission> {
   book.history(piece).filter(sold => recalled.any(open => overrides(sold, open)))
 }
 
-// Whether one of those is waiting at the very magazine that accepted the piece, as it is when a
+// Whether a submission is waiting at the very magazine that accepted the piece, as it is when a
 // reply has been logged as a second submission. A letter of withdrawal would call off the sale.
 pub fn is_at_buyer(book: Logbook, open: Submission) -> Bool {
   claim result

@@ -14,23 +14,6 @@ tried only in Chromium.
 
 A host has to serve index.html for addresses such as /pieces/3.
 
-## Questions for the owner
-
-The brief doesn't settle these. Each says what the page does now.
-
-1. **Should an acceptance call back a later reprint?** The brief says every other open submission.
-   One that was sent after that acceptance's rights came back is left alone. Listing it would ask for
-   every reprint to be withdrawn as soon as it was sent.
-2. **Should an edit get a warning?** Reopening a submission, or moving it to another magazine, gets
-   none. A breach of exclusivity then shows on the desk, but one of any other condition shows nowhere.
-3. **Should a second acceptance be a chore?** The piece's page names the magazines, but the desk
-   doesn't, since the log has no way to say that they've agreed to share it.
-4. **Should a backup that was edited by hand be refused** if it repeats a name, or has a piece waiting
-   twice at one magazine? It opens, since refusing would lock the group out. Those records have to be
-   renamed, closed or deleted before they can be saved again, and a withdrawal lists both submissions.
-5. **Should a half-filled form be kept?** Cancel, Escape and a reload drop it without asking. Nor does
-   the browser ask before closing a tab whose save has failed, though a banner says to take a backup.
-
 ## Using it
 
 The first visit shows a made-up group to play with. **Start your own log** clears it.
@@ -55,13 +38,23 @@ These two are the brief's.
    anyone while such a magazine holds it.
 2. An acceptance lists every other open submission of that piece exactly once for withdrawal.
 
+They hold for each piece, in a packet or not. These two always hold as well.
+
+3. A packet is one wait in its magazine's reply times, and at most one inquiry or last note on the
+   desk, however many poems it has.
+4. No letter asks after a poem that's listed for withdrawal, or says that it's still on offer. Logging
+   a letter changes no poem but those that it asks after or withdraws.
+
 Where the brief is silent, these were decided.
 
 - **The log records what happened.** A new submission that breaks a magazine's conditions gets a
   warning, but can be logged. One that already has its outcome gets a warning only if the piece is
-  still waiting at that magazine, and an edit gets none. A breach of exclusivity stays on the desk until
-  it's put right, however it came about. A magazine that has to be told of an acceptance is listed only
-  for that.
+  still waiting at that magazine. A breach of exclusivity stays on the desk until it's put right,
+  however it came about. A magazine that has to be told of an acceptance is listed only for that.
+- **An edit gets no warning,** even one that reopens a submission or moves it to another magazine. A
+  breach of exclusivity then shows on the desk, but one of any other condition shows nowhere.
+- **A second acceptance isn't a chore.** The piece's page names the magazines, but the desk doesn't,
+  since the log has no way to say that they've agreed to share it.
 - **The magazine that accepted a piece is isn't told that it was accepted elsewhere.** If the log also
   has the piece waiting there, the desk lists that submission with the others, as one to correct.
 - **A magazine's present terms count,** so one that turns exclusive holds what it already has.
@@ -74,11 +67,37 @@ Where the brief is silent, these were decided.
 - **An inquiry is due** a week after the latest of 30 days, the magazine's stated time, and the time
   in which it answers nine in ten (up to a year). If too many are unanswered to know that last time,
   its slowest reply stands in. With neither a stated time nor that time, it gets at least 90 days.
-  A second inquiry is due 30 days after the first, and 30 days after that it's time to give up.
+  A second inquiry is due 30 days after the first, and 30 days after that it's time to give up. A
+  submission that's listed for withdrawal, after an acceptance or for a breach, gets neither.
 - **Names and titles** are the same if they differ only in case, in spacing, or in whether their
   quotation marks are curly. No two members or magazines can share one, nor two pieces by one writer.
 - **Deleting** a piece deletes its submissions. A magazine that has submissions can't be deleted, and
   nor can a member who has pieces.
+- **A backup that was edited by hand opens** even if it repeats a name, or has a piece waiting twice at
+  one magazine, since refusing would lock the group out. Those records have to be renamed, closed or
+  deleted before they can be saved again, and a withdrawal lists both submissions.
+- **A half-filled form isn't kept.** Cancel, Escape and a reload drop it without asking. Nor does the
+  browser ask before closing a tab whose save has failed, though a banner says to take a backup.
+
+### Packets
+
+- **A packet** is all of one writer's poems that were sent to one magazine on one day, however they
+  were logged and whatever has come of them. A lone poem is a packet of one, and a story goes alone.
+- **Poems per packet** limits that whole number, so a poem that has been withdrawn keeps its place.
+  Where it's set, a packet counts as one toward **Pieces per writer at once** while any of its poems is
+  waiting. Where it's blank, each waiting poem counts. A piece is suggested only if both limits would
+  be kept once it was sent, so a poem may join the packet that went today if there's room in it.
+- **A packet's reply time** runs to its first acceptance or rejection. With neither, it counts as
+  unanswered for as long as its longest-out poem. The totals of waiting, accepted and rejected count
+  pieces.
+- **A packet's inquiries** are the different days logged on any of its poems, closed ones included.
+  An inquiry or a last note covers every waiting poem that isn't listed for withdrawal.
+- **The letter after an acceptance** withdraws every waiting poem of the packet that's listed as
+  accepted elsewhere. One for a breach withdraws just its own poem. Both name the other waiting poems
+  as still on offer, unless those are listed for withdrawal too.
+- **A reply** has one date, and touches only the poems that it accepts or rejects. **Correcting** a
+  packet's date or magazine moves all its poems, closed ones included.
+- **A change to a packet** is saved whole or refused whole, and one Undo takes it back.
 
 ## What's proved, and what's only tested
 

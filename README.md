@@ -55,7 +55,7 @@ Where the brief is silent, these were decided.
   breach of exclusivity then shows on the desk, but one of any other condition shows nowhere.
 - **A second acceptance isn't a chore.** The piece's page names the magazines, but the desk doesn't,
   since the log has no way to say that they've agreed to share it.
-- **The magazine that accepted a piece is isn't told that it was accepted elsewhere.** If the log also
+- **The magazine that accepted a piece isn't told that it was accepted elsewhere.** If the log also
   has the piece waiting there, the desk lists that submission with the others, as one to correct.
 - **A magazine's present terms count,** so one that turns exclusive holds what it already has.
 - **Rights return** the agreed number of months after publication. Until then an accepted piece is

@@ -7,8 +7,8 @@ pub view FormDialog(title: Str, save: Str, problem: Text?, children: view(), on.
     <form on.submit={on.save()}>
       <h2>{title}</h2>
       children()
-      if problem is some(message) { <p class="alert danger" role="alert">{message}</p> }
       <footer>
+        if problem is some(message) { <p class="alert danger" role="alert">{message}</p> }
         <button type="button" on.click={dialogs.close()}>"Cancel"</button>
         <button class="primary">{save}</button>
       </footer>

@@ -1,5 +1,5 @@
 import json
-import test_tabs { open_tab }
+import test_tabs { BrowserTab, css, open_tab }
 import ../browsing { open_with, problem, saved, update }
 import ../rules/examples { magazine, send, small_book, sold, story, submission, today }
 import ../rules/logbook { Logbook }
@@ -88,4 +88,41 @@ test "saving a form untouched changes nothing, whatever has been saved since it 
   tab.store(:unsent, "logbook", later, is_heard: each(true, false))
   tab.click("Save")
   expect saved(tab) == json.decode<Saved>(later).book
+}
+
+// Whether each of these is wholly inside the dialog, and that is inside the window.
+fn is_in_view(tab: BrowserTab, target: Str, height: Int) -> Bool {
+  frame = tab.bounding_box(css("dialog"))
+  boxes = tab.bounding_boxes(target)
+  not boxes.is_empty()
+    and frame.y >= 0.0
+    and frame.y + frame.height <= F64(height)
+    and boxes.all(it => it.y >= frame.y and it.y + it.height <= frame.y + frame.height)
+}
+
+// Each is an address in the sample, and the button there that opens a form.
+const forms: List<(Text, Text)> = [
+  ("/magazines/1", "Edit"),
+  ("/pieces/0", "Edit"),
+  ("/group", "Add a member"),
+  ("/pieces/0", "Log a submission"),
+  ("/pieces/0", "Withdraw from Lantern & Moth"),
+]
+
+test "Save and Cancel are in view on every form, and so is a problem" {
+  set_time_limit(120s)
+  (width, height) = each((1280, 800), (360, 400))
+  tab = open_tab("/")
+  tab.resize(width, height)
+  for (address, button) in forms {
+    tab.visit(address)
+    tab.click(button)
+    expect is_in_view(tab, css("dialog footer button"), height)
+  }
+
+  tab.visit("/magazines")
+  tab.click("Add a magazine")
+  expect tab.is_focused("Name")
+  tab.click("Save")
+  expect is_in_view(tab, css("dialog :is([role=alert], footer button)"), height)
 }

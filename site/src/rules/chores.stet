@@ -3,6 +3,7 @@ import time { Date }
 import ./inquiries
 import ./logbook { Logbook }
 import ./magazines { Magazine }
+import ./packets
 import ./pending { Pending }
 import ./pieces { Piece, PieceId }
 import ./submissions { Submission, SubmissionId, are_distinct }
@@ -140,7 +141,8 @@ pub proof fn inquiries_fall_due(
   require book.submissions.get(sent.id) == sent and sent.outcome is :waiting
   require book.magazines.get(sent.magazine) == magazine
 
-  spec wait = inquiries.patience(magazine, reply_times.learn(book.sent_to(magazine.id), today))
+  spec wait =
+    inquiries.patience(magazine, reply_times.learn(packets.sent_to(book, magazine.id), today))
   spec is_recalled = withdrawals.must_be_withdrawn(book, sent)
   spec has_card = any chore in desk {
     chore.need is :inquire(it) | :give_up(it) and it.submission == sent

@@ -2,6 +2,7 @@
 import time { Date }
 import ./logbook { Logbook }
 import ./magazines { Magazine, MagazineId, Months }
+import ./packets { Envelope, Packet }
 import ./pieces { Member, MemberId, Piece, PieceId }
 import ./seasons { MonthDay, Period }
 import ./submissions { Outcome, Sale, Submission, SubmissionId }
@@ -70,4 +71,17 @@ pub fn send(edit book: Logbook, piece: Int, to: Int, ago: Int, outcome: Outcome 
 
 pub fn sold(ago: Int, published: Date? = none, months: Months = 12) -> Outcome {
   :accepted(Sale { accepted: days_ago(ago), published, rights_months: months })
+}
+
+// One of member 1's stories, in its envelope.
+pub fn alone(sent: Submission) -> Packet {
+  Packet {
+    envelope: Envelope {
+      writer: MemberId(1),
+      magazine: sent.magazine,
+      sent: sent.sent,
+      story: sent.id,
+    },
+    submissions: [sent],
+  }
 }

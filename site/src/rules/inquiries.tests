@@ -1,10 +1,11 @@
-import ./examples { days_ago, magazine, submission, today }
+import ./examples { alone, days_ago, magazine, submission, today }
 import ./magazines { Days }
 
 fn wait_for(stated_days: Days?, replies: [Int], waiting: [Int] = []) -> (Int, Basis) {
   sent = replies.map(days => submission(1, 1, 1, days, outcome: :rejected(today)))
     + waiting.map(days => submission(1, 1, 1, days))
-  wait = patience(Magazine { ..magazine(1), stated_days }, reply_times.learn(sent, today))
+  wait =
+    patience(Magazine { ..magazine(1), stated_days }, reply_times.learn(sent.map(alone), today))
   (wait.days, wait.basis)
 }
 

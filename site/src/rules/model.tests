@@ -20,6 +20,23 @@ fn sendings(book: Logbook, piece: Piece) -> List<Submission> {
   book.submissions.values().filter(it => it.piece == piece.id)
 }
 
+// All that went in the same envelope, whatever has come of it.
+pub fn packet_of(book: Logbook, sent: Submission) -> List<Submission> {
+  piece = piece_of(book, sent)
+  if piece.kind == :story { return [sent] }
+  book.submissions.values().filter(it => {
+    it.magazine == sent.magazine
+      and it.sent == sent.sent
+      and piece_of(book, it).kind == :poem
+      and piece_of(book, it).author == piece.author
+  })
+}
+
+pub fn packets(book: Logbook) -> List<List<Submission>> {
+  firsts = book.submissions.values().filter(it => packet_of(book, it)[0] == it)
+  firsts.map(it => packet_of(book, it))
+}
+
 fn is_back(sale: Sale, day: Date) -> Bool {
   sale.published?.plus_months(sale.rights_months) is some(back) and back <= day
 }
@@ -115,7 +132,7 @@ pub fn next_step(book: Logbook, open: Submission) -> Step {
 }
 
 pub fn inquiry_day(book: Logbook, magazine: Magazine) -> Int {
-  waits = book.submissions.values().filter(it => it.magazine == magazine.id).map(wait_of)
+  waits = packets(book).filter(it => it[0].magazine == magazine.id).map(it => packet_wait(it))
   replies = waits.filter(it => it.was_answered).map(it => it.days)
   learned = if replies.size >= 3 { nine_in_ten(waits) } else { none }
   var times: List<Int> = [30, magazine.stated_days else 0]
@@ -125,6 +142,11 @@ pub fn inquiry_day(book: Logbook, magazine: Magazine) -> Int {
 }
 
 data Wait { days: Int, was_answered: Bool }
+
+fn packet_wait(packet: [Submission]) -> Wait {
+  waits = packet.map(wait_of).sorted_by(it => it.days)
+  waits.first_where(it => it.was_answered) else waits[waits.size - 1]
+}
 
 fn wait_of(sent: Submission) -> Wait {
   (last_day, was_answered) = match sent.outcome {

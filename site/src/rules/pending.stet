@@ -3,6 +3,7 @@ import time { Date }
 import ./inquiries { Advice, Patience }
 import ./logbook { Logbook }
 import ./magazines { Magazine, MagazineId }
+import ./packets
 import ./pieces { Piece }
 import ./reply_times { ReplyTimes, Typical }
 import ./submissions { Submission }
@@ -23,10 +24,10 @@ pub data Pending {
 pub fn learn_all(book: Logbook, today: Date) -> Map<MagazineId, ReplyTimes> {
   // Each magazine is judged by all that the group has sent to it, and by nothing else.
   claim every id, _ in book.magazines {
-    result.get(id) == reply_times.learn(book.sent_to(id), today)
+    result.get(id) == reply_times.learn(packets.sent_to(book, id), today)
   }
 
-  Map.of(book.magazines.keys(), id => (id, reply_times.learn(book.sent_to(id), today)))
+  Map.of(book.magazines.keys(), id => (id, reply_times.learn(packets.sent_to(book, id), today)))
 }
 
 // The longest wait comes first.

@@ -1,10 +1,10 @@
 // Learns how long a magazine takes to reply.
 //
 // An average of its replies would flatter it, since the slow ones are those that haven't come yet.
-// So this is the Kaplan-Meier estimate, in which a submission with no reply counts as having taken
+// So this is the Kaplan-Meier estimate, in which a packet with no reply counts as having taken
 // longer than it has been out. That goes for one that was withdrawn or given up, too.
 import time { Date }
-import ./submissions { Submission }
+import ./packets { Packet }
 
 // Fewer replies than this are an anecdote.
 pub const enough_replies = 3
@@ -30,17 +30,39 @@ pub type Typical =
   | over(Int)
   | unknown
 
-pub fn learn(sent: [Submission], today: Date) -> ReplyTimes {
-  // Every submission counts, answered or not, and only a decision counts as a reply.
-  claim is_permutation(result.waits, sent.map(it => Wait {
-    days: it.days_out(today),
-    was_answered: it.outcome is :accepted(_) | :rejected(_),
-  }))
-
+pub fn learn(sent: [Packet], today: Date) -> ReplyTimes {
+  // Every packet counts once, answered or not, however many poems it has.
+  claim is_permutation(result.waits, sent.map(it => wait_of(it, today)))
+  claim result.waits.size == sent.size
   claim result.curve.size == result.waits.count(it => it.was_answered)
   claim steps_at_replies(result)
 
-  from_waits(sent.map(it => Wait { days: it.days_out(today), was_answered: it.was_answered() }))
+  from_waits(sent.map(it => wait_of(it, today)))
+}
+
+fn wait_of(packet: Packet, today: Date) -> Wait {
+  spec replies = packet.submissions.filter(it => it.outcome is :accepted(_) | :rejected(_))
+
+  // Only a decision counts as a reply, and the first one ends the wait.
+  claim result.was_answered == not replies.is_empty()
+  claim every it in replies { result.days <= it.days_out(today) }
+  claim if result.was_answered {
+    any it in replies { result.days == it.days_out(today) }
+  }
+
+  // With none, it has gone unanswered for as long as its longest-out poem.
+  claim if not result.was_answered {
+    (any it in packet.submissions { result.days == it.days_out(today) })
+      and every it in packet.submissions { result.days >= it.days_out(today) }
+  }
+
+  answered = packet.submissions.filter(it => it.was_answered())
+  if answered.map(it => it.days_out(today)).min() is some(days) {
+    return Wait { days, was_answered: true }
+  }
+
+  days = packet.submissions.map(it => it.days_out(today)).max() else panic("a packet isn't empty")
+  Wait { days, was_answered: false }
 }
 
 fn from_waits(take waits: List<Wait>) -> ReplyTimes {

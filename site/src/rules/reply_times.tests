@@ -1,4 +1,6 @@
-import ./examples { days_ago, sold, submission, today }
+import ./examples { alone, days_ago, sold, submission, today }
+import ./poets { post, quill }
+import ./submissions { Outcome }
 
 fn times(replies: [Int], unanswered: [Int]) -> ReplyTimes {
   answered = replies.map(days => Wait { days, was_answered: true })
@@ -37,8 +39,26 @@ test "an acceptance or a rejection is a reply, and nothing else is" {
     submission(5, 1, 1, 50, outcome: :unanswered(days_ago(40))),
   ]
 
-  waits = learn(sent, today).waits.map(wait => (wait.days, wait.was_answered))
+  waits = learn(sent.map(alone), today).waits.map(wait => (wait.days, wait.was_answered))
   expect waits == [(10, false), (20, true), (30, false), (40, true), (50, false)]
+}
+
+// The waits that come of a packet of A, B and C that was sent 50 days ago.
+fn packet_waits(outcomes: [Outcome]) -> List<(Int, Bool)> {
+  var book = poets.group()
+  for i, title in ["A", "B", "C"] {
+    post(edit book, title, quill, "{days_ago(50)}", outcome: outcomes[i])
+  }
+
+  learn(packets.sent_to(book, quill.id), today).waits.map(it => (it.days, it.was_answered))
+}
+
+test "a packet counts once: at its first reply, or else for as long as its longest-out poem" {
+  (early, late) = (days_ago(45), days_ago(10))
+  expect packet_waits([:rejected(late), sold(30), :waiting]) == [(20, true)]
+  expect packet_waits([:withdrawn(early), :rejected(late), :waiting]) == [(40, true)]
+  expect packet_waits([:withdrawn(early), :waiting, :unanswered(late)]) == [(50, false)]
+  expect packet_waits([:withdrawn(early), :unanswered(late), :withdrawn(early)]) == [(40, false)]
 }
 
 type FewDays = Int where 0 <= it <= 12

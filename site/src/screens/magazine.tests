@@ -1,7 +1,8 @@
 import test_tabs { css }
 import ../browsing { cells, open_with, update }
-import ../rules/examples { days_ago, magazine, period, send, small_book, sold }
+import ../rules/examples { date, days_ago, magazine, period, send, small_book, sold }
 import ../rules/logbook { Logbook }
+import ../rules/poets { post, quill }
 
 with test_tabs
 
@@ -92,4 +93,21 @@ test "a contact that's neither kind of address isn't made a link" {
     tab = open_with(book, address: "/magazines/1")
     expect tab.texts(css("hgroup p")) == ["Open · {contact}"] and tab.count(css("hgroup a")) == 0
   }
+}
+
+test "one rejection of four poems is one reply, though the totals count each" {
+  var book = poets.group()
+  post(edit book, "A B C D", quill, "2027-02-17", outcome: :rejected(date("2027-02-27")))
+  tab = open_with(book, address: "/magazines/1")
+  expect tab.texts(css(".stats dd")) == ["–", "–", "0", "0 of 4"]
+  expect tab.texts(css(".evidence"))
+    == ["The group has had 1 reply from it. It takes 3 to learn its pace."]
+
+  post(edit book, "S", quill, "{days_ago(50)}", outcome: :rejected(days_ago(10)))
+  post(edit book, "E", quill, "{days_ago(70)}", outcome: :rejected(days_ago(10)))
+  later = open_with(book, address: "/magazines/1")
+  expect later.texts(css(".stats dd")) == ["40 days", "–", "0", "0 of 6"]
+  expect later.texts(css(".evidence")) == ["Learned from 3 replies."]
+  later.visit("/")
+  expect later.texts(css(".stats dd")) == ["0", "0", "6"]
 }

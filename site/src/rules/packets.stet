@@ -1,0 +1,68 @@
+// What went to a magazine in one envelope: all of a writer's poems of one day, or else one story.
+//
+// Packets are worked out from the log and never stored, so an older log has them too, and a poem
+// joins or leaves one when its date or its magazine is corrected.
+import time { Date }
+import ./logbook { Logbook }
+import ./magazines { MagazineId }
+import ./pieces { MemberId }
+import ./submissions { Submission, SubmissionId }
+
+// Tells a packet from the others. Each story has an envelope to itself.
+pub data Envelope {
+  writer: MemberId,
+  magazine: MagazineId,
+  sent: Date,
+  story: SubmissionId? = none,
+}
+
+// The submissions are in the order that they were logged, and include those that are closed.
+pub data Packet { key envelope: Envelope, submissions: List<Submission> }
+
+pub fn envelope_of(book: Logbook, submission: Submission) -> Envelope {
+  piece = book.piece_of(submission)
+  Envelope {
+    writer: piece.author,
+    magazine: submission.magazine,
+    sent: submission.sent,
+    story: if piece.kind == :story { submission.id } else { none },
+  }
+}
+
+// Two submissions share an envelope just when they're one writer's poems, sent to one magazine on
+// one day.
+pub proof fn only_poems_share(book: Logbook, a: Submission, b: Submission) {
+  require book.submissions.get(a.id) == a and book.submissions.get(b.id) == b and a.id != b.id
+
+  claim (envelope_of(book, a) == envelope_of(book, b))
+    == (book.pieces.get(a.piece)?.kind == :poem
+      and book.pieces.get(b.piece)?.kind == :poem
+      and book.pieces.get(a.piece)?.author == book.pieces.get(b.piece)?.author
+      and a.magazine == b.magazine
+      and a.sent == b.sent)
+}
+
+// Sorts submissions into their packets.
+pub fn group(book: Logbook, sent: [Submission]) -> List<Packet> {
+  // Each submission is in the one packet that has its envelope, and no packet is empty.
+  claim every it in sent {
+    any packet in result { packet.envelope == envelope_of(book, it) }
+  }
+
+  claim every packet in result {
+    not packet.submissions.is_empty()
+      and packet.submissions == sent.filter(it => envelope_of(book, it) == packet.envelope)
+  }
+
+  claim every later in 0..result.size {
+    every earlier in 0..later { result[earlier].envelope != result[later].envelope }
+  }
+
+  sent
+    .group_by(it => envelope_of(book, it))
+    .map((envelope, submissions) => Packet { envelope, submissions })
+}
+
+pub fn sent_to(book: Logbook, magazine: MagazineId) -> List<Packet> {
+  group(book, book.sent_to(magazine))
+}

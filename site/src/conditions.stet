@@ -11,13 +11,13 @@ import ./words
 pub fn all(magazine: Magazine) -> List<(Text, Text)> {
   [
     ("Stories", lengths(magazine, :story)),
-    ("Poems", lengths(magazine, :poem)),
+    ("Poems", poems(magazine)),
     (
       "Sent elsewhere too",
       if magazine.is_exclusive { "No, it demands exclusivity" } else { "Allowed" },
     ),
     ("Reprints", if magazine.takes_reprints { "Considered" } else { "Not considered" }),
-    ("Pieces at once", magazine.max_at_once.map(most => "{most} from each writer") else "No limit"),
+    ("Pieces at once", at_once(magazine)),
     ("After a rejection", magazine.rest_days.map(days => "Wait {words.days(days)}") else "No wait"),
     ("Reads", periods(magazine)),
     ("Rights return", rights(magazine)),
@@ -32,6 +32,20 @@ fn lengths(magazine: Magazine, kind: Kind) -> Text {
     (none, some(most)) => "Up to {words.length(most, kind)}"
     (none, none) => "Any length"
   }
+}
+
+fn poems(magazine: Magazine) -> Text {
+  if magazine.takes_poems and magazine.max_per_packet is some(most) {
+    return "{lengths(magazine, :poem)}, {most} per packet"
+  }
+
+  lengths(magazine, :poem)
+}
+
+fn at_once(magazine: Magazine) -> Text {
+  most = magazine.max_at_once else return "No limit"
+  if magazine.max_per_packet is none { return "{most} from each writer" }
+  "{words.at_once(most, magazine)} from each writer"
 }
 
 fn periods(magazine: Magazine) -> Text {

@@ -48,7 +48,8 @@ pub fn obstacle(why: Obstacle, piece: Piece, magazine: Magazine, today: Date) ->
     :closed | :out_of_season => "is closed until {reopening(magazine, today)}"
     :wants_exclusivity => "demands exclusivity, and this is out elsewhere"
     :queue_full(most) =>
-      "already has {most.with_noun("piece", "pieces")} by this writer, which is its limit"
+      "already has {words.at_once(most, magazine)} by this writer, which is its limit"
+    :packet_full(most) => "takes {words.poems(most)} in a packet, and this writer’s packet of {words.date(today, today)} is full"
     :resting(days) => "asks for a pause after a rejection, until {words.date_in(days, today)}"
   }
 }

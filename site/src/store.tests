@@ -45,6 +45,18 @@ test "years of submissions can be browsed and added to" {
   }
 }
 
+// As the page saved it before there were packets: two poems at a magazine that reads two at once.
+const older_log = `{"book":{"members":[[1,{"id":1,"name":"Ann"}]],"magazines":[[1,{"id":1,"name":"Quill","contact":"","notes":"","takes_stories":true,"takes_poems":true,"is_exclusive":false,"takes_reprints":false,"max_at_once":2,"periods":[],"is_closed":false,"rights_months":12}]],"pieces":[[1,{"id":1,"author":1,"title":"P1","kind":"poem","length":20,"was_published":false,"is_shelved":false}],[2,{"id":2,"author":1,"title":"P2","kind":"poem","length":20,"was_published":false,"is_shelved":false}]],"submissions":[[1,{"id":1,"piece":1,"magazine":1,"sent":"2027-02-01","outcome":"waiting","inquiries":[],"note":""}],[2,{"id":2,"piece":2,"magazine":1,"sent":"2027-02-01","outcome":"waiting","inquiries":[],"note":""}]]},"is_sample":false}`
+
+test "a log from before there were packets still opens" {
+  tab = open_tab("/magazines/1")
+  tab.store(:unsent, "logbook", older_log)
+  tab.reload()
+  expect tab.count(css(".banner")) == 0 and tab.is_visible("2 from each writer")
+  tab.visit("/")
+  expect tab.texts(css(".pending .title")) == ["P1", "P2"]
+}
+
 test "Undo in a tab whose save failed doesn't erase what another tab has saved since" {
   first = open_with(small_book(), address: "/group")
   first.set_storage_full(true)

@@ -11,6 +11,15 @@ pub fn days(count: Int) -> Text { count.with_noun("day", "days") }
 
 pub fn magazines(count: Int) -> Text { count.with_noun("magazine", "magazines") }
 
+pub fn poems(count: Int) -> Text { count.with_noun("poem", "poems") }
+
+// A number of what a magazine counts toward its limit on pieces at once.
+pub fn at_once(count: Int, magazine: Magazine) -> Text {
+  if magazine.max_per_packet is none { return count.with_noun("piece", "pieces") }
+  if not magazine.takes_stories { return count.with_noun("packet", "packets") }
+  count.with_noun("packet or story", "packets or stories")
+}
+
 pub fn length(count: Int, kind: Kind) -> Text { count.with_noun(kind.unit, "{kind.unit}s") }
 
 // For example, "Amara Okafor · Story, 4,200 words".

@@ -62,6 +62,17 @@ pub view MagazineForm(was: Magazine?) {
           <input inputmode="numeric" placeholder="No limit" value={edit @terms.max_at_once}/>
         </label>
         <label>
+          "Poems per packet"
+          <input inputmode="numeric" placeholder="Not stated" value={edit @terms.max_per_packet}/>
+        </label>
+        <small class="hint">
+          if @terms.max_per_packet is none {
+            "With no number per packet, each poem counts as a piece."
+          } else {
+            "A packet counts as one piece."
+          }
+        </small>
+        <label>
           "Days to wait after a rejection"
           <input inputmode="numeric" placeholder="No wait" value={edit @terms.rest_days}/>
         </label>

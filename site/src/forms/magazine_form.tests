@@ -32,6 +32,21 @@ test "every condition that's entered shows on the magazine's page" {
   ]
 }
 
+test "a number of poems per packet shows on the magazine's page, and can be blanked again" {
+  tab = open_with(small_book(), address: "/magazines/1")
+  tab.click("Edit")
+  tab.type("Poems per packet", "3")
+  tab.type("Pieces per writer at once", "1")
+  tab.click("Save")
+  conditions = tab.texts(css(".conditions dd"))
+  expect conditions[1] == "Any length, 3 per packet"
+  expect conditions[4] == "1 packet or story from each writer"
+  tab.click("Edit")
+  tab.type("Poems per packet", "")
+  tab.click("Save")
+  expect saved(tab).magazines.values()[0] == Magazine { ..magazine(1), max_at_once: 1 }
+}
+
 test "a magazine with no name, a name that's taken, or impossible limits isn't saved" {
   tab = open_with(small_book(), address: "/magazines")
   tab.click("Add a magazine")

@@ -27,6 +27,8 @@ pub data Magazine {
   takes_reprints: Bool = false,
   // How many pieces it will read from one writer at a time.
   max_at_once: Count? = none,
+  // How many poems it will take in one packet. If it says, a packet counts as one piece at once.
+  max_per_packet: Count? = none,
   // How long it asks a writer to wait after a rejection.
   rest_days: Days? = none,
   periods: List<Period> = [],

@@ -83,15 +83,26 @@ pub fn may_go(book: Logbook, piece: Piece, to: Magazine) -> Bool {
     }
   }
 
+  if breaks_a_limit(book, [piece], to) { return false }
   writers = book.submissions.values()
     .filter(it => it.magazine == to.id and piece_of(book, it).author == piece.author)
-  if to.max_at_once is some(most) and writers.count(it => it.outcome is :waiting) >= most {
-    return false
-  }
-
   not writers.any(
     it => it.outcome is :rejected(day) and time.days_between(day, today) < (to.rest_days else 0)
   )
+}
+
+// Sends one writer's pieces today, and counts what the magazine would then have.
+pub fn breaks_a_limit(book: Logbook, sending: [Piece], to: Magazine) -> Bool {
+  writers = book.submissions.values()
+    .filter(it => it.magazine == to.id and piece_of(book, it).author == sending[0].author)
+  there = writers.map(it => (piece_of(book, it).kind, it.sent, it.outcome is :waiting))
+    + sending.map(it => (it.kind, today, true))
+  waiting = there.filter(it => it.2)
+  most_in_packet = to.max_per_packet else return waiting.size > (to.max_at_once else 99_999)
+  todays_poems = there.count(it => it.0 == :poem and it.1 == today)
+  if sending[0].kind == :poem and todays_poems > most_in_packet { return true }
+  days_of_poems = Set.of(waiting.filter(it => it.0 == :poem).map(it => it.1))
+  waiting.count(it => it.0 == :story) + days_of_poems.size > (to.max_at_once else 99_999)
 }
 
 fn fits(piece: Piece, to: Magazine) -> Bool {

@@ -66,3 +66,7 @@ pub fn group(book: Logbook, sent: [Submission]) -> List<Packet> {
 pub fn sent_to(book: Logbook, magazine: MagazineId) -> List<Packet> {
   group(book, book.sent_to(magazine))
 }
+
+pub fn sent_by(book: Logbook, writer: MemberId) -> List<Packet> {
+  group(book, book.sent_by(writer))
+}

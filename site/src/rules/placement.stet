@@ -1,7 +1,9 @@
 // Where a piece may go on a given day, and what stands in the way elsewhere.
 import time { Date }
+import ./limits
 import ./logbook { Logbook }
-import ./magazines { Magazine, MagazineId }
+import ./magazines { Magazine }
+import ./packets { Packet }
 import ./pieces { Count, Piece }
 import ./submissions { Submission }
 
@@ -25,6 +27,8 @@ pub type Obstacle =
   | wants_exclusivity
   // It's already reading as many of this writer's pieces as it allows.
   | queue_full(most: Count)
+  // The day's packet already has as many poems as it allows.
+  | packet_full(most: Count)
   // It has lately turned down one of this writer's pieces.
   | resting(days_left: Int)
 
@@ -34,6 +38,7 @@ pub type Situation {
   history: List<Submission>,
   // The submissions of all its author's pieces.
   authors_history: List<Submission>,
+  authors_packets: List<Packet>,
 }
 
 pub fn Situation.new(book: Logbook, piece: Piece) -> Situation {
@@ -41,8 +46,11 @@ pub fn Situation.new(book: Logbook, piece: Piece) -> Situation {
   claim result.history == book.submissions.values().filter(it => it.piece == piece.id)
   claim result.authors_history
     == book.submissions.values().filter(it => book.pieces.get(it.piece)?.author == piece.author)
+  claim result.authors_packets == packets.group(book, result.authors_history)
 
-  Situation { piece, history: book.history(piece.id), authors_history: book.sent_by(piece.author) }
+  authors_history = book.sent_by(piece.author)
+  authors_packets = packets.group(book, authors_history)
+  Situation { piece, history: book.history(piece.id), authors_history, authors_packets }
 }
 
 pub fn hold_on(book: Logbook, piece: Piece, today: Date) -> Hold? {
@@ -91,8 +99,13 @@ pub fn Situation.obstacles(self, magazine: Magazine, today: Date) -> List<Obstac
     found.push(:wants_exclusivity)
   }
 
-  if magazine.max_at_once is some(most) and @open_at(magazine.id) >= most {
-    found.push(:queue_full(most))
+  if limits.over_queue(@authors_packets, magazine, @piece.kind, 1, today) is some(excess) {
+    found.push(:queue_full(excess.most))
+  }
+
+  if @piece.kind == :poem
+      and limits.over_packet(@authors_packets, magazine, 1, today) is some(excess) {
+    found.push(:packet_full(excess.most))
   }
 
   if @rest_left(magazine, today) is some(days) { found.push(:resting(days)) }
@@ -113,10 +126,6 @@ fn misfit(piece: Piece, magazine: Magazine) -> Obstacle? {
 
 pub fn Situation.is_reprint(self) -> Bool {
   @piece.was_published or @history.any(it => it.outcome is :accepted(_))
-}
-
-fn Situation.open_at(self, magazine: MagazineId) -> Int {
-  @authors_history.count(it => it.magazine == magazine and it.is_open())
 }
 
 // How many more days the magazine asks this writer to wait, if any. For a submission that's logged
@@ -219,8 +228,8 @@ spec fn Situation.is_welcome(self, magazine: Magazine, today: Date) -> Bool {
       and not (it.outcome is :accepted(_) and not magazine.takes_reprints)
   }
 
-  waiting = @authors_history.count(it => it.magazine == magazine.id and it.outcome is :waiting)
-  has_room = if magazine.max_at_once is some(most) { waiting < most } else { true }
+  has_room = limits.fits_queue(@authors_packets, magazine, @piece.kind, 1, today)
+    and (@piece.kind == :story or limits.fits_packet(@authors_packets, magazine, 1, today))
 
   fits
     and suits_its_history

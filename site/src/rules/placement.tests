@@ -1,5 +1,6 @@
 import ./examples { days_ago, magazine, period, send, small_book, sold, story, today }
 import ./pieces { PieceId }
+import ./poets { post, quill }
 
 fn free_for(book: Logbook, piece: Int) -> List<Int> {
   suggestions(book, story(piece), today).map(it => Int(it.id))
@@ -93,4 +94,41 @@ test "the wait after a rejection runs from that writer's latest one" {
   send(edit book, 2, 2, 20, outcome: :rejected(today))
   expect in_the_way(book, story(1), Magazine { ..magazine(1), rest_days: 8 }) == [:resting(1)]
   expect in_the_way(book, story(1), Magazine { ..magazine(1), rest_days: 7 }) == []
+}
+
+// The titles that are suggested to Quill.
+fn for_quill(book: Logbook) -> Text {
+  free = book.pieces.values()
+    .filter(piece => suggestions(book, piece, today).any(it => it.id == quill.id))
+  free.map(it => Text(it.title)).join(" ")
+}
+
+test "a packet counts as one piece at once only where the magazine gives a number per packet" {
+  max_per_packet: Count? = each(none, 5)
+  var book = poets.group(terms: Magazine { ..quill, max_at_once: 2, max_per_packet })
+  post(edit book, "A B C", quill, "2027-02-01")
+  expect for_quill(book) == if max_per_packet is none { "E" } else { "D E S" }
+}
+
+test "a poem may join today's packet until it's full, even of poems that have been closed" {
+  terms = Magazine { ..quill, max_at_once: 1, max_per_packet: 3 }
+  var book = poets.group(terms: terms)
+  post(edit book, "A B", quill, "{today}")
+  expect for_quill(book) == "C D E"
+  post(edit book, "C", quill, "{today}", outcome: :withdrawn(today))
+  expect for_quill(book) == "E"
+  expect in_the_way(book, poets.piece("D"), terms) == [:packet_full(3)]
+  expect in_the_way(book, poets.piece("S"), terms) == [:queue_full(1)]
+}
+
+test "an earlier packet keeps its place while any poem is waiting" {
+  var book = poets.group(terms: Magazine { ..quill, max_at_once: 1, max_per_packet: 3 })
+  post(edit book, "A", quill, "2027-02-28", outcome: :rejected(today))
+  expect for_quill(book) == "B C D E S"
+  post(edit book, "B", quill, "2027-02-28")
+  expect for_quill(book) == "E"
+
+  // The writer is now over the limit, and isn't led to add to that.
+  post(edit book, "C", quill, "{today}")
+  expect for_quill(book) == "E"
 }

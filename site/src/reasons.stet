@@ -7,6 +7,7 @@ import ./rules/pieces { Piece }
 import ./rules/placement { Hold, Obstacle }
 import ./rules/seasons
 import ./rules/submissions { Submission }
+import ./rules/withdrawals { Listing }
 import ./words
 
 pub table refusal(why: Refusal) -> Str {
@@ -21,6 +22,13 @@ pub table refusal(why: Refusal) -> Str {
   :asked_before_sending => "An inquiry is dated before this was sent. Edit the date, or remove the inquiry."
   :in_the_future        => "That date hasn’t come yet."
   :too_long_ago         => "That’s too long ago. Check the year."
+}
+
+// Why a wait gets no inquiry.
+pub table listing(why: Listing) -> Str {
+  :accepted_elsewhere => "To be withdrawn"
+  :accepted_there => "Already accepted there"
+  :in_breach => "Out against the rules"
 }
 
 pub fn hold(why: Hold, book: Logbook, today: Date) -> Text {

@@ -206,3 +206,20 @@ test "the magazine that accepted a piece isn't told that it has been accepted el
   expect tab.texts(css(".recalls .masthead")) == ["Magazine 1", "Magazine 2"]
   expect tab.texts(css(".next")) == ["To be withdrawn", "Already accepted there"]
 }
+
+test "a story that's listed for withdrawal isn't asked after, until the breach is put right" {
+  var book = small_book()
+  book.put_magazine(Magazine { ..magazine(1), is_exclusive: true })
+  for to in 1..=2 { send(edit book, 1, to, 100) }
+  tab = open_with(book)
+  expect tab.texts(css(".chore h3")) == ["Story 1 is out against the rules"]
+  expect tab.texts(css(".next")) == ["Out against the rules", "Out against the rules"]
+  tab.click("Update Story 1 at Magazine 1")
+  expect tab.is_visible("Edit…") and not tab.is_visible("Write an inquiry…")
+  tab.press("escape")
+  tab.click("Withdraw from Magazine 2")
+  tab.click("Log the withdrawal")
+  expect tab.texts(css(".chore h3")) == ["Ask after Story 1"]
+  tab.click("Update Story 1 at Magazine 1")
+  expect tab.is_visible("Write an inquiry…")
+}

@@ -3,6 +3,7 @@ import widgets/floating
 import widgets/menus { Menu, MenuItem }
 import ../dialogs
 import ../rules/submissions { Submission }
+import ../rules/withdrawals
 import ../store
 
 // All that can be done with a submission.
@@ -30,9 +31,11 @@ pub view SubmissionMenu(submission: Submission) {
         <Icon name={icons.ghost}/>"Never answered…"
       </MenuItem>
       <hr/>
-      <MenuItem on.click={dialogs.open(:letter(:inquiry, submission))}>
-        <Icon name={icons.mail}/>"Write an inquiry…"
-      </MenuItem>
+      if withdrawals.listing(store.book, submission) is none {
+        <MenuItem on.click={dialogs.open(:letter(:inquiry, submission))}>
+          <Icon name={icons.mail}/>"Write an inquiry…"
+        </MenuItem>
+      }
     }
     <MenuItem on.click={dialogs.open(:update(submission, submission.stage()))}>
       <Icon name={icons.pencil}/>"Edit…"

@@ -1,6 +1,6 @@
+import ../reasons
 import ../rules/inquiries
 import ../rules/pending { Pending }
-import ../rules/withdrawals
 import ../store
 import ../words
 
@@ -31,7 +31,7 @@ pub view WaitMeter(pending: Pending) {
 fn percent(days: Int, pending: Pending) -> Int { min(100, days * 100 / pending.due_after) }
 
 fn next_step(pending: Pending) -> Text {
-  if withdrawals.is_at_buyer(store.book, pending.submission) { return "Already accepted there" }
+  if pending.listing is some(why) { return reasons.listing(why) }
   is_last = pending.submission.inquiries.size >= inquiries.most_inquiries
   match pending.advice else return "To be withdrawn" {
     :wait(days) if is_last => "Wait until {words.date_in(days, store.today)}"

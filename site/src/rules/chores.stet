@@ -143,7 +143,7 @@ pub proof fn inquiries_fall_due(
 
   spec wait =
     inquiries.patience(magazine, reply_times.learn(packets.sent_to(book, magazine.id), today))
-  spec is_recalled = withdrawals.must_be_withdrawn(book, sent)
+  spec is_recalled = withdrawals.is_listed(book, sent)
   spec has_card = any chore in desk {
     chore.need is :inquire(it) | :give_up(it) and it.submission == sent
   }

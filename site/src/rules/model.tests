@@ -129,11 +129,12 @@ fn has_today(period: Period) -> Bool {
 }
 
 // What the desk should ask for about an open submission.
-pub type Step = wait | inquire | give_up | withdraw | correct_the_log
+pub type Step = wait | inquire | give_up | withdraw | correct_the_log | untangle
 
 pub fn next_step(book: Logbook, open: Submission) -> Step {
   if sales_against(book, open).any(it => it.magazine == open.magazine) { return :correct_the_log }
   if to_withdraw(book, piece_of(book, open)).has(open) { return :withdraw }
+  if in_breach(book, piece_of(book, open)).has(open) { return :untangle }
   if time.days_between(open.sent, today) < inquiry_day(book, magazine_of(book, open)) {
     return :wait
   }

@@ -7,7 +7,7 @@ import ./packets
 import ./pieces { Piece }
 import ./reply_times { ReplyTimes, Typical }
 import ./submissions { Submission }
-import ./withdrawals
+import ./withdrawals { Listing }
 
 pub data Pending {
   submission: Submission,
@@ -17,7 +17,8 @@ pub data Pending {
   typical: Typical,
   wait: Patience,
   due_after: Int,
-  // It's none if the piece has been accepted elsewhere, when there's nothing to do but withdraw it.
+  listing: Listing?,
+  // It's none if the piece is listed for withdrawal, when there's nothing else to do.
   advice: Advice?,
 }
 
@@ -58,7 +59,7 @@ pub fn all(book: Logbook, times: Map<MagazineId, ReplyTimes>, today: Date) -> Li
   // Only a withdrawal takes the place of advice. A magazine that has stopped reading still owes its
   // answer, and so does one that has a piece from the drawer.
   claim every it in result {
-    if withdrawals.must_be_withdrawn(book, it.submission) {
+    if withdrawals.is_listed(book, it.submission) {
       it.advice is none
     } else {
       it.advice == inquiries.advice(it.submission, it.wait, today)
@@ -69,7 +70,7 @@ pub fn all(book: Logbook, times: Map<MagazineId, ReplyTimes>, today: Date) -> Li
   claim every it in result {
     (it.advice is some(:inquire | :give_up))
       == (inquiries.is_due(it.submission, it.wait.days, today)
-        and not withdrawals.must_be_withdrawn(book, it.submission))
+        and not withdrawals.is_listed(book, it.submission))
   }
 
   open = book.submissions.values().filter(it => it.is_open()).sorted_by(it => it.sent)
@@ -80,7 +81,7 @@ pub fn all(book: Logbook, times: Map<MagazineId, ReplyTimes>, today: Date) -> Li
     magazine = book.magazine_of(submission)
     learned = times.get(magazine.id) else panic("every magazine has reply times")
     wait = inquiries.patience(magazine, learned)
-    is_recalled = withdrawals.to_withdraw(book, submission.piece).has(submission)
+    listing = withdrawals.listing(book, submission)
     Pending {
       submission,
       piece: book.piece_of(submission),
@@ -89,7 +90,8 @@ pub fn all(book: Logbook, times: Map<MagazineId, ReplyTimes>, today: Date) -> Li
       typical: learned.typical(),
       wait,
       due_after: inquiries.due_after(submission, wait),
-      advice: if is_recalled { none } else { inquiries.advice(submission, wait, today) },
+      listing,
+      advice: if listing is not none { none } else { inquiries.advice(submission, wait, today) },
     }
   })
 }

@@ -109,6 +109,34 @@ fn staying_open(book: Logbook, piece: PieceId) -> List<Submission> {
   history.filter(it => it.is_open() and not history.any(other => overrides(other, it)))
 }
 
+// Why a submission is on one of those lists.
+pub type Listing = accepted_elsewhere | accepted_there | in_breach
+
+pub fn listing(book: Logbook, submission: Submission) -> Listing? {
+  spec is_logged = book.submissions.get(submission.id) == submission
+  claim if is_logged { (result is not none) == is_listed(book, submission) }
+  claim if is_logged { (result is some(:accepted_elsewhere)) == is_sold_elsewhere(book, submission) }
+
+  if to_withdraw(book, submission.piece).has(submission) {
+    return if is_at_buyer(book, submission) { :accepted_there } else { :accepted_elsewhere }
+  }
+
+  if clashing(book, submission.piece).has(submission) { :in_breach } else { none }
+}
+
+// Whether a submission is listed for withdrawal, after an acceptance or for a breach.
+pub spec fn is_listed(book: Logbook, submission: Submission) -> Bool {
+  must_be_withdrawn(book, submission)
+    or (stays_open(book, submission) and is_in_breach(book, submission.piece))
+}
+
+// Whether an acceptance calls a submission back, and none that does is its own magazine's.
+pub spec fn is_sold_elsewhere(book: Logbook, submission: Submission) -> Bool {
+  must_be_withdrawn(book, submission) and every _, sold in book.submissions {
+    not (sold.magazine == submission.magazine and calls_back(sold, submission))
+  }
+}
+
 // Whether `sold` is an acceptance that means withdrawing `open`.
 spec fn calls_back(sold: Submission, open: Submission) -> Bool {
   sold.piece == open.piece

@@ -65,6 +65,7 @@ table step_shown(words: Text) -> model.Step {
   "Time to move on"        => :give_up
   "To be withdrawn"        => :withdraw
   "Already accepted there" => :correct_the_log
+  "Out against the rules"  => :untangle
   else                     => :wait
 }
 
@@ -188,12 +189,7 @@ test "the made-up logs have the awkward cases in them" {
     book = crowded.book(seed)
     for open in open_of(book, book.pieces.values()) {
       (piece, to) = (model.piece_of(book, open), model.magazine_of(book, open))
-      step = if model.in_breach(book, piece).has(open) {
-        "breach"
-      } else {
-        model.next_step(book, open).name
-      }
-
+      step = model.next_step(book, open).name
       if piece.is_shelved { seen.add("{step}, in the drawer") }
       if to.is_exclusive { seen.add("{step}, exclusive") }
       if to.is_closed { seen.add("{step}, closed") }
@@ -201,7 +197,7 @@ test "the made-up logs have the awkward cases in them" {
     }
   }
 
-  for step in ["withdraw", "correct_the_log", "breach", "inquire", "give_up", "wait"] {
+  for step in ["withdraw", "correct_the_log", "untangle", "inquire", "give_up", "wait"] {
     for circumstance in ["in the drawer", "exclusive", "closed", "out of season"] {
       expect seen.has("{step}, {circumstance}")
     }

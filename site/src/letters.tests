@@ -1,5 +1,7 @@
 import messages
-import ./rules/examples { small_book, submission }
+import ./rules/examples { send, small_book, sold, submission, today }
+import ./rules/magazines { Magazine }
+import ./rules/poets { heron, lantern, post, quill, titles_of }
 
 with Intl = messages.English {}
 
@@ -20,8 +22,68 @@ test "each letter is to its own magazine, from its own writer, and says the righ
     (:farewell, "Withdrawal", "As I haven’t heard about {work}, I’m withdrawing it"),
   )
 
-  letter = draft(purpose, submission(1, 3, 4, 20), small_book())
+  var book = small_book()
+  send(edit book, 3, 4, 20)
+  if purpose == :sold_elsewhere { send(edit book, 3, 1, 20, outcome: sold(1)) }
+  letter = draft(purpose, submission(1, 3, 4, 20), book)
   expect letter.subject == "{subject}: “Story 3” by Member 2"
   expect letter.body.starts_with("Dear editors of Magazine 4,\n\n{opening}")
   expect letter.body.ends_with("\n\nWith thanks,\nMember 2")
+}
+
+// Quill has all four of Ann's poems. Heron has accepted A, and Lantern holds B exclusively.
+fn mixed_packet() -> Logbook {
+  var book = poets.group(terms: Magazine { ..lantern, is_exclusive: true })
+  post(edit book, "A B C D", quill, "2027-02-01")
+  post(edit book, "A", heron, "2027-02-01", outcome: sold(1))
+  post(edit book, "B", lantern, "2027-02-01")
+  book
+}
+
+test "a packet's letter names what it covers and what's still on offer, and logs only the first" {
+  sent = "which I sent on February 1, 2027"
+  offer = "\n\nMy poems “C” and “D”, from the same packet, are still on offer."
+  (purpose, from, changed, message) = each(
+    (
+      Purpose.inquiry,
+      3,
+      "C D",
+      "I’m writing to ask whether my poems “C” and “D”, {sent}, are still under consideration. I know how much you have to read, and I’d be glad of any news when you have a moment.",
+    ),
+    (
+      :farewell,
+      2,
+      "C D",
+      "As I haven’t heard about my poems “C” and “D”, {sent}, I’m withdrawing them so that I can send them elsewhere.",
+    ),
+    (
+      :sold_elsewhere,
+      0,
+      "A",
+      "I’m writing to withdraw my poem “A”, {sent}, as it has been accepted elsewhere. I’m sorry for any trouble, and hope to send you something new before long.{offer}",
+    ),
+    (
+      :apology,
+      1,
+      "B",
+      "I’m writing to withdraw my poem “B”, {sent}. I sent it out by mistake while it wasn’t free, and I’m sorry for the trouble.{offer}",
+    ),
+  )
+
+  var book = mixed_packet()
+  before = book.submissions.values()
+  opened = before[from]
+  expect draft(purpose, opened, book).body
+    == "Dear editors of Quill,\n\n{message}\n\nWith thanks,\nAnn"
+  drafted = scope_of(book, purpose, opened)
+  log(edit book, purpose, opened, drafted, today)
+  expect titles_of(book, book.submissions.values().filter(it => not before.has(it))) == changed
+}
+
+test "a withdrawal doesn't name a poem that its own magazine has accepted" {
+  var book = mixed_packet()
+  post(edit book, "C", quill, "2027-02-20", outcome: sold(1))
+  letter = draft(:sold_elsewhere, book.submissions.values()[0], book)
+  expect letter.subject == "Withdrawal: “A” by Ann" and not letter.body.contains("“C”")
+  expect letter.body.contains("My poem “D”, from the same packet, is still on offer.")
 }

@@ -22,6 +22,9 @@ pub fn at_once(count: Int, magazine: Magazine) -> Text {
 
 pub fn length(count: Int, kind: Kind) -> Text { count.with_noun(kind.unit, "{kind.unit}s") }
 
+// For example, "“Frost” and “Thaw”".
+pub fn titles(pieces: [Piece]) -> Text { locale.list(pieces.map(it => "“{it.title}”")) }
+
 // For example, "Amara Okafor · Story, 4,200 words".
 pub fn byline(piece: Piece, book: Logbook) -> Text {
   "{book.author_of(piece).name} · {piece.kind.label}, {length(piece.length, piece.kind)}"

@@ -3,7 +3,7 @@ import email { Email }
 import icons { Icon }
 import widgets/toasts
 import ../dialogs
-import ../letters { Purpose }
+import ../letters { Purpose, Scope }
 import ../parts/links { Contact }
 import ../reasons
 import ../rules/submissions { Submission }
@@ -13,21 +13,13 @@ import ./form_dialog { FormDialog }
 
 pub view LetterForm(purpose: Purpose, submission: Submission) {
   var letter = letters.draft(purpose, submission, store.book)
+  var drafted = letters.scope_of(store.book, purpose, submission)
   var problem: Text? = none
   live contact = store.book.magazines.get(submission.magazine)?.contact else ""
   live advice = store.out_now.first_where(it => it.submission.id == submission.id)?.advice
 
   fn save() {
-    store.save_submission(
-      letters.after_sending(purpose, submission, store.today),
-      submission,
-      purpose.notice,
-    ) catch why {
-      @problem = reasons.refusal(why)
-      return
-    }
-
-    dialogs.close()
+    log_letter(purpose, submission, copy @drafted) catch why { @problem = reasons.refusal(why) }
   }
 
   <FormDialog title={purpose.title} save={purpose.done} problem={@problem} on.save={save()}>
@@ -35,6 +27,9 @@ pub view LetterForm(purpose: Purpose, submission: Submission) {
       <p class="alert warning">
         "It’s early to ask. It would be kinder to wait until {words.date_in(days, store.today)}."
       </p>
+    }
+    if letters.scope_of(store.book, purpose, submission) != @drafted {
+      <p class="alert warning">"The log has changed since this was drafted, so don’t send it."</p>
     }
     <dl class="envelope">
       if not @contact.is_empty() { <dt>"To"</dt><dd><Contact contact={@contact}/></dd> }
@@ -53,6 +48,12 @@ pub view LetterForm(purpose: Purpose, submission: Submission) {
       <small class="muted">"Send it yourself, and then log it."</small>
     </div>
   </FormDialog>
+}
+
+fn log_letter(purpose: Purpose, opened: Submission, drafted: Scope) {
+  today = store.today
+  store.change(purpose.notice, book => letters.log(edit book, purpose, opened, drafted, today))
+  dialogs.close()
 }
 
 action copy_letter(body: Text) {

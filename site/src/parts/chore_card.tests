@@ -6,6 +6,7 @@ import ../rules/examples {
 import ../rules/logbook { Logbook }
 import ../rules/magazines { Magazine }
 import ../rules/pieces { Piece }
+import ../rules/poets { heron, post, quill }
 
 with test_tabs
 
@@ -222,4 +223,20 @@ test "a story that's listed for withdrawal isn't asked after, until the breach i
   expect tab.texts(css(".chore h3")) == ["Ask after Story 1"]
   tab.click("Update Story 1 at Magazine 1")
   expect tab.is_visible("Write an inquiry…")
+}
+
+test "a packet's letter that was left open is called off when another tab accepts one of its poems" {
+  var book = poets.group()
+  for to in [quill, heron] { post(edit book, "A B", to, "2027-02-01") }
+  first = open_with(book)
+  second = open_tab("/")
+  update(first, "A at Quill", "Write an inquiry…")
+  warning = "The log has changed since this was drafted, so don’t send it."
+  expect first.value("Letter").contains("my poems “A” and “B”") and not first.is_visible(warning)
+  update(second, "B at Heron", "Accepted…")
+  second.click("Save")
+  expect first.is_visible(warning)
+  first.click("Log the inquiry")
+  expect problem(first) == ["This was changed in another tab. Cancel, and open it again."]
+  expect saved(first).submissions.values().all(it => it.inquiries.is_empty())
 }

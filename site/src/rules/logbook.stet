@@ -181,6 +181,24 @@ pub fn Logbook.put_submission(edit self, submission: Submission, today: Date) {
   @submissions[submission.id] = submission
 }
 
+// Puts all of them, or else none.
+pub fn Logbook.put_submissions(edit self, batch: [Submission], today: Date) {
+  claim if fails { identical(self, old self) }
+  claim if succeeds and are_distinct(batch) {
+    every it in batch { @submissions.get(it.id) == it }
+  }
+
+  claim every id: SubmissionId {
+    (any it in batch { it.id == id }) or @submissions.get(id) == (old @submissions).get(id)
+  }
+
+  claim identical(self, Logbook { ..old self, submissions: @submissions })
+
+  var changed = copy self
+  for submission in batch { changed.put_submission(submission, today) }
+  self = changed
+}
+
 fn is_open_twin(a: Submission, b: Submission) -> Bool {
   a.id != b.id and a.is_open() and a.piece == b.piece and a.magazine == b.magazine
 }
@@ -238,6 +256,13 @@ spec fn is_removed<K: Key, V: Equal>(was: Map<K, V>, now: Map<K, V>, id: K) -> B
 
 pub fn Logbook.piece_of(self, submission: Submission) -> read Piece {
   @pieces.get(submission.piece) else panic("a submission's piece is in the log")
+}
+
+// A piece that has been logged twice is here once.
+pub fn Logbook.pieces_of(self, sent: [Submission]) -> List<Piece> {
+  var found = List<Piece>()
+  for submission in sent { found.push_unique(@piece_of(submission)) }
+  found
 }
 
 pub fn Logbook.magazine_of(self, submission: Submission) -> read Magazine {

@@ -75,3 +75,12 @@ test "deleting a submission leaves those that share its day, its piece or its ma
   book.remove_submission(SubmissionId(1))
   expect book.submissions.values() == kept and kept.size == 3
 }
+
+test "several submissions are put together, or not at all" {
+  var book = small_book()
+  batch = [submission(1, 1, 1, 10), submission(2, 2, 1, 10), submission(3, 1, 1, 10)]
+  expect book.put_submissions(batch, today) fails :already_there
+  expect book == small_book()
+  book.put_submissions(batch[..2], today)
+  expect book.submissions.values() == batch[..2]
+}

@@ -6,7 +6,7 @@ import time { Date }
 import ./logbook { Logbook }
 import ./magazines { MagazineId }
 import ./pieces { MemberId }
-import ./submissions { Submission, SubmissionId }
+import ./submissions { Submission, SubmissionId, are_distinct }
 
 // Tells a packet from the others. Each story has an envelope to itself.
 pub data Envelope {
@@ -63,10 +63,20 @@ pub fn group(book: Logbook, sent: [Submission]) -> List<Packet> {
     .map((envelope, submissions) => Packet { envelope, submissions })
 }
 
-pub fn sent_to(book: Logbook, magazine: MagazineId) -> List<Packet> {
-  group(book, book.sent_to(magazine))
+// The packet that has this envelope now. It's empty if nothing has.
+pub fn find(book: Logbook, envelope: Envelope) -> Packet {
+  claim result.envelope == envelope and are_distinct(result.submissions)
+  claim every it in result.submissions { book.submissions.get(it.id) == it }
+  claim every _, it in book.submissions {
+    result.submissions.has(it) == (envelope_of(book, it) == envelope)
+  }
+
+  submissions = book.sent_to(envelope.magazine).filter(it => envelope_of(book, it) == envelope)
+  Packet { envelope, submissions }
 }
 
-pub fn sent_by(book: Logbook, writer: MemberId) -> List<Packet> {
-  group(book, book.sent_by(writer))
+pub fn Packet.waiting(self) -> List<Submission> { @submissions.filter(it => it.is_open()) }
+
+pub fn sent_to(book: Logbook, magazine: MagazineId) -> List<Packet> {
+  group(book, book.sent_to(magazine))
 }

@@ -89,7 +89,9 @@ pub live submissions_shown = @book.submissions.values().filter(it => is_shown(@b
 
 pub fn choose_writer(id: MemberId?) { @chosen = id }
 
-pub fn is_shown(piece: Piece) -> Bool { (@writer?.id else piece.author) == piece.author }
+pub fn is_shown(piece: Piece) -> Bool { shows_writer(piece.author) }
+
+pub fn shows_writer(id: MemberId) -> Bool { (@writer?.id else id) == id }
 
 // Ids are random, so that an undo, a backup or a second tab can never give one out again.
 pub fn new_id() -> Int { Random.below(1 << 50) }

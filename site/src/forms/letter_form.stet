@@ -16,7 +16,7 @@ pub view LetterForm(purpose: Purpose, submission: Submission) {
   var drafted = letters.scope_of(store.book, purpose, submission)
   var problem: Text? = none
   live contact = store.book.magazines.get(submission.magazine)?.contact else ""
-  live advice = store.out_now.first_where(it => it.submission.id == submission.id)?.advice
+  live advice = store.out_now.first_where(it => it.to_ask.has(submission))?.advice
 
   fn save() {
     log_letter(purpose, submission, copy @drafted) catch why { @problem = reasons.refusal(why) }

@@ -6,24 +6,25 @@ import ../letters { Purpose }
 import ../reasons
 import ../rules/chores { Chore }
 import ../rules/pending { Pending }
+import ../rules/pieces { Piece }
 import ../rules/submissions { Submission }
 import ../rules/withdrawals
 import ../store
 import ../words
-import ./links { Contact, MagazineLink, PieceLink }
+import ./links { Contact, MagazineLink, PieceLink, PieceLinks }
 import ./submission_menu { SubmissionMenu }
 
 pub view ChoreCard(chore: Chore) {
-  piece = chore.piece
-  writer = store.book.members.get(piece.author)?.name else return
+  pieces = store.book.pieces_of(chore.submissions())
+  writer = store.book.author_of(pieces[0]).name
 
-  match chore.need {
-    :withdraw(recalled) => <li class="chore good-news">
+  match chore {
+    :withdraw(piece, recalled) => <li class="chore good-news">
       <Icon name={icons.party_popper}/>
       <div>
         <h3><PieceLink piece={piece}/> " has been accepted"</h3>
         <p>
-          "{buyers(chore)} said yes to {writer}."
+          "{buyers(piece)} said yes to {writer}."
           others = recalled.count(it => not withdrawals.is_at_buyer(store.book, it))
           if others > 0 {
             " Now withdraw it from {others.with_noun("other magazine", "other magazines")}."
@@ -32,7 +33,7 @@ pub view ChoreCard(chore: Chore) {
         <Recalls submissions={recalled} purpose={:sold_elsewhere}/>
       </div>
     </li>
-    :untangle(clashing) => <li class="chore trouble">
+    :untangle(piece, clashing) => <li class="chore trouble">
       <Icon name={icons.triangle_alert}/>
       <div>
         <h3><PieceLink piece={piece}/> " is out against the rules"</h3>
@@ -43,13 +44,13 @@ pub view ChoreCard(chore: Chore) {
       </div>
     </li>
     :inquire(pending) => <FollowUp pending={pending} purpose={:inquiry} button="Write an inquiry">
-      <h3>"Ask after " <PieceLink piece={piece}/></h3>
+      <h3>"Ask after " <PieceLinks pieces={pieces}/></h3>
       <p>"{waited(pending, writer)} {why_ask(pending)}"</p>
     </FollowUp>
     :give_up(pending) => <FollowUp pending={pending} purpose={:farewell} button="Write a last note">
-      <h3>"Time to take back " <PieceLink piece={piece}/></h3>
+      <h3>"Time to take back " <PieceLinks pieces={pieces}/></h3>
       <p>
-        "{waited(pending, writer)} {pending.submission.inquiries.size} inquiries have brought no decision."
+        "{waited(pending, writer)} {pending.packet.inquiries().size} inquiries have brought no decision."
       </p>
     </FollowUp>
   }
@@ -97,17 +98,15 @@ view FollowUp(pending: Pending, purpose: Purpose, button: Str, children: view())
     <button
       class="small"
       aria-label="{button} to {pending.magazine.name}"
-      on.click={dialogs.open(:letter(purpose, pending.submission))}
+      on.click={dialogs.open(:letter(purpose, pending.to_ask[0]))}
     >
       {button}
     </button>
   </li>
 }
 
-fn buyers(chore: Chore) -> Text {
-  locale.list(
-    withdrawals.causes(store.book, chore.piece.id).map(it => store.book.magazine_of(it).name)
-  )
+fn buyers(piece: Piece) -> Text {
+  locale.list(withdrawals.causes(store.book, piece.id).map(it => store.book.magazine_of(it).name))
 }
 
 fn waited(pending: Pending, writer: Str) -> Text {
@@ -115,6 +114,6 @@ fn waited(pending: Pending, writer: Str) -> Text {
 }
 
 fn why_ask(pending: Pending) -> Text {
-  asked = pending.submission.inquiries.max() else return reasons.patience(pending.wait)
+  asked = pending.packet.inquiries().max() else return reasons.patience(pending.wait)
   "There’s been no decision since the inquiry on {words.date(asked, store.today)}."
 }

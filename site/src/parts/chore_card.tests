@@ -6,7 +6,7 @@ import ../rules/examples {
 import ../rules/logbook { Logbook }
 import ../rules/magazines { Magazine }
 import ../rules/pieces { Piece }
-import ../rules/poets { heron, post, quill }
+import ../rules/poets { heron, post, quill, titles_of }
 
 with test_tabs
 
@@ -239,4 +239,36 @@ test "a packet's letter that was left open is called off when another tab accept
   first.click("Log the inquiry")
   expect problem(first) == ["This was changed in another tab. Cancel, and open it again."]
   expect saved(first).submissions.values().all(it => it.inquiries.is_empty())
+}
+
+test "a packet gets one chore and one inquiry, which covers all its poems" {
+  var book = poets.group()
+  post(edit book, "A B C", quill, "2026-11-21")
+  tab = open_with(book)
+  expect tab.texts(css(".chore h3")) == ["Ask after A, B, and C"]
+  tab.click("Write an inquiry to Quill")
+  expect tab.value("Letter").contains("whether my poems “A”, “B”, and “C”, which I sent on")
+  tab.click("Log the inquiry")
+  expect tab.count(css(".chore")) == 0 and tab.texts(css(".next")) == ["Ask again from Mar 31"]
+  expect saved(tab).submissions.values().all(it => it.inquiries == [today])
+  tab.click("Undo")
+  expect saved(tab) == book
+}
+
+test "a last note counts the packet's inquiries, and leaves out a poem that has to be withdrawn" {
+  var book = poets.group()
+  post(edit book, "A", quill, "2026-09-01", asked: ["2026-12-15"])
+  post(edit book, "B", quill, "2026-09-01", asked: ["2026-12-15", "2027-01-30"])
+  post(edit book, "C", quill, "2026-09-01")
+  post(edit book, "C", heron, "2026-09-01", outcome: sold(5))
+  tab = open_with(book)
+  expect tab.texts(css(".chore h3")) == ["C has been accepted", "Time to take back A and B"]
+  expect tab.has_text(css(".overdue p"), "for Quill. 2 inquiries have brought no decision.")
+  tab.click("Write a last note to Quill")
+  expect tab.value("Letter").contains("“A” and “B”") and not tab.value("Letter").contains("“C”")
+  tab.click("Close it as unanswered")
+  closed = saved(tab).submissions.values().filter(it => it.outcome == :unanswered(today))
+  expect titles_of(book, closed) == "A B"
+  expect tab.texts(css(".chore h3")) == ["C has been accepted"]
+  expect tab.texts(css(".recalls .masthead")) == ["Quill"]
 }

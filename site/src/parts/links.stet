@@ -6,6 +6,15 @@ pub view PieceLink(piece: Piece) {
   <a class="title" href="/pieces/{Int(piece.id)}">{piece.title}</a>
 }
 
+pub view PieceLinks(pieces: [Piece]) {
+  for i, piece in pieces {
+    if i > 0 {
+      {if i < pieces.size - 1 { ", " } else if i == 1 { " and " } else { ", and " }}
+    }
+    <PieceLink piece={piece}/>
+  }
+}
+
 pub view MagazineLink(magazine: Magazine) {
   <a class="masthead" href="/magazines/{Int(magazine.id)}">{magazine.name}</a>
 }

@@ -1,10 +1,11 @@
 import ../reasons
 import ../rules/inquiries
 import ../rules/pending { Pending }
+import ../rules/withdrawals
 import ../store
 import ../words
 
-// A bar that fills from the day a piece was sent to the day an inquiry is due. Its notch is where
+// A bar that fills from the day a packet was sent to the day an inquiry is due. Its notch is where
 // half of that magazine's submissions have been answered.
 pub view WaitMeter(pending: Pending) {
   <div
@@ -31,14 +32,18 @@ pub view WaitMeter(pending: Pending) {
 fn percent(days: Int, pending: Pending) -> Int { min(100, days * 100 / pending.due_after) }
 
 fn next_step(pending: Pending) -> Text {
-  if pending.listing is some(why) { return reasons.listing(why) }
-  is_last = pending.submission.inquiries.size >= inquiries.most_inquiries
-  match pending.advice else return "To be withdrawn" {
-    :wait(days) if is_last => "Wait until {words.date_in(days, store.today)}"
-    :wait(days) if pending.submission.inquiries.is_empty() =>
-      "Ask from {words.date_in(days, store.today)}"
+  asked = pending.packet.inquiries().size
+  match pending.advice else return why_not_asked(pending) {
+    :wait(days) if asked >= inquiries.most_inquiries =>
+      "Wait until {words.date_in(days, store.today)}"
+    :wait(days) if asked == 0 => "Ask from {words.date_in(days, store.today)}"
     :wait(days) => "Ask again from {words.date_in(days, store.today)}"
     :inquire => "Inquiry due"
     :give_up => "Time to move on"
   }
+}
+
+fn why_not_asked(pending: Pending) -> Text {
+  listings = pending.packet.waiting().filter_map(it => withdrawals.listing(store.book, it))
+  if Set.of(listings).keys() is [shared] { reasons.listing(shared) } else { "To be withdrawn" }
 }

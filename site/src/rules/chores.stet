@@ -3,33 +3,31 @@ import time { Date }
 import ./inquiries
 import ./logbook { Logbook }
 import ./magazines { Magazine }
-import ./packets
+import ./packets { Envelope, Packet }
 import ./pending { Pending }
 import ./pieces { Piece, PieceId }
-import ./submissions { Submission, SubmissionId, are_distinct }
+import ./submissions { Submission, are_distinct }
 import ./withdrawals
 import ./reply_times
 
-pub type Need =
-  | withdraw(List<Submission>)
-  | untangle(List<Submission>)
+pub type Chore =
+  | withdraw(Piece, List<Submission>)
+  | untangle(Piece, List<Submission>)
   | inquire(Pending)
   | give_up(Pending)
-
-pub data Chore { piece: Piece, need: Need }
 
 // Those that keep an editor reading in vain come first.
 pub fn all(book: Logbook, out_now: [Pending]) -> List<Chore> {
   // A submission is on a withdrawal card just when an acceptance calls it back. The drawer and the
   // magazine's terms don't come into it.
   claim every _, it in book.submissions {
-    (any chore in result { chore.need is :withdraw(listed) and listed.has(it) })
+    (any chore in result { chore is :withdraw(_, listed) and listed.has(it) })
       == withdrawals.must_be_withdrawn(book, it)
   }
 
   // It's on a card about exclusivity just when it's part of a breach that those wouldn't mend.
   claim every _, it in book.submissions {
-    (any chore in result { chore.need is :untangle(listed) and listed.has(it) })
+    (any chore in result { chore is :untangle(_, listed) and listed.has(it) })
       == (withdrawals.stays_open(book, it) and withdrawals.is_in_breach(book, it.piece))
   }
 
@@ -39,7 +37,7 @@ pub fn all(book: Logbook, out_now: [Pending]) -> List<Chore> {
       every _, other in book.submissions {
         if other.id != held.id and other.piece == held.piece and other.outcome is :waiting {
           any chore in result {
-            chore.need is :withdraw(listed) | :untangle(listed)
+            chore is :withdraw(_, listed) | :untangle(_, listed)
               and (listed.has(held) or listed.has(other))
           }
         }
@@ -50,30 +48,37 @@ pub fn all(book: Logbook, out_now: [Pending]) -> List<Chore> {
   // Nothing is listed twice. A card has only its own piece's submissions, once each, and a piece
   // has at most one card of each kind.
   claim every chore in result {
-    if chore.need is :withdraw(listed) | :untangle(listed) {
-      is_list_for(book, chore.piece, listed)
+    if chore is :withdraw(piece, listed) | :untangle(piece, listed) {
+      is_list_for(book, piece, listed)
     }
   }
 
   claim every later in 0..result.size {
-    if result[later].need is :withdraw(_) | :untangle(_) {
+    if result[later] is :withdraw(_, _) | :untangle(_, _) {
+      every earlier in 0..later { result[earlier].subject() != result[later].subject() }
+    }
+  }
+
+  // A packet that's out once has at most one inquiry or last note.
+  claim if pending.are_apart(out_now) {
+    every later in 0..result.size {
       every earlier in 0..later { result[earlier].subject() != result[later].subject() }
     }
   }
 
   // Each piece of advice to write or to give up has its card, and there's no such card without one.
   claim every it in out_now {
-    if it.advice is some(:inquire) { result.has(Chore { piece: it.piece, need: :inquire(it) }) }
+    if it.advice is some(:inquire) { result.has(:inquire(it)) }
   }
 
   claim every it in out_now {
-    if it.advice is some(:give_up) { result.has(Chore { piece: it.piece, need: :give_up(it) }) }
+    if it.advice is some(:give_up) { result.has(:give_up(it)) }
   }
 
   claim every chore in result {
-    match chore.need {
-      :inquire(it) => out_now.has(it) and it.advice is some(:inquire) and chore.piece == it.piece
-      :give_up(it) => out_now.has(it) and it.advice is some(:give_up) and chore.piece == it.piece
+    match chore {
+      :inquire(it) => out_now.has(it) and it.advice is some(:inquire)
+      :give_up(it) => out_now.has(it) and it.advice is some(:give_up)
       else => true
     }
   }
@@ -86,11 +91,11 @@ pub fn all(book: Logbook, out_now: [Pending]) -> List<Chore> {
   }
 
   prove every j in 0..recalls.size {
-    every i in 0..j { recalls[i].piece.id != recalls[j].piece.id }
+    every i in 0..j { recalls[i].subject() != recalls[j].subject() }
   }
 
   prove every j in 0..clashes.size {
-    every i in 0..j { clashes[i].piece.id != clashes[j].piece.id }
+    every i in 0..j { clashes[i].subject() != clashes[j].subject() }
   }
 
   recalls + clashes + out_now.filter_map(follow_up)
@@ -98,30 +103,38 @@ pub fn all(book: Logbook, out_now: [Pending]) -> List<Chore> {
 
 fn recall(book: Logbook, piece: Piece) -> Chore? {
   recalled = withdrawals.to_withdraw(book, piece.id)
-  if recalled.is_empty() { none } else { Chore { piece, need: :withdraw(recalled) } }
+  if recalled.is_empty() { none } else { :withdraw(piece, recalled) }
 }
 
 fn untangle(book: Logbook, piece: Piece) -> Chore? {
   clashing = withdrawals.clashing(book, piece.id)
-  if clashing.is_empty() { none } else { Chore { piece, need: :untangle(clashing) } }
+  if clashing.is_empty() { none } else { :untangle(piece, clashing) }
 }
 
 fn follow_up(pending: Pending) -> Chore? {
   match try pending.advice {
     :wait(_) => none
-    :inquire => Chore { piece: pending.piece, need: :inquire(pending) }
-    :give_up => Chore { piece: pending.piece, need: :give_up(pending) }
+    :inquire => :inquire(pending)
+    :give_up => :give_up(pending)
   }
 }
 
 // Tells a chore from the others.
-pub type Subject = acceptance(PieceId) | clash(PieceId) | wait(SubmissionId)
+pub type Subject = acceptance(PieceId) | clash(PieceId) | wait(Envelope)
 
 pub fn Chore.subject(self) -> Subject {
-  match @need {
-    :withdraw(_) => :acceptance(@piece.id)
-    :untangle(_) => :clash(@piece.id)
-    :inquire(pending) | :give_up(pending) => :wait(pending.submission.id)
+  match self {
+    :withdraw(piece, _) => :acceptance(piece.id)
+    :untangle(piece, _) => :clash(piece.id)
+    :inquire(pending) | :give_up(pending) => :wait(pending.packet.envelope)
+  }
+}
+
+// The submissions that it asks the writer to write about.
+pub fn Chore.submissions(self) -> read List<Submission> {
+  match self {
+    :withdraw(_, listed) | :untangle(_, listed) => listed
+    :inquire(pending) | :give_up(pending) => pending.to_ask
   }
 }
 
@@ -132,6 +145,7 @@ pub proof fn inquiries_fall_due(
   out_now: [Pending],
   desk: [Chore],
   sent: Submission,
+  packet: Packet,
   magazine: Magazine,
 ) {
   require pending.all(book, pending.learn_all(book, today), today) returns _
@@ -139,39 +153,21 @@ pub proof fn inquiries_fall_due(
   require identical(out_now, pending.all(book, pending.learn_all(book, today), today))
   require identical(desk, all(book, out_now))
   require book.submissions.get(sent.id) == sent and sent.outcome is :waiting
+  require packet.envelope == packets.envelope_of(book, sent) and packets.is_whole(book, packet)
   require book.magazines.get(sent.magazine) == magazine
 
   spec wait =
     inquiries.patience(magazine, reply_times.learn(packets.sent_to(book, magazine.id), today))
   spec is_recalled = withdrawals.is_listed(book, sent)
-  spec has_card = any chore in desk {
-    chore.need is :inquire(it) | :give_up(it) and it.submission == sent
-  }
+  spec has_card = any chore in desk { chore is :inquire(it) | :give_up(it) and it.to_ask.has(sent) }
 
   // It has a card from the day that it's due, unless it has to be withdrawn.
-  claim has_card == (inquiries.is_due(sent, wait.days, today) and not is_recalled)
+  claim has_card == (inquiries.is_due(packet, wait.days, today) and not is_recalled)
 
   // Whatever the other replies were, nobody is left waiting in silence for more than a week beyond
   // a year or the stated time.
-  claim if inquiries.is_due(sent, max(365, magazine.stated_days else 0), today) {
+  claim if inquiries.is_due(packet, max(365, magazine.stated_days else 0), today) {
     has_card or is_recalled
-  }
-
-  prove any it in out_now { it.submission == sent }
-  prove every it in out_now {
-    if it.submission == sent { it.wait == wait }
-  }
-
-  prove has_card == any it in out_now {
-    it.submission == sent and it.advice is some(:inquire | :give_up)
-  } by {
-    prove every it in out_now {
-      if it.submission == sent and it.advice is some(:inquire) { has_card }
-    }
-
-    prove every it in out_now {
-      if it.submission == sent and it.advice is some(:give_up) { has_card }
-    }
   }
 }
 

@@ -25,10 +25,37 @@ pub fn book(seed: Int) -> Logbook {
   for id in 1..=magazine_count { made.put_magazine(any_magazine(edit rng, id)) }
   for id in 1..=piece_count { made.put_piece(any_piece(edit rng, id)) }
   for id in 1..=15 + rng.below(30) {
-    made.put_submission(any_submission(edit rng, id), today) catch :already_there { continue }
+    // Most of these are the day that an inquiry falls due, or the day before.
+    ago = pick(edit rng, [0, 36, 37, 66, 67, 96, 97, 200, 371, 372, 406, 407, 900])
+    made.put_submission(any_submission(edit rng, id, ago), today) catch :already_there { continue }
   }
 
+  add_packets(edit rng, edit made)
   made
+}
+
+// Gives some magazines a number per packet, and sends some poems along with others.
+fn add_packets(edit rng: Rng, edit made: Logbook) {
+  for terms in made.magazines.values() {
+    made.put_magazine(Magazine { ..terms, max_per_packet: pick<Count?>(edit rng, [none, 1, 2, 3]) })
+  }
+
+  poems = made.pieces.values().filter(it => it.kind == :poem)
+  for number, first in made.submissions.values() {
+    lead = copy made.piece_of(first)
+    if lead.kind == :story or rng.chance(0.5) { continue }
+    for poem in poems.filter(it => it.author == lead.author and it.id != lead.id) {
+      if rng.chance(0.4) { continue }
+      id = 100 * (number + 1) + Int(poem.id)
+      drawn = any_submission(edit rng, id, time.days_between(first.sent, today))
+      made.put_submission(
+        Submission { ..drawn, piece: poem.id, magazine: first.magazine },
+        today,
+      ) catch :already_there {
+        continue
+      }
+    }
+  }
 }
 
 fn pick<T: Copy>(edit rng: Rng, choices: [T]) -> T { choices[rng.below(choices.size)] }
@@ -73,9 +100,7 @@ fn any_piece(edit rng: Rng, id: Int) -> Piece {
   }
 }
 
-fn any_submission(edit rng: Rng, id: Int) -> Submission {
-  // Most of these are the day that an inquiry falls due, or the day before.
-  ago = pick(edit rng, [0, 36, 37, 66, 67, 96, 97, 200, 371, 372, 406, 407, 900])
+fn any_submission(edit rng: Rng, id: Int, ago: Int) -> Submission {
   ended = min(ago, pick(edit rng, [0, 29, 30, ago / 2, max(0, ago - 20)]))
   outcome: Outcome = match rng.below(20) {
     0..=8 => :waiting

@@ -1,8 +1,8 @@
 // When it's polite to ask a magazine for news.
 import time { Date }
 import ./magazines { Magazine }
+import ./packets { Packet }
 import ./reply_times { ReplyTimes }
-import ./submissions { Submission }
 
 // A magazine is late once it would have answered this percentage of submissions.
 pub const late_percent = 90
@@ -86,23 +86,23 @@ fn Patience.extend_to(edit self, days: Int, basis: Basis) {
   if days > @days or (days == @days and @basis == :least) { self = Patience { days, basis } }
 }
 
-// How many days after it was sent a submission is next due an inquiry, or to be given up.
-pub fn due_after(submission: Submission, wait: Patience) -> Int {
+// How many days after it was sent a packet is next due an inquiry, or to be given up.
+pub fn due_after(packet: Packet, wait: Patience) -> Int {
   claim result >= wait.days + 7
 
   // An editor always has a month to answer an inquiry.
-  claim every asked in submission.inquiries {
-    result >= time.days_between(submission.sent, asked) + 30
+  claim every asked in packet.inquiries() {
+    result >= time.days_between(packet.envelope.sent, asked) + 30
   }
 
   // It's no later than those two call for.
-  claim result == wait.days + 7 or any asked in submission.inquiries {
-    result == time.days_between(submission.sent, asked) + 30
+  claim result == wait.days + 7 or any asked in packet.inquiries() {
+    result == time.days_between(packet.envelope.sent, asked) + 30
   }
 
   var due = wait.days + grace_days
-  for asked in submission.inquiries {
-    due = max(due, time.days_between(submission.sent, asked) + days_between_inquiries)
+  for asked in packet.inquiries() {
+    due = max(due, time.days_between(packet.envelope.sent, asked) + days_between_inquiries)
   }
 
   due
@@ -110,34 +110,34 @@ pub fn due_after(submission: Submission, wait: Patience) -> Int {
 
 pub type Advice = wait(days_left: Int) | inquire | give_up
 
-pub fn advice(submission: Submission, wait: Patience, today: Date) -> Advice {
+pub fn advice(packet: Packet, wait: Patience, today: Date) -> Advice {
   // Nobody is told to write, or to give up, before the wait and a week's grace have passed, or
   // within a month of an inquiry.
-  claim if result is not :wait(_) and submission.outcome is :waiting {
-    waited = max(0, time.days_between(submission.sent, today))
-    waited >= wait.days + 7 and every asked in submission.inquiries {
-      waited >= time.days_between(submission.sent, asked) + 30
+  claim if result is not :wait(_) {
+    waited = max(0, time.days_between(packet.envelope.sent, today))
+    waited >= wait.days + 7 and every asked in packet.inquiries() {
+      waited >= time.days_between(packet.envelope.sent, asked) + 30
     }
   }
 
   // Once they have passed, the writer is told: to ask, or after two inquiries to give up.
-  claim if submission.outcome is :waiting and is_due(submission, wait.days, today) {
-    result == if submission.inquiries.size < 2 { :inquire } else { :give_up }
+  claim if is_due(packet, wait.days, today) {
+    result == if packet.inquiries().size < 2 { :inquire } else { :give_up }
   }
 
   // Until then, the days that are left count down to the day that it's due.
-  claim if result is :wait(days) and submission.outcome is :waiting {
+  claim if result is :wait(days) {
     days > 0
-      and max(0, time.days_between(submission.sent, today)) + days == due_after(submission, wait)
+      and max(0, time.days_between(packet.envelope.sent, today)) + days == due_after(packet, wait)
   }
 
-  days_left = due_after(submission, wait) - submission.days_out(today)
+  days_left = due_after(packet, wait) - packet.days_since_sent(today)
   if days_left > 0 { return :wait(days_left) }
-  if submission.inquiries.size >= most_inquiries { :give_up } else { :inquire }
+  if packet.inquiries().size >= most_inquiries { :give_up } else { :inquire }
 }
 
 // Whether a wait of `days` and a week's grace have passed, and so has a month since each inquiry.
-pub spec fn is_due(submission: Submission, days: Int, today: Date) -> Bool {
-  time.days_between(submission.sent, today) >= days + 7
-    and every asked in submission.inquiries { time.days_between(asked, today) >= 30 }
+pub spec fn is_due(packet: Packet, days: Int, today: Date) -> Bool {
+  time.days_between(packet.envelope.sent, today) >= days + 7
+    and every asked in packet.inquiries() { time.days_between(asked, today) >= 30 }
 }

@@ -1,5 +1,6 @@
 import ./examples { alone, days_ago, magazine, submission, today }
 import ./magazines { Days }
+import ./submissions { Submission }
 
 fn wait_for(stated_days: Days?, replies: [Int], waiting: [Int] = []) -> (Int, Basis) {
   sent = replies.map(days => submission(1, 1, 1, days, outcome: :rejected(today)))
@@ -31,13 +32,13 @@ test "a backlog lengthens the wait, but doesn't put it off for ever" {
 
 test "an inquiry is due a week after the wait, a second a month later, and then no more" {
   wait = Patience { days: 60, basis: :stated }
-  expect advice(submission(1, 1, 1, 66), wait, today) == :wait(1)
-  expect advice(submission(1, 1, 1, 67), wait, today) == :inquire
+  expect advice(alone(submission(1, 1, 1, 66)), wait, today) == :wait(1)
+  expect advice(alone(submission(1, 1, 1, 67)), wait, today) == :inquire
   late = submission(1, 1, 1, 200)
-  expect advice(Submission { ..late, inquiries: [days_ago(29)] }, wait, today) == :wait(1)
-  expect advice(Submission { ..late, inquiries: [days_ago(30)] }, wait, today) == :inquire
-  expect advice(Submission { ..late, inquiries: [days_ago(5), days_ago(70)] }, wait, today)
+  expect advice(alone(Submission { ..late, inquiries: [days_ago(29)] }), wait, today) == :wait(1)
+  expect advice(alone(Submission { ..late, inquiries: [days_ago(30)] }), wait, today) == :inquire
+  expect advice(alone(Submission { ..late, inquiries: [days_ago(5), days_ago(70)] }), wait, today)
     == :wait(25)
-  expect advice(Submission { ..late, inquiries: [days_ago(70), days_ago(30)] }, wait, today)
+  expect advice(alone(Submission { ..late, inquiries: [days_ago(70), days_ago(30)] }), wait, today)
     == :give_up
 }

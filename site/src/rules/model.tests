@@ -139,8 +139,21 @@ pub fn next_step(book: Logbook, open: Submission) -> Step {
     return :wait
   }
 
-  if open.inquiries.any(asked => time.days_between(asked, today) < 30) { return :wait }
-  if open.inquiries.size < 2 { :inquire } else { :give_up }
+  days = Set.of(packet_of(book, open).flat_map(it => it.inquiries)).keys()
+  if days.any(asked => time.days_between(asked, today) < 30) { return :wait }
+  if days.size < 2 { :inquire } else { :give_up }
+}
+
+// The waiting poems of a packet that its inquiry or last note would name.
+pub fn to_ask(book: Logbook, packet: [Submission]) -> List<Submission> {
+  packet.filter(it => it.outcome is :waiting and next_step(book, it) is :wait | :inquire | :give_up)
+}
+
+// What the desk should say of a packet that has something waiting.
+pub fn packet_step(book: Logbook, packet: [Submission]) -> Step {
+  if to_ask(book, packet).first() is some(poem) { return next_step(book, poem) }
+  steps = packet.filter(it => it.outcome is :waiting).map(it => next_step(book, it))
+  if steps.all(it => it == steps[0]) { steps[0] } else { :withdraw }
 }
 
 pub fn inquiry_day(book: Logbook, magazine: Magazine) -> Int {

@@ -77,6 +77,30 @@ pub fn find(book: Logbook, envelope: Envelope) -> Packet {
 
 pub fn Packet.waiting(self) -> List<Submission> { @submissions.filter(it => it.is_open()) }
 
+// The different days on which any of its poems was asked after.
+pub fn Packet.inquiries(self) -> List<Date> {
+  claim every day: Date {
+    result.has(day) == any it in @submissions { it.inquiries.has(day) }
+  }
+
+  claim every later in 0..result.size {
+    every earlier in 0..later { result[earlier] != result[later] }
+  }
+
+  Set.of(@submissions.flat_map(it => it.inquiries)).keys()
+}
+
+// A clock that has been set back can put today before the sending, which counts as no wait.
+pub fn Packet.days_since_sent(self, today: Date) -> Int {
+  max(0, time.days_between(@envelope.sent, today))
+}
+
 pub fn sent_to(book: Logbook, magazine: MagazineId) -> List<Packet> {
   group(book, book.sent_to(magazine))
+}
+
+// Whether a packet has all of the log's submissions that share its envelope, and no other.
+pub spec fn is_whole(book: Logbook, packet: Packet) -> Bool {
+  packet.submissions
+    == book.submissions.values().filter(it => envelope_of(book, it) == packet.envelope)
 }

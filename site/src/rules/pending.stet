@@ -1,24 +1,23 @@
-// The submissions that are out now, and how each wait is going.
+// The packets that are out now, and how each wait is going.
 import time { Date }
 import ./inquiries { Advice, Patience }
 import ./logbook { Logbook }
 import ./magazines { Magazine, MagazineId }
-import ./packets
-import ./pieces { Piece }
+import ./packets { Packet }
 import ./reply_times { ReplyTimes, Typical }
 import ./submissions { Submission }
-import ./withdrawals { Listing }
+import ./withdrawals
 
 pub data Pending {
-  submission: Submission,
-  piece: Piece,
+  packet: Packet,
+  // Those of its submissions that are waiting, and aren't listed for withdrawal.
+  to_ask: List<Submission>,
   magazine: Magazine,
   days_out: Int,
   typical: Typical,
   wait: Patience,
   due_after: Int,
-  listing: Listing?,
-  // It's none if the piece is listed for withdrawal, when there's nothing else to do.
+  // It's none if all that's waiting is listed for withdrawal, when there's nothing else to do.
   advice: Advice?,
 }
 
@@ -33,65 +32,89 @@ pub fn learn_all(book: Logbook, today: Date) -> Map<MagazineId, ReplyTimes> {
 
 // The longest wait comes first.
 pub fn all(book: Logbook, times: Map<MagazineId, ReplyTimes>, today: Date) -> List<Pending> {
-  // Every submission that's out is here once, and no other is.
-  claim is_permutation(
-    result.map(it => it.submission),
-    book.submissions.values().filter(it => it.outcome is :waiting),
-  )
+  // Every packet that has something out is here once and whole, and no other is.
   claim every _, out in book.submissions {
-    result.any(it => it.submission == out) == (out.outcome is :waiting)
+    if out.outcome is :waiting {
+      any it in result { it.packet.envelope == packets.envelope_of(book, out) }
+    }
   }
 
-  claim every i in 1..result.size { result[i - 1].submission.sent <= result[i].submission.sent }
-
-  // Each is measured against its own magazine.
   claim every it in result {
-    book.submissions.get(it.submission.id) == it.submission
-      and book.pieces.get(it.submission.piece) == it.piece
-      and book.magazines.get(it.submission.magazine) == it.magazine
-      and times.get(it.submission.magazine) is some(learned)
-      and it.typical == learned.typical()
-      and it.wait == inquiries.patience(it.magazine, learned)
-      and it.due_after == inquiries.due_after(it.submission, it.wait)
-      and it.days_out == max(0, time.days_between(it.submission.sent, today))
+    packets.is_whole(book, it.packet) and not it.packet.waiting().is_empty()
   }
+
+  claim are_apart(result)
+
+  claim every i in 1..result.size {
+    result[i - 1].packet.envelope.sent <= result[i].packet.envelope.sent
+  }
+
+  claim every it in result { is_assessed(book, times, today, it) }
+
+  out = packets.group(book, book.submissions.values()).filter(it => not it.waiting().is_empty())
+  out.sorted_by(it => it.envelope.sent).map(packet => assess(book, times, today, packet))
+}
+
+fn assess(
+  book: Logbook,
+  times: Map<MagazineId, ReplyTimes>,
+  today: Date,
+  packet: Packet,
+) -> Pending {
+  claim result.packet == packet
+  claim if packets.is_whole(book, packet) { is_assessed(book, times, today, result) }
+
+  magazine =
+    book.magazines.get(packet.envelope.magazine) else panic("a packet's magazine is in the log")
+  learned = times.get(magazine.id) else panic("every magazine has reply times")
+  wait = inquiries.patience(magazine, learned)
+  to_ask = packet.waiting().filter(it => withdrawals.listing(book, it) is none)
+  Pending {
+    packet,
+    to_ask,
+    magazine,
+    days_out: packet.days_since_sent(today),
+    typical: learned.typical(),
+    wait,
+    due_after: inquiries.due_after(packet, wait),
+    advice: if to_ask.is_empty() { none } else { inquiries.advice(packet, wait, today) },
+  }
+}
+
+pub spec fn is_assessed(
+  book: Logbook,
+  times: Map<MagazineId, ReplyTimes>,
+  today: Date,
+  it: Pending,
+) -> Bool {
+  // It's measured against its own magazine.
+  is_measured = book.magazines.get(it.packet.envelope.magazine) == it.magazine
+    and times.get(it.packet.envelope.magazine) is some(learned)
+    and it.typical == learned.typical()
+    and it.wait == inquiries.patience(it.magazine, learned)
+    and it.due_after == inquiries.due_after(it.packet, it.wait)
+    and it.days_out == max(0, time.days_between(it.packet.envelope.sent, today))
 
   // Only a withdrawal takes the place of advice. A magazine that has stopped reading still owes its
   // answer, and so does one that has a piece from the drawer.
-  claim every it in result {
-    if withdrawals.is_listed(book, it.submission) {
-      it.advice is none
-    } else {
-      it.advice == inquiries.advice(it.submission, it.wait, today)
-    }
-  }
+  asks_after_the_rest = it.to_ask == it.packet.submissions.filter(
+    sent => sent.outcome is :waiting and not withdrawals.is_listed(book, sent)
+  )
+  is_advised = it.advice
+    == if it.to_ask.is_empty() { none } else { inquiries.advice(it.packet, it.wait, today) }
 
   // So the writer is told to write on just those days when a letter is due.
-  claim every it in result {
-    (it.advice is some(:inquire | :give_up))
-      == (inquiries.is_due(it.submission, it.wait.days, today)
-        and not withdrawals.is_listed(book, it.submission))
-  }
+  is_on_time = (it.advice is some(:inquire | :give_up))
+    == (inquiries.is_due(it.packet, it.wait.days, today) and not it.to_ask.is_empty())
 
-  open = book.submissions.values().filter(it => it.is_open()).sorted_by(it => it.sent)
+  is_measured and asks_after_the_rest and is_advised and is_on_time
+}
 
-  // The claims are proved without this, but only by a long search.
-  prove every it in open { book.submissions.get(it.id) == it }
-  open.map(submission => {
-    magazine = book.magazine_of(submission)
-    learned = times.get(magazine.id) else panic("every magazine has reply times")
-    wait = inquiries.patience(magazine, learned)
-    listing = withdrawals.listing(book, submission)
-    Pending {
-      submission,
-      piece: book.piece_of(submission),
-      magazine,
-      days_out: submission.days_out(today),
-      typical: learned.typical(),
-      wait,
-      due_after: inquiries.due_after(submission, wait),
-      listing,
-      advice: if listing is not none { none } else { inquiries.advice(submission, wait, today) },
+// Whether no packet is in a list twice.
+pub spec fn are_apart(out_now: [Pending]) -> Bool {
+  every later in 0..out_now.size {
+    every earlier in 0..later {
+      out_now[earlier].packet.envelope != out_now[later].packet.envelope
     }
-  })
+  }
 }

@@ -115,7 +115,9 @@ pub type Listing = accepted_elsewhere | accepted_there | in_breach
 pub fn listing(book: Logbook, submission: Submission) -> Listing? {
   spec is_logged = book.submissions.get(submission.id) == submission
   claim if is_logged { (result is not none) == is_listed(book, submission) }
-  claim if is_logged { (result is some(:accepted_elsewhere)) == is_sold_elsewhere(book, submission) }
+  claim if is_logged {
+    (result is some(:accepted_elsewhere)) == is_sold_elsewhere(book, submission)
+  }
 
   if to_withdraw(book, submission.piece).has(submission) {
     return if is_at_buyer(book, submission) { :accepted_there } else { :accepted_elsewhere }

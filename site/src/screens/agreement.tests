@@ -23,6 +23,21 @@ fn open_of(book: Logbook, pieces: [Piece]) -> List<Submission> {
     .sorted_by(it => it.sent)
 }
 
+// The packets in which any of these pieces is waiting.
+fn packets_out(book: Logbook, pieces: [Piece]) -> List<List<Submission>> {
+  open = open_of(book, pieces)
+  model.packets(book).filter(packet => packet.any(it => open.has(it))).sorted_by(it => it[0].sent)
+}
+
+fn titles(book: Logbook, sent: [Submission]) -> List<Text> {
+  sent.map(it => Text(model.piece_of(book, it).title))
+}
+
+fn in_a_sentence(names: [Text]) -> Text {
+  if names.size <= 2 { return names.join(" and ") }
+  "{names[..names.size - 1].join(", ")}, and {names[names.size - 1]}"
+}
+
 fn expect_chores(tab: BrowserTab, book: Logbook, pieces: [Piece]) {
   recalls = pieces.flat_map(it => card(book, it, model.to_withdraw(book, it)))
   expect tab.texts(css(".good-news :is(.title, .masthead)")) == recalls
@@ -37,11 +52,14 @@ fn expect_chores(tab: BrowserTab, book: Logbook, pieces: [Piece]) {
   expect tab.texts(css(".good-news li:has([aria-label^='Withdraw from']) .masthead"))
     == told.map(it => Text(model.magazine_of(book, it).name))
 
-  due = open_of(book, pieces).filter(it => model.next_step(book, it) is :inquire | :give_up)
+  due = packets_out(book, pieces)
+    .filter(packet => model.packet_step(book, packet) is :inquire | :give_up)
+    .map(packet => model.to_ask(book, packet))
+    .filter(named => named.any(it => pieces.has(model.piece_of(book, it))))
   expect tab.count(css(".overdue")) == due.size
-  for i, open in due {
-    (title, to) = (model.piece_of(book, open).title, model.magazine_of(book, open).name)
-    (heading, button) = if model.next_step(book, open) == :inquire {
+  for i, named in due {
+    (title, to) = (in_a_sentence(titles(book, named)), model.magazine_of(book, named[0]).name)
+    (heading, button) = if model.next_step(book, named[0]) == :inquire {
       ("Ask after {title}", "Write an inquiry to {to}")
     } else {
       ("Time to take back {title}", "Write a last note to {to}")
@@ -54,10 +72,22 @@ fn expect_chores(tab: BrowserTab, book: Logbook, pieces: [Piece]) {
 }
 
 fn expect_out_now(tab: BrowserTab, book: Logbook, pieces: [Piece]) {
-  open = open_of(book, pieces)
-  expect tab.texts(css(".pending .what a"))
-    == open.flat_map(it => card(book, model.piece_of(book, it), [it]))
-  expect tab.texts(css(".next")).map(step_shown) == open.map(it => model.next_step(book, it))
+  out = packets_out(book, pieces)
+  expect tab.texts(css(".pending a")) == out.flat_map(packet => {
+    named = titles(book, packet.filter(it => it.outcome is :waiting))
+    at: List<Text> = [Text(model.magazine_of(book, packet[0]).name)]
+    if packet.size == 1 { named + at } else { at + named }
+  })
+
+  expect tab.texts(css(".next")).map(step_shown) == out.map(it => model.packet_step(book, it))
+  marked = out
+    .filter(it => it.size > 1)
+    .flat_map(
+      packet => packet.filter(
+        it => it.outcome is :waiting and not model.to_ask(book, packet).has(it)
+      )
+    )
+  expect tab.texts(css(".listing")).map(step_shown) == marked.map(it => model.next_step(book, it))
 }
 
 table step_shown(words: Text) -> model.Step {
@@ -190,6 +220,7 @@ test "the made-up logs have the awkward cases in them" {
     for open in open_of(book, book.pieces.values()) {
       (piece, to) = (model.piece_of(book, open), model.magazine_of(book, open))
       step = model.next_step(book, open).name
+      if model.packet_of(book, open).size > 1 { seen.add("{step}, in a packet") }
       if piece.is_shelved { seen.add("{step}, in the drawer") }
       if to.is_exclusive { seen.add("{step}, exclusive") }
       if to.is_closed { seen.add("{step}, closed") }
@@ -198,7 +229,7 @@ test "the made-up logs have the awkward cases in them" {
   }
 
   for step in ["withdraw", "correct_the_log", "untangle", "inquire", "give_up", "wait"] {
-    for circumstance in ["in the drawer", "exclusive", "closed", "out of season"] {
+    for circumstance in ["in the drawer", "exclusive", "closed", "out of season", "in a packet"] {
       expect seen.has("{step}, {circumstance}")
     }
   }

@@ -7,13 +7,6 @@
 .stats { grid-template-columns: repeat(3, 1fr); gap: 0; margin: 0 }
 .stats > div { padding-top: 0.875rem; border-top: 2px solid var(--rule) }
 
-.pending > :global(.meter) { flex: 1 }
-
 @media (width < 70rem) {
   .desk { grid-template-columns: minmax(0, 1fr) }
-}
-
-@media (width < 40rem) {
-  .pending { flex-wrap: wrap }
-  .pending > :global(.meter) { flex-basis: 100%; order: 1 }
 }

@@ -4,9 +4,7 @@ import locale
 import ../dialogs
 import ../layout { Layout }
 import ../parts/chore_card { ChoreCard }
-import ../parts/links { MagazineLink, PieceLink }
-import ../parts/submission_menu { SubmissionMenu }
-import ../parts/wait_meter { WaitMeter }
+import ../parts/pending_row { PendingRow }
 import ../parts/writer_picker { WriterPicker }
 import ../rules/tally
 import ../store
@@ -50,7 +48,7 @@ view Totals() {
 }
 
 view ToDo() {
-  live shown = store.to_do.filter(it => store.is_shown(it.piece))
+  live shown = store.to_do.filter(it => store.is_shown(store.book.piece_of(it.submissions()[0])))
 
   <section>
     <h2>"To do today"</h2>
@@ -64,7 +62,7 @@ view ToDo() {
 }
 
 view OutNow() {
-  live shown = store.out_now.filter(it => store.is_shown(it.piece))
+  live shown = store.out_now.filter(it => store.shows_writer(it.packet.envelope.writer))
 
   <section id="out-now">
     <h2>"Out now"</h2>
@@ -76,20 +74,7 @@ view OutNow() {
       }
     </p>
     <ul class="rows" tabindex="-1">
-      for pending in @shown key pending.submission.id {
-        <li class="pending">
-          <div class="what">
-            <PieceLink piece={pending.piece}/>
-            <small>
-              if store.writer is none { "{store.book.author_of(pending.piece).name} · " }
-              "at " <MagazineLink magazine={pending.magazine}/>
-              if pending.magazine.is_exclusive { ", exclusively" }
-            </small>
-          </div>
-          <WaitMeter pending={pending}/>
-          <SubmissionMenu submission={pending.submission}/>
-        </li>
-      }
+      for pending in @shown key pending.packet.envelope { <PendingRow pending={pending}/> }
     </ul>
   </section>
 }

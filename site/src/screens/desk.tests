@@ -1,8 +1,9 @@
 import test_tabs { css, open_blank_tab, wait }
-import ../browsing { open_with }
+import ../browsing { open_with, update }
 import ../rules/examples { date, days_ago, magazine, send, small_book, sold }
 import ../rules/logbook { Logbook }
 import ../rules/magazines { Magazine }
+import ../rules/poets { post, quill }
 
 with test_tabs
 
@@ -127,4 +128,15 @@ test "a submission that was withdrawn or given up counts as neither out nor reje
   send(edit book, 1, 1, 200, outcome: :unanswered(days_ago(1)))
   send(edit book, 1, 2, 200, outcome: :withdrawn(days_ago(1)))
   expect open_with(book).texts(css(".stats dd")) == ["0", "0", "0"]
+}
+
+test "a packet is one row with its waiting poems, each of which can be updated alone" {
+  var book = poets.group()
+  post(edit book, "A B C S E", quill, "2027-02-01")
+  tab = open_with(book)
+  expect tab.texts(css(".pending .what > :first-child")) == ["A packet of 3 poems", "S", "E"]
+  expect tab.texts(css(".stats dd")) == ["5", "0", "0"]
+  update(tab, "B at Quill", "Withdrawn…")
+  tab.click("Save")
+  expect tab.texts(css(".poems .title")) == ["A", "C"] and tab.count(css(".pending")) == 3
 }

@@ -32,7 +32,7 @@ view Details(piece: Piece) {
   live history = store.book.history(piece.id)
   live hold = placement.hold_on(store.book, piece, store.today)
   live free = store.suggestions(piece)
-  live chores = store.to_do.filter(it => it.piece.id == piece.id)
+  live chores = store.to_do.filter(chore => chore.submissions().any(it => it.piece == piece.id))
 
   <title>"{piece.title} · Submission Log"</title>
   <header>

@@ -2,6 +2,7 @@
 import ./forms/letter_form { LetterForm }
 import ./forms/magazine_form { MagazineForm }
 import ./forms/member_form { MemberForm }
+import ./forms/packet_form { PacketForm }
 import ./forms/piece_form { PieceForm }
 import ./forms/restore_form { RestoreForm }
 import ./forms/submission_form { SubmissionForm }
@@ -13,6 +14,7 @@ import ./store { Saved }
 
 pub type Dialog =
   | send(PieceId?, MagazineId?)
+  | send_packet(Piece?, MagazineId?)
   // The form starts with this stage chosen.
   | update(Submission, Stage)
   | letter(Purpose, Submission)
@@ -37,6 +39,7 @@ pub view OpenDialog() {
     :piece(was) => <PieceForm key={was?.id} was={was}/>
     :letter(purpose, about) => <LetterForm key={about.id} purpose={purpose} submission={about}/>
     :send(piece, magazine) => <SubmissionForm piece={piece} magazine={magazine}/>
+    :send_packet(poem, magazine) => <PacketForm key={poem?.id} poem={poem} magazine={magazine}/>
     :update(was, stage) => <SubmissionForm
       key={was.id}
       was={was}

@@ -4,7 +4,7 @@ import ./rules/inquiries { Patience }
 import ./rules/logbook { Logbook, Refusal }
 import ./rules/magazines { Magazine }
 import ./rules/pieces { Piece }
-import ./rules/placement { Hold, Obstacle }
+import ./rules/placement { Hold, Obstacle, Situation }
 import ./rules/seasons
 import ./rules/submissions { Submission }
 import ./rules/withdrawals { Listing }
@@ -24,11 +24,31 @@ pub table refusal(why: Refusal) -> Str {
   :too_long_ago         => "That’s too long ago. Check the year."
 }
 
+pub fn packet_refusal(why: Refusal) -> Str {
+  if why == :already_there {
+    return "One of these poems is already waiting at that magazine."
+  }
+
+  refusal(why)
+}
+
+// All that stands in the way of sending a piece on a given day.
+pub fn against(book: Logbook, piece: Piece, to: Magazine?, sent: Date) -> List<Text> {
+  var found = List<Text>()
+  if placement.hold_on(book, piece, sent) is some(why) { found.push(hold(why, book, sent)) }
+  magazine = to else return found
+  for why in Situation(book, piece).obstacles(magazine, sent) {
+    found.push("{magazine.name} {obstacle(why, piece, magazine, sent)}.")
+  }
+
+  found
+}
+
 // Why a wait gets no inquiry.
 pub table listing(why: Listing) -> Str {
   :accepted_elsewhere => "To be withdrawn"
-  :accepted_there => "Already accepted there"
-  :in_breach => "Out against the rules"
+  :accepted_there     => "Already accepted there"
+  :in_breach          => "Out against the rules"
 }
 
 pub fn hold(why: Hold, book: Logbook, today: Date) -> Text {

@@ -60,6 +60,8 @@ pub live to_do = chores.all(@book, @out_now)
 pub live members = alphabetical(@book.members.values(), it => it.name)
 pub live magazines = alphabetical(@book.magazines.values(), it => it.name)
 pub live pieces = alphabetical(@book.pieces.values(), it => it.title)
+pub live poems = @pieces.filter(it => it.kind == :poem)
+pub live poets = @members.filter(member => @poems.any(it => it.author == member.id))
 
 fn alphabetical<T: Copy + Owned>(take items: List<T>, name: fn(T) -> Text) -> List<T> {
   locale.sort_by(edit items, name)

@@ -106,6 +106,7 @@ const forms: List<(Text, Text)> = [
   ("/pieces/0", "Edit"),
   ("/group", "Add a member"),
   ("/pieces/0", "Log a submission"),
+  ("/pieces/1", "Log a packet"),
   ("/pieces/0", "Withdraw from Lantern & Moth"),
 ]
 

@@ -2,10 +2,10 @@
 import router
 import time { Date }
 import ../dialogs
+import ../parts/warnings { Warnings }
 import ../reasons
 import ../rules/magazines { MagazineId, Months }
 import ../rules/pieces { PieceId }
-import ../rules/placement { Situation }
 import ../rules/submissions { Outcome, Sale, Stage, Submission, SubmissionId }
 import ../store
 import ../words
@@ -104,18 +104,10 @@ pub view SubmissionForm(
         on.change={if not @are_months_agreed { @rights_months = usual_rights(@magazine_id) }}
       />
     </div>
-    if not @warnings.is_empty() {
-      <div class="alert warning" role="status">
-        <div>
-          <strong>
-            "Think twice before {if @stage == :waiting { "sending" } else { "logging" }} this"
-          </strong>
-          <ul>
-            for warning in @warnings { <li>{warning}</li> }
-          </ul>
-        </div>
-      </div>
-    }
+    <Warnings
+      heading="Think twice before {if @stage == :waiting { "sending" } else { "logging" }} this"
+      warnings={@warnings}
+    />
     <div class="fields">
       <label>"Sent on" <input type="date" required value={edit @sent}/></label>
       <label>
@@ -178,18 +170,8 @@ fn usual_rights(id: MagazineId?) -> Months? { store.book.magazines.get(try id)?.
 
 fn warnings_for(piece_id: PieceId?, magazine_id: MagazineId?, sent: Date) -> List<Text>? {
   piece = try store.book.pieces.get(try piece_id)
-  var warnings = List<Text>()
-  if placement.hold_on(store.book, piece, sent) is some(hold) {
-    warnings.push(reasons.hold(hold, store.book, sent))
-  }
-
-  if magazine_id is some(id) and store.book.magazines.get(id) is some(magazine) {
-    for obstacle in Situation(store.book, piece).obstacles(magazine, sent) {
-      warnings.push("{magazine.name} {reasons.obstacle(obstacle, piece, magazine, sent)}.")
-    }
-  }
-
-  warnings
+  magazine = if magazine_id is some(id) { store.book.magazines.get(id) } else { none }
+  reasons.against(store.book, piece, magazine, sent)
 }
 
 // A reply that's logged as a new submission would leave the real one waiting for good.

@@ -1,6 +1,6 @@
 // No claim says what a view draws, so these read each list that carries a rule back from the
 // screen, and compare it with the plain model's.
-import test_tabs { BrowserTab, css }
+import test_tabs { BrowserTab, css, role }
 import ../browsing { cells, open_with }
 import ../rules/crowded
 import ../rules/examples { today }
@@ -194,6 +194,26 @@ test "the form offers the model's destinations, and warns of every other" {
     to = book.magazines.values()[(seed + row) % book.magazines.size].name
     tab.type("Magazine", to)
     expect tab.is_visible("Log it anyway") == not free.has(to)
+  }
+}
+
+test "the packet's form offers the model's poems, and warns just when the ticked ones break a rule" {
+  set_time_limit(120s)
+  seed = each(0..few_seeds)
+  book = crowded.book(seed)
+  poems = book.pieces.values().filter(it => it.kind == :poem and Int(it.author) == seed % 2 + 1)
+  if poems.is_empty() { return }
+  tab = open_with(book, address: "/pieces/{Int(poems[0].id)}")
+  tab.click("Log a packet")
+  ticked = poems[..min(2, poems.size)]
+  for poem in ticked[1..] { tab.click(role(:checkbox, poem.title)) }
+  for _, to in book.magazines {
+    tab.type("Magazine", to.name)
+    free = poems.filter(it => model.may_go(book, it, to))
+    expect tab.texts(css("[aria-label='These may go there'] label"))
+      == free.map(it => Text(it.title))
+    expect tab.is_visible("Log it anyway")
+      == (ticked.any(it => not free.has(it)) or model.breaks_a_limit(book, ticked, to))
   }
 }
 

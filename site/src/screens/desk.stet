@@ -5,6 +5,7 @@ import ../dialogs
 import ../layout { Layout }
 import ../parts/chore_card { ChoreCard }
 import ../parts/pending_row { PendingRow }
+import ../parts/send_button { PacketButton }
 import ../parts/writer_picker { WriterPicker }
 import ../rules/tally
 import ../store
@@ -20,6 +21,7 @@ view Desk() at "/" in Layout {
       </h1>
       <p>{locale.date(store.today, :full)}</p>
     </hgroup>
+    <PacketButton/>
     if not store.book.submissions.is_empty() {
       <button class="primary" on.click={dialogs.open(:send(none, none))}>
         <Icon name={icons.send}/>"Log a submission"

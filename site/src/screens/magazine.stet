@@ -6,7 +6,7 @@ import ../dialogs
 import ../layout { Layout, Missing }
 import ../parts/links { Contact, PieceLink }
 import ../parts/reply_curve { ReplyCurve }
-import ../parts/send_button { SendButton }
+import ../parts/send_button { PacketButton, SendButton }
 import ../reasons
 import ../rules/inquiries
 import ../rules/magazines { Magazine, MagazineId }
@@ -40,6 +40,7 @@ view Details(magazine: Magazine) {
       </button>
     }
     <button on.click={dialogs.open(:magazine(magazine))}><Icon name={icons.pencil}/>"Edit"</button>
+    if magazine.takes_poems { <PacketButton magazine={magazine.id}/> }
     <button class="primary" on.click={dialogs.open(:send(none, magazine.id))}>
       <Icon name={icons.send}/>"Log a submission"
     </button>

@@ -9,7 +9,7 @@ import ../layout { Layout, Missing }
 import ../parts/chore_card { ChoreCard }
 import ../parts/journey { Journey }
 import ../parts/links { MagazineLink }
-import ../parts/send_button { SendButton }
+import ../parts/send_button { PacketButton, SendButton }
 import ../reasons
 import ../rules/logbook { Refusal }
 import ../rules/magazines { Magazine }
@@ -44,6 +44,7 @@ view Details(piece: Piece) {
       <Icon name={icons.trash_2}/>"Delete"
     </button>
     <button on.click={dialogs.open(:piece(piece))}><Icon name={icons.pencil}/>"Edit"</button>
+    if piece.kind == :poem { <PacketButton poem={piece}/> }
     <button class="primary" on.click={dialogs.open(:send(piece.id, none))}>
       <Icon name={icons.send}/>"Log a submission"
     </button>

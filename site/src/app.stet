@@ -3,6 +3,7 @@ import calls { CallError }
 import widgets/dialog
 import ./backups
 import ./layout { Layout, Missing }
+import ./screens/acceptances
 import ./screens/desk
 import ./screens/group
 import ./screens/history

@@ -23,6 +23,12 @@ pub fn update(tab: BrowserTab, submission: Str, item: Str) {
   tab.click(role(:menuitem, item))
 }
 
+// The same for one of Ann's packets, such as "Feb 1 to Quill".
+pub fn update_packet(tab: BrowserTab, packet: Str, item: Str) {
+  tab.click("Packet from Ann, sent {packet}")
+  tab.click(role(:menuitem, item))
+}
+
 // The tab has to be on the group's screen.
 pub fn add_member(tab: BrowserTab, name: Str) {
   tab.click("Add a member")

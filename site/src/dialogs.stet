@@ -4,10 +4,12 @@ import ./forms/magazine_form { MagazineForm }
 import ./forms/member_form { MemberForm }
 import ./forms/packet_form { PacketForm }
 import ./forms/piece_form { PieceForm }
+import ./forms/reply_form { ReplyForm }
 import ./forms/restore_form { RestoreForm }
 import ./forms/submission_form { SubmissionForm }
 import ./letters { Purpose }
 import ./rules/magazines { Magazine, MagazineId }
+import ./rules/packets { Packet }
 import ./rules/pieces { Member, Piece, PieceId }
 import ./rules/submissions { Stage, Submission }
 import ./store { Saved }
@@ -17,6 +19,7 @@ pub type Dialog =
   | send_packet(Piece?, MagazineId?)
   // The form starts with this stage chosen.
   | update(Submission, Stage)
+  | reply(Packet)
   | letter(Purpose, Submission)
   | restore(Saved)
   | member(Member?)
@@ -40,6 +43,7 @@ pub view OpenDialog() {
     :letter(purpose, about) => <LetterForm key={about.id} purpose={purpose} submission={about}/>
     :send(piece, magazine) => <SubmissionForm piece={piece} magazine={magazine}/>
     :send_packet(poem, magazine) => <PacketForm key={poem?.id} poem={poem} magazine={magazine}/>
+    :reply(was) => <ReplyForm key={was.envelope} was={was}/>
     :update(was, stage) => <SubmissionForm
       key={was.id}
       was={was}

@@ -47,7 +47,7 @@ pub fn scope_of(book: Logbook, purpose: Purpose, opened: Submission) -> Scope {
   }
 
   if book.submissions.get(opened.id) != opened { return Scope {} }
-  waiting = packets.find(book, packets.envelope_of(book, opened)).waiting()
+  waiting = packets.of(book, opened).waiting()
   covered = waiting.filter(it => match purpose {
     :inquiry | :farewell => withdrawals.listing(book, it) is none
     :sold_elsewhere => withdrawals.listing(book, it) is some(:accepted_elsewhere)

@@ -3,6 +3,7 @@ import locale
 import time { Date }
 import ./rules/logbook { Logbook }
 import ./rules/magazines { Magazine }
+import ./rules/packets { Packet }
 import ./rules/pieces { Kind, Piece }
 import ./rules/reply_times { Typical }
 import ./rules/seasons
@@ -28,6 +29,13 @@ pub fn titles(pieces: [Piece]) -> Text { locale.list(pieces.map(it => "“{it.ti
 // For example, "Amara Okafor · Story, 4,200 words".
 pub fn byline(piece: Piece, book: Logbook) -> Text {
   "{book.author_of(piece).name} · {piece.kind.label}, {length(piece.length, piece.kind)}"
+}
+
+// For example, "Ann sent “Frost” and “Thaw” to Quill on Feb 1."
+pub fn packet(sent: Packet, book: Logbook, today: Date) -> Text {
+  first = sent.submissions[0]
+  writer = book.author_of(book.piece_of(first)).name
+  "{writer} sent {titles(book.pieces_of(sent.submissions))} to {book.magazine_of(first).name} on {date(first.sent, today)}."
 }
 
 // The year is left out when it's this one.

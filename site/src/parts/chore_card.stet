@@ -6,7 +6,7 @@ import ../letters { Purpose }
 import ../reasons
 import ../rules/chores { Chore }
 import ../rules/pending { Pending }
-import ../rules/pieces { Piece }
+import ../rules/pieces { Piece, PieceId }
 import ../rules/submissions { Submission }
 import ../rules/withdrawals
 import ../store
@@ -54,6 +54,16 @@ pub view ChoreCard(chore: Chore) {
       </p>
     </FollowUp>
   }
+}
+
+// The cards that name one piece.
+pub view PieceChores(piece: PieceId) {
+  live own = store.to_do.filter(chore => chore.submissions().any(it => it.piece == piece))
+
+  if @own.is_empty() { return }
+  <ul class="chores">
+    for chore in @own key chore.subject() { <ChoreCard chore={chore}/> }
+  </ul>
 }
 
 view Recalls(submissions: [Submission], purpose: Purpose) {

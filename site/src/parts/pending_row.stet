@@ -64,6 +64,9 @@ view PacketMenu(pending: Pending, writer: Str) {
     placement={floating.Placement { align: :end }}
   >
     view label() { "Packet" <Icon name={icons.chevron_down}/> }
+    <MenuItem on.click={dialogs.open(:reply(pending.packet))}>
+      <Icon name={icons.mail_open}/>"Log the reply…"
+    </MenuItem>
     if pending.to_ask.first() is some(poem) {
       <MenuItem on.click={dialogs.open(:letter(:inquiry, poem))}>
         <Icon name={icons.mail}/>"Write an inquiry…"

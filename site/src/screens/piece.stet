@@ -1,21 +1,20 @@
 // One piece: where it may go today, why not elsewhere, and where it has been.
 import icons { Icon }
-import locale
 import router
 import widgets/dialog
 import widgets/toasts
 import ../dialogs
 import ../layout { Layout, Missing }
-import ../parts/chore_card { ChoreCard }
+import ../parts/chore_card { PieceChores }
 import ../parts/journey { Journey }
 import ../parts/links { MagazineLink }
+import ../parts/rivals { Rivals }
 import ../parts/send_button { PacketButton, SendButton }
 import ../reasons
 import ../rules/logbook { Refusal }
 import ../rules/magazines { Magazine }
 import ../rules/pieces { Piece, PieceId }
 import ../rules/placement { Hold, Situation }
-import ../rules/rights
 import ../rules/submissions { Submission }
 import ../store
 import ../words
@@ -32,7 +31,6 @@ view Details(piece: Piece) {
   live history = store.book.history(piece.id)
   live hold = placement.hold_on(store.book, piece, store.today)
   live free = store.suggestions(piece)
-  live chores = store.to_do.filter(chore => chore.submissions().any(it => it.piece == piece.id))
 
   <title>"{piece.title} · Submission Log"</title>
   <header>
@@ -49,11 +47,7 @@ view Details(piece: Piece) {
       <Icon name={icons.send}/>"Log a submission"
     </button>
   </header>
-  if not @chores.is_empty() {
-    <ul class="chores">
-      for chore in @chores key chore.subject() { <ChoreCard chore={chore}/> }
-    </ul>
-  }
+  <PieceChores piece={piece.id}/>
   if @hold is some(hold) {
     <Held hold={hold}/>
   } else {
@@ -102,16 +96,7 @@ view Held(hold: Hold) {
   <section>
     <h2>"It can’t go anywhere today"</h2>
     <p class="hold"><Icon name={icons.lock}/>{reasons.hold(hold, store.book, store.today)}</p>
-    if hold is :sold(submission) {
-      owners = rights.owners(store.book, submission.piece, store.today).map(it => it.name)
-      if owners.size > 1 {
-        <p class="alert warning rivals">
-          "{locale.list(owners)} have each accepted it. Unless they’ve agreed to share it, choose one and tell the rest."
-        </p>
-      } else if store.book.history(submission.piece).all(it => not it.is_open()) {
-        <p class="muted">"No other magazine is reading it, so there’s nobody to tell."</p>
-      }
-    }
+    if hold is :sold(submission) { <Rivals piece={submission.piece}/> }
     if hold is :sold(submission) and submission.sale()?.published is none {
       <div class="row">
         <button on.click={dialogs.open(:update(submission, :accepted))}>

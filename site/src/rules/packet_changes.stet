@@ -1,0 +1,43 @@
+// Changes to a whole packet. In each, `was` is the packet as the person saw it.
+import time { Date }
+import ./logbook { Logbook, Refusal }
+import ./magazines { Months }
+import ./packets { Packet }
+import ./submissions { Outcome, Sale, Submission, SubmissionId }
+
+pub type Decision = accepted(published: Date?, rights_months: Months) | rejected
+
+// A waiting poem that has no decision is still waiting afterward.
+pub fn log_reply(
+  edit book: Logbook,
+  was: Packet,
+  replied: Date,
+  decisions: Map<SubmissionId, Decision>,
+  today: Date,
+) {
+  claim if fails { identical(book, old book) }
+
+  // Each decision on a waiting poem of this packet is logged, and nothing else is touched.
+  claim if succeeds {
+    every id, it in old book.submissions {
+      is_waiting_here = it.outcome is :waiting and packets.envelope_of(old book, it) == was.envelope
+      book.submissions.get(id) == match decisions.get(id) {
+        some(:rejected) if is_waiting_here => Submission { ..it, outcome: :rejected(replied) }
+        some(:accepted(published, rights_months)) if is_waiting_here =>
+          Submission { ..it, outcome: :accepted(Sale { accepted: replied, published, rights_months }) }
+        else => it
+      }
+    }
+  }
+
+  if packets.find(book, was.envelope) != was { fail Refusal.changed_elsewhere }
+  decided = was.waiting().filter_map(it => Submission { ..it, outcome: (try decisions.get(it.id)).on(replied) })
+  book.put_submissions(decided, today)
+}
+
+fn Decision.on(self, replied: Date) -> Outcome {
+  match self {
+    :accepted(published, rights_months) => :accepted(Sale { accepted: replied, published, rights_months })
+    :rejected => :rejected(replied)
+  }
+}

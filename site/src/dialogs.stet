@@ -1,4 +1,5 @@
 // The one dialog that's open, which any screen can ask for.
+import ./forms/correction_form { CorrectionForm }
 import ./forms/letter_form { LetterForm }
 import ./forms/magazine_form { MagazineForm }
 import ./forms/member_form { MemberForm }
@@ -20,6 +21,7 @@ pub type Dialog =
   // The form starts with this stage chosen.
   | update(Submission, Stage)
   | reply(Packet)
+  | correct(Packet)
   | letter(Purpose, Submission)
   | restore(Saved)
   | member(Member?)
@@ -44,6 +46,7 @@ pub view OpenDialog() {
     :send(piece, magazine) => <SubmissionForm piece={piece} magazine={magazine}/>
     :send_packet(poem, magazine) => <PacketForm key={poem?.id} poem={poem} magazine={magazine}/>
     :reply(was) => <ReplyForm key={was.envelope} was={was}/>
+    :correct(was) => <CorrectionForm key={was.envelope} was={was}/>
     :update(was, stage) => <SubmissionForm
       key={was.id}
       was={was}

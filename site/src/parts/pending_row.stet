@@ -72,5 +72,8 @@ view PacketMenu(pending: Pending, writer: Str) {
         <Icon name={icons.mail}/>"Write an inquiry…"
       </MenuItem>
     }
+    <MenuItem on.click={dialogs.open(:correct(pending.packet))}>
+      <Icon name={icons.pencil}/>"Correct the packet…"
+    </MenuItem>
   </Menu>
 }

@@ -2,6 +2,7 @@ import icons { Icon }
 import widgets/floating
 import widgets/menus { Menu, MenuItem }
 import ../dialogs
+import ../rules/packets
 import ../rules/submissions { Submission }
 import ../rules/withdrawals
 import ../store
@@ -40,6 +41,12 @@ pub view SubmissionMenu(submission: Submission) {
     <MenuItem on.click={dialogs.open(:update(submission, submission.stage()))}>
       <Icon name={icons.pencil}/>"Edit…"
     </MenuItem>
+    packet = packets.of(store.book, submission)
+    if packet.submissions.size > 1 {
+      <MenuItem on.click={dialogs.open(:correct(packet))}>
+        <Icon name={icons.mails}/>"Correct its packet…"
+      </MenuItem>
+    }
     <MenuItem class="danger" on.click={delete(submission)}>
       <Icon name={icons.trash_2}/>"Delete"
     </MenuItem>

@@ -1,7 +1,7 @@
 // Changes to a whole packet. In each, `was` is the packet as the person saw it.
 import time { Date }
 import ./logbook { Logbook, Refusal }
-import ./magazines { Months }
+import ./magazines { MagazineId, Months }
 import ./packets { Packet }
 import ./submissions { Outcome, Sale, Submission, SubmissionId }
 
@@ -40,4 +40,19 @@ fn Decision.on(self, replied: Date) -> Outcome {
     :accepted(published, rights_months) => :accepted(Sale { accepted: replied, published, rights_months })
     :rejected => :rejected(replied)
   }
+}
+
+pub fn correct(edit book: Logbook, was: Packet, magazine: MagazineId, sent: Date, today: Date) {
+  claim if fails { identical(book, old book) }
+
+  // Every poem of the packet moves, even one that's closed, and nothing else is touched.
+  claim if succeeds {
+    every id, it in old book.submissions {
+      is_here = packets.envelope_of(old book, it) == was.envelope
+      book.submissions.get(id) == if is_here { Submission { ..it, magazine, sent } } else { it }
+    }
+  }
+
+  if packets.find(book, was.envelope) != was { fail Refusal.changed_elsewhere }
+  book.put_submissions(was.submissions.map(it => Submission { ..it, magazine, sent }), today)
 }

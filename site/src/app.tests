@@ -4,7 +4,8 @@ with test_tabs
 
 test "the first visit shows the sample group" {
   tab = open_tab("/")
-  expect tab.count(css(".pending")) == 8
+  expect tab.count(css(".pending")) == 9
+  expect tab.texts(css(".poems .title")) == ["First Frost", "Windfall Pears", "The Orchard Ladder"]
   expect tab.count(css("#ready li")) == 6 and tab.is_visible("And 1 more")
 }
 

@@ -42,6 +42,9 @@ table Work  | title: Str                | author: Writer | kind: Kind | length: 
   lodger    | "The Lodger’s Piano"      | :tom           | :story     | 4700
   tin       | "Tin Wedding"             | :ilse          | :story     | 990
   night_bus | "Night Bus Psalm"         | :dev           | :poem      | 18
+  frost     | "First Frost"             | :ilse          | :poem      | 16
+  pears     | "Windfall Pears"          | :ilse          | :poem      | 24
+  ladder    | "The Orchard Ladder"      | :ilse          | :poem      | 31
 }
 
 // What came of a submission, and how many days that took.
@@ -97,6 +100,10 @@ const journeys: List<(Work, Market, Int, Fate)> = [
   (:plums, :stove, 150, :no(18)),
   (:monsoon, :stove, 220, :no(29)),
   (:ferry, :stove, 120, :no(24)),
+  // These three are a packet.
+  (:frost, :quarry, 52, :out),
+  (:pears, :quarry, 52, :out),
+  (:ladder, :quarry, 52, :out),
 ]
 
 pub fn logbook(today: Date) -> Logbook {
@@ -183,6 +190,7 @@ fn magazine(market: Market, today: Date) -> Magazine {
       takes_stories: false,
       max_lines: 40,
       max_at_once: 3,
+      max_per_packet: 4,
       stated_days: 120,
       rights_months: 6,
     }

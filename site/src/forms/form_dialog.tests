@@ -121,6 +121,13 @@ test "Save and Cancel are in view on every form, and so is a problem" {
     expect is_in_view(tab, css("dialog footer button"), height)
   }
 
+  for item in ["Log the reply…", "Correct the packet…"] {
+    tab.visit("/")
+    tab.click(css(".packet > button"))
+    tab.click(item)
+    expect is_in_view(tab, css("dialog footer button"), height)
+  }
+
   tab.visit("/magazines")
   tab.click("Add a magazine")
   expect tab.is_focused("Name")

@@ -23,21 +23,25 @@ pub fn log_reply(
       is_waiting_here = it.outcome is :waiting and packets.envelope_of(old book, it) == was.envelope
       book.submissions.get(id) == match decisions.get(id) {
         some(:rejected) if is_waiting_here => Submission { ..it, outcome: :rejected(replied) }
-        some(:accepted(published, rights_months)) if is_waiting_here =>
-          Submission { ..it, outcome: :accepted(Sale { accepted: replied, published, rights_months }) }
+        some(:accepted(published, rights_months)) if is_waiting_here => Submission {
+          ..it,
+          outcome: :accepted(Sale { accepted: replied, published, rights_months }),
+        }
         else => it
       }
     }
   }
 
   if packets.find(book, was.envelope) != was { fail Refusal.changed_elsewhere }
-  decided = was.waiting().filter_map(it => Submission { ..it, outcome: (try decisions.get(it.id)).on(replied) })
+  decided = was.waiting()
+    .filter_map(it => Submission { ..it, outcome: (try decisions.get(it.id)).on(replied) })
   book.put_submissions(decided, today)
 }
 
 fn Decision.on(self, replied: Date) -> Outcome {
   match self {
-    :accepted(published, rights_months) => :accepted(Sale { accepted: replied, published, rights_months })
+    :accepted(published, rights_months) =>
+      :accepted(Sale { accepted: replied, published, rights_months })
     :rejected => :rejected(replied)
   }
 }

@@ -75,7 +75,9 @@ pub fn find(book: Logbook, envelope: Envelope) -> Packet {
   Packet { envelope, submissions }
 }
 
-pub fn of(book: Logbook, submission: Submission) -> Packet { find(book, envelope_of(book, submission)) }
+pub fn of(book: Logbook, submission: Submission) -> Packet {
+  find(book, envelope_of(book, submission))
+}
 
 pub fn Packet.waiting(self) -> List<Submission> { @submissions.filter(it => it.is_open()) }
 

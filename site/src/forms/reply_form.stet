@@ -65,12 +65,12 @@ pub view ReplyForm(was: Packet) {
 
 view EntryFields(edit entry: Entry) {
   <li>
-    <label class="verdict">
+    <div class="verdict">
       <span class="title">{@entry.title}</span>
       <select aria-label="Reply to {@entry.title}" value={edit @entry.verdict}>
         for choice in Verdict.all { <option value={choice.name}>{choice.label}</option> }
       </select>
-    </label>
+    </div>
     if @entry.verdict == :accepted {
       <div class="fields">
         <label>

@@ -44,6 +44,11 @@ legend { font: 600 1.0625rem var(--font-heading) }
 .hint { grid-column: 1 / -1; margin-top: -0.5rem; color: var(--muted-foreground) }
 .alert ul { margin: 0.25rem 0 0; padding-inline-start: 1.125rem }
 
+/* In a narrower window, the last change's notice would cover a long form's buttons. */
+@media (width < 80rem) {
+  :root:has(dialog[open]) .toasts { --toasts-inset: 1rem 1rem auto auto }
+}
+
 @media (width < 40rem) {
   h1 { font-size: 1.75rem }
 }

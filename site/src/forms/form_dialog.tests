@@ -1,6 +1,6 @@
 import json
-import test_tabs { BrowserTab, css, open_tab }
-import ../browsing { open_with, problem, saved, update }
+import test_tabs { BrowserTab, css, open_tab, role }
+import ../browsing { add_member, open_with, problem, saved, update }
 import ../rules/examples { magazine, send, small_book, sold, story, submission, today }
 import ../rules/logbook { Logbook }
 import ../rules/magazines { Magazine, MagazineId }
@@ -133,4 +133,18 @@ test "Save and Cancel are in view on every form, and so is a problem" {
   expect tab.is_focused("Name")
   tab.click("Save")
   expect is_in_view(tab, css("dialog :is([role=alert], footer button)"), height)
+}
+
+test "the last change's notice doesn't cover a long form's buttons" {
+  set_time_limit(120s)
+  (width, height) = each((1280, 800), (1024, 768), (390, 740))
+  tab = open_tab("/group")
+  tab.resize(width, height)
+  add_member(tab, "Noor")
+  tab.click(role(:link, "Magazines"))
+  tab.focus("Add a magazine")
+  tab.press("enter")
+  notice = tab.bounding_box(css(".toast"))
+  expect tab.is_visible("Undo") and tab.is_visible("Save")
+  expect not tab.bounding_boxes(css("dialog footer button")).any(it => it.overlaps(notice))
 }

@@ -1,8 +1,9 @@
 import json
 import test_tabs { BrowserTab, css, open_tab, role }
-import ./browsing { add_member, open_with, saved, update }
+import ./browsing { add_member, open_with, saved, update, update_packet }
 import ./rules/examples { days_ago, magazine, send, small_book, story }
 import ./rules/pieces { Member }
+import ./rules/poets { group }
 import ./rules/submissions { Outcome }
 
 with test_tabs
@@ -43,6 +44,43 @@ test "years of submissions can be browsed and added to" {
   for address in ["/pieces", "/magazines", "/magazines/20", "/history", "/group"] {
     tab.visit(address)
   }
+}
+
+// The same years for one poet: 300 poems, sent 600 times in packets of five.
+fn large_book_of_poems() -> Logbook {
+  var large = group()
+  for id in 10..90 {
+    large.put_magazine(Magazine { ..magazine(id), max_at_once: 1, max_per_packet: 5 })
+  }
+
+  for id in 10..310 {
+    large.put_piece(Piece { ..story(id), title: "Poem {id}", kind: :poem })
+  }
+
+  for number in 0..3000 {
+    ago = 3000 - number / 5 * 5
+    outcome: Outcome = if ago <= 400 { :waiting } else { :rejected(days_ago(ago - 60)) }
+    send(edit large, 10 + number % 300, 10 + number / 5 % 80, ago, outcome: outcome)
+  }
+
+  large
+}
+
+test "years of packets can be answered and added to" {
+  set_time_limit(120s)
+  tab = open_with(large_book_of_poems())
+  expect tab.count(css(".packet")) == 80 and tab.texts(css(".stats dd")) == ["400", "0", "2600"]
+  update_packet(tab, "Feb 24 to Magazine 49", "Log the reply…")
+  tab.type("Reply to Poem 309", "Accepted")
+  tab.click("Save")
+  expect tab.texts(css(".recalls .masthead")) == ["Magazine 69"]
+  tab.click("Back to the desk")
+  tab.click("Log a packet")
+  tab.type("Writer", "Ann")
+  tab.type("Magazine", "Quill")
+  for id in 10..15 { tab.click(role(:checkbox, "Poem {id}")) }
+  tab.click("Save")
+  expect tab.texts(css(".stats dd")) == ["400", "1", "2604"]
 }
 
 // As the page saved it before there were packets: two poems at a magazine that reads two at once.

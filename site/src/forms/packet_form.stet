@@ -5,7 +5,6 @@ import ../parts/warnings { Warnings }
 import ../reasons
 import ../rules/limits
 import ../rules/magazines { Magazine, MagazineId }
-import ../rules/packets
 import ../rules/pieces { Count, MemberId, Piece, PieceId }
 import ../rules/placement
 import ../rules/submissions { Submission, SubmissionId }
@@ -119,7 +118,7 @@ fn warnings_for(poems: [Piece], magazine: Magazine?, sent: Date) -> List<Text> {
 }
 
 fn limits_broken(writer: MemberId, adding: Count, magazine: Magazine, sent: Date) -> List<Text> {
-  earlier = packets.group(store.book, store.book.sent_by(writer))
+  earlier = limits.sendings(store.book, store.book.sent_by(writer))
   var warnings = List<Text>()
   if limits.over_packet(earlier, magazine, adding, sent) is some(excess) {
     warnings.push(

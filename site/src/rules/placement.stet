@@ -1,9 +1,8 @@
 // Where a piece may go on a given day, and what stands in the way elsewhere.
 import time { Date }
-import ./limits
+import ./limits { Sending }
 import ./logbook { Logbook }
 import ./magazines { Magazine }
-import ./packets { Packet }
 import ./pieces { Count, Piece }
 import ./submissions { Submission }
 
@@ -38,7 +37,7 @@ pub type Situation {
   history: List<Submission>,
   // The submissions of all its author's pieces.
   authors_history: List<Submission>,
-  authors_packets: List<Packet>,
+  authors_sendings: List<Sending>,
 }
 
 pub fn Situation.new(book: Logbook, piece: Piece) -> Situation {
@@ -46,11 +45,11 @@ pub fn Situation.new(book: Logbook, piece: Piece) -> Situation {
   claim result.history == book.submissions.values().filter(it => it.piece == piece.id)
   claim result.authors_history
     == book.submissions.values().filter(it => book.pieces.get(it.piece)?.author == piece.author)
-  claim result.authors_packets == packets.group(book, result.authors_history)
+  claim result.authors_sendings == limits.sendings(book, result.authors_history)
 
   authors_history = book.sent_by(piece.author)
-  authors_packets = packets.group(book, authors_history)
-  Situation { piece, history: book.history(piece.id), authors_history, authors_packets }
+  authors_sendings = limits.sendings(book, authors_history)
+  Situation { piece, history: book.history(piece.id), authors_history, authors_sendings }
 }
 
 pub fn hold_on(book: Logbook, piece: Piece, today: Date) -> Hold? {
@@ -99,12 +98,12 @@ pub fn Situation.obstacles(self, magazine: Magazine, today: Date) -> List<Obstac
     found.push(:wants_exclusivity)
   }
 
-  if limits.over_queue(@authors_packets, magazine, @piece.kind, 1, today) is some(excess) {
+  if limits.over_queue(@authors_sendings, magazine, @piece.kind, 1, today) is some(excess) {
     found.push(:queue_full(excess.most))
   }
 
   if @piece.kind == :poem
-      and limits.over_packet(@authors_packets, magazine, 1, today) is some(excess) {
+      and limits.over_packet(@authors_sendings, magazine, 1, today) is some(excess) {
     found.push(:packet_full(excess.most))
   }
 
@@ -228,8 +227,8 @@ spec fn Situation.is_welcome(self, magazine: Magazine, today: Date) -> Bool {
       and not (it.outcome is :accepted(_) and not magazine.takes_reprints)
   }
 
-  has_room = limits.fits_queue(@authors_packets, magazine, @piece.kind, 1, today)
-    and (@piece.kind == :story or limits.fits_packet(@authors_packets, magazine, 1, today))
+  has_room = limits.fits_queue(@authors_sendings, magazine, @piece.kind, 1, today)
+    and (@piece.kind == :story or limits.fits_packet(@authors_sendings, magazine, 1, today))
 
   fits
     and suits_its_history

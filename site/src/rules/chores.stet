@@ -169,6 +169,29 @@ pub proof fn inquiries_fall_due(
   claim if inquiries.is_due(packet, max(365, magazine.stated_days else 0), today) {
     has_card or is_recalled
   }
+
+  prove packet.submissions.has(sent)
+  prove every it in out_now {
+    if it.to_ask.has(sent) { it.packet.envelope == packet.envelope }
+  }
+
+  prove every it in out_now {
+    if it.packet.envelope == packet.envelope {
+      it.packet == packet and it.wait == wait and it.to_ask.has(sent) == not is_recalled
+    }
+  }
+
+  prove has_card == any it in out_now {
+    it.to_ask.has(sent) and it.advice is some(:inquire | :give_up)
+  } by {
+    prove every it in out_now {
+      if it.to_ask.has(sent) and it.advice is some(:inquire) { has_card }
+    }
+
+    prove every it in out_now {
+      if it.to_ask.has(sent) and it.advice is some(:give_up) { has_card }
+    }
+  }
 }
 
 spec fn is_list_for(book: Logbook, piece: Piece, listed: [Submission]) -> Bool {

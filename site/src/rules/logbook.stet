@@ -130,27 +130,8 @@ pub fn Logbook.put_piece(edit self, piece: Piece) {
 
 // This records what happened, even if that was against a magazine's conditions.
 pub fn Logbook.put_submission(edit self, submission: Submission, today: Date) {
-  spec is_known = old @pieces.has(submission.piece) and old @magazines.has(submission.magazine)
-  spec has_happened = submission.sent.year >= 1950
-    and submission.sent <= today
-    and match submission.outcome {
-      :waiting => true
-      :accepted(sale) => sale.accepted <= today
-      :rejected(date) | :withdrawn(date) | :unanswered(date) => date <= today
-    }
-
-  spec is_repeated = submission.outcome is :waiting and any id, other in old @submissions {
-    id != submission.id
-      and other.outcome is :waiting
-      and other.piece == submission.piece
-      and other.magazine == submission.magazine
-  }
-
-  spec is_in_order = submission.has_dates_in_order()
-    and every asked in submission.inquiries { submission.sent <= asked }
-
   // Only what can't be true is refused. No magazine's conditions come into it.
-  claim succeeds == (is_known and has_happened and is_in_order and not is_repeated)
+  claim succeeds == (old self).could_be_true(submission, today)
   claim if fails { identical(self, old self) }
   claim if succeeds { @submissions.get(submission.id) == submission }
   claim if succeeds {
@@ -181,8 +162,39 @@ pub fn Logbook.put_submission(edit self, submission: Submission, today: Date) {
   @submissions[submission.id] = submission
 }
 
+spec fn Logbook.could_be_true(self, submission: Submission, today: Date) -> Bool {
+  is_known = @pieces.has(submission.piece) and @magazines.has(submission.magazine)
+  has_happened = submission.sent.year >= 1950
+    and submission.sent <= today
+    and match submission.outcome {
+      :waiting => true
+      :accepted(sale) => sale.accepted <= today
+      :rejected(date) | :withdrawn(date) | :unanswered(date) => date <= today
+    }
+
+  is_repeated = submission.outcome is :waiting and any id, other in @submissions {
+    id != submission.id
+      and other.outcome is :waiting
+      and other.piece == submission.piece
+      and other.magazine == submission.magazine
+  }
+
+  is_in_order = submission.has_dates_in_order()
+    and every asked in submission.inquiries { submission.sent <= asked }
+
+  is_known and has_happened and is_in_order and not is_repeated
+}
+
 // Puts all of them, or else none.
 pub fn Logbook.put_submissions(edit self, batch: [Submission], today: Date) {
+  // They're refused only if one would be by itself, or if two would wait at one magazine as one
+  // piece.
+  claim if fails {
+    any it in batch {
+      not (old self).could_be_true(it, today) or any other in batch { is_open_twin(other, it) }
+    }
+  }
+
   claim if fails { identical(self, old self) }
   claim if succeeds and are_distinct(batch) {
     every it in batch { @submissions.get(it.id) == it }
@@ -195,7 +207,13 @@ pub fn Logbook.put_submissions(edit self, batch: [Submission], today: Date) {
   claim identical(self, Logbook { ..old self, submissions: @submissions })
 
   var changed = copy self
-  for submission in batch { changed.put_submission(submission, today) }
+  for submission in batch {
+    invariant identical(changed, Logbook { ..self, submissions: changed.submissions })
+    invariant every id, it in changed.submissions { @submissions.get(id) == it or batch.has(it) }
+
+    changed.put_submission(submission, today)
+  }
+
   self = changed
 }
 

@@ -3,7 +3,7 @@ import time { Date }
 import ./logbook { Logbook, Refusal }
 import ./magazines { MagazineId, Months }
 import ./packets { Packet }
-import ./submissions { Outcome, Sale, Submission, SubmissionId }
+import ./submissions { Outcome, Sale, Submission, SubmissionId, are_distinct }
 
 pub type Decision = accepted(published: Date?, rights_months: Months) | rejected
 
@@ -35,6 +35,20 @@ pub fn log_reply(
   if packets.find(book, was.envelope) != was { fail Refusal.changed_elsewhere }
   decided = was.waiting()
     .filter_map(it => Submission { ..it, outcome: (try decisions.get(it.id)).on(replied) })
+  prove are_distinct(decided)
+  prove every it in was.submissions {
+    if it.is_open() and decisions.get(it.id) is some(decision) {
+      decided.has(Submission { ..it, outcome: decision.on(replied) })
+    }
+  }
+
+  prove every now in decided {
+    decisions.has(now.id)
+      and book.submissions.get(now.id) is some(it)
+      and it.is_open()
+      and packets.envelope_of(book, it) == was.envelope
+  }
+
   book.put_submissions(decided, today)
 }
 

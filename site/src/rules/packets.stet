@@ -71,8 +71,8 @@ pub fn find(book: Logbook, envelope: Envelope) -> Packet {
     result.submissions.has(it) == (envelope_of(book, it) == envelope)
   }
 
-  submissions = book.sent_to(envelope.magazine).filter(it => envelope_of(book, it) == envelope)
-  Packet { envelope, submissions }
+  inside = book.submissions.filter((_, it) => envelope_of(book, it) == envelope)
+  Packet { envelope, submissions: inside.values() }
 }
 
 pub fn of(book: Logbook, submission: Submission) -> Packet {

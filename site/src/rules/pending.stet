@@ -51,6 +51,14 @@ pub fn all(book: Logbook, times: Map<MagazineId, ReplyTimes>, today: Date) -> Li
 
   claim every it in result { is_assessed(book, times, today, it) }
 
+  // Nothing is asked after that's in another packet, or is listed for withdrawal.
+  claim every it in result {
+    every sent in it.to_ask {
+      packets.envelope_of(book, sent) == it.packet.envelope
+        and not withdrawals.is_listed(book, sent)
+    }
+  }
+
   out = packets.group(book, book.submissions.values()).filter(it => not it.waiting().is_empty())
   out.sorted_by(it => it.envelope.sent).map(packet => assess(book, times, today, packet))
 }
@@ -68,7 +76,11 @@ fn assess(
     book.magazines.get(packet.envelope.magazine) else panic("a packet's magazine is in the log")
   learned = times.get(magazine.id) else panic("every magazine has reply times")
   wait = inquiries.patience(magazine, learned)
-  to_ask = packet.waiting().filter(it => withdrawals.listing(book, it) is none)
+  prove if packets.is_whole(book, packet) {
+    every it in packet.submissions { book.submissions.get(it.id) == it }
+  }
+
+  to_ask = packet.submissions.filter(it => it.is_open() and withdrawals.listing(book, it) is none)
   Pending {
     packet,
     to_ask,

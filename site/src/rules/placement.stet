@@ -178,6 +178,19 @@ pub fn suggestions(book: Logbook, piece: Piece, today: Date) -> List<Magazine> {
     if earlier.piece == piece.id { result.all(it => it.id != earlier.magazine) }
   }
 
+  // No editor is sent more poems in a day than a packet may have.
+  claim every next in result {
+    if piece.kind == :poem and next.max_per_packet is some(most) {
+      most > book.submissions.values().count(it => {
+        book.pieces.get(it.piece) is some(sent)
+          and sent.author == piece.author
+          and sent.kind == :poem
+          and it.magazine == next.id
+          and it.sent == today
+      })
+    }
+  }
+
   // Nothing is left out: a free piece is suggested to just those magazines whose conditions it
   // meets.
   claim every _, magazine in book.magazines {

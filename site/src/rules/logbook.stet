@@ -208,7 +208,6 @@ pub fn Logbook.put_submissions(edit self, batch: [Submission], today: Date) {
 
   var changed = copy self
   for submission in batch {
-    invariant identical(changed, Logbook { ..self, submissions: changed.submissions })
     invariant every id, it in changed.submissions { @submissions.get(id) == it or batch.has(it) }
 
     changed.put_submission(submission, today)

@@ -60,7 +60,16 @@ pub fn all(book: Logbook, times: Map<MagazineId, ReplyTimes>, today: Date) -> Li
   }
 
   out = packets.group(book, book.submissions.values()).filter(it => not it.waiting().is_empty())
-  out.sorted_by(it => it.envelope.sent).map(packet => assess(book, times, today, packet))
+  by_age = out.sorted_by(it => it.envelope.sent)
+
+  // The claims are proved without this, but only by a long search.
+  prove every _, sent in book.submissions {
+    if sent.is_open() {
+      any it in by_age { it.envelope == packets.envelope_of(book, sent) }
+    }
+  }
+
+  by_age.map(packet => assess(book, times, today, packet))
 }
 
 fn assess(

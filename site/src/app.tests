@@ -17,6 +17,7 @@ test "an address that doesn't exist leads back to the desk" {
 
 const addresses: List<Text> = [
   "/", "/pieces", "/pieces/0", "/pieces/5", "/magazines", "/magazines/1", "/history", "/group",
+  "/acceptances/4",
 ]
 
 test "every screen fits a phone" {

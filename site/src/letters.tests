@@ -1,6 +1,8 @@
 import messages
+import ./rules/crowded
 import ./rules/examples { send, small_book, sold, submission, today }
 import ./rules/magazines { Magazine }
+import ./rules/model
 import ./rules/poets { heron, lantern, post, quill, titles_of }
 
 with Intl = messages.English {}
@@ -86,4 +88,39 @@ test "a withdrawal doesn't name a poem that its own magazine has accepted" {
   letter = draft(:sold_elsewhere, book.submissions.values()[0], book)
   expect letter.subject == "Withdrawal: “A” by Ann" and not letter.body.contains("“C”")
   expect letter.body.contains("My poem “D”, from the same packet, is still on offer.")
+}
+
+fn named_in(text: Str, book: Logbook, sent: [Submission]) -> Set<Text> {
+  Set.of(titles_in(book, sent).keys().filter(title => text.contains("“{title}”")))
+}
+
+fn titles_in(book: Logbook, sent: [Submission]) -> Set<Text> {
+  Set.of(sent.map(it => Text(model.piece_of(book, it).title)))
+}
+
+test "on made-up logs, each letter names and changes just what the model says" {
+  set_time_limit(120s)
+  book = crowded.book(each(0..crowded.seed_count))
+  everything = book.submissions.values()
+  for opened in everything.filter(it => it.is_open()) {
+    packet = model.packet_of(book, opened)
+    free = model.to_ask(book, packet)
+    sold_ones = packet.filter(it => it.is_open() and model.next_step(book, it) == :withdraw)
+    (purpose, covered): (Purpose, List<Submission>) = match model.next_step(book, opened) {
+      :wait | :inquire => (:inquiry, free)
+      :give_up => (:farewell, free)
+      :withdraw => (:sold_elsewhere, sold_ones)
+      :untangle => (:apology, [opened])
+      :correct_the_log => continue
+    }
+
+    paragraphs = draft(purpose, opened, book).body.split_text("\n\n").list()
+    expect named_in(paragraphs[1], book, everything) == titles_in(book, covered)
+    expect named_in(paragraphs[2], book, everything)
+      == titles_in(book, free.filter(it => not covered.has(it)))
+
+    var after = copy book
+    log(edit after, purpose, opened, scope_of(book, purpose, opened), today)
+    expect everything.filter(it => after.submissions.get(it.id) != it) == covered
+  }
 }

@@ -20,6 +20,10 @@ pub data Envelope {
 pub data Packet { key envelope: Envelope, submissions: List<Submission> }
 
 pub fn envelope_of(book: Logbook, submission: Submission) -> Envelope {
+  claim result.magazine == submission.magazine and result.sent == submission.sent
+  claim book.pieces.get(submission.piece)?.author == result.writer
+  claim (result.story is none) == (book.pieces.get(submission.piece)?.kind == :poem)
+
   piece = book.piece_of(submission)
   Envelope {
     writer: piece.author,
@@ -100,6 +104,23 @@ pub fn Packet.days_since_sent(self, today: Date) -> Int {
 }
 
 pub fn sent_to(book: Logbook, magazine: MagazineId) -> List<Packet> {
+  // A magazine has each of its packets once and whole, and no other.
+  claim every packet in result {
+    packet.envelope.magazine == magazine
+      and packet.submissions
+        == book.sent_to(magazine).filter(it => envelope_of(book, it) == packet.envelope)
+  }
+
+  claim every _, it in book.submissions {
+    if it.magazine == magazine {
+      any packet in result { packet.envelope == envelope_of(book, it) }
+    }
+  }
+
+  claim every later in 0..result.size {
+    every earlier in 0..later { result[earlier].envelope != result[later].envelope }
+  }
+
   group(book, book.sent_to(magazine))
 }
 

@@ -20,6 +20,9 @@ The first visit shows a made-up group to play with. **Start your own log** clear
 
 - **Desk** has today's withdrawals and inquiries, each with a letter ready to copy, and everything
   that's out. Log a reply from a submission's **Update** menu. Choose a name to see one writer's work.
+- **Log a packet,** on the desk or a poem's or magazine's page, sends several poems at once. They share
+  a row on the desk, whose **Packet** menu logs the reply, writes an inquiry, or corrects the date or
+  the magazine. After an acceptance, the reply leads to a page of whom to tell.
 - **Pieces** has a page for each piece: where it may go today, why not elsewhere, and where it has been.
 - **Magazines** has each one's conditions, and a chart of its reply times.
 - **History** has every submission, to search, correct or download as a spreadsheet.
@@ -91,24 +94,35 @@ Where the brief is silent, these were decided.
   unanswered for as long as its longest-out poem. The totals of waiting, accepted and rejected count
   pieces.
 - **A packet's inquiries** are the different days logged on any of its poems, closed ones included.
-  An inquiry or a last note covers every waiting poem that isn't listed for withdrawal.
+  An inquiry or a last note covers every waiting poem that isn't listed for withdrawal. An inquiry that
+  was logged by mistake counts until it's undone, or removed from each poem.
 - **The letter after an acceptance** withdraws every waiting poem of the packet that's listed as
   accepted elsewhere. One for a breach withdraws just its own poem. Both name the other waiting poems
   as still on offer, unless those are listed for withdrawal too.
 - **A reply** has one date, and touches only the poems that it accepts or rejects. **Correcting** a
   packet's date or magazine moves all its poems, closed ones included.
-- **A change to a packet** is saved whole or refused whole, and one Undo takes it back.
+- **A change to a packet** is saved whole or refused whole, and one Undo takes it back. It's refused if
+  another tab has changed the packet since a reply or a correction was opened, or has changed what a
+  letter would name.
 
 ## What's proved, and what's only tested
 
 The rules are in site/src/rules, which has no state or views. These are proved for every log.
 
-**Suggestions** (placement.stet, seasons.stet)
+**Packets** (packets.stet)
+
+- Two submissions are in one packet just when they're one writer's poems, sent to one magazine on one
+  day. A packet's inquiries are the different days logged on any of them.
+
+**Suggestions** (placement.stet, limits.stet, seasons.stet)
 
 - Rule 1. Also, an accepted piece isn't suggested until its rights are back, or then to a magazine
   that takes no reprints, and no piece is suggested to a magazine that has had it.
 - A piece that nothing holds is suggested to exactly those magazines whose conditions it meets,
-  reading periods included. Putting the quickest first adds none and drops none (store.stet).
+  reading periods and both limits included. So no suggestion overfills a packet. Putting the quickest
+  first adds none and drops none (store.stet).
+- Several poems together are found to break a limit just when they would. The numbers that the warning
+  gives are only tested.
 - A pause after a rejection is never longer than the magazine asks, whatever day a piece was sent.
 - The desk never gives a day for a piece's rights on which a magazine would still have them, and the
   list of a piece's owners has just those of the log's magazines that still do (rights.stet).
@@ -118,18 +132,19 @@ The rules are in site/src/rules, which has no state or views. These are proved f
 - Rule 2, with its exception for reprints, holds of the list of chores, however many acceptances a
   piece has, and whether or not it's in the drawer or the magazine is reading. Nothing else is put
   down as accepted elsewhere. Which of those are at the accepting magazine itself is proved too, and
-  that they get no letter is only tested.
+  that they get no button for a letter is only tested.
 - While an exclusive magazine and another both have a piece, at least one of the two is listed for
   withdrawal. If the withdrawals for an acceptance wouldn't mend the breach, all the other magazines
   that have the piece are listed, once each. No breach is reported where there's none.
 - An inquiry, or after two of them a last note, is a chore from the day that the rule above gives,
-  and never sooner, unless the piece has to be withdrawn. That takes the reply-time curve as given.
-  Whatever the curve says, the first is due within a week after a year, or after the stated time if
-  that's longer.
-- A magazine's curve counts every submission to it and no other, steps on the day of each reply, and
-  never falls (reply_times.stet). The height of each step is only tested.
+  and never sooner. A packet has at most one, for just those of its waiting pieces that aren't listed
+  for withdrawal. That takes the reply-time curve as given. Whatever the curve says, the first is due
+  within a week after a year, or after the stated time if that's longer.
+- A magazine's curve counts each packet to it once and no other: at its first reply, or else for as
+  long as its longest-out poem. It steps on the day of each reply, and never falls (reply_times.stet).
+  The height of each step is only tested.
 
-**Changes** (logbook.stet, letters.stet, app.stet)
+**Changes** (logbook.stet, packet_changes.stet, letters.stet, app.stet)
 
 - No change leaves a submission without its piece or magazine, or a piece without its writer. None
   puts a reply before its sending, or a publication before its acceptance.
@@ -138,7 +153,15 @@ The rules are in site/src/rules, which has no state or views. These are proved f
 - The log refuses a submission just when its dates can't be right, its piece or magazine has gone, or
   the piece is already waiting there. So a magazine's conditions never keep one out. Of an inquiry's
   date, it asks only that it isn't before the sending.
-- Logging an inquiry only adds today's date, and logging any other letter only closes the submission.
+- Several submissions are saved together or not at all. They're refused only if one would be by
+  itself, or if two of them would have one piece waiting twice at a magazine.
+- A packet's reply changes just the waiting poems that it decides, and a correction moves all the
+  packet's poems and no others. That those two and a letter aren't refused without cause is only tested.
+- The poems that a letter asks after, withdraws or offers are just those that the rules above give, so
+  none that's listed for withdrawal is asked after or offered. That its words name those poems is only
+  tested.
+- Logging a letter changes just the poems that it asks after or withdraws. An inquiry only adds today's
+  date, and any other letter only closes them.
 - The function that empties the log is called only after a yes. What the question says, that a backup
   is restored only after one, and that nothing overwrites another tab's change are only tested.
 
@@ -155,12 +178,13 @@ refused only as they're entered, so an older log or a file edited by hand can ha
 
 **Only tested.** rules/model.tests works the rules out again, the slow way. On made-up logs in which
 the cases overlap, screens/agreement.tests compares it with the desk, each piece's and magazine's
-page, the list of pieces, and the form's offers and warnings. The reply times are compared with a
-textbook example, and with the plain formula on generated data. Other page tests cover the wording,
-the forms, the charts, saving, backups, a damaged log, a phone's width, and a log of 3,000 submissions.
-Each form and each destructive question is tried against another tab's changes, and Undo on generated
-runs of two tabs with failed and missed saves. A browser has no lock on its storage, so if two tabs
-save within a few milliseconds of each other, one change may be lost.
+page, the list of pieces, and the forms' offers and warnings, and letters.tests compares it with each
+letter. The reply times are compared with a textbook example, and with the plain formula on generated
+data. Other page tests cover the wording, the forms and that their buttons are in view, the charts,
+saving, backups, a damaged log, a log from before packets, a phone's width, and logs of 3,000
+submissions. Each form that overwrites and each destructive question is tried against another tab's
+changes, and Undo on generated runs of two tabs with failed and missed saves. A browser has no lock on
+its storage, so if two tabs save within a few milliseconds of each other, one change may be lost.
 
 ## The code
 
@@ -173,6 +197,8 @@ These parts were left:
 
 - **combobox's SearchableSelect,** for choosing a piece or a magazine. A plain select shows the groups
   at a glance: pieces by writer, and magazines by whether the piece may go there.
+- **combobox's MultiSelect,** for a packet's poems. Tick boxes keep those that may go and those that
+  may not in sight together.
 - **extra/undo.** On a shared computer, a long history would let one member undo another's work.
 - **extra/data_table,** for the desk's lists and a piece's travels, which are drawings with captions
   and have no columns to sort.

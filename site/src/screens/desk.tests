@@ -1,9 +1,11 @@
+import json
 import test_tabs { css, open_blank_tab, wait }
-import ../browsing { open_with, update }
+import ../browsing { open_with, problem, update, update_packet }
 import ../rules/examples { date, days_ago, magazine, send, small_book, sold }
 import ../rules/logbook { Logbook }
 import ../rules/magazines { Magazine }
 import ../rules/poets { post, quill }
+import ../store { Saved }
 
 with test_tabs
 
@@ -139,4 +141,27 @@ test "a packet is one row with its waiting poems, each of which can be updated a
   update(tab, "B at Quill", "Withdrawn…")
   tab.click("Save")
   expect tab.texts(css(".poems .title")) == ["A", "C"] and tab.count(css(".pending")) == 3
+}
+
+test "a packet's row, chore, menu and forms outlast a poem that another tab deletes" {
+  var book = poets.group()
+  post(edit book, "A B", quill, "2026-11-21")
+  tab = open_with(book)
+  item: Text? = each(none, "Log the reply…", "Write an inquiry…", "Correct the packet…")
+  if item is some(opening) {
+    update_packet(tab, "Nov 21, 2026 to Quill", opening)
+  } else {
+    tab.click("Update A at Quill")
+  }
+
+  book.remove_piece(poets.piece("A").id)
+  tab.store(:unsent, "logbook", json.encode(Saved { book }))
+  if item is not none {
+    tab.click(css("dialog .primary"))
+    expect problem(tab) == ["This was changed in another tab. Cancel, and open it again."]
+    tab.click("Cancel")
+  }
+
+  expect tab.texts(css(".chore h3")) == ["Ask after B"]
+  expect tab.texts(css(".pending a")) == ["B", "Quill"]
 }

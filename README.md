@@ -41,12 +41,15 @@ These two are the brief's.
    anyone while such a magazine holds it.
 2. An acceptance lists every other open submission of that piece exactly once for withdrawal.
 
-They hold for each piece, in a packet or not. These two always hold as well.
+They hold for each piece, in a packet or not. These four always hold as well.
 
 3. A packet is one wait in its magazine's reply times, and at most one inquiry or last note on the
    desk, however many poems it has.
 4. No letter asks after a poem that's listed for withdrawal, or says that it's still on offer. Logging
    a letter changes no poem but those that it asks after or withdraws.
+5. The desk never tells a writer to ask after a shortlisted piece, or to give it up, sooner than 60
+   days after the news.
+6. Marking a waiting piece as shortlisted changes no magazine's reply times.
 
 Where the brief is silent, these were decided.
 
@@ -71,7 +74,8 @@ Where the brief is silent, these were decided.
   in which it answers nine in ten (up to a year). If too many are unanswered to know that last time,
   its slowest reply stands in. With neither a stated time nor that time, it gets at least 90 days.
   A second inquiry is due 30 days after the first, and 30 days after that it's time to give up. A
-  submission that's listed for withdrawal, after an acceptance or for a breach, gets neither.
+  submission that's listed for withdrawal, after an acceptance or for a breach, gets neither, and a
+  shortlisting puts both off.
 - **Names and titles** are the same if they differ only in case, in spacing, or in whether their
   quotation marks are curly. No two members or magazines can share one, nor two pieces by one writer.
 - **Deleting** a piece deletes its submissions. A magazine that has submissions can't be deleted, and
@@ -99,11 +103,27 @@ Where the brief is silent, these were decided.
 - **The letter after an acceptance** withdraws every waiting poem of the packet that's listed as
   accepted elsewhere. One for a breach withdraws just its own poem. Both name the other waiting poems
   as still on offer, unless those are listed for withdrawal too.
-- **A reply** has one date, and touches only the poems that it accepts or rejects. **Correcting** a
-  packet's date or magazine moves all its poems, closed ones included.
+- **A reply** has one date, and touches only the poems that it accepts, rejects or shortlists.
+  **Correcting** a packet's date or magazine moves all its poems, closed ones included.
 - **A change to a packet** is saved whole or refused whole, and one Undo takes it back. It's refused if
   another tab has changed the packet since a reply or a correction was opened, or has changed what a
   letter would name.
+
+### Shortlists
+
+- **A shortlisted piece is still out.** Wherever a rule here says open, out or waiting, that includes
+  it: for exclusivity, withdrawals, letters, both limits and reply times. Only the desk's totals and
+  History count it apart from those that are waiting. It hasn't ended, so its days out run on.
+- **The news has a date,** from the day of sending to today. A new submission that's logged as
+  shortlisted gets the same warnings as one that's waiting.
+- **No inquiry or last note is due** until 60 days after the news, or later if it would have been
+  anyway. Inquiries on or before the day of the news have been answered. They stay in the log, but it
+  takes two more to give up.
+- **A packet goes by the latest news** among the poems that are shortlisted now, even one that's listed
+  for withdrawal. A later reply offers those poems again. "Still waiting" leaves one as it is, and
+  "Shortlisted" gives it the new reply's date.
+- **Any other outcome replaces it,** whatever its date, and the log keeps no trace of the news. So once
+  a packet's last shortlisted poem is closed, the rest are due as if there had been none.
 
 ## What's proved, and what's only tested
 

@@ -11,6 +11,8 @@
   --rule: light-dark(var(--foreground), var(--muted-foreground));
   /* The color of a wait that needs nothing done. */
   --calm: light-dark(#33677a, #79b1c2);
+  /* The color of a shortlisting. */
+  --hopeful: light-dark(#6a4699, #bea3e3);
 }
 
 h1 { font-size: 2.125rem; letter-spacing: -0.01em }
@@ -31,6 +33,7 @@ a.title:hover, a.masthead:hover { color: var(--primary-text); text-decoration: u
 .what small { color: var(--muted-foreground); font-size: 0.8125rem }
 
 .badge.calm { background: color-mix(in srgb, var(--calm) 14%, transparent); color: var(--calm) }
+.badge.hopeful { background: color-mix(in srgb, var(--hopeful) 14%, transparent); color: var(--hopeful) }
 .chores { display: grid; gap: 0.75rem; padding: 0; list-style: none; outline: none }
 .chores:empty, .rows:empty { display: none }
 

@@ -61,7 +61,7 @@ pub fn scope_of(book: Logbook, purpose: Purpose, opened: Submission) -> Scope {
 spec fn is_waiting_with(book: Logbook, opened: Submission, other: Submission) -> Bool {
   book.submissions.get(opened.id) == opened
     and book.submissions.get(other.id) == other
-    and other.outcome is :waiting
+    and other.outcome is :waiting | :shortlisted(_)
     and packets.envelope_of(book, other) == packets.envelope_of(book, opened)
 }
 

@@ -92,7 +92,7 @@ pub fn reopening(magazine: Magazine, today: Date) -> Text {
 
 fn seen(earlier: Submission) -> Str {
   match earlier.stage() {
-    :waiting => "is reading it now"
+    :waiting | :shortlisted => "is reading it now"
     :accepted => "has accepted it already"
     :rejected => "has turned it down"
     :withdrawn => "had it before it was withdrawn"

@@ -47,6 +47,8 @@ pub fn date_in(count: Int, today: Date) -> Text {
   date(today.plus_days(count) else return "in {days(count)}", today)
 }
 
+pub fn shortlisted(news: Date, today: Date) -> Text { "Shortlisted {date(news, today)}" }
+
 pub fn typical_wait(typical: Typical) -> Text? {
   match typical {
     :days(count) => days(count)

@@ -22,12 +22,8 @@ pub view SubmissionForm(
   var magazine_id = magazine
   var sent: Date? = was?.sent else store.today
   var stage = first_stage
-  var ended: Date? = if was?.stage() == first_stage {
-    was?.ended() else store.today
-  } else {
-    store.today
-  }
-
+  var dated: Date? = first_date(was, first_stage)
+  var is_date_typed = false
   var published = was?.sale()?.published
   var rights_months: Months? = was?.sale()?.rights_months else usual_rights(magazine)
 
@@ -39,23 +35,31 @@ pub view SubmissionForm(
 
   live warnings = if was is not none {
     []
-  } else if @stage == :waiting {
+  } else if @stage != :waiting and still_reading(@piece_id, @magazine_id) is some(warning) {
+    [warning]
+  } else if @stage is :waiting | :shortlisted {
     warnings_for(@piece_id, @magazine_id, @sent else store.today) else []
   } else {
-    warnings_for_outcome(@piece_id, @magazine_id) else []
+    []
+  }
+
+  // A decision that took the shortlisting's date would make the magazine look quicker than it is.
+  fn follow_stage() {
+    if was?.stage() == :shortlisted and not @is_date_typed { @dated = first_date(was, @stage) }
   }
 
   fn outcome() -> Outcome? {
     match @stage {
       :waiting => :waiting
+      :shortlisted => :shortlisted(try @dated)
       :accepted => :accepted(Sale {
-        accepted: try @ended,
+        accepted: try @dated,
         published: @published,
         rights_months: try @rights_months,
       })
-      :rejected => :rejected(try @ended)
-      :withdrawn => :withdrawn(try @ended)
-      :unanswered => :unanswered(try @ended)
+      :rejected => :rejected(try @dated)
+      :withdrawn => :withdrawn(try @dated)
+      :unanswered => :unanswered(try @dated)
     }
   }
 
@@ -112,13 +116,20 @@ pub view SubmissionForm(
       <label>"Sent on" <input type="date" required value={edit @sent}/></label>
       <label>
         "Outcome"
-        <select value={edit @stage}>
+        <select value={edit @stage} on.change={follow_stage()}>
           for choice in Stage.all { <option value={choice.name}>{choice.label}</option> }
         </select>
       </label>
       if @stage != :waiting {
         <label>
-          {date_label(@stage)} <input type="date" required autofocus={is_news} value={edit @ended}/>
+          {date_label(@stage)}
+          <input
+            type="date"
+            required
+            autofocus={is_news}
+            value={edit @dated}
+            on.input={@is_date_typed = true}
+          />
         </label>
       }
     </div>
@@ -160,10 +171,15 @@ pub view SubmissionForm(
   </FormDialog>
 }
 
+fn first_date(was: Submission?, stage: Stage) -> Date {
+  if was?.stage() == stage { was?.outcome_date() else store.today } else { store.today }
+}
+
 table date_label(stage: Stage) -> Str {
-  :withdrawn  => "Withdrawn on"
-  :unanswered => "Given up on"
-  else        => "Replied on"
+  :shortlisted => "Shortlisted on"
+  :withdrawn   => "Withdrawn on"
+  :unanswered  => "Given up on"
+  else         => "Replied on"
 }
 
 fn usual_rights(id: MagazineId?) -> Months? { store.book.magazines.get(try id)?.rights_months }
@@ -175,13 +191,11 @@ fn warnings_for(piece_id: PieceId?, magazine_id: MagazineId?, sent: Date) -> Lis
 }
 
 // A reply that's logged as a new submission would leave the real one waiting for good.
-fn warnings_for_outcome(piece_id: PieceId?, magazine_id: MagazineId?) -> List<Text>? {
+fn still_reading(piece_id: PieceId?, magazine_id: MagazineId?) -> Text? {
   magazine = try store.book.magazines.get(try magazine_id)
   if not store.book.history(try piece_id).any(it => it.is_open() and it.magazine == magazine.id) {
-    return []
+    return none
   }
 
-  [
-    "{magazine.name} is reading it now. To say what came of that, cancel this and use its Update menu.",
-  ]
+  "{magazine.name} is reading it now. To say what came of that, cancel this and use its Update menu."
 }

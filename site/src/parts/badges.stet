@@ -5,6 +5,7 @@ pub view StageBadge(stage: Stage) {
   <span
     class="badge"
     class.calm={stage == :waiting}
+    class.hopeful={stage == :shortlisted}
     class.success={stage == :accepted}
     class.primary={stage == :rejected}
   >

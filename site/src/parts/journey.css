@@ -4,6 +4,7 @@
 
 [data-stage] { --tone: var(--input) }
 [data-stage="waiting"] { --tone: var(--calm) }
+[data-stage="shortlisted"] { --tone: var(--hopeful) }
 [data-stage="accepted"] { --tone: var(--success-mark) }
 [data-stage="rejected"] { --tone: var(--chart-1) }
 

@@ -74,6 +74,10 @@ view Lane(submission: Submission, span: Span) {
 fn dates(submission: Submission, today: Date) -> Text {
   sent = words.date(submission.sent, today)
   days = words.days(submission.days_out(today))
+  if submission.shortlisted_on() is some(news) {
+    return "Sent {sent} · {words.shortlisted(news, today)} · {days} so far"
+  }
+
   ended = submission.ended() else return "Sent {sent} · {days} so far"
   "{sent} to {words.date(ended, today)} · {days}"
 }

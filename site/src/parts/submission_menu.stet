@@ -25,6 +25,9 @@ pub view SubmissionMenu(submission: Submission) {
       <MenuItem on.click={dialogs.open(:update(submission, :rejected))}>
         <Icon name={icons.mail_x}/>"Rejected…"
       </MenuItem>
+      <MenuItem on.click={dialogs.open(:update(submission, :shortlisted))}>
+        <Icon name={icons.star}/>"Shortlisted…"
+      </MenuItem>
       <MenuItem on.click={dialogs.open(:update(submission, :withdrawn))}>
         <Icon name={icons.undo_2}/>"Withdrawn…"
       </MenuItem>

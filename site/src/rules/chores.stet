@@ -33,9 +33,9 @@ pub fn all(book: Logbook, out_now: [Pending]) -> List<Chore> {
 
   // No editor who was promised exclusivity shares a piece without the desk saying so.
   claim every _, held in book.submissions {
-    if held.outcome is :waiting and book.magazines.get(held.magazine)?.is_exclusive == true {
+    if held.outcome is :waiting | :shortlisted(_) and book.magazines.get(held.magazine)?.is_exclusive == true {
       every _, other in book.submissions {
-        if other.id != held.id and other.piece == held.piece and other.outcome is :waiting {
+        if other.id != held.id and other.piece == held.piece and other.outcome is :waiting | :shortlisted(_) {
           any chore in result {
             chore is :withdraw(_, listed) | :untangle(_, listed)
               and (listed.has(held) or listed.has(other))
@@ -152,7 +152,7 @@ pub proof fn inquiries_fall_due(
   require all(book, out_now) returns _
   require identical(out_now, pending.all(book, pending.learn_all(book, today), today))
   require identical(desk, all(book, out_now))
-  require book.submissions.get(sent.id) == sent and sent.outcome is :waiting
+  require book.submissions.get(sent.id) == sent and sent.outcome is :waiting | :shortlisted(_)
   require packet.envelope == packets.envelope_of(book, sent) and packets.is_whole(book, packet)
   require book.magazines.get(sent.magazine) == magazine
 

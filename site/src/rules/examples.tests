@@ -69,6 +69,8 @@ pub fn send(edit book: Logbook, piece: Int, to: Int, ago: Int, outcome: Outcome 
   )
 }
 
+pub fn shortlisted(on: Str) -> Outcome { :shortlisted(date(on)) }
+
 pub fn sold(ago: Int, published: Date? = none, months: Months = 12) -> Outcome {
   :accepted(Sale { accepted: days_ago(ago), published, rights_months: months })
 }

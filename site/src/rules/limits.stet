@@ -12,7 +12,7 @@ pub data Sending { envelope: Envelope, is_waiting: Bool }
 pub fn sendings(book: Logbook, sent: [Submission]) -> List<Sending> {
   claim result == sent.map(it => Sending {
     envelope: packets.envelope_of(book, it),
-    is_waiting: it.outcome is :waiting,
+    is_waiting: it.outcome is :waiting | :shortlisted(_),
   })
 
   sent.map(it => Sending { envelope: packets.envelope_of(book, it), is_waiting: it.is_open() })

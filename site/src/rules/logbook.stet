@@ -24,7 +24,7 @@ pub type Logbook {
   claim every _, submission in @submissions {
     @pieces.has(submission.piece) and @magazines.has(submission.magazine)
   }
-  // Nothing is answered before it's sent, or published before it's accepted.
+  // Nothing is shortlisted or answered before it's sent, or published before it's accepted.
   claim every _, submission in @submissions { submission.has_dates_in_order() }
 
 pub Logbook is Json
@@ -146,7 +146,7 @@ pub fn Logbook.put_submission(edit self, submission: Submission, today: Date) {
   }
 
   if submission.sent.year < earliest_year { fail Refusal.too_long_ago }
-  if submission.sent > today or (submission.ended() else today) > today {
+  if submission.sent > today or (submission.outcome_date() else today) > today {
     fail Refusal.in_the_future
   }
 
@@ -169,12 +169,12 @@ spec fn Logbook.could_be_true(self, submission: Submission, today: Date) -> Bool
     and match submission.outcome {
       :waiting => true
       :accepted(sale) => sale.accepted <= today
-      :rejected(date) | :withdrawn(date) | :unanswered(date) => date <= today
+      :shortlisted(date) | :rejected(date) | :withdrawn(date) | :unanswered(date) => date <= today
     }
 
-  is_repeated = submission.outcome is :waiting and any id, other in @submissions {
+  is_repeated = submission.outcome is :waiting | :shortlisted(_) and any id, other in @submissions {
     id != submission.id
-      and other.outcome is :waiting
+      and other.outcome is :waiting | :shortlisted(_)
       and other.piece == submission.piece
       and other.magazine == submission.magazine
   }

@@ -16,6 +16,8 @@ pub fn piece_of(book: Logbook, sent: Submission) -> Piece {
   book.pieces.get(sent.piece) else panic("a test's piece is in its log")
 }
 
+pub fn is_out(sent: Submission) -> Bool { sent.outcome is :waiting | :shortlisted(_) }
+
 fn sendings(book: Logbook, piece: Piece) -> List<Submission> {
   book.submissions.values().filter(it => it.piece == piece.id)
 }
@@ -51,7 +53,7 @@ fn sales_against(book: Logbook, open: Submission) -> List<Submission> {
 
 pub fn to_withdraw(book: Logbook, piece: Piece) -> List<Submission> {
   sendings(book, piece)
-    .filter(it => it.outcome is :waiting and not sales_against(book, it).is_empty())
+    .filter(it => is_out(it) and not sales_against(book, it).is_empty())
 }
 
 // The magazines that think the piece is theirs today.
@@ -63,7 +65,7 @@ pub fn owners(book: Logbook, piece: Piece) -> List<Text> {
 
 pub fn in_breach(book: Logbook, piece: Piece) -> List<Submission> {
   rest = sendings(book, piece)
-    .filter(it => it.outcome is :waiting and not to_withdraw(book, piece).has(it))
+    .filter(it => is_out(it) and not to_withdraw(book, piece).has(it))
   rest.filter(one => rest.any(other => {
     other != one and rest.any(it => magazine_of(book, it).is_exclusive)
   }))
@@ -74,7 +76,7 @@ pub fn may_go(book: Logbook, piece: Piece, to: Magazine) -> Bool {
   if piece.was_published and not to.takes_reprints { return false }
   for sent in sendings(book, piece) {
     if sent.magazine == to.id { return false }
-    if sent.outcome is :waiting and (to.is_exclusive or magazine_of(book, sent).is_exclusive) {
+    if is_out(sent) and (to.is_exclusive or magazine_of(book, sent).is_exclusive) {
       return false
     }
 
@@ -95,7 +97,7 @@ pub fn may_go(book: Logbook, piece: Piece, to: Magazine) -> Bool {
 pub fn breaks_a_limit(book: Logbook, sending: [Piece], to: Magazine) -> Bool {
   writers = book.submissions.values()
     .filter(it => it.magazine == to.id and piece_of(book, it).author == sending[0].author)
-  there = writers.map(it => (piece_of(book, it).kind, it.sent, it.outcome is :waiting))
+  there = writers.map(it => (piece_of(book, it).kind, it.sent, is_out(it)))
     + sending.map(it => (it.kind, today, true))
   waiting = there.filter(it => it.2)
   most_in_packet = to.max_per_packet else return waiting.size > (to.max_at_once else 99_999)
@@ -146,13 +148,13 @@ pub fn next_step(book: Logbook, open: Submission) -> Step {
 
 // The waiting poems of a packet that its inquiry or last note would name.
 pub fn to_ask(book: Logbook, packet: [Submission]) -> List<Submission> {
-  packet.filter(it => it.outcome is :waiting and next_step(book, it) is :wait | :inquire | :give_up)
+  packet.filter(it => is_out(it) and next_step(book, it) is :wait | :inquire | :give_up)
 }
 
 // What the desk should say of a packet that has something waiting.
 pub fn packet_step(book: Logbook, packet: [Submission]) -> Step {
   if to_ask(book, packet).first() is some(poem) { return next_step(book, poem) }
-  steps = packet.filter(it => it.outcome is :waiting).map(it => next_step(book, it))
+  steps = packet.filter(it => is_out(it)).map(it => next_step(book, it))
   if steps.all(it => it == steps[0]) { steps[0] } else { :withdraw }
 }
 
@@ -175,7 +177,7 @@ fn packet_wait(packet: [Submission]) -> Wait {
 
 fn wait_of(sent: Submission) -> Wait {
   (last_day, was_answered) = match sent.outcome {
-    :waiting => (today, false)
+    :waiting | :shortlisted(_) => (today, false)
     :accepted(sale) => (sale.accepted, true)
     :rejected(day) => (day, true)
     :withdrawn(day) | :unanswered(day) => (day, false)

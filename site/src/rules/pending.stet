@@ -34,7 +34,7 @@ pub fn learn_all(book: Logbook, today: Date) -> Map<MagazineId, ReplyTimes> {
 pub fn all(book: Logbook, times: Map<MagazineId, ReplyTimes>, today: Date) -> List<Pending> {
   // Every packet that has something out is here once and whole, and no other is.
   claim every _, out in book.submissions {
-    if out.outcome is :waiting {
+    if out.outcome is :waiting | :shortlisted(_) {
       any it in result { it.packet.envelope == packets.envelope_of(book, out) }
     }
   }
@@ -119,7 +119,7 @@ pub spec fn is_assessed(
   // Only a withdrawal takes the place of advice. A magazine that has stopped reading still owes its
   // answer, and so does one that has a piece from the drawer.
   asks_after_the_rest = it.to_ask == it.packet.submissions.filter(
-    sent => sent.outcome is :waiting and not withdrawals.is_listed(book, sent)
+    sent => sent.outcome is :waiting | :shortlisted(_) and not withdrawals.is_listed(book, sent)
   )
   is_advised = it.advice
     == if it.to_ask.is_empty() { none } else { inquiries.advice(it.packet, it.wait, today) }

@@ -63,7 +63,7 @@ pub fn hold_on(book: Logbook, piece: Piece, today: Date) -> Hold? {
       and not sale.has_rights_back(today)
     some(:exclusive(it)) => book.submissions.get(it.id) == it
       and it.piece == piece.id
-      and it.outcome is :waiting
+      and it.outcome is :waiting | :shortlisted(_)
       and book.magazines.get(it.magazine)?.is_exclusive == true
     some(:shelved) => piece.is_shelved
     none => true
@@ -152,12 +152,12 @@ fn Situation.rest_left(self, magazine: Magazine, today: Date) -> Int? {
 pub fn suggestions(book: Logbook, piece: Piece, today: Date) -> List<Magazine> {
   // A piece that's out anywhere is never suggested to a magazine that demands exclusivity.
   claim every _, out in book.submissions {
-    if out.piece == piece.id and out.outcome is :waiting { result.all(it => not it.is_exclusive) }
+    if out.piece == piece.id and out.outcome is :waiting | :shortlisted(_) { result.all(it => not it.is_exclusive) }
   }
 
   // While such a magazine holds it, it isn't suggested to anyone.
   claim every _, out in book.submissions {
-    if out.piece == piece.id and out.outcome is :waiting {
+    if out.piece == piece.id and out.outcome is :waiting | :shortlisted(_) {
       if book.magazines.get(out.magazine)?.is_exclusive == true { result.is_empty() }
     }
   }
@@ -204,7 +204,7 @@ pub fn suggestions(book: Logbook, piece: Piece, today: Date) -> List<Magazine> {
   // Following a suggestion never makes an editor share a piece that was promised as exclusive.
   claim every next in result {
     every _, out in book.submissions {
-      if out.piece == piece.id and out.outcome is :waiting {
+      if out.piece == piece.id and out.outcome is :waiting | :shortlisted(_) {
         book.magazines.get(next.id)?.is_exclusive == false
           and book.magazines.get(out.magazine)?.is_exclusive == false
       }
@@ -219,7 +219,7 @@ pub fn suggestions(book: Logbook, piece: Piece, today: Date) -> List<Magazine> {
 spec fn is_free(book: Logbook, piece: Piece, today: Date) -> Bool {
   not piece.is_shelved and every _, it in book.submissions {
     it.piece != piece.id or match it.outcome {
-      :waiting => book.magazines.get(it.magazine)?.is_exclusive == false
+      :waiting | :shortlisted(_) => book.magazines.get(it.magazine)?.is_exclusive == false
       :accepted(sale) => sale.has_rights_back(today)
       else => true
     }
@@ -236,7 +236,7 @@ spec fn Situation.is_welcome(self, magazine: Magazine, today: Date) -> Bool {
 
   suits_its_history = every it in @history {
     it.magazine != magazine.id
-      and not (it.outcome is :waiting and magazine.is_exclusive)
+      and not (it.outcome is :waiting | :shortlisted(_) and magazine.is_exclusive)
       and not (it.outcome is :accepted(_) and not magazine.takes_reprints)
   }
 

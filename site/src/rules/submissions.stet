@@ -10,6 +10,8 @@ pub data Sale { accepted: Date, published: Date? = none, rights_months: Months }
 
 pub type Outcome =
   | waiting
+  // The day of the news. It isn't a decision, so the submission is still open.
+  | shortlisted(Date)
   | accepted(Sale)
   | rejected(Date)
   | withdrawn(Date)
@@ -19,6 +21,7 @@ pub type Outcome =
 // An outcome without its dates.
 pub table Stage | label: Str {
   waiting       | "Waiting"
+  shortlisted   | "Shortlisted"
   accepted      | "Accepted"
   rejected      | "Rejected"
   withdrawn     | "Withdrawn"
@@ -59,6 +62,7 @@ pub fn Sale.has_rights_back(self, date: Date) -> Bool {
 pub fn Submission.stage(self) -> Stage {
   match @outcome {
     :waiting => :waiting
+    :shortlisted(_) => :shortlisted
     :accepted(_) => :accepted
     :rejected(_) => :rejected
     :withdrawn(_) => :withdrawn
@@ -66,7 +70,11 @@ pub fn Submission.stage(self) -> Stage {
   }
 }
 
-pub fn Submission.is_open(self) -> Bool { @outcome is :waiting }
+pub fn Submission.is_open(self) -> Bool { @outcome is :waiting | :shortlisted(_) }
+
+pub fn Submission.shortlisted_on(self) -> Date? {
+  if @outcome is :shortlisted(news) { news } else { none }
+}
 
 pub fn Submission.sale(self) -> Sale? {
   if @outcome is :accepted(sale) { sale } else { none }
@@ -79,11 +87,13 @@ pub fn Submission.rights_order(self) -> Int {
 
 pub fn Submission.ended(self) -> Date? {
   match @outcome {
-    :waiting => none
+    :waiting | :shortlisted(_) => none
     :accepted(sale) => sale.accepted
     :rejected(date) | :withdrawn(date) | :unanswered(date) => date
   }
 }
+
+pub fn Submission.outcome_date(self) -> Date? { @shortlisted_on() else @ended() }
 
 // Whether the magazine gave its decision.
 pub fn Submission.was_answered(self) -> Bool { @outcome is :accepted(_) | :rejected(_) }
@@ -92,7 +102,7 @@ pub fn Submission.was_answered(self) -> Bool { @outcome is :accepted(_) | :rejec
 // before the day that it was sent, which counts as no wait.
 pub fn Submission.days_out(self, today: Date) -> Int {
   spec last_day = match @outcome {
-    :waiting => today
+    :waiting | :shortlisted(_) => today
     :accepted(sale) => sale.accepted
     :rejected(date) | :withdrawn(date) | :unanswered(date) => date
   }
@@ -106,10 +116,10 @@ pub fn Submission.has_dates_in_order(self) -> Bool {
   claim result == match @outcome {
     :waiting => true
     :accepted(sale) => @sent <= sale.accepted <= (sale.published else sale.accepted)
-    :rejected(date) | :withdrawn(date) | :unanswered(date) => @sent <= date
+    :shortlisted(date) | :rejected(date) | :withdrawn(date) | :unanswered(date) => @sent <= date
   }
 
-  if @ended() is some(ended) and ended < @sent { return false }
+  if @outcome_date() is some(date) and date < @sent { return false }
   not (@sale() is some(sale) and sale.published is some(published) and published < sale.accepted)
 }
 

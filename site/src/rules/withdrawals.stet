@@ -13,7 +13,7 @@ pub fn to_withdraw(book: Logbook, piece: PieceId) -> List<Submission> {
   claim every _, sold in book.submissions {
     if sold.piece == piece and sold.outcome is :accepted(sale) {
       every id, other in book.submissions {
-        if other.piece == piece and other.outcome is :waiting {
+        if other.piece == piece and other.outcome is :waiting | :shortlisted(_) {
           result.count(it => it.id == id) == 1
             or (other.sent > sale.accepted and sale.has_rights_back(other.sent))
         }
@@ -25,7 +25,7 @@ pub fn to_withdraw(book: Logbook, piece: PieceId) -> List<Submission> {
   claim every listed in result {
     book.submissions.get(listed.id) == listed
       and listed.piece == piece
-      and listed.outcome is :waiting
+      and listed.outcome is :waiting | :shortlisted(_)
   }
 
   // Nothing is withdrawn unless an acceptance stands in its way.
@@ -142,7 +142,7 @@ pub spec fn is_sold_elsewhere(book: Logbook, submission: Submission) -> Bool {
 // Whether `sold` is an acceptance that means withdrawing `open`.
 spec fn calls_back(sold: Submission, open: Submission) -> Bool {
   sold.piece == open.piece
-    and open.outcome is :waiting
+    and open.outcome is :waiting | :shortlisted(_)
     and sold.outcome is :accepted(sale)
     and (open.sent <= sale.accepted or not sale.has_rights_back(open.sent))
 }
@@ -153,7 +153,7 @@ pub spec fn must_be_withdrawn(book: Logbook, submission: Submission) -> Bool {
 
 // Whether a submission would still be open once those withdrawals had been made.
 pub spec fn stays_open(book: Logbook, submission: Submission) -> Bool {
-  submission.outcome is :waiting and not must_be_withdrawn(book, submission)
+  submission.outcome is :waiting | :shortlisted(_) and not must_be_withdrawn(book, submission)
 }
 
 pub spec fn is_in_breach(book: Logbook, piece: PieceId) -> Bool {

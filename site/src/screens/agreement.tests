@@ -19,7 +19,7 @@ fn card(book: Logbook, piece: Piece, listed: [Submission]) -> List<Text> {
 
 fn open_of(book: Logbook, pieces: [Piece]) -> List<Submission> {
   book.submissions.values()
-    .filter(it => it.outcome is :waiting and pieces.has(model.piece_of(book, it)))
+    .filter(it => model.is_out(it) and pieces.has(model.piece_of(book, it)))
     .sorted_by(it => it.sent)
 }
 
@@ -74,7 +74,7 @@ fn expect_chores(tab: BrowserTab, book: Logbook, pieces: [Piece]) {
 fn expect_out_now(tab: BrowserTab, book: Logbook, pieces: [Piece]) {
   out = packets_out(book, pieces)
   expect tab.texts(css(".pending a")) == out.flat_map(packet => {
-    named = titles(book, packet.filter(it => it.outcome is :waiting))
+    named = titles(book, packet.filter(it => model.is_out(it)))
     at: List<Text> = [Text(model.magazine_of(book, packet[0]).name)]
     if packet.size == 1 { named + at } else { at + named }
   })
@@ -84,7 +84,7 @@ fn expect_out_now(tab: BrowserTab, book: Logbook, pieces: [Piece]) {
     .filter(it => it.size > 1)
     .flat_map(
       packet => packet.filter(
-        it => it.outcome is :waiting and not model.to_ask(book, packet).has(it)
+        it => model.is_out(it) and not model.to_ask(book, packet).has(it)
       )
     )
   expect tab.texts(css(".listing")).map(step_shown) == marked.map(it => model.next_step(book, it))

@@ -1,0 +1,140 @@
+// A shortlisted piece, from the news to the decision. Today is March 1, 2027, and Quill is due a
+// first inquiry after 97 days.
+import csv
+import test_tabs { BrowserTab, css, open_tab }
+import ../browsing { cells, open_with, problem, saved, update }
+import ../rules/examples { date, shortlisted, sold, today }
+import ../rules/logbook { Logbook }
+import ../rules/magazines { Magazine }
+import ../rules/poets { heron, post, quill }
+import ../rules/submissions { Outcome }
+import ../rules/reply_times
+import ../rules/packets
+
+with test_tabs
+
+fn at_quill(titles: Str, on: Str, outcome: Outcome = :waiting, asked: [Text] = []) -> Logbook {
+  var book = poets.group()
+  post(edit book, titles, quill, on, outcome: outcome, asked: asked)
+  book
+}
+
+fn shortlist(tab: BrowserTab, title: Str, on: Str) {
+  update(tab, "{title} at Quill", "Shortlisted…")
+  tab.type("Shortlisted on", on)
+  tab.click("Save")
+}
+
+fn outcomes(tab: BrowserTab) -> List<Outcome> {
+  saved(tab).submissions.values().map(it => it.outcome)
+}
+
+// Quill's waits as its chart draws them: the curve's corners, and how many have had no reply.
+fn quills_chart(tab: BrowserTab) -> (Text?, Int) {
+  tab.visit("/magazines/1")
+  (tab.attribute(css(".curve"), "points"), tab.count(css(".silence")))
+}
+
+test "the news can't be before the sending or after today, and a backup keeps it" {
+  book = at_quill("S", "2027-02-01")
+  tab = open_with(book)
+  shortlist(tab, "S", "2027-01-31")
+  expect problem(tab)
+    == ["The dates are out of order. A piece is sent, then answered, then published."]
+  tab.type("Shortlisted on", "2027-03-02")
+  tab.click("Save")
+  expect problem(tab) == ["That date hasn’t come yet."] and saved(tab) == book
+  tab.type("Shortlisted on", "2027-02-10")
+  tab.click("Save")
+  expect tab.texts(css(".next")) == ["Ask from May 9"]
+
+  tab.visit("/group")
+  tab.click("Download a backup")
+  other = open_tab("/group", browser: "another computer")
+  other.add_file("backup.json", "application/json", tab.downloads()[0].body)
+  other.type(css("input[type=file]"), "backup.json")
+  other.click("Restore it")
+  expect outcomes(other) == [shortlisted("2027-02-10")]
+  other.visit("/pieces/6")
+  expect other.texts(css(".leg .badge")) == ["Shortlisted"]
+  expect other.texts(css(".dates")) == ["Sent Feb 1 · Shortlisted Feb 10 · 28 days so far"]
+}
+
+test "History, its filter and the spreadsheet have it as shortlisted, and not as waiting" {
+  var book = at_quill("S", "2026-11-01", outcome: shortlisted("2027-02-20"))
+  post(edit book, "A", heron, "2026-10-01")
+  tab = open_with(book, address: "/history")
+  expect cells(tab, 1) == ["S", "Ann", "Quill", "Nov 1, 2026", "Shortlisted", "120", "Update"]
+  tab.click("Download as a spreadsheet")
+  expect csv.rows(tab.downloads()[0].text(), ',')[1]
+    == ["S", "Ann", "Quill", "2026-11-01", "Shortlisted", "", "120", ""]
+  (choice, found) = each(("Shortlisted", "S"), ("Waiting", "A"))
+  tab.click(css("button:not(table *)", text: "Outcome"))
+  tab.click(css("label", text: "{choice} 1"))
+  expect tab.texts(css("tbody .title")) == [found]
+}
+
+test "the news is no reply, and a decision is timed from the sending" {
+  book = at_quill("S", "2026-11-01", outcome: shortlisted("2027-01-10"))
+  expect reply_times.learn(packets.sent_to(book, quill.id), today).waits
+      .map(it => (it.days, it.was_answered))
+    == [(120, false)]
+  tab = open_with(book, address: "/magazines/1")
+  expect tab.has_text(css(".evidence"), "0 replies")
+  tab.visit("/")
+  update(tab, "S at Quill", "Rejected…")
+  tab.type("Replied on", "2027-02-09")
+  tab.click("Save")
+  expect tab.count(css(".pending")) == 0
+  expect quills_chart(tab) == ("0,100 100,100 100,0 100,0", 0)
+}
+
+test "a decision doesn't take the shortlisting's date, unless that's typed" {
+  tab = open_with(at_quill("S", "2026-11-01", outcome: shortlisted("2027-01-10")))
+  update(tab, "S at Quill", "Edit…")
+  tab.type("Outcome", "Rejected")
+  expect tab.value("Replied on") == "2027-03-01"
+  tab.type("Outcome", "Shortlisted")
+  expect tab.value("Shortlisted on") == "2027-01-10"
+  tab.type("Shortlisted on", "2027-02-09")
+  tab.type("Outcome", "Rejected")
+  tab.click("Save")
+  expect outcomes(tab) == [:rejected(date("2027-02-09"))]
+}
+
+test "an exclusive magazine still holds a piece that it has shortlisted" {
+  var book = poets.group(terms: Magazine { ..quill, is_exclusive: true })
+  post(edit book, "S", quill, "2027-02-01", outcome: shortlisted("2027-02-10"))
+  tab = open_with(book, address: "/pieces/6")
+  held = "Quill is reading it exclusively, so it can’t go anywhere else."
+  expect tab.texts(css(".hold")) == [held]
+
+  // Being shortlisted somewhere else as well is a breach, like waiting there.
+  tab.click("Log a submission")
+  tab.type("Magazine", "Heron")
+  tab.type("Outcome", "Shortlisted")
+  expect tab.texts(css("dialog li")) == [held]
+  tab.click("Log it anyway")
+  expect tab.texts(css(".trouble .masthead")) == ["Quill", "Heron"]
+}
+
+test "an acceptance elsewhere lists a shortlisted submission for withdrawal" {
+  var book = at_quill("S", "2027-02-01", outcome: shortlisted("2027-02-10"))
+  post(edit book, "S", heron, "2027-02-01", outcome: sold(1))
+  tab = open_with(book)
+  tab.click("Withdraw from Quill")
+  tab.click("Log the withdrawal")
+  expect outcomes(tab) == [:withdrawn(today), sold(1)]
+}
+
+test "news that's logged as a second submission is refused, and pointed to the first" {
+  book = at_quill("S", "2027-02-01")
+  tab = open_with(book, address: "/pieces/6")
+  tab.click("Log a submission")
+  tab.type("Magazine", "Quill")
+  tab.type("Outcome", "Shortlisted")
+  expect tab.texts(css("dialog li"))
+    == ["Quill is reading it now. To say what came of that, cancel this and use its Update menu."]
+  tab.click("Log it anyway")
+  expect problem(tab) == ["This piece is already waiting at that magazine."] and saved(tab) == book
+}

@@ -50,7 +50,7 @@ pub view ChoreCard(chore: Chore) {
     :give_up(pending) => <FollowUp pending={pending} purpose={:farewell} button="Write a last note">
       <h3>"Time to take back " <PieceLinks pieces={pieces}/></h3>
       <p>
-        "{waited(pending, writer)} {pending.packet.inquiries().size} inquiries have brought no decision."
+        "{waited(pending, writer)} {pending.packet.unanswered_inquiries().size} inquiries have brought no decision."
       </p>
     </FollowUp>
   }
@@ -124,6 +124,10 @@ fn waited(pending: Pending, writer: Str) -> Text {
 }
 
 fn why_ask(pending: Pending) -> Text {
-  asked = pending.packet.inquiries().max() else return reasons.patience(pending.wait)
-  "There’s been no decision since the inquiry on {words.date(asked, store.today)}."
+  if pending.packet.unanswered_inquiries().max() is some(asked) {
+    return "There’s been no decision since the inquiry on {words.date(asked, store.today)}."
+  }
+
+  news = pending.packet.latest_news() else return reasons.patience(pending.wait)
+  "There’s been no decision since the shortlisting on {words.date(news, store.today)}."
 }

@@ -32,7 +32,7 @@ pub view WaitMeter(pending: Pending) {
 fn percent(days: Int, pending: Pending) -> Int { min(100, days * 100 / pending.due_after) }
 
 fn next_step(pending: Pending) -> Text {
-  asked = pending.packet.inquiries().size
+  asked = pending.packet.unanswered_inquiries().size
   match pending.advice else return why_not_asked(pending) {
     :wait(days) if asked >= inquiries.most_inquiries =>
       "Wait until {words.date_in(days, store.today)}"

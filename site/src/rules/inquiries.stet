@@ -14,6 +14,7 @@ pub const least_days = 30
 pub const most_days = 365
 pub const grace_days = 7
 pub const days_between_inquiries = 30
+pub const days_after_shortlisting = 60
 
 // After this many have been ignored, it's time to give up.
 pub const most_inquiries = 2
@@ -95,17 +96,28 @@ pub fn due_after(packet: Packet, wait: Patience) -> Int {
     result >= time.days_between(packet.envelope.sent, asked) + 30
   }
 
-  // It's no later than those two call for.
-  claim result == wait.days + 7 or any asked in packet.inquiries() {
-    result == time.days_between(packet.envelope.sent, asked) + 30
+  // One who has shortlisted a piece has 60 days to decide.
+  claim every it in packet.submissions {
+    if it.outcome is :shortlisted(news) {
+      result >= time.days_between(packet.envelope.sent, news) + 60
+    }
   }
+
+  // It's no later than those three call for.
+  claim result == wait.days + 7
+    or (any asked in packet.inquiries() {
+      result == time.days_between(packet.envelope.sent, asked) + 30
+    })
+    or (packet.latest_news() is some(news)
+      and result == time.days_between(packet.envelope.sent, news) + 60)
 
   var due = wait.days + grace_days
   for asked in packet.inquiries() {
     due = max(due, time.days_between(packet.envelope.sent, asked) + days_between_inquiries)
   }
 
-  due
+  news = packet.latest_news() else return due
+  max(due, time.days_between(packet.envelope.sent, news) + days_after_shortlisting)
 }
 
 pub type Advice = wait(days_left: Int) | inquire | give_up
@@ -120,9 +132,17 @@ pub fn advice(packet: Packet, wait: Patience, today: Date) -> Advice {
     }
   }
 
-  // Once they have passed, the writer is told: to ask, or after two inquiries to give up.
+  // Nor within 60 days of hearing that a piece is shortlisted.
+  claim every it in packet.submissions {
+    if it.outcome is :shortlisted(news) and time.days_between(news, today) < 60 {
+      result is :wait(_)
+    }
+  }
+
+  // Once they have passed, the writer is told: to ask, or after two unanswered inquiries to give
+  // up.
   claim if is_due(packet, wait.days, today) {
-    result == if packet.inquiries().size < 2 { :inquire } else { :give_up }
+    result == if packet.unanswered_inquiries().size < 2 { :inquire } else { :give_up }
   }
 
   // Until then, the days that are left count down to the day that it's due.
@@ -133,11 +153,15 @@ pub fn advice(packet: Packet, wait: Patience, today: Date) -> Advice {
 
   days_left = due_after(packet, wait) - packet.days_since_sent(today)
   if days_left > 0 { return :wait(days_left) }
-  if packet.inquiries().size >= most_inquiries { :give_up } else { :inquire }
+  if packet.unanswered_inquiries().size >= most_inquiries { :give_up } else { :inquire }
 }
 
-// Whether a wait of `days` and a week's grace have passed, and so has a month since each inquiry.
+// Whether a wait of `days` and a week's grace have passed, and so have a month since each inquiry
+// and 60 days since each shortlisting.
 pub spec fn is_due(packet: Packet, days: Int, today: Date) -> Bool {
   time.days_between(packet.envelope.sent, today) >= days + 7
     and every asked in packet.inquiries() { time.days_between(asked, today) >= 30 }
+    and every it in packet.submissions {
+      if it.outcome is :shortlisted(news) { time.days_between(news, today) >= 60 }
+    }
 }

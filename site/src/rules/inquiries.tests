@@ -42,3 +42,9 @@ test "an inquiry is due a week after the wait, a second a month later, and then 
   expect advice(alone(Submission { ..late, inquiries: [days_ago(70), days_ago(30)] }), wait, today)
     == :give_up
 }
+
+test "a clock that's set back before the news still leaves the editor 60 days from it" {
+  wait = Patience { days: 30, basis: :least }
+  sent = submission(1, 1, 1, 200, outcome: :shortlisted(today))
+  expect advice(alone(sent), wait, days_ago(10)) == :wait(70)
+}

@@ -98,6 +98,33 @@ pub fn Packet.inquiries(self) -> List<Date> {
   Set.of(@submissions.flat_map(it => it.inquiries)).keys()
 }
 
+// The latest day on which any of its poems that's still shortlisted got that news.
+pub fn Packet.latest_news(self) -> Date? {
+  claim (result is none) == every it in @submissions { it.outcome is not :shortlisted(_) }
+  claim if result is some(latest) {
+    (any it in @submissions { it.outcome == :shortlisted(latest) })
+      and every it in @submissions { if it.outcome is :shortlisted(news) { news <= latest } }
+  }
+
+  @submissions.filter_map(it => it.shortlisted_on()).max()
+}
+
+// Those that count toward giving up. A shortlisting answers every inquiry up to its own day.
+pub fn Packet.unanswered_inquiries(self) -> List<Date> {
+  claim every day: Date {
+    result.has(day) == (@inquiries().has(day) and every it in @submissions {
+      if it.outcome is :shortlisted(news) { news < day }
+    })
+  }
+
+  claim every later in 0..result.size {
+    every earlier in 0..later { result[earlier] != result[later] }
+  }
+
+  news = @latest_news() else return @inquiries()
+  @inquiries().filter(asked => asked > news)
+}
+
 // A clock that has been set back can put today before the sending, which counts as no wait.
 pub fn Packet.days_since_sent(self, today: Date) -> Int {
   max(0, time.days_between(@envelope.sent, today))

@@ -1,7 +1,7 @@
 // A shortlisted piece, from the news to the decision. Today is March 1, 2027, and Quill is due a
 // first inquiry after 97 days.
 import csv
-import test_tabs { BrowserTab, css, open_tab }
+import test_tabs { BrowserTab, css, open_tab, wait }
 import ../browsing { cells, open_with, problem, saved, update }
 import ../rules/examples { date, shortlisted, sold, today }
 import ../rules/logbook { Logbook }
@@ -137,4 +137,73 @@ test "news that's logged as a second submission is refused, and pointed to the f
     == ["Quill is reading it now. To say what came of that, cancel this and use its Update menu."]
   tab.click("Log it anyway")
   expect problem(tab) == ["This piece is already waiting at that magazine."] and saved(tab) == book
+}
+
+fn chores(tab: BrowserTab) -> List<Text> { tab.texts(css(".chore h3")) }
+
+// Opens the page again some days later.
+fn come_back(tab: BrowserTab, days: Int) -> BrowserTab {
+  tab.close()
+  wait(24h * days)
+  open_tab("/")
+}
+
+test "the news puts an inquiry off for 60 days, and one Undo brings it back" {
+  tab = open_with(at_quill("S", "2026-11-01"))
+  expect chores(tab) == ["Ask after S"]
+  shortlist(tab, "S", "2027-02-20")
+  expect chores(tab) == [] and tab.texts(css(".next")) == ["Ask from Apr 21"]
+  tab.click("Undo")
+  expect chores(tab) == ["Ask after S"]
+}
+
+test "the news answers the inquiries up to its day, so it takes two more to give up" {
+  tab = open_with(at_quill("S", "2026-09-01", asked: ["2026-12-15", "2027-01-30"]))
+  expect chores(tab) == ["Time to take back S"]
+  shortlist(tab, "S", "2027-01-30")
+  expect chores(tab) == [] and tab.texts(css(".next")) == ["Ask from Mar 31"]
+  march_30 = come_back(tab, 29)
+  expect chores(march_30) == []
+
+  march_31 = come_back(march_30, 1)
+  expect chores(march_31) == ["Ask after S"]
+  expect march_31.has_text(
+    css(".chore"),
+    "There’s been no decision since the shortlisting on Jan 30.",
+  )
+  march_31.click("Write an inquiry to Quill")
+  march_31.click("Log the inquiry")
+  expect march_31.texts(css(".next")) == ["Ask again from Apr 30"]
+  expect outcomes(march_31) == [shortlisted("2027-01-30")]
+
+  april_30 = come_back(march_31, 30)
+  expect april_30.has_text(css(".chore"), "There’s been no decision since the inquiry on Mar 31.")
+  april_30.click("Write an inquiry to Quill")
+  april_30.click("Log the inquiry")
+  may_30 = come_back(april_30, 30)
+  expect chores(may_30) == ["Time to take back S"]
+  expect may_30.has_text(css(".chore"), " 2 inquiries have brought no decision.")
+}
+
+test "the inquiry is due on the 60th day, and moves when the date is corrected" {
+  tab = open_with(at_quill("S", "2026-11-01"))
+  shortlist(tab, "S", "2026-12-31")
+  expect chores(tab) == ["Ask after S"]
+  update(tab, "S at Quill", "Edit…")
+  tab.type("Shortlisted on", "2027-01-01")
+  tab.click("Save")
+  expect chores(tab) == [] and tab.texts(css(".next")) == ["Ask from Mar 2"]
+}
+
+test "a packet goes by the latest news among the poems that are still shortlisted" {
+  var book = at_quill("A", "2026-09-01", outcome: shortlisted("2027-01-10"))
+  post(edit book, "B", quill, "2026-09-01", outcome: shortlisted("2027-02-20"))
+  post(edit book, "C", quill, "2026-09-01", asked: ["2026-12-15", "2027-01-20"])
+  tab = open_with(book)
+  expect tab.texts(css(".next")) == ["Ask from Apr 21"]
+  for (title, next) in [("B", "Ask again from Mar 11"), ("A", "Time to move on")] {
+    update(tab, "{title} at Quill", "Withdrawn…")
+    tab.click("Save")
+    expect tab.texts(css(".next")) == [next]
+  }
 }

@@ -37,7 +37,7 @@ fn large_book() -> Logbook {
 test "years of submissions can be browsed and added to" {
   set_time_limit(120s)
   tab = open_with(large_book())
-  expect tab.texts(css(".stats dd")) == ["100", "0", "2900"]
+  expect tab.texts(css(".stats dd")) == ["100", "0", "0", "2900"]
   update(tab, "Story 299 at Magazine 39", "Accepted…")
   tab.click("Save")
   expect tab.count(css(".recalls li")) == 9
@@ -69,7 +69,8 @@ fn large_book_of_poems() -> Logbook {
 test "years of packets can be answered and added to" {
   set_time_limit(120s)
   tab = open_with(large_book_of_poems())
-  expect tab.count(css(".packet")) == 80 and tab.texts(css(".stats dd")) == ["400", "0", "2600"]
+  expect tab.count(css(".packet")) == 80
+    and tab.texts(css(".stats dd")) == ["400", "0", "0", "2600"]
   update_packet(tab, "Feb 24 to Magazine 49", "Log the reply…")
   tab.type("Reply to Poem 309", "Accepted")
   tab.click("Save")
@@ -80,7 +81,7 @@ test "years of packets can be answered and added to" {
   tab.type("Magazine", "Quill")
   for id in 10..15 { tab.click(role(:checkbox, "Poem {id}")) }
   tab.click("Save")
-  expect tab.texts(css(".stats dd")) == ["400", "1", "2604"]
+  expect tab.texts(css(".stats dd")) == ["400", "0", "1", "2604"]
 }
 
 // As the page saved it before there were packets: two poems at a magazine that reads two at once.

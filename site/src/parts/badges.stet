@@ -1,5 +1,7 @@
+import ../store
+import ../words
 import ../rules/standing { Standing }
-import ../rules/submissions { Stage }
+import ../rules/submissions { Stage, Submission }
 
 pub view StageBadge(stage: Stage) {
   <span
@@ -11,6 +13,13 @@ pub view StageBadge(stage: Stage) {
   >
     {stage.label}
   </span>
+}
+
+// It draws nothing unless the submission is shortlisted.
+pub view ShortlistBadge(submission: Submission) {
+  news = submission.shortlisted_on() else return
+
+  <span class="badge hopeful">{words.shortlisted(news, store.today)}</span>
 }
 
 pub view StandingBadge(standing: Standing) {

@@ -1,5 +1,7 @@
 .pending > :global(.meter) { flex: 1 }
 
+.what > :global(.badge) { margin-top: 0.25rem }
+
 .packet { flex-wrap: wrap }
 .packet-name { font: italic 1.125rem / 1.5 var(--font-heading) }
 

@@ -8,6 +8,7 @@ import ../rules/pending { Pending }
 import ../rules/withdrawals
 import ../store
 import ../words
+import ./badges { ShortlistBadge }
 import ./links { MagazineLink, PieceLink }
 import ./submission_menu { SubmissionMenu }
 import ./wait_meter { WaitMeter }
@@ -30,6 +31,7 @@ pub view PendingRow(pending: Pending) {
         "at " <MagazineLink magazine={pending.magazine}/>
         if pending.magazine.is_exclusive { ", exclusively" }
       </small>
+      if sent is [alone] { <ShortlistBadge submission={alone}/> }
     </div>
     <WaitMeter pending={pending}/>
     if sent is [alone] {
@@ -46,6 +48,7 @@ view WaitingPoems(pending: Pending) {
     for poem in pending.packet.waiting() {
       <li>
         <PieceLink piece={store.book.piece_of(poem)}/>
+        <ShortlistBadge submission={poem}/>
         if not pending.to_ask.has(poem) and withdrawals.listing(store.book, poem) is some(why) {
           <small class="listing">{reasons.listing(why)}</small>
         }

@@ -4,7 +4,7 @@
 .desk :global(section > *) { margin: 0 }
 .desk :global(h2) { padding-top: 0.75rem; border-top: 2px solid var(--rule) }
 
-.stats { grid-template-columns: repeat(3, 1fr); gap: 0; margin: 0 }
+.stats { grid-template-columns: repeat(2, 1fr); gap: 0.875rem 0; margin: 0 }
 .stats > div { padding-top: 0.875rem; border-top: 2px solid var(--rule) }
 
 @media (width < 70rem) {

@@ -43,7 +43,8 @@ view Totals() {
   live totals = tally.of(store.submissions_shown)
 
   <dl class="stats">
-    <div><dt>"Out now"</dt><dd>{@totals.waiting}</dd></div>
+    <div><dt>"Waiting"</dt><dd>{@totals.waiting}</dd></div>
+    <div><dt>"Shortlisted"</dt><dd>{@totals.shortlisted}</dd></div>
     <div><dt>"Accepted"</dt><dd>{@totals.accepted}</dd></div>
     <div><dt>"Rejected"</dt><dd>{@totals.rejected}</dd></div>
   </dl>

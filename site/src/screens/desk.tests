@@ -38,10 +38,10 @@ test "each wait is shown against its magazine's reply time, with the longest fir
 
 test "choosing a writer shows just their work, still judged by everyone's replies" {
   tab = open_with(busy_book())
-  expect tab.texts(css(".stats dd")) == ["3", "1", "3"]
+  expect tab.texts(css(".stats dd")) == ["3", "0", "1", "3"]
   tab.click("Member 2")
   expect tab.texts(css("h1")) == ["Member 2’s desk"]
-  expect tab.texts(css(".stats dd")) == ["2", "0", "0"]
+  expect tab.texts(css(".stats dd")) == ["2", "0", "0", "0"]
   expect tab.texts(css(".waited")) == ["Day 100 · usually 30 days", "Day 49"]
 }
 
@@ -129,7 +129,7 @@ test "a submission that was withdrawn or given up counts as neither out nor reje
   var book = small_book()
   send(edit book, 1, 1, 200, outcome: :unanswered(days_ago(1)))
   send(edit book, 1, 2, 200, outcome: :withdrawn(days_ago(1)))
-  expect open_with(book).texts(css(".stats dd")) == ["0", "0", "0"]
+  expect open_with(book).texts(css(".stats dd")) == ["0", "0", "0", "0"]
 }
 
 test "a packet is one row with its waiting poems, each of which can be updated alone" {
@@ -137,7 +137,7 @@ test "a packet is one row with its waiting poems, each of which can be updated a
   post(edit book, "A B C S E", quill, "2027-02-01")
   tab = open_with(book)
   expect tab.texts(css(".pending .what > :first-child")) == ["A packet of 3 poems", "S", "E"]
-  expect tab.texts(css(".stats dd")) == ["5", "0", "0"]
+  expect tab.texts(css(".stats dd")) == ["5", "0", "0", "0"]
   update(tab, "B at Quill", "Withdrawn…")
   tab.click("Save")
   expect tab.texts(css(".poems .title")) == ["A", "C"] and tab.count(css(".pending")) == 3

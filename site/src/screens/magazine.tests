@@ -109,5 +109,5 @@ test "one rejection of four poems is one reply, though the totals count each" {
   expect later.texts(css(".stats dd")) == ["40 days", "–", "0", "0 of 6"]
   expect later.texts(css(".evidence")) == ["Learned from 3 replies."]
   later.visit("/")
-  expect later.texts(css(".stats dd")) == ["0", "0", "6"]
+  expect later.texts(css(".stats dd")) == ["0", "0", "0", "6"]
 }

@@ -39,7 +39,7 @@ fn row_for(magazine: Magazine) -> Row {
     is_reading: magazine.is_reading(store.today),
     usual_days: typical.at_least(),
     usual: words.typical_wait(typical),
-    waiting: totals.waiting,
+    waiting: totals.out(),
     accepted: totals.accepted,
     replies: totals.replies(),
   }

@@ -153,6 +153,8 @@ test "the news puts an inquiry off for 60 days, and one Undo brings it back" {
   expect chores(tab) == ["Ask after S"]
   shortlist(tab, "S", "2027-02-20")
   expect chores(tab) == [] and tab.texts(css(".next")) == ["Ask from Apr 21"]
+  expect tab.texts(css(".pending .badge")) == ["Shortlisted Feb 20"]
+  expect tab.texts(css(".stats :is(dt, dd)"))[..4] == ["Waiting", "0", "Shortlisted", "1"]
   tab.click("Undo")
   expect chores(tab) == ["Ask after S"]
 }
@@ -206,4 +208,24 @@ test "a packet goes by the latest news among the poems that are still shortliste
     tab.click("Save")
     expect tab.texts(css(".next")) == [next]
   }
+}
+
+test "only the desk's totals count a shortlisted piece apart" {
+  var book = at_quill("S", "2026-11-01")
+  post(edit book, "A E", quill, "2027-02-01")
+  tab = open_with(book)
+  addresses: List<Text> = ["/pieces", "/magazines", "/magazines/1", "/group"]
+  before = addresses.map(address => main_text(tab, address))
+  tab.visit("/")
+  shortlist(tab, "S", "2027-02-20")
+  expect tab.texts(css(".stats dd")) == ["2", "1", "0", "0"]
+  tab.click("Ben")
+  expect tab.texts(css(".stats dd")) == ["1", "0", "0", "0"]
+  tab.reload()
+  expect addresses.map(address => main_text(tab, address)) == before
+}
+
+fn main_text(tab: BrowserTab, address: Str) -> List<Text> {
+  tab.visit(address)
+  tab.texts(css("main"))
 }

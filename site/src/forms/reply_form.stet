@@ -14,12 +14,14 @@ import ./form_dialog { FormDialog }
 table Verdict | label: Str {
   accepted    | "Accepted"
   rejected    | "Rejected"
+  shortlisted | "Shortlisted"
   waiting     | "Still waiting"
 }
 
 data Entry {
   key id: SubmissionId,
   title: Text,
+  shortlisted_on: Date?,
   verdict: Verdict = :rejected,
   published: Date? = none,
   rights_months: Months?,
@@ -31,6 +33,7 @@ pub view ReplyForm(was: Packet) {
   var entries = was.waiting().map(it => Entry {
     id: it.id,
     title: store.book.piece_of(it).title,
+    shortlisted_on: it.shortlisted_on(),
     rights_months: store.book.magazine_of(it).rights_months,
   })
 
@@ -66,7 +69,12 @@ pub view ReplyForm(was: Packet) {
 view EntryFields(edit entry: Entry) {
   <li>
     <div class="verdict">
-      <span class="title">{@entry.title}</span>
+      <div class="what">
+        <span class="title">{@entry.title}</span>
+        if @entry.shortlisted_on is some(news) {
+          <small>{words.shortlisted(news, store.today)}</small>
+        }
+      </div>
       <select aria-label="Reply to {@entry.title}" value={edit @entry.verdict}>
         for choice in Verdict.all { <option value={choice.name}>{choice.label}</option> }
       </select>
@@ -101,6 +109,7 @@ fn decisions_of(entries: [Entry]) -> Map<SubmissionId, Decision>? {
     match entry.verdict {
       :accepted => decisions[entry.id] = :accepted(entry.published, try entry.rights_months)
       :rejected => decisions[entry.id] = :rejected
+      :shortlisted => decisions[entry.id] = :shortlisted
       :waiting => {}
     }
   }

@@ -5,9 +5,10 @@ import ./magazines { MagazineId, Months }
 import ./packets { Packet }
 import ./submissions { Outcome, Sale, Submission, SubmissionId, are_distinct }
 
-pub type Decision = accepted(published: Date?, rights_months: Months) | rejected
+// What a reply says of one poem.
+pub type Decision = accepted(published: Date?, rights_months: Months) | rejected | shortlisted
 
-// A waiting poem that has no decision is still waiting afterward.
+// An open poem that has no decision stays as it was, whether waiting or shortlisted.
 pub fn log_reply(
   edit book: Logbook,
   was: Packet,
@@ -23,6 +24,7 @@ pub fn log_reply(
       is_waiting_here = it.outcome is :waiting | :shortlisted(_) and packets.envelope_of(old book, it) == was.envelope
       book.submissions.get(id) == match decisions.get(id) {
         some(:rejected) if is_waiting_here => Submission { ..it, outcome: :rejected(replied) }
+        some(:shortlisted) if is_waiting_here => Submission { ..it, outcome: :shortlisted(replied) }
         some(:accepted(published, rights_months)) if is_waiting_here => Submission {
           ..it,
           outcome: :accepted(Sale { accepted: replied, published, rights_months }),
@@ -57,6 +59,7 @@ fn Decision.on(self, replied: Date) -> Outcome {
     :accepted(published, rights_months) =>
       :accepted(Sale { accepted: replied, published, rights_months })
     :rejected => :rejected(replied)
+    :shortlisted => :shortlisted(replied)
   }
 }
 

@@ -2,7 +2,7 @@
 // first inquiry after 97 days.
 import csv
 import test_tabs { BrowserTab, css, open_tab, wait }
-import ../browsing { cells, open_with, problem, saved, update }
+import ../browsing { cells, open_with, problem, saved, update, update_packet }
 import ../rules/examples { date, shortlisted, sold, today }
 import ../rules/logbook { Logbook }
 import ../rules/magazines { Magazine }
@@ -228,4 +228,68 @@ test "only the desk's totals count a shortlisted piece apart" {
 fn main_text(tab: BrowserTab, address: Str) -> List<Text> {
   tab.visit(address)
   tab.texts(css("main"))
+}
+
+// The poems are A, B and so on, in the order of the verdicts.
+fn reply(tab: BrowserTab, sent: Str, on: Str, verdicts: [Text]) {
+  update_packet(tab, "{sent} to Quill", "Log the reply…")
+  tab.type("Replied on", on)
+  for i, verdict in verdicts { tab.type("Reply to {["A", "B", "C"][i]}", verdict) }
+  tab.click("Save")
+}
+
+test "one reply rejects a poem, shortlists another, and puts off the inquiry for the whole packet" {
+  tab = open_with(at_quill("A B C", "2026-11-01"))
+  reply(tab, "Nov 1, 2026", "2027-02-25", ["Rejected", "Shortlisted", "Still waiting"])
+  expect tab.count(css(".pending")) == 1 and chores(tab) == []
+  expect tab.texts(css(".poems :is(.title, .badge)")) == ["B", "Shortlisted Feb 25", "C"]
+  expect tab.texts(css(".next")) == ["Ask from Apr 26"]
+  expect quills_chart(tab) == ("0,100 116,100 116,0 116,0", 0)
+
+  april_26 = come_back(tab, 56)
+  expect chores(april_26) == ["Ask after B and C"]
+  april_26.click("Write an inquiry to Quill")
+  expect april_26.value("Letter").contains("whether my poems “B” and “C”, which")
+}
+
+test "a later reply offers a shortlisted poem again, and “Still waiting” leaves it so" {
+  tab = open_with(at_quill("A B", "2027-02-01"))
+  reply(tab, "Feb 1", "2027-02-10", ["Shortlisted", "Shortlisted"])
+  tab.visit("/magazines/1")
+  expect tab.has_text(css(".evidence"), "0 replies")
+  tab.visit("/")
+  update_packet(tab, "Feb 1 to Quill", "Log the reply…")
+  expect tab.texts(css(".verdict small")) == ["Shortlisted Feb 10", "Shortlisted Feb 10"]
+  tab.click("Cancel")
+
+  (verdict, news) = each(("Still waiting", "2027-02-10"), ("Shortlisted", "2027-02-21"))
+  reply(tab, "Feb 1", "2027-02-21", ["Rejected", verdict])
+  expect outcomes(tab) == [:rejected(date("2027-02-21")), shortlisted(news)]
+  expect quills_chart(tab) == ("0,100 20,100 20,0 20,0", 0)
+}
+
+test "neither a reply nor a correction can put a packet's news before its sending, or after today" {
+  book = at_quill("A B", "2027-02-01", outcome: shortlisted("2027-02-10"))
+  tab = open_with(book)
+  for on in ["2027-01-31", "2027-03-02"] {
+    reply(tab, "Feb 1", on, ["Still waiting", "Shortlisted"])
+    expect problem(tab).size == 1 and saved(tab) == book
+    tab.click("Cancel")
+  }
+
+  update_packet(tab, "Feb 1 to Quill", "Correct the packet…")
+  tab.type("Sent on", "2027-02-11")
+  tab.click("Save")
+  expect problem(tab).size == 1 and saved(tab) == book
+}
+
+test "a last note that was left open can't be logged once another tab has logged the news" {
+  first = open_with(at_quill("A B", "2026-09-01", asked: ["2026-12-15", "2027-01-30"]))
+  second = open_tab("/")
+  first.click("Write a last note to Quill")
+  shortlist(second, "B", "2027-03-01")
+  expect first.is_visible("The log has changed since this was drafted, so don’t send it.")
+  first.click("Close it as unanswered")
+  expect problem(first) == ["This was changed in another tab. Cancel, and open it again."]
+  expect outcomes(first) == [:waiting, :shortlisted(today)]
 }

@@ -31,6 +31,7 @@ pub fn book(seed: Int) -> Logbook {
   }
 
   add_packets(edit rng, edit made)
+  add_shortlistings(edit rng, edit made)
   made
 }
 
@@ -55,6 +56,15 @@ fn add_packets(edit rng: Rng, edit made: Logbook) {
         continue
       }
     }
+  }
+}
+
+// The news is often on the day of an inquiry, or 60 days old, or a day either side of that.
+fn add_shortlistings(edit rng: Rng, edit made: Logbook) {
+  for sent in made.submissions.values() {
+    if sent.outcome is not :waiting or rng.chance(0.7) { continue }
+    news = max(sent.sent, days_ago(pick(edit rng, [0, 30, 59, 60, 60, 61, 61, 900])))
+    made.put_submission(Submission { ..sent, outcome: :shortlisted(news) }, today)
   }
 }
 

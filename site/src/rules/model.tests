@@ -18,6 +18,10 @@ pub fn piece_of(book: Logbook, sent: Submission) -> Piece {
 
 pub fn is_out(sent: Submission) -> Bool { sent.outcome is :waiting | :shortlisted(_) }
 
+pub fn news_of(sent: Submission) -> Date? {
+  if sent.outcome is :shortlisted(day) { day } else { none }
+}
+
 fn sendings(book: Logbook, piece: Piece) -> List<Submission> {
   book.submissions.values().filter(it => it.piece == piece.id)
 }
@@ -143,7 +147,10 @@ pub fn next_step(book: Logbook, open: Submission) -> Step {
 
   days = Set.of(packet_of(book, open).flat_map(it => it.inquiries)).keys()
   if days.any(asked => time.days_between(asked, today) < 30) { return :wait }
-  if days.size < 2 { :inquire } else { :give_up }
+  news = packet_of(book, open).filter_map(news_of)
+  if news.any(day => time.days_between(day, today) < 60) { return :wait }
+  answered = days.count(asked => news.any(day => asked <= day))
+  if days.size - answered < 2 { :inquire } else { :give_up }
 }
 
 // The waiting poems of a packet that its inquiry or last note would name.

@@ -1,5 +1,6 @@
 // No claim says what a view draws, so these read each list that carries a rule back from the
 // screen, and compare it with the plain model's.
+import messages
 import test_tabs { BrowserTab, css, role }
 import ../browsing { cells, open_with }
 import ../rules/crowded
@@ -8,8 +9,10 @@ import ../rules/logbook { Logbook }
 import ../rules/model
 import ../rules/pieces { Piece }
 import ../rules/submissions { Stage, Submission }
+import ../words
 
 with test_tabs
+with Intl = messages.English {}
 
 // A card's links: its piece, and then each magazine.
 fn card(book: Logbook, piece: Piece, listed: [Submission]) -> List<Text> {
@@ -83,11 +86,15 @@ fn expect_out_now(tab: BrowserTab, book: Logbook, pieces: [Piece]) {
   marked = out
     .filter(it => it.size > 1)
     .flat_map(
-      packet => packet.filter(
-        it => model.is_out(it) and not model.to_ask(book, packet).has(it)
-      )
+      packet => packet.filter(it => model.is_out(it) and not model.to_ask(book, packet).has(it))
     )
   expect tab.texts(css(".listing")).map(step_shown) == marked.map(it => model.next_step(book, it))
+
+  open = out.flat_map(packet => packet.filter(model.is_out))
+  news = open.filter_map(model.news_of)
+  expect tab.texts(css(".pending .badge"))
+    == news.map(day => "Shortlisted {words.date(day, today)}")
+  expect tab.texts(css(".stats dd"))[..2] == ["{open.size - news.size}", "{news.size}"]
 }
 
 table step_shown(words: Text) -> model.Step {
@@ -219,8 +226,8 @@ test "the packet's form offers the model's poems, and warns just when the ticked
 
 test "the form warns of a new outcome just where the piece is still waiting" {
   set_time_limit(120s)
-  stage = each(Stage.accepted, :rejected, :withdrawn, :unanswered)
-  book = crowded.book(Int(stage))
+  (seed, stage) = each((1, Stage.accepted), (2, :rejected), (3, :withdrawn), (4, :unanswered))
+  book = crowded.book(seed)
   tab = open_with(book)
   tab.click("Log a submission")
   tab.type("Outcome", stage.label)
@@ -241,6 +248,7 @@ test "the made-up logs have the awkward cases in them" {
       (piece, to) = (model.piece_of(book, open), model.magazine_of(book, open))
       step = model.next_step(book, open).name
       if model.packet_of(book, open).size > 1 { seen.add("{step}, in a packet") }
+      if open.outcome is :shortlisted(_) { seen.add("{step}, shortlisted") }
       if piece.is_shelved { seen.add("{step}, in the drawer") }
       if to.is_exclusive { seen.add("{step}, exclusive") }
       if to.is_closed { seen.add("{step}, closed") }
@@ -249,7 +257,9 @@ test "the made-up logs have the awkward cases in them" {
   }
 
   for step in ["withdraw", "correct_the_log", "untangle", "inquire", "give_up", "wait"] {
-    for circumstance in ["in the drawer", "exclusive", "closed", "out of season", "in a packet"] {
+    for circumstance in [
+      "in the drawer", "exclusive", "closed", "out of season", "in a packet", "shortlisted",
+    ] {
       expect seen.has("{step}, {circumstance}")
     }
   }

@@ -6,6 +6,8 @@ test "the first visit shows the sample group" {
   tab = open_tab("/")
   expect tab.count(css(".pending")) == 9
   expect tab.texts(css(".poems .title")) == ["First Frost", "Windfall Pears", "The Orchard Ladder"]
+  expect tab.texts(css(".pending:has(.badge) :is(.title, .badge)"))
+    == ["The Borrowed Dog", "Shortlisted Feb 15"]
   expect tab.count(css("#ready li")) == 6 and tab.is_visible("And 1 more")
 }
 

@@ -48,7 +48,7 @@ table Work  | title: Str                | author: Writer | kind: Kind | length: 
 }
 
 // What came of a submission, and how many days that took.
-type Fate = out | no(Int) | pulled(Int) | yes(Int) | printed(took: Int, days_ago: Int)
+type Fate = out | maybe(Int) | no(Int) | pulled(Int) | yes(Int) | printed(took: Int, days_ago: Int)
 
 // Each is a piece, where it went, how many days ago, and what came of it.
 const journeys: List<(Work, Market, Int, Fate)> = [
@@ -89,7 +89,7 @@ const journeys: List<(Work, Market, Int, Fate)> = [
   (:maps, :lantern, 340, :pulled(150)),
   (:dog, :flashbulb, 210, :no(9)),
   (:dog, :night_train, 190, :no(27)),
-  (:dog, :lantern, 61, :out),
+  (:dog, :lantern, 61, :maybe(47)),
   (:weir, :quarry, 310, :printed(109, -24)),
   (:weir, :lantern, 305, :pulled(104)),
   (:lodger, :night_train, 450, :no(49)),
@@ -141,6 +141,7 @@ fn fill(today: Date) -> Logbook {
 fn outcome(fate: Fate, sent: Date, today: Date, rights_months: Months) -> Outcome {
   match fate {
     :out => :waiting
+    :maybe(took) => :shortlisted(later(sent, took))
     :no(took) => :rejected(later(sent, took))
     :pulled(took) => :withdrawn(later(sent, took))
     :yes(took) => :accepted(Sale { accepted: later(sent, took), rights_months })

@@ -15,8 +15,9 @@
 }
 
 .poems > li { display: flex; align-items: center; gap: 0.75rem; margin: 0; padding-block: 0.125rem }
-.poems :global(.title) { flex: 1; font-size: 1rem }
-.listing { color: var(--primary-text); font-weight: 600 }
+.poem { display: flex; flex: 1; flex-wrap: wrap; align-items: center; gap: 0 0.75rem }
+.poems :global(.title) { font-size: 1rem }
+.listing { margin-inline-start: auto; color: var(--primary-text); font-weight: 600 }
 
 @media (width < 40rem) {
   .pending { flex-wrap: wrap }

@@ -47,11 +47,13 @@ view WaitingPoems(pending: Pending) {
   <ul class="poems">
     for poem in pending.packet.waiting() {
       <li>
-        <PieceLink piece={store.book.piece_of(poem)}/>
-        <ShortlistBadge submission={poem}/>
-        if not pending.to_ask.has(poem) and withdrawals.listing(store.book, poem) is some(why) {
-          <small class="listing">{reasons.listing(why)}</small>
-        }
+        <div class="poem">
+          <PieceLink piece={store.book.piece_of(poem)}/>
+          <ShortlistBadge submission={poem}/>
+          if not pending.to_ask.has(poem) and withdrawals.listing(store.book, poem) is some(why) {
+            <small class="listing">{reasons.listing(why)}</small>
+          }
+        </div>
         <SubmissionMenu submission={poem}/>
       </li>
     }

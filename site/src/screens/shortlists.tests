@@ -10,6 +10,7 @@ import ../rules/poets { heron, post, quill }
 import ../rules/submissions { Outcome }
 import ../rules/reply_times
 import ../rules/packets
+import ../rules/pieces
 
 with test_tabs
 
@@ -292,4 +293,15 @@ test "a last note that was left open can't be logged once another tab has logged
   first.click("Close it as unanswered")
   expect problem(first) == ["This was changed in another tab. Cancel, and open it again."]
   expect outcomes(first) == [:waiting, :shortlisted(today)]
+}
+
+test "a poem that's both shortlisted and to be withdrawn fits a phone" {
+  set_time_limit(120s)
+  var book = at_quill("A B", "2026-11-01", outcome: shortlisted("2026-12-30"))
+  book.put_piece(pieces.Piece { ..poets.piece("A"), title: "The Orchard Ladder" })
+  post(edit book, "A", heron, "2026-11-01", outcome: sold(1))
+  tab = open_with(book)
+  tab.resize(360, 740)
+  expect tab.bounding_box(css(".packet")).width <= tab.bounding_box(css(".stats")).width
+  expect tab.bounding_boxes(css(".poems .title")).all(it => it.height < 60.0)
 }

@@ -33,9 +33,12 @@ pub fn all(book: Logbook, out_now: [Pending]) -> List<Chore> {
 
   // No editor who was promised exclusivity shares a piece without the desk saying so.
   claim every _, held in book.submissions {
-    if held.outcome is :waiting | :shortlisted(_) and book.magazines.get(held.magazine)?.is_exclusive == true {
+    if held.outcome is :waiting | :shortlisted(_)
+        and book.magazines.get(held.magazine)?.is_exclusive == true {
       every _, other in book.submissions {
-        if other.id != held.id and other.piece == held.piece and other.outcome is :waiting | :shortlisted(_) {
+        if other.id != held.id
+            and other.piece == held.piece
+            and other.outcome is :waiting | :shortlisted(_) {
           any chore in result {
             chore is :withdraw(_, listed) | :untangle(_, listed)
               and (listed.has(held) or listed.has(other))
@@ -168,6 +171,14 @@ pub proof fn inquiries_fall_due(
   // a year or the stated time.
   claim if inquiries.is_due(packet, max(365, magazine.stated_days else 0), today) {
     has_card or is_recalled
+  }
+
+  // Nobody is told to chase a piece, or to give it up, within 60 days of its shortlisting or that
+  // of another poem in its packet.
+  claim every _, it in book.submissions {
+    if it.outcome is :shortlisted(news) and packets.envelope_of(book, it) == packet.envelope {
+      time.days_between(news, today) >= 60 or not has_card
+    }
   }
 
   prove packet.submissions.has(sent)

@@ -134,7 +134,7 @@ pub fn advice(packet: Packet, wait: Patience, today: Date) -> Advice {
 
   // Nor within 60 days of hearing that a piece is shortlisted.
   claim every it in packet.submissions {
-    if it.outcome is :shortlisted(news) and time.days_between(news, today) < 60 {
+    if it.outcome is :shortlisted(news) and time.days_between(news, today) < 60 and wait.days >= 0 {
       result is :wait(_)
     }
   }

@@ -56,8 +56,7 @@ fn sales_against(book: Logbook, open: Submission) -> List<Submission> {
 }
 
 pub fn to_withdraw(book: Logbook, piece: Piece) -> List<Submission> {
-  sendings(book, piece)
-    .filter(it => is_out(it) and not sales_against(book, it).is_empty())
+  sendings(book, piece).filter(it => is_out(it) and not sales_against(book, it).is_empty())
 }
 
 // The magazines that think the piece is theirs today.
@@ -68,8 +67,7 @@ pub fn owners(book: Logbook, piece: Piece) -> List<Text> {
 }
 
 pub fn in_breach(book: Logbook, piece: Piece) -> List<Submission> {
-  rest = sendings(book, piece)
-    .filter(it => is_out(it) and not to_withdraw(book, piece).has(it))
+  rest = sendings(book, piece).filter(it => is_out(it) and not to_withdraw(book, piece).has(it))
   rest.filter(one => rest.any(other => {
     other != one and rest.any(it => magazine_of(book, it).is_exclusive)
   }))
@@ -80,9 +78,7 @@ pub fn may_go(book: Logbook, piece: Piece, to: Magazine) -> Bool {
   if piece.was_published and not to.takes_reprints { return false }
   for sent in sendings(book, piece) {
     if sent.magazine == to.id { return false }
-    if is_out(sent) and (to.is_exclusive or magazine_of(book, sent).is_exclusive) {
-      return false
-    }
+    if is_out(sent) and (to.is_exclusive or magazine_of(book, sent).is_exclusive) { return false }
 
     if sent.outcome is :accepted(sale) and not (is_back(sale, today) and to.takes_reprints) {
       return false

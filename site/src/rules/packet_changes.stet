@@ -21,7 +21,8 @@ pub fn log_reply(
   // Each decision on a waiting poem of this packet is logged, and nothing else is touched.
   claim if succeeds {
     every id, it in old book.submissions {
-      is_waiting_here = it.outcome is :waiting | :shortlisted(_) and packets.envelope_of(old book, it) == was.envelope
+      is_waiting_here = it.outcome is :waiting | :shortlisted(_)
+        and packets.envelope_of(old book, it) == was.envelope
       book.submissions.get(id) == match decisions.get(id) {
         some(:rejected) if is_waiting_here => Submission { ..it, outcome: :rejected(replied) }
         some(:shortlisted) if is_waiting_here => Submission { ..it, outcome: :shortlisted(replied) }

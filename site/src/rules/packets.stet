@@ -102,8 +102,9 @@ pub fn Packet.inquiries(self) -> List<Date> {
 pub fn Packet.latest_news(self) -> Date? {
   claim (result is none) == every it in @submissions { it.outcome is not :shortlisted(_) }
   claim if result is some(latest) {
-    (any it in @submissions { it.outcome == :shortlisted(latest) })
-      and every it in @submissions { if it.outcome is :shortlisted(news) { news <= latest } }
+    (any it in @submissions { it.outcome == :shortlisted(latest) }) and every it in @submissions {
+      if it.outcome is :shortlisted(news) { news <= latest }
+    }
   }
 
   @submissions.filter_map(it => it.shortlisted_on()).max()
@@ -112,9 +113,10 @@ pub fn Packet.latest_news(self) -> Date? {
 // Those that count toward giving up. A shortlisting answers every inquiry up to its own day.
 pub fn Packet.unanswered_inquiries(self) -> List<Date> {
   claim every day: Date {
-    result.has(day) == (@inquiries().has(day) and every it in @submissions {
-      if it.outcome is :shortlisted(news) { news < day }
-    })
+    result.has(day)
+      == (@inquiries().has(day) and every it in @submissions {
+        if it.outcome is :shortlisted(news) { news < day }
+      })
   }
 
   claim every later in 0..result.size {

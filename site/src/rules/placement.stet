@@ -152,7 +152,9 @@ fn Situation.rest_left(self, magazine: Magazine, today: Date) -> Int? {
 pub fn suggestions(book: Logbook, piece: Piece, today: Date) -> List<Magazine> {
   // A piece that's out anywhere is never suggested to a magazine that demands exclusivity.
   claim every _, out in book.submissions {
-    if out.piece == piece.id and out.outcome is :waiting | :shortlisted(_) { result.all(it => not it.is_exclusive) }
+    if out.piece == piece.id and out.outcome is :waiting | :shortlisted(_) {
+      result.all(it => not it.is_exclusive)
+    }
   }
 
   // While such a magazine holds it, it isn't suggested to anyone.

@@ -65,6 +65,27 @@ fn wait_of(packet: Packet, today: Date) -> Wait {
   Wait { days, was_answered: false }
 }
 
+// Shortlisting any of a magazine's waiting pieces leaves what's learned of it just as it was.
+pub proof fn shortlisting_is_no_reply(before: [Packet], after: [Packet], today: Date) {
+  require before.size == after.size
+  require every i in 0..before.size { differs_by_shortlisting(before[i], after[i]) }
+  require learn(before, today) returns _
+  require learn(after, today) returns _
+
+  claim learn(after, today) == learn(before, today)
+
+  prove every i in 0..before.size { wait_of(after[i], today) == wait_of(before[i], today) }
+  prove identical(after.map(it => wait_of(it, today)), before.map(it => wait_of(it, today)))
+}
+
+spec fn differs_by_shortlisting(before: Packet, after: Packet) -> Bool {
+  before.submissions.size == after.submissions.size and every i, was in before.submissions {
+    now = after.submissions[i]
+    now == was
+      or (was.outcome is :waiting and now.outcome is :shortlisted(_) and now.sent == was.sent)
+  }
+}
+
 fn from_waits(take waits: List<Wait>) -> ReplyTimes {
   claim is_permutation(result.waits, old waits)
   claim steps_at_replies(result)

@@ -16,8 +16,9 @@ pub table Standing | label: Str {
 pub fn of(book: Logbook, piece: Piece, today: Date) -> Standing {
   // A piece is ready to go out just when nothing holds it and no magazine is reading it.
   claim (result is :ready | :reprintable)
-    == (placement.hold_on(book, piece, today) is none
-      and every _, it in book.submissions { it.piece != piece.id or it.outcome is not :waiting | :shortlisted(_) })
+    == (placement.hold_on(book, piece, today) is none and every _, it in book.submissions {
+      it.piece != piece.id or it.outcome is not :waiting | :shortlisted(_)
+    })
 
   // One that has appeared or been sold is never passed off as new.
   claim if result is :ready | :reprintable {

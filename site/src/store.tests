@@ -38,6 +38,9 @@ test "years of submissions can be browsed and added to" {
   set_time_limit(120s)
   tab = open_with(large_book())
   expect tab.texts(css(".stats dd")) == ["100", "0", "0", "2900"]
+  update(tab, "Story 299 at Magazine 38", "Shortlisted…")
+  tab.click("Save")
+  expect tab.texts(css(".stats dd")) == ["99", "1", "0", "2900"]
   update(tab, "Story 299 at Magazine 39", "Accepted…")
   tab.click("Save")
   expect tab.count(css(".recalls li")) == 9
@@ -82,6 +85,10 @@ test "years of packets can be answered and added to" {
   for id in 10..15 { tab.click(role(:checkbox, "Poem {id}")) }
   tab.click("Save")
   expect tab.texts(css(".stats dd")) == ["400", "0", "1", "2604"]
+  update_packet(tab, "Mar 1 to Quill", "Log the reply…")
+  tab.type("Reply to Poem 10", "Shortlisted")
+  tab.click("Save")
+  expect tab.texts(css(".stats dd")) == ["395", "1", "1", "2608"]
 }
 
 // As the page saved it before there were packets: two poems at a magazine that reads two at once.

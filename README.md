@@ -19,7 +19,8 @@ A host has to serve index.html for addresses such as /pieces/3.
 The first visit shows a made-up group to play with. **Start your own log** clears it.
 
 - **Desk** has today's withdrawals and inquiries, each with a letter ready to copy, and everything
-  that's out. Log a reply from a submission's **Update** menu. Choose a name to see one writer's work.
+  that's out. Log a reply or a shortlisting from a submission's **Update** menu. Choose a name to see
+  one writer's work.
 - **Log a packet,** on the desk or a poem's or magazine's page, sends several poems at once. They share
   a row on the desk, whose **Packet** menu logs the reply, writes an inquiry, or corrects the date or
   the magazine. After an acceptance, the reply leads to a page of whom to tell.
@@ -115,7 +116,7 @@ Where the brief is silent, these were decided.
   it: for exclusivity, withdrawals, letters, both limits and reply times. Only the desk's totals and
   History count it apart from those that are waiting. It hasn't ended, so its days out run on.
 - **The news has a date,** from the day of sending to today. A new submission that's logged as
-  shortlisted gets the same warnings as one that's waiting.
+  shortlisted is warned of a magazine's conditions, like one that's waiting.
 - **No inquiry or last note is due** until 60 days after the news, or later if it would have been
   anyway. Inquiries on or before the day of the news have been answered. They stay in the log, but it
   takes two more to give up.
@@ -123,7 +124,8 @@ Where the brief is silent, these were decided.
   for withdrawal. A later reply offers those poems again. "Still waiting" leaves one as it is, and
   "Shortlisted" gives it the new reply's date.
 - **Any other outcome replaces it,** whatever its date, and the log keeps no trace of the news. So once
-  a packet's last shortlisted poem is closed, the rest are due as if there had been none.
+  a packet's last shortlisted poem is closed, the rest are due as if there had been none. The form
+  doesn't carry the date of the news over to a decision.
 
 ## What's proved, and what's only tested
 
@@ -132,7 +134,8 @@ The rules are in site/src/rules, which has no state or views. These are proved f
 **Packets** (packets.stet)
 
 - Two submissions are in one packet just when they're one writer's poems, sent to one magazine on one
-  day. A packet's inquiries are the different days logged on any of them.
+  day. A packet's inquiries are the different days logged on any of them, and those that count toward
+  giving up are just the ones after its latest shortlisting.
 
 **Suggestions** (placement.stet, limits.stet, seasons.stet)
 
@@ -159,15 +162,20 @@ The rules are in site/src/rules, which has no state or views. These are proved f
 - An inquiry, or after two of them a last note, is a chore from the day that the rule above gives,
   and never sooner. A packet has at most one, for just those of its waiting pieces that aren't listed
   for withdrawal. That takes the reply-time curve as given. Whatever the curve says, the first is due
-  within a week after a year, or after the stated time if that's longer.
+  within a week after a year, or after the stated time if that's longer, unless a shortlisting puts it
+  off.
+- Rule 5 holds of the list of chores, for the shortlisted piece and for the rest of its packet. The
+  words on a row's bar are only tested.
 - A magazine's curve counts each packet to it once and no other: at its first reply, or else for as
   long as its longest-out poem. It steps on the day of each reply, and never falls (reply_times.stet).
   The height of each step is only tested.
+- Rule 6 holds of a magazine's packets: shortlisting any of their waiting pieces leaves the same waits
+  and the same curve. That the whole log is still sorted into those packets afterward is only tested.
 
 **Changes** (logbook.stet, packet_changes.stet, letters.stet, app.stet)
 
 - No change leaves a submission without its piece or magazine, or a piece without its writer. None
-  puts a reply before its sending, or a publication before its acceptance.
+  puts a reply or a shortlisting before its sending, or a publication before its acceptance.
 - Saving or deleting a record leaves every other as it was, except that a piece takes its own
   submissions with it. A refusal changes nothing.
 - The log refuses a submission just when its dates can't be right, its piece or magazine has gone, or
@@ -175,8 +183,9 @@ The rules are in site/src/rules, which has no state or views. These are proved f
   date, it asks only that it isn't before the sending.
 - Several submissions are saved together or not at all. They're refused only if one would be by
   itself, or if two of them would have one piece waiting twice at a magazine.
-- A packet's reply changes just the waiting poems that it decides, and a correction moves all the
-  packet's poems and no others. That those two and a letter aren't refused without cause is only tested.
+- A packet's reply changes just the waiting poems that it decides or shortlists, and a correction moves
+  all the packet's poems and no others. That those two and a letter aren't refused without cause is
+  only tested.
 - The poems that a letter asks after, withdraws or offers are just those that the rules above give, so
   none that's listed for withdrawal is asked after or offered. That its words name those poems is only
   tested.
@@ -192,9 +201,9 @@ telling whether two names are the same. The claims in store.stet and app.stet re
 experimental model of a page.
 
 **Checked at run time.** A saved log or a backup is checked as it's read, and is refused if it has a
-missing piece, magazine or writer, a reply before its sending, or a publication before its acceptance.
-Repeated names, an inquiry before its sending, and a piece that's waiting twice at one magazine are
-refused only as they're entered, so an older log or a file edited by hand can have them.
+missing piece, magazine or writer, a reply or a shortlisting before its sending, or a publication before
+its acceptance. Repeated names, an inquiry before its sending, and a piece that's waiting twice at one
+magazine are refused only as they're entered, so an older log or a file edited by hand can have them.
 
 **Only tested.** rules/model.tests works the rules out again, the slow way. On made-up logs in which
 the cases overlap, screens/agreement.tests compares it with the desk, each piece's and magazine's

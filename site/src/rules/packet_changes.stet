@@ -38,6 +38,7 @@ pub fn log_reply(
   if packets.find(book, was.envelope) != was { fail Refusal.changed_elsewhere }
   decided = was.waiting()
     .filter_map(it => Submission { ..it, outcome: (try decisions.get(it.id)).on(replied) })
+  prove are_distinct(was.waiting())
   prove are_distinct(decided)
   prove every it in was.submissions {
     if it.is_open() and decisions.get(it.id) is some(decision) {

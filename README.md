@@ -129,48 +129,60 @@ Where the brief is silent, these were decided.
 
 ## What's proved, and what's only tested
 
-The rules are in site/src/rules, which has no state or views. These are proved for every log.
+The rules are in site/src/rules, which has no state or views. These are proved for every log, except
+where a part is called only tested. As above, "out" and "waiting" include shortlisted.
 
 **Packets** (packets.stet)
 
 - Two submissions are in one packet just when they're one writer's poems, sent to one magazine on one
-  day. A packet's inquiries are the different days logged on any of them, and those that count toward
-  giving up are just the ones after its latest shortlisting.
+  day.
+- A packet's inquiries are the different days logged on any of its poems. While a poem is shortlisted,
+  only those after the latest news count toward giving up. With none shortlisted, they all count.
 
-**Suggestions** (placement.stet, limits.stet, seasons.stet)
+**Suggestions** (placement.stet, limits.stet, seasons.stet, rights.stet, store.stet)
 
-- Rule 1. Also, an accepted piece isn't suggested until its rights are back, or then to a magazine
-  that takes no reprints, and no piece is suggested to a magazine that has had it.
-- A piece that nothing holds is suggested to exactly those magazines whose conditions it meets,
-  reading periods and both limits included. So no suggestion overfills a packet. Putting the quickest
-  first adds none and drops none (store.stet).
-- Several poems together are found to break a limit just when they would. The numbers that the warning
-  gives are only tested.
-- A pause after a rejection is never longer than the magazine asks, whatever day a piece was sent.
-- The desk never gives a day for a piece's rights on which a magazine would still have them, and the
-  list of a piece's owners has just those of the log's magazines that still do (rights.stet).
+- A piece isn't suggested to an exclusive magazine while it's out, or to anyone while such a magazine
+  holds it (rule 1).
+- An accepted piece isn't suggested until its rights are back, and then only to magazines that take
+  reprints. No piece is suggested to a magazine that has had it.
+- A piece that's free to go, and not in the drawer, is suggested to exactly those magazines whose
+  conditions it meets, reading periods and both limits included. So no suggestion overfills a packet.
+- Several poems that are sent together today are found to break a limit just when they would. The
+  numbers in the warning are only tested.
+- A pause after a rejection is never longer than the magazine asks.
+- The desk never says that a piece's rights are back on a day when a magazine would still have them.
+  The magazines that are named as having each accepted it are just those that still have the rights.
+
+Nothing proves that the warnings are right for a submission that's logged late. They go partly by what's
+out or accepted now, so they can miss a fault or report a false one (see REVIEWS.md).
 
 **The desk's chores** (chores.stet, withdrawals.stet, pending.stet, inquiries.stet)
 
-- Rule 2, with its exception for reprints, holds of the list of chores, however many acceptances a
-  piece has, and whether or not it's in the drawer or the magazine is reading. Nothing else is put
-  down as accepted elsewhere. Which of those are at the accepting magazine itself is proved too, and
-  that they get no button for a letter is only tested.
+- An acceptance lists every other open submission of the piece exactly once for withdrawal (rule 2),
+  and nothing else. It spares only a reprint that was sent once the rights were back, and on a later
+  day than the acceptance.
+- A listed submission at the accepting magazine itself is told apart from the others. That it gets no
+  button for a letter is only tested.
 - While an exclusive magazine and another both have a piece, at least one of the two is listed for
-  withdrawal. If the withdrawals for an acceptance wouldn't mend the breach, all the other magazines
-  that have the piece are listed, once each. No breach is reported where there's none.
-- An inquiry, or after two of them a last note, is a chore from the day that the rule above gives,
-  and never sooner. A packet has at most one, for just those of its waiting pieces that aren't listed
-  for withdrawal. That takes the reply-time curve as given. Whatever the curve says, the first is due
-  within a week after a year, or after the stated time if that's longer, unless a shortlisting puts it
-  off.
-- Rule 5 holds of the list of chores, for the shortlisted piece and for the rest of its packet. The
-  words on a row's bar are only tested.
-- A magazine's curve counts each packet to it once and no other: at its first reply, or else for as
-  long as its longest-out poem. It steps on the day of each reply, and never falls (reply_times.stet).
-  The height of each step is only tested.
-- Rule 6 holds of a magazine's packets: shortlisting any of their waiting pieces leaves the same waits
-  and the same curve. That the whole log is still sorted into those packets afterward is only tested.
+  withdrawal. If withdrawing after an acceptance wouldn't end the breach, every magazine that would
+  still have the piece is listed, once. No breach is reported where there's none.
+- An inquiry, or after two of them a last note, is a chore from the day that it's due, and never
+  sooner. A packet has at most one, for just its waiting poems that aren't listed for withdrawal.
+- However slow a magazine is, the first inquiry is due by a year and a week, or by its stated time and
+  a week if that's longer. Only a shortlisting puts it off further.
+- While a piece is logged as shortlisted, no inquiry or last note is a chore for it or its packet until
+  60 days after the date that's logged (rule 5). Once that poem is decided or withdrawn, the rest of
+  its packet can be due the same day.
+
+**Reply times** (reply_times.stet)
+
+- A magazine's reply times count each packet to it once, and no other: at its first acceptance or
+  rejection, or else as unanswered for as long as its longest-out poem.
+- Its chart of the share answered rises only on the day of a reply, and never falls. How far it rises
+  is only tested. The usual reply time is read from that, and so is the time for nine in ten, on which
+  an inquiry's day depends.
+- Shortlisting a waiting piece leaves a magazine's reply times the same (rule 6), provided that its
+  submissions are still sorted into the same packets. That they are is only tested.
 
 **Changes** (logbook.stet, packet_changes.stet, letters.stet, app.stet)
 
@@ -178,27 +190,30 @@ The rules are in site/src/rules, which has no state or views. These are proved f
   puts a reply or a shortlisting before its sending, or a publication before its acceptance.
 - Saving or deleting a record leaves every other as it was, except that a piece takes its own
   submissions with it. A refusal changes nothing.
-- The log refuses a submission just when its dates can't be right, its piece or magazine has gone, or
-  the piece is already waiting there. So a magazine's conditions never keep one out. Of an inquiry's
-  date, it asks only that it isn't before the sending.
-- Several submissions are saved together or not at all. They're refused only if one would be by
-  itself, or if two of them would have one piece waiting twice at a magazine.
-- A packet's reply changes just the waiting poems that it decides or shortlists, and a correction moves
-  all the packet's poems and no others. That those two and a letter aren't refused without cause is
-  only tested.
-- The poems that a letter asks after, withdraws or offers are just those that the rules above give, so
-  none that's listed for withdrawal is asked after or offered. That its words name those poems is only
-  tested.
+- A single submission is refused just when its piece or magazine has gone, the piece is already
+  waiting there, or its dates can't be right. So a magazine's conditions never keep one out. An
+  inquiry's date only has to be on or after the sending.
+- A packet's poems are saved together or not at all. A new packet is refused only if one of its poems
+  would be, or if it has a poem twice. That a packet is refused for a date after today, or for a poem
+  that's already waiting there, is only tested.
+- A packet's reply changes just the waiting poems that it decides or shortlists. A correction moves
+  all the packet's poems and no others.
+- A letter asks after, withdraws or offers just the poems that the rules above give, so none that's
+  listed for withdrawal is asked after or offered. That its words name those poems is only tested.
 - Logging a letter changes just the poems that it asks after or withdraws. An inquiry only adds today's
   date, and any other letter only closes them.
-- The function that empties the log is called only after a yes. What the question says, that a backup
-  is restored only after one, and that nothing overwrites another tab's change are only tested.
+- Starting an empty log needs a yes. What the question says, and that restoring a backup needs one
+  too, are only tested.
 
-**Where the proofs stop.** They're about calls that return, so they don't rule out a panic. They end
-at the lists and answers that the rules give: that store.stet passes the rules today's log and date,
-that a screen draws all of a list, and that a form saves what was typed are only tested. So is
-telling whether two names are the same. The claims in store.stet and app.stet rest on Stet's
-experimental model of a page.
+**Where the proofs stop.** They cover the lists and answers that the rules give, and don't rule out a
+panic. Those in store.stet and app.stet rest on Stet's experimental model of a page. These are only
+tested:
+
+- The page gives the rules the saved log and today's date.
+- A screen draws all of a list, with the right words and dates, and a form saves what was typed.
+- A reply, a correction or a letter isn't refused without cause.
+- Undo puts back just the latest change, and nothing overwrites another tab's.
+- Two names that are the same are taken for the same.
 
 **Checked at run time.** A saved log or a backup is checked as it's read, and is refused if it has a
 missing piece, magazine or writer, a reply or a shortlisting before its sending, or a publication before

@@ -1,8 +1,9 @@
 import json
 import test_tabs { BrowserTab, css, open_tab, role }
-import ../browsing { add_member, open_with, problem, saved }
+import ../browsing { add_member, open_with, problem, saved, update }
 import ../rules/examples { days_ago, send, small_book, sold }
 import ../rules/logbook { Logbook }
+import ../rules/poets { heron, post, quill }
 import ../store { Saved }
 
 with test_tabs
@@ -210,4 +211,54 @@ test "a backup can be restored once the question has caught up with another tab'
   expect tab.has_text(css("dialog"), "replace the 3 pieces and 5 submissions")
   tab.click("Restore it")
   expect saved(tab) == Logbook()
+}
+
+fn story_at_two() -> Logbook {
+  var book = poets.group()
+  for to in [quill, heron] { post(edit book, "S", to, "2027-02-01") }
+  book
+}
+
+test "a backup isn't restored over what another tab has logged since, until it's chosen again" {
+  backup = json.encode(Saved { book: story_at_two() })
+  first = open_with(story_at_two(), address: "/group")
+  restore(first, backup)
+  second = open_tab("/")
+  if each(true, false) {
+    update(second, "S at Quill", "Accepted…")
+  } else {
+    second.visit("/magazines")
+    second.click("Add a magazine")
+    second.type("Name", "Wren")
+  }
+
+  second.click("Save")
+  later = saved(second)
+  expect later != story_at_two()
+
+  // Pressing it again is no new answer.
+  for _ in 0..2 {
+    first.click("Restore it")
+    expect saved(first) == later
+    expect problem(first) == ["This was changed in another tab. Cancel, and open it again."]
+  }
+
+  first.click("Cancel")
+  restore(first, backup)
+  first.click("Restore it")
+  expect saved(first) == story_at_two()
+}
+
+test "a piece isn't deleted once another tab has renamed it, but is if that renamed another" {
+  (renamed, is_refused) = each(("S", true), ("A", false))
+  first = open_with(story_at_two(), address: "/pieces/6")
+  first.click(role(:button, "Delete"))
+  second = open_tab("/pieces/{Int(poets.piece(renamed).id)}")
+  second.click("Edit")
+  second.type("Title", "Frost")
+  second.click("Save")
+  first.click("Delete it")
+  expect saved(first).pieces.has(poets.piece("S").id) == is_refused
+  expect saved(first).pieces.any((_, it) => it.title == "Frost")
+  expect first.is_visible("This was changed in another tab, so nothing was deleted.") == is_refused
 }

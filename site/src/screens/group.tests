@@ -1,9 +1,12 @@
 import json
 import test_tabs { BrowserTab, css, open_tab, role }
 import ../browsing { add_member, open_with, problem, saved, update }
-import ../rules/examples { days_ago, send, small_book, sold }
+import ../rules/examples { days_ago, magazine, send, small_book, sold, story, submission, today }
 import ../rules/logbook { Logbook }
+import ../rules/magazines { Magazine }
+import ../rules/pieces { MemberId, Piece }
 import ../rules/poets { heron, post, quill }
+import ../rules/submissions { Submission }
 import ../store { Saved }
 
 with test_tabs
@@ -174,9 +177,51 @@ test "a yes to clearing the sample doesn't erase a log that has taken its place 
 
 type Destruction = erase | restore | delete_piece
 
-test "a yes destroys nothing that the question didn't count" {
-  destruction = each(Destruction.all)
-  is_heard = each(true, false)
+// One of each way that a log can change. `is_story_1s` says whether it touches that story or its
+// submissions.
+table Meanwhile     | is_story_1s: Bool {
+  nothing           | false
+  add_member        | false
+  rename_its_writer | false
+  add_magazine      | false
+  change_terms      | false
+  edit_another      | false
+  send_another      | false
+  delete_another    | false
+  rename_it         | true
+  shelve_it         | true
+  send_it           | true
+  accept_it         | true
+  ask_after_it      | true
+  unsend_it         | true
+}
+
+fn history_after(meanwhile: Meanwhile) -> Logbook {
+  var book = some_history()
+  sent = submission(1, 1, 1, 10)
+  match meanwhile {
+    :nothing => {}
+    :add_member => book.put_member(Member { id: MemberId(3), name: "Noor" })
+    :rename_its_writer => book.put_member(Member { id: MemberId(1), name: "Noor" })
+    :add_magazine => book.put_magazine(magazine(5))
+    :change_terms => book.put_magazine(Magazine { ..magazine(1), is_exclusive: true })
+    :edit_another => book.put_piece(Piece { ..story(2), length: 10 })
+    :send_another => send(edit book, 3, 2, 0)
+    :delete_another => book.remove_piece(story(2).id)
+    :rename_it => book.put_piece(Piece { ..story(1), title: "Frost" })
+    :shelve_it => book.put_piece(Piece { ..story(1), is_shelved: true })
+    :send_it => send(edit book, 1, 2, 0)
+    :accept_it => book.put_submission(Submission { ..sent, outcome: sold(0) }, today)
+    :ask_after_it => book.put_submission(Submission { ..sent, inquiries: [today] }, today)
+    :unsend_it => book.remove_submission(sent.id)
+  }
+
+  book
+}
+
+test "a yes is refused just when what it would erase has changed since the question was put" {
+  set_time_limit(120s)
+  (destruction, meanwhile) = (each(Destruction.all), each(Meanwhile.all))
   tab = open_with(
     some_history(),
     address: if destruction == :delete_piece { "/pieces/1" } else { "/group" },
@@ -187,27 +232,32 @@ test "a yes destroys nothing that the question didn't count" {
     :delete_piece => tab.click(role(:button, "Delete"))
   }
 
-  // Another tab sends story 1 out again, which makes 2 submissions of it and 6 in all.
-  var later = some_history()
-  send(edit later, 1, 2, 0)
-  tab.store(:unsent, "logbook", json.encode(Saved { book: later }), is_heard: is_heard)
-  (count, yes) = match destruction {
-    :erase => ("6 submissions", "Start afresh")
-    :restore => ("6 submissions", "Restore it")
-    :delete_piece => ("2 submissions", "Delete it")
+  question = tab.texts(css("dialog"))
+  later = history_after(meanwhile)
+  tab.store(:unsent, "logbook", json.encode(Saved { book: later }), is_heard: each(true, false))
+  expect tab.texts(css("dialog")) == question
+
+  var without_it = copy later
+  without_it.remove_piece(story(1).id)
+  (yes, is_refused, erased) = match destruction {
+    :erase => ("Start afresh", meanwhile != :nothing, Logbook())
+    :restore => ("Restore it", meanwhile != :nothing, small_book())
+    :delete_piece => ("Delete it", meanwhile.is_story_1s, without_it)
   }
 
-  was_counted = tab.has_text(css("dialog"), count)
   tab.click(yes)
-  expect (saved(tab) == later) == not was_counted
-  expect tab.screen().contains("This was changed in another tab") == not was_counted
+  expect saved(tab) == if is_refused { later } else { erased }
+  expect tab.screen().contains("This was changed in another tab") == is_refused
 }
 
-test "a backup can be restored once the question has caught up with another tab's save" {
+test "a tab that missed a save can restore a backup once it has asked about the log as it is" {
+  backup = json.encode(Saved { book: Logbook() })
   tab = open_with(small_book(), address: "/group")
-  restore(tab, json.encode(Saved { book: Logbook() }))
+  restore(tab, backup)
   tab.store(:unsent, "logbook", json.encode(Saved { book: some_history() }), is_heard: false)
   tab.click("Restore it")
+  tab.click("Cancel")
+  restore(tab, backup)
   expect tab.has_text(css("dialog"), "replace the 3 pieces and 5 submissions")
   tab.click("Restore it")
   expect saved(tab) == Logbook()

@@ -42,7 +42,7 @@ These two are the brief's.
    anyone while such a magazine holds it.
 2. An acceptance lists every other open submission of that piece exactly once for withdrawal.
 
-They hold for each piece, in a packet or not. These four always hold as well.
+They hold for each piece, in a packet or not. These always hold as well.
 
 3. A packet is one wait in its magazine's reply times, and at most one inquiry or last note on the
    desk, however many poems it has.
@@ -51,6 +51,7 @@ They hold for each piece, in a packet or not. These four always hold as well.
 5. The desk never tells a writer to ask after a shortlisted piece, or to give it up, sooner than 60
    days after the news.
 6. Marking a waiting piece as shortlisted changes no magazine's reply times.
+7. A yes to erasing never destroys a change made since the question was put.
 
 Where the brief is silent, these were decided.
 
@@ -81,6 +82,9 @@ Where the brief is silent, these were decided.
   quotation marks are curly. No two members or magazines can share one, nor two pieces by one writer.
 - **Deleting** a piece deletes its submissions. A magazine that has submissions can't be deleted, and
   nor can a member who has pieces.
+- **A yes to restoring a backup or starting afresh** is refused if the log has changed in any way since
+  the question was put, which then has to be asked again. A yes to deleting a piece is refused if the
+  piece or its submissions have changed. Deleting anything else asks no question, and can be undone.
 - **A backup that was edited by hand opens** even if it repeats a name, or has a piece waiting twice at
   one magazine, since refusing would lock the group out. Those records have to be renamed, closed or
   deleted before they can be saved again, and a withdrawal lists both submissions.
@@ -212,7 +216,8 @@ tested:
 - The page gives the rules the saved log and today's date.
 - A screen draws all of a list, with the right words and dates, and a form saves what was typed.
 - A reply, a correction or a letter isn't refused without cause.
-- Undo puts back just the latest change, and nothing overwrites another tab's.
+- Undo puts back just the latest change, and no form, Undo or yes to erasing overwrites another tab's
+  (rule 7).
 - Two names that are the same are taken for the same.
 
 **Checked at run time.** A saved log or a backup is checked as it's read, and is refused if it has a

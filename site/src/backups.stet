@@ -33,7 +33,7 @@ pub action restore(file: File) {
     return
   }
 
-  dialogs.open(:restore(backup))
+  dialogs.open(:restore(backup, copy store.everything))
 }
 
 pub action start_afresh() {
@@ -65,8 +65,8 @@ pub fn erase(was: Saved) {
   store.replace_all(Saved { book: Logbook() }, was, "The log is empty, and yours.")
 }
 
-pub fn put_back(backup: Saved) {
-  store.replace_all(backup, copy store.everything, "Backup restored.")
+pub fn put_back(backup: Saved, was: Saved) {
+  store.replace_all(backup, was, "Backup restored.")
 }
 
 // Hands over what was saved but can't be read, which someone may be able to mend.

@@ -23,7 +23,8 @@ pub type Dialog =
   | reply(Packet)
   | correct(Packet)
   | letter(Purpose, Submission)
-  | restore(Saved)
+  // `was` is the log as it stood when the question was put.
+  | restore(backup: Saved, was: Saved)
   | member(Member?)
   | piece(Piece?)
   | magazine(Magazine?)
@@ -38,7 +39,7 @@ pub view OpenDialog() {
   dialog = @current else return
 
   match dialog {
-    :restore(backup) => <RestoreForm backup={backup}/>
+    :restore(backup, was) => <RestoreForm backup={backup} was={was}/>
     :member(was) => <MemberForm key={was?.id} was={was}/>
     :magazine(was) => <MagazineForm key={was?.id} was={was}/>
     :piece(was) => <PieceForm key={was?.id} was={was}/>

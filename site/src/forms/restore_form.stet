@@ -6,11 +6,11 @@ import ../words
 import ./form_dialog { FormDialog }
 
 // This isn't a `dialog.confirm`, which can be called off when the file button resets its field.
-pub view RestoreForm(backup: Saved) {
+pub view RestoreForm(backup: Saved, was: Saved) {
   var problem: Text? = none
 
   fn restore() {
-    backups.put_back(backup) catch why {
+    backups.put_back(backup, was) catch why {
       @problem = reasons.refusal(why)
       return
     }
@@ -20,7 +20,7 @@ pub view RestoreForm(backup: Saved) {
 
   <FormDialog title="Restore this backup?" save="Restore it" problem={@problem} on.save={restore()}>
     <p>
-      "The backup has {words.contents(backup.book)}. It will replace the {words.contents(store.book)} that are here now."
+      "The backup has {words.contents(backup.book)}. It will replace the {words.contents(was.book)} that are here now."
     </p>
   </FormDialog>
 }

@@ -82,7 +82,10 @@ action delete(piece: Piece, history: List<Submission>) {
   }
 
   store.change("“{piece.title}” deleted.", book => {
-    if book.history(piece.id) != history { fail Refusal.changed_elsewhere }
+    if book.pieces.get(piece.id) != piece or book.history(piece.id) != history {
+      fail Refusal.changed_elsewhere
+    }
+
     book.remove_piece(piece.id)
   }) catch _ {
     toasts.show("This was changed in another tab, so nothing was deleted.", kind: :error)

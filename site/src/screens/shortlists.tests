@@ -1,5 +1,5 @@
-// A shortlisted piece, from the news to the decision. Today is March 1, 2027, and Quill is due a
-// first inquiry after 97 days.
+// A shortlisted piece, from the news to the decision, and what news means for the rest of a packet.
+// Today is March 1, 2027, and Quill is due a first inquiry after 97 days.
 import csv
 import test_tabs { BrowserTab, css, open_tab, wait }
 import ../browsing { cells, open_with, problem, saved, update, update_packet }
@@ -251,6 +251,49 @@ test "one reply rejects a poem, shortlists another, and puts off the inquiry for
   expect chores(april_26) == ["Ask after B and C"]
   april_26.click("Write an inquiry to Quill")
   expect april_26.value("Letter").contains("whether my poems “B” and “C”, which")
+}
+
+const two_inquiries: List<Text> = ["2026-12-15", "2027-01-20"]
+
+test "an editor who has just bought a poem gets 60 days, and then an inquiry about the rest" {
+  var book = at_quill("A", "2026-09-01", outcome: shortlisted("2027-02-20"), asked: two_inquiries)
+  post(edit book, "B", quill, "2026-09-01", asked: two_inquiries)
+  tab = open_with(book)
+  reply(tab, "Sep 1, 2026", "2027-03-01", ["Accepted", "Still waiting"])
+  tab.visit("/")
+  expect chores(tab) == [] and tab.texts(css(".next")) == ["Ask from Apr 30"]
+
+  april_30 = come_back(tab, 60)
+  expect chores(april_30) == ["Ask after B"]
+  expect april_30.has_text(css(".chore"), "There’s been no decision since the reply on Mar 1.")
+  april_30.click("Write an inquiry to Quill")
+  april_30.click("Log the inquiry")
+  expect april_30.texts(css(".next")) == ["Ask again from May 30"]
+}
+
+test "a poem's rejection is news for its packet, and withdrawing it or giving it up isn't" {
+  (outcome, to_do, next): (Outcome, List<Text>, Text) = each(
+    (Outcome.rejected(date("2026-12-31")), ["Ask after B"], "Inquiry due"),
+    (:rejected(date("2027-01-01")), [], "Ask from Mar 2"),
+    (:withdrawn(date("2026-12-31")), ["Time to take back B"], "Time to move on"),
+    (:unanswered(today), ["Time to take back B"], "Time to move on"),
+  )
+
+  var book = at_quill("A", "2026-09-01", outcome: outcome, asked: two_inquiries)
+  post(edit book, "B", quill, "2026-09-01", asked: two_inquiries)
+  tab = open_with(book)
+  expect chores(tab) == to_do and tab.texts(css(".next")) == [next]
+}
+
+test "a last note doesn't tell an editor who shortlisted the piece that nothing was heard" {
+  asked: List<Text> = ["2026-12-15", "2027-01-30"]
+  var book = poets.group()
+  post(edit book, "S", heron, "2026-09-01", outcome: shortlisted("2026-12-01"), asked: asked)
+  tab = open_with(book)
+  tab.click("Write a last note to Heron")
+  expect tab.value("Letter").contains(
+    "\n\nAs I haven’t had a decision on my story “S”, which I sent on September 1, 2026, I’m withdrawing it so that I can send it elsewhere.\n\n"
+  )
 }
 
 test "a later reply offers a shortlisted poem again, and “Still waiting” leaves it so" {

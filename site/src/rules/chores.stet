@@ -173,11 +173,15 @@ pub proof fn inquiries_fall_due(
     has_card or is_recalled
   }
 
-  // Nobody is told to chase a piece, or to give it up, within 60 days of its shortlisting or that
-  // of another poem in its packet.
+  // Nobody is told to chase an editor, or to give up on one, within 60 days of hearing from them
+  // about anything in the packet.
   claim every _, it in book.submissions {
-    if it.outcome is :shortlisted(news) and packets.envelope_of(book, it) == packet.envelope {
-      time.days_between(news, today) >= 60 or not has_card
+    if has_card and packets.envelope_of(book, it) == packet.envelope {
+      match it.outcome {
+        :shortlisted(news) | :rejected(news) => time.days_between(news, today) >= 60
+        :accepted(sale) => time.days_between(sale.accepted, today) >= 60
+        :waiting | :withdrawn(_) | :unanswered(_) => true
+      }
     }
   }
 

@@ -18,8 +18,13 @@ pub fn piece_of(book: Logbook, sent: Submission) -> Piece {
 
 pub fn is_out(sent: Submission) -> Bool { sent.outcome is :waiting | :shortlisted(_) }
 
-pub fn news_of(sent: Submission) -> Date? {
+pub fn shortlisting_of(sent: Submission) -> Date? {
   if sent.outcome is :shortlisted(day) { day } else { none }
+}
+
+fn news_of(sent: Submission) -> Date? {
+  if sent.outcome is :accepted(sale) { return sale.accepted }
+  if sent.outcome is :rejected(day) { day } else { shortlisting_of(sent) }
 }
 
 fn sendings(book: Logbook, piece: Piece) -> List<Submission> {

@@ -91,7 +91,7 @@ fn expect_out_now(tab: BrowserTab, book: Logbook, pieces: [Piece]) {
   expect tab.texts(css(".listing")).map(step_shown) == marked.map(it => model.next_step(book, it))
 
   open = out.flat_map(packet => packet.filter(model.is_out))
-  news = open.filter_map(model.news_of)
+  news = open.filter_map(model.shortlisting_of)
   expect tab.texts(css(".pending .badge"))
     == news.map(day => "Shortlisted {words.date(day, today)}")
   expect tab.texts(css(".stats dd"))[..2] == ["{open.size - news.size}", "{news.size}"]

@@ -14,6 +14,12 @@ tried only in Chromium.
 
 A host has to serve index.html for addresses such as /pieces/3.
 
+## An open question
+
+Should a row say "Ask from" or "Ask again from" when news has put off a second inquiry? It says "Ask
+from" after a decision on another poem, as the owner's example has it, and "Ask again from" after a
+shortlisting. The day is the same either way.
+
 ## Using it
 
 The first visit shows a made-up group to play with. **Start your own log** clears it.
@@ -48,8 +54,8 @@ They hold for each piece, in a packet or not. These always hold as well.
    desk, however many poems it has.
 4. No letter asks after a poem that's listed for withdrawal, or says that it's still on offer. Logging
    a letter changes no poem but those that it asks after or withdraws.
-5. The desk never tells a writer to ask after a shortlisted piece, or to give it up, sooner than 60
-   days after the news.
+5. The desk never says to ask after a story or a packet, or to give it up, sooner than 60 days after
+   its latest news.
 6. Marking a waiting piece as shortlisted changes no magazine's reply times.
 7. A yes to erasing never destroys a change made since the question was put.
 
@@ -76,8 +82,8 @@ Where the brief is silent, these were decided.
   in which it answers nine in ten (up to a year). If too many are unanswered to know that last time,
   its slowest reply stands in. With neither a stated time nor that time, it gets at least 90 days.
   A second inquiry is due 30 days after the first, and 30 days after that it's time to give up. A
-  submission that's listed for withdrawal, after an acceptance or for a breach, gets neither, and a
-  shortlisting puts both off.
+  submission that's listed for withdrawal, after an acceptance or for a breach, gets neither, and
+  news puts both off.
 - **Names and titles** are the same if they differ only in case, in spacing, or in whether their
   quotation marks are curly. No two members or magazines can share one, nor two pieces by one writer.
 - **Deleting** a piece deletes its submissions. A magazine that has submissions can't be deleted, and
@@ -114,22 +120,27 @@ Where the brief is silent, these were decided.
   another tab has changed the packet since a reply or a correction was opened, or has changed what a
   letter would name.
 
-### Shortlists
+### Shortlists and other news
 
 - **A shortlisted piece is still out.** Wherever a rule here says open, out or waiting, that includes
   it: for exclusivity, withdrawals, letters, both limits and reply times. Only the desk's totals and
   History count it apart from those that are waiting. It hasn't ended, so its days out run on.
-- **The news has a date,** from the day of sending to today. A new submission that's logged as
+- **A shortlisting has a date,** from the day of sending to today. A new submission that's logged as
   shortlisted is warned of a magazine's conditions, like one that's waiting.
+- **News** is a shortlisting, or the acceptance or rejection of any poem in a packet. Withdrawing a
+  poem or giving it up is no news. A packet goes by its latest, even that of a poem that's listed for
+  withdrawal.
 - **No inquiry or last note is due** until 60 days after the news, or later if it would have been
   anyway. Inquiries on or before the day of the news have been answered. They stay in the log, but it
-  takes two more to give up.
-- **A packet goes by the latest news** among the poems that are shortlisted now, even one that's listed
-  for withdrawal. A later reply offers those poems again. "Still waiting" leaves one as it is, and
+  takes two more to give up. A last note says that there's been no decision, and not that nothing has
+  been heard.
+- **The desk's row** says "Ask again from" while one inquiry is unanswered, except that it says "Ask
+  from" when the day is the 60th after another poem's acceptance or rejection.
+- **A later reply** offers the shortlisted poems again. "Still waiting" leaves one as it is, and
   "Shortlisted" gives it the new reply's date.
-- **Any other outcome replaces it,** whatever its date, and the log keeps no trace of the news. So once
-  a packet's last shortlisted poem is closed, the rest are due as if there had been none. The form
-  doesn't carry the date of the news over to a decision.
+- **Any other outcome replaces a shortlisting,** whatever its date, and the log keeps no trace of it.
+  So once a shortlisted poem is withdrawn or given up, the rest of its packet are due as if it hadn't
+  been shortlisted. The form doesn't carry a shortlisting's date over to a decision.
 
 ## What's proved, and what's only tested
 
@@ -140,8 +151,8 @@ where a part is called only tested. As above, "out" and "waiting" include shortl
 
 - Two submissions are in one packet just when they're one writer's poems, sent to one magazine on one
   day.
-- A packet's inquiries are the different days logged on any of its poems. While a poem is shortlisted,
-  only those after the latest news count toward giving up. With none shortlisted, they all count.
+- A packet's inquiries are the different days logged on any of its poems. Only those after its latest
+  news count toward giving up. With no news, they all count.
 
 **Suggestions** (placement.stet, limits.stet, seasons.stet, rights.stet, store.stet)
 
@@ -173,10 +184,10 @@ out or accepted now, so they can miss a fault or report a false one (see REVIEWS
 - An inquiry, or after two of them a last note, is a chore from the day that it's due, and never
   sooner. A packet has at most one, for just its waiting poems that aren't listed for withdrawal.
 - However slow a magazine is, the first inquiry is due by a year and a week, or by its stated time and
-  a week if that's longer. Only a shortlisting puts it off further.
-- While a piece is logged as shortlisted, no inquiry or last note is a chore for it or its packet until
-  60 days after the date that's logged (rule 5). Once that poem is decided or withdrawn, the rest of
-  its packet can be due the same day.
+  a week if that's longer. Only news puts it off further.
+- No inquiry or last note is a chore for a story or a packet until 60 days after each shortlisting,
+  acceptance or rejection that's logged in it (rule 5). Once a shortlisted poem is withdrawn or given
+  up, the rest of its packet can be due the same day.
 
 **Reply times** (reply_times.stet)
 

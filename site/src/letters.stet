@@ -84,8 +84,7 @@ pub fn draft(purpose: Purpose, opened: Submission, book: Logbook) -> Letter {
     :inquiry => "I’m writing to ask whether {work}, {is_still} under consideration. I know how much you have to read, and I’d be glad of any news when you have a moment."
     :sold_elsewhere => "I’m writing to withdraw {work}, as {has_been} accepted elsewhere. I’m sorry for any trouble, and hope to send you something new before long."
     :apology => "I’m writing to withdraw {work}. I sent it out by mistake while it wasn’t free, and I’m sorry for the trouble."
-    :farewell =>
-      "As I haven’t heard about {work}, I’m withdrawing {them} so that I can send {them} elsewhere."
+    :farewell => "As I haven’t had a decision on {work}, I’m withdrawing {them} so that I can send {them} elsewhere."
   }
 
   rest = match on_offer.size {

@@ -21,7 +21,7 @@ test "each letter is to its own magazine, from its own writer, and says the righ
       "I’m writing to withdraw {work}, as it has been accepted elsewhere.",
     ),
     (:apology, "Withdrawal", "I’m writing to withdraw {work}. I sent it out by mistake"),
-    (:farewell, "Withdrawal", "As I haven’t heard about {work}, I’m withdrawing it"),
+    (:farewell, "Withdrawal", "As I haven’t had a decision on {work}, I’m withdrawing it"),
   )
 
   var book = small_book()
@@ -56,7 +56,7 @@ test "a packet's letter names what it covers and what's still on offer, and logs
       :farewell,
       2,
       "C D",
-      "As I haven’t heard about my poems “C” and “D”, {sent}, I’m withdrawing them so that I can send them elsewhere.",
+      "As I haven’t had a decision on my poems “C” and “D”, {sent}, I’m withdrawing them so that I can send them elsewhere.",
     ),
     (
       :sold_elsewhere,

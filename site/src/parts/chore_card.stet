@@ -129,5 +129,7 @@ fn why_ask(pending: Pending) -> Text {
   }
 
   news = pending.packet.latest_news() else return reasons.patience(pending.wait)
-  "There’s been no decision since the shortlisting on {words.date(news, store.today)}."
+  is_shortlisting = pending.packet.submissions.any(it => it.shortlisted_on() == news)
+  what = if is_shortlisting { "shortlisting" } else { "reply" }
+  "There’s been no decision since the {what} on {words.date(news, store.today)}."
 }

@@ -32,6 +32,7 @@ pub fn book(seed: Int) -> Logbook {
 
   add_packets(edit rng, edit made)
   add_shortlistings(edit rng, edit made)
+  add_half_answered_packet(edit rng, edit made)
   made
 }
 
@@ -66,6 +67,21 @@ fn add_shortlistings(edit rng: Rng, edit made: Logbook) {
     news = max(sent.sent, days_ago(pick(edit rng, [0, 30, 59, 60, 60, 61, 61, 900])))
     made.put_submission(Submission { ..sent, outcome: :shortlisted(news) }, today)
   }
+}
+
+// One poem was rejected about 60 days ago, and another has been asked after twice since about then.
+fn add_half_answered_packet(edit rng: Rng, edit made: Logbook) {
+  at_home = made.pieces.values()
+    .filter(piece => piece.kind == :poem and made.history(piece.id).all(it => not it.is_open()))
+  waiting = at_home.first() else return
+  rejected = made.pieces.values()
+    .first_where(it => it.kind == :poem and it.author == waiting.author and it.id != waiting.id)
+    else return
+  to = rng.between(1, magazine_count)
+  outcome = Outcome.rejected(days_ago(pick(edit rng, [59, 60, 61, 61])))
+  inquiries: List<Date> = [days_ago(60), days_ago(30)]
+  made.put_submission(submission(9001, Int(rejected.id), to, 500, outcome: outcome), today)
+  made.put_submission(Submission { ..submission(9002, Int(waiting.id), to, 500), inquiries }, today)
 }
 
 fn pick<T: Copy>(edit rng: Rng, choices: [T]) -> T { choices[rng.below(choices.size)] }

@@ -14,7 +14,7 @@ pub const least_days = 30
 pub const most_days = 365
 pub const grace_days = 7
 pub const days_between_inquiries = 30
-pub const days_after_shortlisting = 60
+pub const days_after_news = 60
 
 // After this many have been ignored, it's time to give up.
 pub const most_inquiries = 2
@@ -96,11 +96,9 @@ pub fn due_after(packet: Packet, wait: Patience) -> Int {
     result >= time.days_between(packet.envelope.sent, asked) + 30
   }
 
-  // One who has shortlisted a piece has 60 days to decide.
+  // One who has sent news has 60 days to decide what's left.
   claim every it in packet.submissions {
-    if it.outcome is :shortlisted(news) {
-      result >= time.days_between(packet.envelope.sent, news) + 60
-    }
+    if it.news() is some(news) { result >= time.days_between(packet.envelope.sent, news) + 60 }
   }
 
   // It's no later than those three call for.
@@ -117,7 +115,7 @@ pub fn due_after(packet: Packet, wait: Patience) -> Int {
   }
 
   news = packet.latest_news() else return due
-  max(due, time.days_between(packet.envelope.sent, news) + days_after_shortlisting)
+  max(due, time.days_between(packet.envelope.sent, news) + days_after_news)
 }
 
 pub type Advice = wait(days_left: Int) | inquire | give_up
@@ -132,9 +130,9 @@ pub fn advice(packet: Packet, wait: Patience, today: Date) -> Advice {
     }
   }
 
-  // Nor within 60 days of hearing that a piece is shortlisted.
+  // Nor within 60 days of any news.
   claim every it in packet.submissions {
-    if it.outcome is :shortlisted(news) and time.days_between(news, today) < 60 and wait.days >= 0 {
+    if it.news() is some(news) and time.days_between(news, today) < 60 and wait.days >= 0 {
       result is :wait(_)
     }
   }
@@ -157,11 +155,11 @@ pub fn advice(packet: Packet, wait: Patience, today: Date) -> Advice {
 }
 
 // Whether a wait of `days` and a week's grace have passed, and so have a month since each inquiry
-// and 60 days since each shortlisting.
+// and 60 days since any news.
 pub spec fn is_due(packet: Packet, days: Int, today: Date) -> Bool {
   time.days_between(packet.envelope.sent, today) >= days + 7
     and every asked in packet.inquiries() { time.days_between(asked, today) >= 30 }
     and every it in packet.submissions {
-      if it.outcome is :shortlisted(news) { time.days_between(news, today) >= 60 }
+      if it.news() is some(news) { time.days_between(news, today) >= 60 }
     }
 }

@@ -98,24 +98,24 @@ pub fn Packet.inquiries(self) -> List<Date> {
   Set.of(@submissions.flat_map(it => it.inquiries)).keys()
 }
 
-// The latest day on which any of its poems that's still shortlisted got that news.
+// The latest day on which the magazine had news of any of its poems.
 pub fn Packet.latest_news(self) -> Date? {
-  claim (result is none) == every it in @submissions { it.outcome is not :shortlisted(_) }
+  claim (result is none) == every it in @submissions { it.news() is none }
   claim if result is some(latest) {
-    (any it in @submissions { it.outcome == :shortlisted(latest) }) and every it in @submissions {
-      if it.outcome is :shortlisted(news) { news <= latest }
+    (any it in @submissions { it.news() == latest }) and every it in @submissions {
+      if it.news() is some(news) { news <= latest }
     }
   }
 
-  @submissions.filter_map(it => it.shortlisted_on()).max()
+  @submissions.filter_map(it => it.news()).max()
 }
 
-// Those that count toward giving up. A shortlisting answers every inquiry up to its own day.
+// Those that count toward giving up. News answers every inquiry up to its own day.
 pub fn Packet.unanswered_inquiries(self) -> List<Date> {
   claim every day: Date {
     result.has(day)
       == (@inquiries().has(day) and every it in @submissions {
-        if it.outcome is :shortlisted(news) { news < day }
+        if it.news() is some(news) { news < day }
       })
   }
 

@@ -98,6 +98,17 @@ pub fn Submission.outcome_date(self) -> Date? { @shortlisted_on() else @ended() 
 // Whether the magazine gave its decision.
 pub fn Submission.was_answered(self) -> Bool { @outcome is :accepted(_) | :rejected(_) }
 
+// The day that the magazine shortlisted, accepted or rejected it. What the writer did is no news.
+pub fn Submission.news(self) -> Date? {
+  claim result == match @outcome {
+    :shortlisted(date) | :rejected(date) => date
+    :accepted(sale) => sale.accepted
+    :waiting | :withdrawn(_) | :unanswered(_) => none
+  }
+
+  if @was_answered() { @ended() } else { @shortlisted_on() }
+}
+
 // How long it was out, or has been so far. A computer whose clock has been set back can put today
 // before the day that it was sent, which counts as no wait.
 pub fn Submission.days_out(self, today: Date) -> Int {

@@ -241,8 +241,8 @@ the cases overlap, screens/agreement.tests compares it with the desk, each piece
 page, the list of pieces, and the forms' offers and warnings, and letters.tests compares it with each
 letter. The reply times are compared with a textbook example, and with the plain formula on generated
 data. Other page tests cover the wording, the forms and that their buttons are in view, the charts,
-saving, backups, a damaged log, a log from before packets, a phone's width, and logs of 3,000
-submissions. Each form that overwrites and each destructive question is tried against another tab's
+saving, backups, a damaged log, a log from before packets, long names and addresses in windows from 360
+pixels wide up, and logs of 3,000 submissions. Each form that overwrites and each destructive question is tried against another tab's
 changes, and Undo on generated runs of two tabs with failed and missed saves. A browser has no lock on
 its storage, so if two tabs save within a few milliseconds of each other, one change may be lost.
 

@@ -15,13 +15,16 @@
   --hopeful: light-dark(#6a4699, #bea3e3);
 }
 
+/* An address, a name or a title may be one long word, and must never widen what it's in. */
+body, [role="option"] { overflow-wrap: anywhere; white-space: normal }
+
 h1 { font-size: 2.125rem; letter-spacing: -0.01em }
 h2 { font-family: var(--font-heading); font-size: 1.375rem }
 .brand { font-family: var(--font-heading); font-size: 1.25rem }
 .stats dd:first-of-type { font-family: var(--font-heading); font-size: 2rem }
 
 /* A piece's title is set in the serif, and a magazine's name is plain, wherever they appear. */
-.title, .masthead { color: inherit; text-decoration: none; overflow-wrap: anywhere }
+.title, .masthead { color: inherit; text-decoration: none }
 .title { font-family: var(--font-heading); font-size: 1.125rem; font-weight: 600 }
 a.title:hover, a.masthead:hover { color: var(--primary-text); text-decoration: underline }
 
@@ -31,6 +34,10 @@ a.title:hover, a.masthead:hover { color: var(--primary-text); text-decoration: u
 .rows > li + li { border-top: 1px solid var(--border) }
 .what { display: grid; flex: 1; justify-items: start; min-width: 0 }
 .what small { color: var(--muted-foreground); font-size: 0.8125rem }
+
+/* A table's names and titles give way far enough that History's buttons fit a window of 1,024. */
+tr > .wrap { min-width: 6rem }
+tr > .wrap:first-child { min-width: 7.5rem }
 
 .badge.calm { background: color-mix(in srgb, var(--calm) 14%, transparent); color: var(--calm) }
 .badge.hopeful { background: color-mix(in srgb, var(--hopeful) 14%, transparent); color: var(--hopeful) }

@@ -7,7 +7,7 @@
 }
 
 dt { color: var(--muted-foreground); font-weight: normal }
-dt, dd { margin: 0; overflow-wrap: anywhere }
+dt, dd { margin: 0 }
 
 .letter {
   max-height: none;

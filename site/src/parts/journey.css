@@ -1,6 +1,6 @@
 .rows > .leg { display: grid; grid-template-columns: 22rem 1fr 5.75rem }
 .leg :global(.masthead) { margin-inline-end: 0.25rem; font-weight: 600 }
-.note { font-style: italic; white-space: pre-line; overflow-wrap: anywhere }
+.note { font-style: italic; white-space: pre-line }
 
 [data-stage] { --tone: var(--input) }
 [data-stage="waiting"] { --tone: var(--calm) }

@@ -1,6 +1,6 @@
 figure { margin: 0; color: var(--muted-foreground); font-size: 0.75rem }
 .plot { position: relative; height: 14rem; margin: 2rem 0.75rem 2rem 2.5rem }
-.plot > * { position: absolute }
+.plot > * { position: absolute; white-space: nowrap }
 
 svg { inset: 0; width: 100%; height: 100%; overflow: visible }
 polyline { fill: none; stroke-linejoin: round; vector-effect: non-scaling-stroke }
@@ -20,7 +20,6 @@ polyline { fill: none; stroke-linejoin: round; vector-effect: non-scaling-stroke
   translate: -75%;
   color: var(--warning);
   font-weight: 600;
-  white-space: nowrap;
 }
 
 .silence, .key-silence {

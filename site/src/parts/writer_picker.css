@@ -6,9 +6,12 @@
 
 button {
   flex: none;
+  max-width: 100%;
   padding-inline: 0.25rem 0.875rem;
   border-radius: 2rem;
 }
+
+.name { min-width: 0; overflow-x: clip; text-overflow: ellipsis }
 
 button.everyone { padding-inline: 0.875rem }
 
@@ -19,6 +22,7 @@ button[aria-pressed="true"] {
 }
 
 button :global(.avatar) {
+  flex: none;
   width: 1.625rem;
   height: 1.625rem;
   font-size: 0.6875rem;

@@ -20,7 +20,7 @@ pub view WriterPicker() {
         on.click={store.choose_writer(member.id)}
       >
         <Avatar name={member.name}/>
-        {member.name}
+        <span class="name">{member.name}</span>
       </button>
     }
   </div>

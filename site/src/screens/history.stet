@@ -49,7 +49,7 @@ fn row_for(submission: Submission) -> Row {
 view History() at "/history" in Layout {
   live columns = [
     column("title", "Piece", cell_class: "wrap", also_shows: ["note"]),
-    column("writer", "Writer"),
+    column("writer", "Writer", cell_class: "wrap"),
     column("magazine", "Magazine", filter: true, cell_class: "wrap"),
     column("sent", "Sent"),
     column("stage", "Outcome", options: Stage.all.map(it => FilterOption {

@@ -13,5 +13,4 @@
   background: var(--sidebar);
   font: italic 1rem / 1.45 var(--font-heading);
   white-space: pre-line;
-  overflow-wrap: anywhere;
 }

@@ -40,7 +40,7 @@ fn row_for(piece: Piece) -> Row {
 view Pieces() at "/pieces" in Layout {
   live columns = [
     column("title", "Title", cell_class: "wrap"),
-    column("writer", "Writer"),
+    column("writer", "Writer", cell_class: "wrap"),
     column("kind", "Kind", options: Kind.all.map(it => data_table.FilterOption {
       value: it.name,
       label: it.label,

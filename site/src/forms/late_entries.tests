@@ -1,10 +1,13 @@
 // The warnings for a submission or a packet that's logged after the day that it was sent. Today is
 // March 1, 2027.
-import test_tabs { BrowserTab, css, role }
+import test_tabs { BrowserTab, css, role, wait }
 import ../browsing { open_with, problem }
-import ../rules/examples { date, sold }
+import ../rules/crowded
+import ../rules/examples { date, days_ago, sold, submission, today }
+import ../rules/logbook { Logbook }
 import ../rules/magazines { Magazine }
 import ../rules/poets { heron, lantern, post, quill }
+import ../rules/submissions { Outcome, Submission }
 
 with test_tabs
 
@@ -106,4 +109,97 @@ test "a piece that's waiting at a magazine is refused there, even for an earlier
   begin(tab, "S", "Quill", "2027-01-20")
   tab.click("Save")
   expect problem(tab) == ["This piece is already waiting at that magazine."]
+}
+
+// The log a day later, when most of what was out has ended and every piece has gone out again.
+fn a_day_later(take book: Logbook) -> Logbook {
+  tomorrow = days_ago(-1)
+  outcomes: List<Outcome> = [
+    :waiting,
+    :shortlisted(tomorrow),
+    sold(-1),
+    :rejected(tomorrow),
+    :withdrawn(tomorrow),
+    :unanswered(tomorrow),
+  ]
+  for i, sent in book.submissions.values().filter(it => it.is_open()) {
+    book.put_submission(Submission { ..sent, outcome: outcomes[i % outcomes.size] }, tomorrow)
+  }
+
+  for i, id in book.pieces.keys() {
+    (to, outcome) = (1 + i % book.magazines.size, outcomes[i % outcomes.size])
+    book.put_submission(
+      submission(10_000 + i, Int(id), to, -1, outcome: outcome),
+      tomorrow,
+    ) catch :already_there {
+      continue
+    }
+  }
+
+  book
+}
+
+// By then every season has come round, and all the rights that have a date are back.
+const years_later = 800
+
+// What has to change in a warning of March 1, 2027 for it to be true then.
+const retellings: List<(Text, Text)> = [
+  ("is reading it exclusively, so it can’t", "had it exclusively on Mar 1, 2027, so it couldn’t"),
+  ("is reading it now", "was reading it on Mar 1, 2027"),
+  ("is out elsewhere", "was out elsewhere on Mar 1, 2027"),
+  ("has the rights", "had the rights"),
+  ("is closed until", "was closed until"),
+  ("was closed until further", "is closed until further"),
+  ("already has", "already had"),
+  ("by this writer,", "by this writer on Mar 1, 2027,"),
+  ("packet of Mar 1", "packet of Mar 1, 2027"),
+  ("and would have", "and would have had"),
+]
+
+fn retold(warning: Str) -> Text {
+  var text: Text = warning
+  for (then, now) in retellings { text = text.replace(then, now) }
+  ends_in_short_date = text.cut_text("until ").1 is some(rest)
+    and rest.bytes.any(it => it.is_digit())
+    and not rest.has(',')
+  if ends_in_short_date { "{text[..text.size - 1]}, 2027." } else { text }
+}
+
+// Enters each piece as sent on March 1, 2027, and then two poems as a packet to each magazine,
+// and returns what the forms say of each.
+fn all_said(book: Logbook) -> List<List<Text>> {
+  var said = List<List<Text>>()
+  magazines = book.magazines.values()
+  tab = open_with(book, address: "/pieces/1")
+  tab.click("Log a submission")
+  tab.type("Sent on", "{today}")
+  for i, piece in book.pieces.values() {
+    tab.type("Piece", piece.title)
+    tab.type("Magazine", magazines[i * 3 % magazines.size].name)
+    said.push(warnings(tab))
+  }
+
+  poems = book.pieces.values().filter(it => it.kind == :poem and Int(it.author) == 1)
+  if poems.size >= 2 {
+    tab.visit("/pieces/{Int(poems[0].id)}")
+    tab.click("Log a packet")
+    tab.type("Sent on", "{today}")
+    tab.click(role(:checkbox, poems[1].title))
+    for to in magazines {
+      tab.type("Magazine", to.name)
+      said.push(warnings(tab))
+      said.push(tab.texts(css("dialog fieldset:first-of-type label")))
+    }
+  }
+
+  tab.close()
+  said
+}
+
+test "whatever has happened since, a late entry gets the warnings that it got on its day" {
+  set_time_limit(120s)
+  book = crowded.book(each(0..10))
+  on_the_day = all_said(book)
+  wait(24h * years_later)
+  expect all_said(a_day_later(book)) == on_the_day.map(said => said.map(it => retold(it)))
 }

@@ -58,6 +58,7 @@ They hold for each piece, in a packet or not. These always hold as well.
    its latest news.
 6. Marking a waiting piece as shortlisted changes no magazine's reply times.
 7. A yes to erasing never destroys a change made since the question was put.
+8. A late entry gets the warnings that it would have got on its day.
 
 Where the brief is silent, these were decided.
 
@@ -65,6 +66,11 @@ Where the brief is silent, these were decided.
   warning, but can be logged. One that already has its outcome gets a warning only if the piece is
   still waiting at that magazine. A breach of exclusivity stays on the desk until it's put right,
   however it came about. A magazine that has to be told of an acceptance is listed only for that.
+- **Warnings go by the day of sending,** both limits included. Another submission was out if it had been
+  sent by that day and hadn't ended by it, and an acceptance or a rejection counts from its own date.
+  The magazine's and the piece's present details still count. The words are for reading today, so
+  what's over is in the past tense, and a date outside this year has its year. A late packet's poems are
+  set apart by whether they could go that day.
 - **An edit gets no warning,** even one that reopens a submission or moves it to another magazine. A
   breach of exclusivity then shows on the desk, but one of any other condition shows nowhere.
 - **A second acceptance isn't a chore.** The piece's page names the magazines, but the desk doesn't,
@@ -167,9 +173,9 @@ where a part is called only tested. As above, "out" and "waiting" include shortl
 - A pause after a rejection is never longer than the magazine asks.
 - The desk never says that a piece's rights are back on a day when a magazine would still have them.
   The magazines that are named as having each accepted it are just those that still have the rights.
-
-Nothing proves that the warnings are right for a submission that's logged late. They go partly by what's
-out or accepted now, so they can miss a fault or report a false one (see REVIEWS.md).
+- The log as of a day has just the submissions that had been sent by then, each with its outcome if
+  that had come, and otherwise waiting (logbook.stet). That a late entry's warnings are taken from it
+  (rule 8) is only tested, by filling in the forms on the day and again years later.
 
 **The desk's chores** (chores.stet, withdrawals.stet, pending.stet, inquiries.stet)
 

@@ -32,13 +32,14 @@ pub fn packet_refusal(why: Refusal) -> Str {
   refusal(why)
 }
 
-// All that stands in the way of sending a piece on a given day.
-pub fn against(book: Logbook, piece: Piece, to: Magazine?, sent: Date) -> List<Text> {
+// All that stood in the way of sending a piece on a given day, in words that are true today.
+pub fn against(book: Logbook, piece: Piece, to: Magazine?, sent: Date, today: Date) -> List<Text> {
+  then = book.as_of(sent)
   var found = List<Text>()
-  if placement.hold_on(book, piece, sent) is some(why) { found.push(hold(why, book, sent)) }
+  if placement.hold_on(then, piece, sent) is some(why) { found.push(hold(why, then, sent, today)) }
   magazine = to else return found
-  for why in Situation(book, piece).obstacles(magazine, sent) {
-    found.push("{magazine.name} {obstacle(why, piece, magazine, sent)}.")
+  for why in Situation(then, piece).obstacles(magazine, sent) {
+    found.push("{magazine.name} {obstacle(why, piece, magazine, sent, today)}.")
   }
 
   found
@@ -51,14 +52,17 @@ pub table listing(why: Listing) -> Str {
   :in_breach          => "Out against the rules"
 }
 
-pub fn hold(why: Hold, book: Logbook, today: Date) -> Text {
+// Here and in `obstacle`, `day` is the day of sending, which is before `today` for a late entry.
+pub fn hold(why: Hold, book: Logbook, day: Date, today: Date) -> Text {
   match why {
     :sold(submission) => {
       buyer = book.magazine_of(submission).name
       back = submission.sale()?.rights_return()
         else return "{buyer} has accepted it, and the rights won’t return until after it’s published."
-      "{buyer} has the rights until {words.date(back, today)}."
+      "{buyer} {if back > today { "has" } else { "had" }} the rights until {words.date(back, today)}."
     }
+    :exclusive(submission) if day < today =>
+      "{book.magazine_of(submission).name} had it exclusively on {words.date(day, today)}, so it couldn’t go anywhere else."
     :exclusive(submission) =>
       "{book.magazine_of(submission).name} is reading it exclusively, so it can’t go anywhere else."
     :shelved => "It’s in the drawer for now."
@@ -66,24 +70,36 @@ pub fn hold(why: Hold, book: Logbook, today: Date) -> Text {
 }
 
 // These words follow the magazine's name.
-pub fn obstacle(why: Obstacle, piece: Piece, magazine: Magazine, today: Date) -> Text {
+pub fn obstacle(why: Obstacle, piece: Piece, magazine: Magazine, day: Date, today: Date) -> Text {
+  (be, have, then) = if day < today {
+    ("was", "had", " on {words.date(day, today)}")
+  } else {
+    ("is", "has", "")
+  }
+
   match why {
+    :has_seen_it(earlier) if earlier.is_open() and day < today => "was reading it{then}"
     :has_seen_it(earlier) => seen(earlier)
     :wrong_kind => if piece.kind == :story { "takes only poems" } else { "takes only stories" }
     :too_short(least) => "wants at least {words.length(least, piece.kind)}"
     :too_long(most) => "takes up to {words.length(most, piece.kind)}"
     :no_reprints => "takes no reprints"
-    :closed | :out_of_season => "is closed until {reopening(magazine, today)}"
-    :wants_exclusivity => "demands exclusivity, and this is out elsewhere"
+    :out_of_season if seasons.next_change(magazine.periods, day) is some(opens) and opens <= today =>
+      "was closed until {words.date(opens, today)}"
+    :closed | :out_of_season => "is closed until {reopening(magazine, day, today)}"
+    :wants_exclusivity => "demands exclusivity, and this {be} out elsewhere{then}"
     :queue_full(most) =>
-      "already has {words.at_once(most, magazine)} by this writer, which is its limit"
-    :packet_full(most) => "takes {words.poems(most)} in a packet, and this writer’s packet of {words.date(today, today)} is full"
-    :resting(days) => "asks for a pause after a rejection, until {words.date_in(days, today)}"
+      "already {have} {words.at_once(most, magazine)} by this writer{then}, which is its limit"
+    :packet_full(most) => "takes {words.poems(most)} in a packet, and this writer’s packet of {words.date(day, today)} is full"
+    :resting(days) => {
+      days_left = days - time.days_between(day, today)
+      "{if days_left > 0 { "asks" } else { "asked" }} for a pause after a rejection, until {words.date_in(days_left, today)}"
+    }
   }
 }
 
-pub fn reopening(magazine: Magazine, today: Date) -> Text {
-  if not magazine.is_closed and seasons.next_change(magazine.periods, today) is some(opens) {
+pub fn reopening(magazine: Magazine, day: Date, today: Date) -> Text {
+  if not magazine.is_closed and seasons.next_change(magazine.periods, day) is some(opens) {
     return words.date(opens, today)
   }
 

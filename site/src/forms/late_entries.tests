@@ -1,7 +1,9 @@
 // The warnings for a submission or a packet that's logged after the day that it was sent. Today is
 // March 1, 2027.
+import messages
 import test_tabs { BrowserTab, css, role, wait }
 import ../browsing { open_with, problem }
+import ../reasons
 import ../rules/crowded
 import ../rules/examples { date, days_ago, sold, submission, today }
 import ../rules/logbook { Logbook }
@@ -10,6 +12,7 @@ import ../rules/poets { heron, lantern, post, quill }
 import ../rules/submissions { Outcome, Submission }
 
 with test_tabs
+with Intl = messages.English {}
 
 fn warnings(tab: BrowserTab) -> List<Text> { tab.texts(css("dialog li")) }
 
@@ -111,6 +114,15 @@ test "a piece that's waiting at a magazine is refused there, even for an earlier
   expect problem(tab) == ["This piece is already waiting at that magazine."]
 }
 
+test "a clock that's set back doesn't offer a poem that an exclusive magazine holds" {
+  var book = poets.group(terms: Magazine { ..lantern, is_exclusive: true })
+  book.put_submission(submission(1, 1, Int(lantern.id), -1), days_ago(-1))
+  tab = open_with(book, address: "/pieces/1")
+  tab.click("Log a packet")
+  tab.type("Magazine", "Quill")
+  expect tab.texts(css("[aria-label='These may not'] label")) == ["A"]
+}
+
 // The log a day later, when most of what was out has ended and every piece has gone out again.
 fn a_day_later(take book: Logbook) -> Logbook {
   tomorrow = days_ago(-1)
@@ -150,6 +162,7 @@ const retellings: List<(Text, Text)> = [
   ("has the rights", "had the rights"),
   ("is closed until", "was closed until"),
   ("was closed until further", "is closed until further"),
+  ("asks for", "asked for"),
   ("already has", "already had"),
   ("by this writer,", "by this writer on Mar 1, 2027,"),
   ("packet of Mar 1", "packet of Mar 1, 2027"),
@@ -202,4 +215,16 @@ test "whatever has happened since, a late entry gets the warnings that it got on
   on_the_day = all_said(book)
   wait(24h * years_later)
   expect all_said(a_day_later(book)) == on_the_day.map(said => said.map(it => retold(it)))
+}
+
+test "only a warning's tense and years change, for any piece and magazine of the made-up logs" {
+  set_time_limit(120s)
+  book = crowded.book(each(0..crowded.seed_count))
+  (later, read_on) = (a_day_later(book), days_ago(-years_later))
+  for _, piece in book.pieces {
+    for _, to in book.magazines {
+      expect reasons.against(later, piece, to, today, read_on)
+        == reasons.against(book, piece, to, today, today).map(it => retold(it))
+    }
+  }
 }

@@ -23,9 +23,12 @@ pub view PacketForm(poem: Piece?, magazine: MagazineId?) {
   live day = @sent else store.today
   live terms = if @magazine_id is some(id) { store.book.magazines.get(id) } else { none }
   live poems = store.poems.filter(it => it.author == @writer)
-  live free = @poems.filter(
-    it => placement.suggestions(store.book, it, @day).any(to => to.id == @magazine_id)
-  )
+  live is_late = @day < store.today
+
+  // What may go today goes by the whole log, even if the clock has been set back.
+  live log_then = if @is_late { store.book.as_of(@day) } else { store.book }
+  live free =
+    @poems.filter(it => placement.suggestions(@log_then, it, @day).any(to => to.id == @magazine_id))
   live chosen = @poems.filter(it => @ticked.has(it.id))
   live warnings = warnings_for(@chosen, @terms, @day)
 
@@ -63,9 +66,13 @@ pub view PacketForm(poem: Piece?, magazine: MagazineId?) {
       } else if @terms is none {
         <Poems legend="Poems" poems={@poems} ticked={edit @ticked}/>
       } else {
-        <Poems legend="These may go there" poems={@free} ticked={edit @ticked}/>
         <Poems
-          legend="These may not"
+          legend={if @is_late { "These could go there that day" } else { "These may go there" }}
+          poems={@free}
+          ticked={edit @ticked}
+        />
+        <Poems
+          legend={if @is_late { "These couldn’t" } else { "These may not" }}
           poems={@poems.filter(it => not @free.has(it))}
           ticked={edit @ticked}
         />
@@ -104,7 +111,7 @@ fn first_poet() -> MemberId? {
 fn warnings_for(poems: [Piece], magazine: Magazine?, sent: Date) -> List<Text> {
   var faults = Map<Text, List<Piece>>()
   for poem in poems {
-    for fault in reasons.against(store.book, poem, magazine, sent) {
+    for fault in reasons.against(store.book, poem, magazine, sent, store.today) {
       faults.get_or_insert(fault, []).push(poem)
     }
   }
@@ -118,7 +125,7 @@ fn warnings_for(poems: [Piece], magazine: Magazine?, sent: Date) -> List<Text> {
 }
 
 fn limits_broken(writer: MemberId, adding: Count, magazine: Magazine, sent: Date) -> List<Text> {
-  earlier = limits.sendings(store.book, store.book.sent_by(writer))
+  earlier = limits.sendings(store.book, store.book.as_of(sent).sent_by(writer))
   var warnings = List<Text>()
   if limits.over_packet(earlier, magazine, adding, sent) is some(excess) {
     warnings.push(
@@ -127,8 +134,9 @@ fn limits_broken(writer: MemberId, adding: Count, magazine: Magazine, sent: Date
   }
 
   if limits.over_queue(earlier, magazine, :poem, adding, sent) is some(excess) {
+    have = if sent < store.today { "have had" } else { "have" }
     warnings.push(
-      "{magazine.name} reads {words.at_once(excess.most, magazine)} at once from a writer, and would have {excess.total}."
+      "{magazine.name} reads {words.at_once(excess.most, magazine)} at once from a writer, and would {have} {excess.total}."
     )
   }
 

@@ -206,7 +206,7 @@ test "an old submission isn't warned about a pause that began after it was sent"
   begin(tab, "Story 1", "Magazine 1")
   tab.type("Sent on", "{days_ago(20)}")
   expect tab.texts(css("dialog li"))
-    == ["Magazine 1 asks for a pause after a rejection, until Feb 16."]
+    == ["Magazine 1 asked for a pause after a rejection, until Feb 16."]
   tab.type("Sent on", "{days_ago(21)}")
   expect tab.texts(css("dialog li")) == []
 }

@@ -309,3 +309,29 @@ pub fn Logbook.sent_by(self, writer: MemberId) -> List<Submission> {
 
   @submissions.filter((_, submission) => @piece_of(submission).author == writer).values()
 }
+
+// The log as it stood at the end of a day. The members, pieces and magazines are as they are now.
+pub fn Logbook.as_of(self, day: Date) -> Logbook {
+  // What was sent later isn't there, and what came of a submission counts from its own date.
+  claim every id, it in @submissions {
+    has_come = match it.outcome {
+      :waiting => true
+      :accepted(sale) => sale.accepted <= day
+      :shortlisted(date) | :rejected(date) | :withdrawn(date) | :unanswered(date) => date <= day
+    }
+
+    result.submissions.get(id) == if it.sent > day {
+      none
+    } else if has_come {
+      it
+    } else {
+      Submission { ..it, outcome: :waiting }
+    }
+  }
+
+  claim every id, _ in result.submissions { @submissions.has(id) }
+  claim identical(result, Logbook { ..self, submissions: result.submissions })
+
+  sent = @submissions.values().filter(it => it.sent <= day)
+  Logbook { ..self, submissions: Map.of(sent, it => (it.id, it.as_of(day))) }
+}

@@ -127,8 +127,8 @@ pub fn Situation.is_reprint(self) -> Bool {
   @piece.was_published or @history.any(it => it.outcome is :accepted(_))
 }
 
-// How many more days the magazine asks this writer to wait, if any. For a submission that's logged
-// late, `today` is the day that it was sent, so a rejection may be still to come.
+// How many more days the magazine asks this writer to wait, if any. On a clock that has been set
+// back, a rejection may be still to come.
 fn Situation.rest_left(self, magazine: Magazine, today: Date) -> Int? {
   claim (result is none) == @has_rested(magazine, today)
 

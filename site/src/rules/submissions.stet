@@ -95,6 +95,10 @@ pub fn Submission.ended(self) -> Date? {
 
 pub fn Submission.outcome_date(self) -> Date? { @shortlisted_on() else @ended() }
 
+pub fn Submission.as_of(self, day: Date) -> Submission {
+  if (@outcome_date() else day) > day { Submission { ..self, outcome: :waiting } } else { self }
+}
+
 // Whether the magazine gave its decision.
 pub fn Submission.was_answered(self) -> Bool { @outcome is :accepted(_) | :rejected(_) }
 

@@ -98,7 +98,9 @@ action delete(piece: Piece, history: List<Submission>) {
 view Held(hold: Hold) {
   <section>
     <h2>"It can’t go anywhere today"</h2>
-    <p class="hold"><Icon name={icons.lock}/>{reasons.hold(hold, store.book, store.today)}</p>
+    <p class="hold">
+      <Icon name={icons.lock}/>{reasons.hold(hold, store.book, store.today, store.today)}
+    </p>
     if hold is :sold(submission) { <Rivals piece={submission.piece}/> }
     if hold is :sold(submission) and submission.sale()?.published is none {
       <div class="row">
@@ -152,7 +154,7 @@ view ClosedDoors(piece: Piece, others: [Magazine]) {
         obstacle = @situation.obstacles(magazine, store.today).first() else continue
         <li>
           <MagazineLink magazine={magazine}/>
-          " {reasons.obstacle(obstacle, piece, magazine, store.today)}."
+          " {reasons.obstacle(obstacle, piece, magazine, store.today, store.today)}."
         </li>
       }
     </ul>

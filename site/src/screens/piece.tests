@@ -2,6 +2,8 @@ import test_tabs { css }
 import ../browsing { open_with, update }
 import ../rules/examples { date, days_ago, magazine, period, send, small_book, sold }
 import ../rules/logbook { Logbook }
+import ../rules/pieces { Count }
+import ../rules/poets { post, quill }
 
 with test_tabs
 
@@ -118,4 +120,14 @@ test "its bars have room to be seen" {
     tab.resize(width, 800)
     expect tab.bounding_box(css(".bar")).width > 250.0
   }
+}
+
+test "a magazine that's over its limit is said to have all that it has, as the limit counts them" {
+  (max_per_packet, has): (Count?, Text) = each((none, "3 pieces"), (5, "2 packets or stories"))
+  var book = poets.group(terms: Magazine { ..quill, max_at_once: 1, max_per_packet })
+  post(edit book, "A B C", quill, "2027-02-01")
+  if max_per_packet is not none { post(edit book, "D", quill, "2027-03-01") }
+  tab = open_with(book, address: "/pieces/6")
+  expect tab.texts(css("#not-today li"))
+    == ["Quill already has {has} by this writer, and its limit is 1."]
 }

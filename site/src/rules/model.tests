@@ -4,7 +4,7 @@ import time { Date }
 import ./examples { today }
 import ./logbook { Logbook }
 import ./magazines { Magazine }
-import ./pieces { Piece }
+import ./pieces { MemberId, Piece }
 import ./seasons { Period }
 import ./submissions { Sale, Submission }
 
@@ -110,6 +110,14 @@ pub fn breaks_a_limit(book: Logbook, sending: [Piece], to: Magazine) -> Bool {
   if sending[0].kind == :poem and todays_poems > most_in_packet { return true }
   days_of_poems = Set.of(waiting.filter(it => it.0 == :poem).map(it => it.1))
   waiting.count(it => it.0 == :story) + days_of_poems.size > (to.max_at_once else 99_999)
+}
+
+// How much of a writer's work a magazine has, as its limit on pieces at once counts it.
+pub fn in_hand(book: Logbook, writer: MemberId, to: Magazine) -> Int {
+  there =
+    packets(book).filter(it => it[0].magazine == to.id and piece_of(book, it[0]).author == writer)
+  if to.max_per_packet is none { return there.sum(packet => packet.count(it => is_out(it))) }
+  there.count(packet => packet.any(it => is_out(it)))
 }
 
 fn fits(piece: Piece, to: Magazine) -> Bool {

@@ -3,6 +3,7 @@
 import messages
 import test_tabs { BrowserTab, css, role }
 import ../browsing { cells, open_with }
+import ../reasons
 import ../rules/crowded
 import ../rules/examples { today }
 import ../rules/logbook { Logbook }
@@ -221,6 +222,23 @@ test "the packet's form offers the model's poems, and warns just when the ticked
       == free.map(it => Text(it.title))
     expect tab.is_visible("Log it anyway")
       == (ticked.any(it => not free.has(it)) or model.breaks_a_limit(book, ticked, to))
+  }
+}
+
+test "a magazine that's at or over its limit is said to have the model's number, and that limit" {
+  set_time_limit(120s)
+  book = crowded.book(each(0..crowded.seed_count))
+  for _, piece in book.pieces {
+    for _, to in book.magazines {
+      said = reasons.against(book, piece, to, today, today)
+          .first_where(it => it.contains("by this writer"))
+        else continue
+      (held, most) = (model.in_hand(book, piece.author, to), to.max_at_once else panic("no limit"))
+      expect said.starts_with("{to.name} already has {held} ")
+      expect said.ends_with(
+        if held == most { "which is its limit." } else { "its limit is {most}." }
+      )
+    }
   }
 }
 

@@ -169,7 +169,7 @@ where a part is called only tested. As above, "out" and "waiting" include shortl
 - A piece that's free to go, and not in the drawer, is suggested to exactly those magazines whose
   conditions it meets, reading periods and both limits included. So no suggestion overfills a packet.
 - Several poems that are sent together today are found to break a limit just when they would. The
-  numbers in the warning are only tested.
+  numbers in a warning, such as how many pieces a magazine already has, are only tested.
 - A pause after a rejection is never longer than the magazine asks.
 - The desk never says that a piece's rights are back on a day when a magazine would still have them.
   The magazines that are named as having each accepted it are just those that still have the rights.

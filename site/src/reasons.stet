@@ -61,8 +61,7 @@ pub fn hold(why: Hold, book: Logbook, day: Date, today: Date) -> Text {
         else return "{buyer} has accepted it, and the rights won’t return until after it’s published."
       "{buyer} {if back > today { "has" } else { "had" }} the rights until {words.date(back, today)}."
     }
-    :exclusive(submission) if day < today =>
-      "{book.magazine_of(submission).name} had it exclusively on {words.date(day, today)}, so it couldn’t go anywhere else."
+    :exclusive(submission) if day < today => "{book.magazine_of(submission).name} had it exclusively on {words.date(day, today)}, so it couldn’t go anywhere else."
     :exclusive(submission) =>
       "{book.magazine_of(submission).name} is reading it exclusively, so it can’t go anywhere else."
     :shelved => "It’s in the drawer for now."
@@ -84,12 +83,15 @@ pub fn obstacle(why: Obstacle, piece: Piece, magazine: Magazine, day: Date, toda
     :too_short(least) => "wants at least {words.length(least, piece.kind)}"
     :too_long(most) => "takes up to {words.length(most, piece.kind)}"
     :no_reprints => "takes no reprints"
-    :out_of_season if seasons.next_change(magazine.periods, day) is some(opens) and opens <= today =>
-      "was closed until {words.date(opens, today)}"
+    :out_of_season
+      if seasons.next_change(magazine.periods, day) is some(opens) and opens <= today =>
+        "was closed until {words.date(opens, today)}"
     :closed | :out_of_season => "is closed until {reopening(magazine, day, today)}"
     :wants_exclusivity => "demands exclusivity, and this {be} out elsewhere{then}"
-    :queue_full(most) =>
-      "already {have} {words.at_once(most, magazine)} by this writer{then}, which is its limit"
+    :queue_full(in_hand, most) => {
+      limit = if in_hand == most { "which is its limit" } else { "and its limit is {most}" }
+      "already {have} {words.at_once(in_hand, magazine)} by this writer{then}, {limit}"
+    }
     :packet_full(most) => "takes {words.poems(most)} in a packet, and this writer’s packet of {words.date(day, today)} is full"
     :resting(days) => {
       days_left = days - time.days_between(day, today)

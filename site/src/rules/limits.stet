@@ -40,16 +40,29 @@ pub fn over_queue(
   claim (result is none) == fits_queue(sent, magazine, kind, adding, day)
 
   most = try magazine.max_at_once
-  waiting = sent.filter(it => it.is_waiting and it.envelope.magazine == magazine.id)
   total = if magazine.max_per_packet is none {
-    waiting.size + adding
+    in_hand(sent, magazine) + adding
   } else {
     // The day's packet counts once, whether it's new or not.
-    others = waiting.filter(it => not (kind == :poem and it.is_poem_of(day)))
-    Set.of(others.map(it => it.envelope)).size + 1
+    others = sent.filter(it => not (kind == :poem and it.is_poem_of(day)))
+    prove identical(
+      others.filter(it => it.is_waiting and it.envelope.magazine == magazine.id),
+      sent
+        .filter(it => it.envelope.magazine == magazine.id and it.is_waiting)
+        .filter(it => kind == :story or it.envelope.story is not none or it.envelope.sent != day),
+    )
+
+    in_hand(others, magazine) + 1
   }
 
   if total > most { Excess { most, total } } else { none }
+}
+
+// How much of it the magazine is reading, as "Pieces per writer at once" counts.
+pub fn in_hand(sent: [Sending], magazine: Magazine) -> Int {
+  waiting = sent.filter(it => it.is_waiting and it.envelope.magazine == magazine.id)
+  if magazine.max_per_packet is none { return waiting.size }
+  Set.of(waiting.map(it => it.envelope)).size
 }
 
 fn Sending.is_poem_of(self, day: Date) -> Bool { @envelope.story is none and @envelope.sent == day }

@@ -83,7 +83,7 @@ test "a limit on pieces at once counts only that writer's open ones at that maga
   send(edit book, 2, 1, 20, outcome: :withdrawn(days_ago(15)))
   expect in_the_way(book, story(1), terms) == []
   send(edit book, 2, 1, 10)
-  expect in_the_way(book, story(1), terms) == [:queue_full(1)]
+  expect in_the_way(book, story(1), terms) == [:queue_full(1, 1)]
 }
 
 test "the wait after a rejection runs from that writer's latest one" {
@@ -118,7 +118,7 @@ test "a poem may join today's packet until it's full, even of poems that have be
   post(edit book, "C", quill, "{today}", outcome: :withdrawn(today))
   expect for_quill(book) == "E"
   expect in_the_way(book, poets.piece("D"), terms) == [:packet_full(3)]
-  expect in_the_way(book, poets.piece("S"), terms) == [:queue_full(1)]
+  expect in_the_way(book, poets.piece("S"), terms) == [:queue_full(1, 1)]
 }
 
 test "an earlier packet keeps its place while any poem is waiting" {

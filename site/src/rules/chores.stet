@@ -186,6 +186,10 @@ pub proof fn inquiries_fall_due(
   }
 
   prove packet.submissions.has(sent)
+  prove every _, it in book.submissions {
+    if packets.envelope_of(book, it) == packet.envelope { packet.submissions.has(it) }
+  }
+
   prove every it in out_now {
     if it.to_ask.has(sent) { it.packet.envelope == packet.envelope }
   }

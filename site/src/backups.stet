@@ -65,9 +65,7 @@ pub fn erase(was: Saved) {
   store.replace_all(Saved { book: Logbook() }, was, "The log is empty, and yours.")
 }
 
-pub fn put_back(backup: Saved, was: Saved) {
-  store.replace_all(backup, was, "Backup restored.")
-}
+pub fn put_back(backup: Saved, was: Saved) { store.replace_all(backup, was, "Backup restored.") }
 
 // Hands over what was saved but can't be read, which someone may be able to mend.
 pub fn download_unreadable() {

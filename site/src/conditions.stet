@@ -66,6 +66,9 @@ pub fn kinds(magazine: Magazine) -> Text {
 }
 
 pub fn opening(magazine: Magazine, today: Date) -> Text {
-  if not magazine.is_reading(today) { return "Closed until {reasons.reopening(magazine, today, today)}" }
+  if not magazine.is_reading(today) {
+    return "Closed until {reasons.reopening(magazine, today, today)}"
+  }
+
   "Open through {words.last_open_day(magazine, today) else return "Open"}"
 }

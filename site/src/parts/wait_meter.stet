@@ -36,7 +36,8 @@ fn next_step(pending: Pending) -> Text {
   match pending.advice else return why_not_asked(pending) {
     :wait(days) if asked >= inquiries.most_inquiries =>
       "Wait until {words.date_in(days, store.today)}"
-    :wait(days) if asked == 0 or is_put_off_by_decision(pending) => "Ask from {words.date_in(days, store.today)}"
+    :wait(days) if asked == 0 or is_put_off_by_decision(pending) =>
+      "Ask from {words.date_in(days, store.today)}"
     :wait(days) => "Ask again from {words.date_in(days, store.today)}"
     :inquire => "Inquiry due"
     :give_up => "Time to move on"

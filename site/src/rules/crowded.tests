@@ -75,7 +75,7 @@ fn add_half_answered_packet(edit rng: Rng, edit made: Logbook) {
     .filter(piece => piece.kind == :poem and made.history(piece.id).all(it => not it.is_open()))
   waiting = at_home.first() else return
   rejected = made.pieces.values()
-    .first_where(it => it.kind == :poem and it.author == waiting.author and it.id != waiting.id)
+      .first_where(it => it.kind == :poem and it.author == waiting.author and it.id != waiting.id)
     else return
   to = rng.between(1, magazine_count)
   outcome = Outcome.rejected(days_ago(pick(edit rng, [59, 60, 61, 61])))

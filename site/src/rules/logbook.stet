@@ -320,13 +320,14 @@ pub fn Logbook.as_of(self, day: Date) -> Logbook {
       :shortlisted(date) | :rejected(date) | :withdrawn(date) | :unanswered(date) => date <= day
     }
 
-    result.submissions.get(id) == if it.sent > day {
-      none
-    } else if has_come {
-      it
-    } else {
-      Submission { ..it, outcome: :waiting }
-    }
+    result.submissions.get(id)
+      == if it.sent > day {
+        none
+      } else if has_come {
+        it
+      } else {
+        Submission { ..it, outcome: :waiting }
+      }
   }
 
   claim every id, _ in result.submissions { @submissions.has(id) }

@@ -88,9 +88,9 @@ pub fn obstacle(why: Obstacle, piece: Piece, magazine: Magazine, day: Date, toda
         "was closed until {words.date(opens, today)}"
     :closed | :out_of_season => "is closed until {reopening(magazine, day, today)}"
     :wants_exclusivity => "demands exclusivity, and this {be} out elsewhere{then}"
-    :queue_full(in_hand, most) => {
-      limit = if in_hand == most { "which is its limit" } else { "and its limit is {most}" }
-      "already {have} {words.at_once(in_hand, magazine)} by this writer{then}, {limit}"
+    :queue_full(already, most) => {
+      limit = if already == most { "which is its limit" } else { "and its limit is {most}" }
+      "already {have} {words.at_once(already, magazine)} by this writer{then}, {limit}"
     }
     :packet_full(most) => "takes {words.poems(most)} in a packet, and this writer’s packet of {words.date(day, today)} is full"
     :resting(days) => {

@@ -18,16 +18,18 @@ pub fn sendings(book: Logbook, sent: [Submission]) -> List<Sending> {
   sent.map(it => Sending { envelope: packets.envelope_of(book, it), is_waiting: it.is_open() })
 }
 
-// A limit that would be broken, and the number that it would come to.
-pub data Excess { most: Count, total: Int }
+// A limit that would be broken, the number that already counts toward it, and what that would come
+// to.
+pub data Excess { most: Count, already: Int, total: Int }
 
 // In both of these, `sent` is all that the writer has sent, and `adding` more would go on `day`.
 pub fn over_packet(sent: [Sending], magazine: Magazine, adding: Count, day: Date) -> Excess? {
   claim (result is none) == fits_packet(sent, magazine, adding, day)
 
   most = try magazine.max_per_packet
-  total = sent.count(it => it.envelope.magazine == magazine.id and it.is_poem_of(day)) + adding
-  if total > most { Excess { most, total } } else { none }
+  already = sent.count(it => it.envelope.magazine == magazine.id and it.is_poem_of(day))
+  total = already + adding
+  if total > most { Excess { most, already, total } } else { none }
 }
 
 pub fn over_queue(
@@ -40,30 +42,19 @@ pub fn over_queue(
   claim (result is none) == fits_queue(sent, magazine, kind, adding, day)
 
   most = try magazine.max_at_once
-  total = if magazine.max_per_packet is none {
-    in_hand(sent, magazine) + adding
+  waiting = sent.filter(it => it.is_waiting and it.envelope.magazine == magazine.id)
+  (already, total) = if magazine.max_per_packet is none {
+    (waiting.size, waiting.size + adding)
   } else {
     // The day's packet counts once, whether it's new or not.
-    others = sent.filter(it => not (kind == :poem and it.is_poem_of(day)))
-    prove identical(
-      others.filter(it => it.is_waiting and it.envelope.magazine == magazine.id),
-      sent
-        .filter(it => it.envelope.magazine == magazine.id and it.is_waiting)
-        .filter(it => kind == :story or it.envelope.story is not none or it.envelope.sent != day),
-    )
-
-    in_hand(others, magazine) + 1
+    others = waiting.filter(it => not (kind == :poem and it.is_poem_of(day)))
+    (envelope_count(waiting), envelope_count(others) + 1)
   }
 
-  if total > most { Excess { most, total } } else { none }
+  if total > most { Excess { most, already, total } } else { none }
 }
 
-// How much of it the magazine is reading, as "Pieces per writer at once" counts.
-pub fn in_hand(sent: [Sending], magazine: Magazine) -> Int {
-  waiting = sent.filter(it => it.is_waiting and it.envelope.magazine == magazine.id)
-  if magazine.max_per_packet is none { return waiting.size }
-  Set.of(waiting.map(it => it.envelope)).size
-}
+fn envelope_count(sent: [Sending]) -> Int { Set.of(sent.map(it => it.envelope)).size }
 
 fn Sending.is_poem_of(self, day: Date) -> Bool { @envelope.story is none and @envelope.sent == day }
 

@@ -25,7 +25,7 @@ pub type Obstacle =
   | out_of_season
   | wants_exclusivity
   // It's already reading as many of this writer's pieces as it allows, or more.
-  | queue_full(in_hand: Int, most: Count)
+  | queue_full(already: Int, most: Count)
   // The day's packet already has as many poems as it allows.
   | packet_full(most: Count)
   // It has lately turned down one of this writer's pieces.
@@ -99,7 +99,7 @@ pub fn Situation.obstacles(self, magazine: Magazine, today: Date) -> List<Obstac
   }
 
   if limits.over_queue(@authors_sendings, magazine, @piece.kind, 1, today) is some(excess) {
-    found.push(:queue_full(limits.in_hand(@authors_sendings, magazine), excess.most))
+    found.push(:queue_full(excess.already, excess.most))
   }
 
   if @piece.kind == :poem

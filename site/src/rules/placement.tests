@@ -131,4 +131,6 @@ test "an earlier packet keeps its place while any poem is waiting" {
   // The writer is now over the limit, and isn't led to add to that.
   post(edit book, "C", quill, "{today}")
   expect for_quill(book) == "E"
+  expect in_the_way(book, poets.piece("D"), Magazine { ..quill, max_at_once: 1, max_per_packet: 3 })
+    == [:queue_full(2, 1)]
 }

@@ -96,10 +96,14 @@ Where the brief is silent, these were decided.
   nor can a member who has pieces.
 - **A yes to restoring a backup or starting afresh** is refused if the log has changed in any way since
   the question was put, which then has to be asked again. A yes to deleting a piece is refused if the
-  piece or its submissions have changed. Deleting anything else asks no question, and can be undone.
+  piece or its submissions have changed. Deleting a piece that was never sent, or anything else, asks
+  no question, and can be undone.
 - **A backup that was edited by hand opens** even if it repeats a name, or has a piece waiting twice at
   one magazine, since refusing would lock the group out. Those records have to be renamed, closed or
   deleted before they can be saved again, and a withdrawal lists both submissions.
+- **A long address, name or title wraps,** and hides no button in a window from 360 pixels wide up. The
+  buttons for choosing a writer cut a name short instead. A table with too many columns for the window
+  scrolls sideways, whatever is in it.
 - **A half-filled form isn't kept.** Cancel, Escape and a reload drop it without asking. Nor does the
   browser ask before closing a tab whose save has failed, though a banner says to take a backup.
 
@@ -248,9 +252,10 @@ page, the list of pieces, and the forms' offers and warnings, and letters.tests 
 letter. The reply times are compared with a textbook example, and with the plain formula on generated
 data. Other page tests cover the wording, the forms and that their buttons are in view, the charts,
 saving, backups, a damaged log, a log from before packets, long names and addresses in windows from 360
-pixels wide up, and logs of 3,000 submissions. Each form that overwrites and each destructive question is tried against another tab's
-changes, and Undo on generated runs of two tabs with failed and missed saves. A browser has no lock on
-its storage, so if two tabs save within a few milliseconds of each other, one change may be lost.
+to 1,366 pixels wide, and logs of 3,000 submissions. Each form that overwrites and each destructive
+question is tried against another tab's changes, and Undo on generated runs of two tabs with failed and
+missed saves. A browser has no lock on its storage, so if two tabs save within a few milliseconds of
+each other, one change may be lost.
 
 ## The code
 

@@ -48,6 +48,15 @@ pub fn over_queue(
   } else {
     // The day's packet counts once, whether it's new or not.
     others = waiting.filter(it => not (kind == :poem and it.is_poem_of(day)))
+
+    // The claim is proved without this, but only by a long search.
+    prove identical(
+      others,
+      sent
+        .filter(it => it.envelope.magazine == magazine.id and it.is_waiting)
+        .filter(it => kind == :story or it.envelope.story is not none or it.envelope.sent != day),
+    )
+
     (envelope_count(waiting), envelope_count(others) + 1)
   }
 

@@ -102,7 +102,7 @@ test "a packet's poems are judged and set apart by its own day" {
 
   // Lantern holds B now, so nothing says that it may go.
   expect tab.texts(css("dialog :is(legend, fieldset label)"))
-    == ["These could go there that day", "B", "C", "D", "These couldn’t", "A"]
+    == ["These could go there that day", "B", "C", "D", "These couldn’t go there that day", "A"]
 }
 
 test "a piece that's waiting at a magazine is refused there, even for an earlier day" {

@@ -72,7 +72,7 @@ pub view PacketForm(poem: Piece?, magazine: MagazineId?) {
           ticked={edit @ticked}
         />
         <Poems
-          legend={if @is_late { "These couldn’t" } else { "These may not" }}
+          legend={if @is_late { "These couldn’t go there that day" } else { "These may not" }}
           poems={@poems.filter(it => not @free.has(it))}
           ticked={edit @ticked}
         />

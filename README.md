@@ -14,12 +14,6 @@ tried only in Chromium.
 
 A host has to serve index.html for addresses such as /pieces/3.
 
-## An open question
-
-Should a row say "Ask from" or "Ask again from" when news has put off a second inquiry? It says "Ask
-from" after a decision on another poem, as the owner's example has it, and "Ask again from" after a
-shortlisting. The day is the same either way.
-
 ## Using it
 
 The first visit shows a made-up group to play with. **Start your own log** clears it.
@@ -151,6 +145,17 @@ Where the brief is silent, these were decided.
 - **Any other outcome replaces a shortlisting,** whatever its date, and the log keeps no trace of it.
   So once a shortlisted poem is withdrawn or given up, the rest of its packet are due as if it hadn't
   been shortlisted. The form doesn't carry a shortlisting's date over to a decision.
+
+## Known limits
+
+- A day to ask that was learned from a few replies can move later, to the customary 90 days, once a
+  piece outlasts them.
+- A reprint that's sent on the very day of an acceptance with 0 months of rights is suggested, but then
+  listed for withdrawal.
+- An inquiry is logged only as of today, and early ones count toward giving up.
+- Edit keeps a closed submission's date when its outcome is changed, and a packet's reply may be dated
+  before its news.
+- Withdrawing a packet's shortlisted poem drops that news.
 
 ## What's proved, and what's only tested
 

@@ -1,4 +1,5 @@
 import test_tabs { css, open_tab }
+import ./browsing { addresses }
 
 with test_tabs
 
@@ -17,16 +18,13 @@ test "an address that doesn't exist leads back to the desk" {
   expect tab.texts(css("h1")) == ["The group’s desk"]
 }
 
-const addresses: List<Text> = [
-  "/", "/pieces", "/pieces/0", "/pieces/5", "/magazines", "/magazines/1", "/history", "/group",
-  "/acceptances/4",
-]
+const sample_screens = addresses([0, 5], 4)
 
 test "every screen fits a phone" {
   set_time_limit(120s)
   tab = open_tab("/")
   tab.resize(360, 740)
-  for address in addresses {
+  for address in sample_screens {
     tab.visit(address)
     expect not tab.overflows_horizontally(css("html"))
   }
@@ -34,5 +32,5 @@ test "every screen fits a phone" {
 
 test "no screen breaks under random use" {
   set_time_limit(300s)
-  for address in addresses { open_tab(address, browser: address).run_random_steps(30) }
+  for address in sample_screens { open_tab(address, browser: address).run_random_steps(30) }
 }

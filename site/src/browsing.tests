@@ -2,12 +2,27 @@
 import json
 import test_tabs { BrowserTab, css, open_tab, role }
 import ./rules/logbook { Logbook }
+import ./rules/submissions { Outcome }
 import ./store { Saved }
+
+// A log as the browser's storage or a backup holds it.
+pub fn encoded(book: Logbook) -> Text { json.encode(Saved { book }) }
+
+// Saves over the log, as another tab would. A tab that's frozen, or in the browser's back/forward
+// cache, doesn't hear of it.
+pub fn overwrite(tab: BrowserTab, text: Str, is_heard: Bool = true) {
+  tab.store(:unsent, "logbook", text, is_heard: is_heard)
+}
 
 // Opens the page in a browser that has this log saved.
 pub fn open_with(book: Logbook, address: Str = "/") -> BrowserTab {
+  open_with_text(encoded(book), address: address)
+}
+
+// The same for a log that this page wouldn't write, such as an old or a damaged one.
+pub fn open_with_text(text: Str, address: Str = "/") -> BrowserTab {
   tab = open_tab(address)
-  tab.store(:unsent, "logbook", json.encode(Saved { book }))
+  overwrite(tab, text)
   tab.reload()
   tab
 }
@@ -15,6 +30,32 @@ pub fn open_with(book: Logbook, address: Str = "/") -> BrowserTab {
 // The log as the page has saved it.
 pub fn saved(tab: BrowserTab) -> Logbook {
   json.decode<Saved>(tab.stored(:unsent, "logbook") else panic("nothing is saved")).book
+}
+
+pub fn outcomes(tab: BrowserTab) -> List<Outcome> {
+  saved(tab).submissions.values().map(it => it.outcome)
+}
+
+// The address of each screen, for a log that has these pieces, this acceptance and a magazine 1.
+pub fn addresses(pieces: [Int], acceptance: Int) -> List<Text> {
+  others: List<Text> = ["/", "/pieces", "/magazines", "/magazines/1", "/history", "/group"]
+  others + pieces.map(id => "/pieces/{id}") + ["/acceptances/{acceptance}"]
+}
+
+// Fills in a new submission, and leaves its form open.
+pub fn begin_submission(tab: BrowserTab, title: Str, to: Str, on: Str? = none) {
+  tab.click("Log a submission")
+  tab.type("Piece", title)
+  tab.type("Magazine", to)
+  if on is some(day) { tab.type("Sent on", day) }
+}
+
+// The same for a packet of Ann's poems, such as "A B C".
+pub fn begin_packet(tab: BrowserTab, titles: Str, to: Str) {
+  tab.click("Log a packet")
+  tab.type("Writer", "Ann")
+  tab.type("Magazine", to)
+  for title in titles.words() { tab.click(role(:checkbox, title)) }
 }
 
 // Picks an item from a submission's menu, such as "Story 1 at Magazine 2".
@@ -36,7 +77,17 @@ pub fn add_member(tab: BrowserTab, name: Str) {
   tab.click("Save")
 }
 
+// This is on the group's screen too. It leaves the question unanswered.
+pub fn choose_backup(tab: BrowserTab, contents: [u8]) {
+  tab.add_file("backup.json", "application/json", contents)
+  tab.type(css("input[type=file]"), "backup.json")
+}
+
 pub fn problem(tab: BrowserTab) -> List<Text> { tab.texts(css("dialog [role=alert]")) }
+
+pub fn warnings(tab: BrowserTab) -> List<Text> { tab.texts(css("dialog li")) }
+
+pub fn chores(tab: BrowserTab) -> List<Text> { tab.texts(css(".chore h3")) }
 
 // The cells of one row of a table, counting from 1.
 pub fn cells(tab: BrowserTab, row: Int) -> List<Text> {

@@ -1,6 +1,7 @@
-import json
 import test_tabs { BrowserTab, css, open_tab, role }
-import ./browsing { add_member, open_with, saved, update, update_packet }
+import ./browsing {
+  add_member, encoded, open_with, open_with_text, overwrite, saved, update, update_packet,
+}
 import ./rules/examples { days_ago, magazine, send, small_book, story }
 import ./rules/pieces { Member }
 import ./rules/poets { group }
@@ -95,9 +96,7 @@ test "years of packets can be answered and added to" {
 const older_log = `{"book":{"members":[[1,{"id":1,"name":"Ann"}]],"magazines":[[1,{"id":1,"name":"Quill","contact":"","notes":"","takes_stories":true,"takes_poems":true,"is_exclusive":false,"takes_reprints":false,"max_at_once":2,"periods":[],"is_closed":false,"rights_months":12}]],"pieces":[[1,{"id":1,"author":1,"title":"P1","kind":"poem","length":20,"was_published":false,"is_shelved":false}],[2,{"id":2,"author":1,"title":"P2","kind":"poem","length":20,"was_published":false,"is_shelved":false}]],"submissions":[[1,{"id":1,"piece":1,"magazine":1,"sent":"2027-02-01","outcome":"waiting","inquiries":[],"note":""}],[2,{"id":2,"piece":2,"magazine":1,"sent":"2027-02-01","outcome":"waiting","inquiries":[],"note":""}]]},"is_sample":false}`
 
 test "a log from before there were packets still opens" {
-  tab = open_tab("/magazines/1")
-  tab.store(:unsent, "logbook", older_log)
-  tab.reload()
+  tab = open_with_text(older_log, address: "/magazines/1")
   expect tab.count(css(".banner")) == 0 and tab.is_visible("2 from each writer")
   tab.visit("/")
   expect tab.texts(css(".pending .title")) == ["P1", "P2"]
@@ -119,11 +118,10 @@ fn saved_names(tab: BrowserTab) -> List<Text> {
   saved(tab).members.values().map(it => Text(it.name))
 }
 
-// A tab that's frozen, or in the browser's back/forward cache, doesn't hear of a save.
 fn add_unheard(tab: BrowserTab, id: Int, name: Text) {
   var later = saved(tab)
   later.put_member(Member { id: MemberId(id), name })
-  tab.store(:unsent, "logbook", json.encode(Saved { book: later }), is_heard: false)
+  overwrite(tab, encoded(later), is_heard: false)
 }
 
 test "whatever two tabs do, Undo takes nothing from the saved log but its own tab's latest change" (

@@ -1,6 +1,6 @@
 import json
 import test_tabs { BrowserTab, css, open_tab, role }
-import ../browsing { add_member, open_with, problem, saved, update }
+import ../browsing { add_member, encoded, open_with, overwrite, problem, saved, update }
 import ../rules/examples { magazine, send, small_book, sold, story, submission, today }
 import ../rules/logbook { Logbook }
 import ../rules/magazines { Magazine, MagazineId }
@@ -52,7 +52,7 @@ fn saved_meanwhile(take book: Logbook, meanwhile: Meanwhile) -> Text {
       book.put_member(Member { id: MemberId(2), name: "Asha" })
       book.put_member(Member { id: MemberId(1), name: "Member 2" })
     }
-    :repeat_name => return json.encode(Saved { book }).replace("Member 1", "Member 2")
+    :repeat_name => return encoded(book).replace("Member 1", "Member 2")
     :change_terms => book.put_magazine(Magazine { ..magazine(1), is_exclusive: true })
     :shelve => book.put_piece(Piece { ..story(3, author: 2), is_shelved: true })
     :accept => book.put_submission(submission(1, 3, 1, 10, outcome: sold(1)), today)
@@ -63,7 +63,7 @@ fn saved_meanwhile(take book: Logbook, meanwhile: Meanwhile) -> Text {
     }
   }
 
-  json.encode(Saved { book })
+  encoded(book)
 }
 
 test "saving a form untouched changes nothing, whatever has been saved since it opened" {
@@ -85,7 +85,7 @@ test "saving a form untouched changes nothing, whatever has been saved since it 
   }
 
   later = saved_meanwhile(book, each(Meanwhile.all))
-  tab.store(:unsent, "logbook", later, is_heard: each(true, false))
+  overwrite(tab, later, is_heard: each(true, false))
   tab.click("Save")
   expect saved(tab) == json.decode<Saved>(later).book
 }

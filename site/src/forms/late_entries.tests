@@ -1,8 +1,8 @@
 // The warnings for a submission or a packet that's logged after the day that it was sent. Today is
 // March 1, 2027.
 import messages
-import test_tabs { BrowserTab, css, role, wait }
-import ../browsing { open_with, problem }
+import test_tabs { css, role, wait }
+import ../browsing { begin_submission, open_with, problem, warnings }
 import ../reasons
 import ../rules/crowded
 import ../rules/examples { date, days_ago, sold, submission, today }
@@ -14,20 +14,11 @@ import ../rules/submissions { Outcome, Submission }
 with test_tabs
 with Intl = messages.English {}
 
-fn warnings(tab: BrowserTab) -> List<Text> { tab.texts(css("dialog li")) }
-
-fn begin(tab: BrowserTab, title: Str, to: Str, on: Str) {
-  tab.click("Log a submission")
-  tab.type("Piece", title)
-  tab.type("Magazine", to)
-  tab.type("Sent on", on)
-}
-
 test "an exclusive magazine held a piece from the day that it was sent until the day of the reply" {
   var book = poets.group(terms: Magazine { ..quill, is_exclusive: true })
   post(edit book, "S", quill, "2027-01-01", outcome: :rejected(date("2027-02-20")))
   tab = open_with(book)
-  begin(tab, "S", "Heron", "2027-02-19")
+  begin_submission(tab, "S", "Heron", on: "2027-02-19")
   expect warnings(tab) == ["Quill had it exclusively on Feb 19, so it couldn’t go anywhere else."]
   for (day, is_held) in [
     ("2027-02-19", true),
@@ -44,7 +35,7 @@ test "a poem that was sent before it was sold is no reprint, and is then listed 
   var book = poets.group()
   post(edit book, "A", lantern, "2027-01-01", outcome: sold(1))
   tab = open_with(book)
-  begin(tab, "A", "Heron", "2027-02-28")
+  begin_submission(tab, "A", "Heron", on: "2027-02-28")
   expect warnings(tab).has("Heron takes no reprints.")
   tab.type("Sent on", "2027-01-10")
   expect warnings(tab) == []
@@ -56,7 +47,7 @@ test "rights that have since come back are given with their year" {
   var book = poets.group()
   post(edit book, "S", quill, "2025-06-01", outcome: sold(500, published: date("2025-12-01")))
   tab = open_with(book)
-  begin(tab, "S", "Heron", "2026-11-20")
+  begin_submission(tab, "S", "Heron", on: "2026-11-20")
   expect warnings(tab) == ["Quill had the rights until Dec 1, 2026.", "Heron takes no reprints."]
 }
 
@@ -64,7 +55,7 @@ test "rights and a closed season that still run are in the present, and this yea
   var book = poets.group(terms: Magazine { ..heron, periods: [examples.period((9, 1), (9, 30))] })
   post(edit book, "S", quill, "2025-06-01", outcome: sold(500, published: date("2026-03-02")))
   tab = open_with(book)
-  begin(tab, "S", "Heron", "2026-11-20")
+  begin_submission(tab, "S", "Heron", on: "2026-11-20")
   expect warnings(tab) == [
     "Quill has the rights until Mar 2.",
     "Heron takes no reprints.",
@@ -77,7 +68,7 @@ test "a limit on pieces at once counts those that were out on the day" {
   post(edit book, "A B C", quill, "2027-02-01")
   post(edit book, "D", quill, "2026-12-01", outcome: :withdrawn(date("2027-01-20")))
   tab = open_with(book)
-  begin(tab, "S", "Quill", "2027-01-20")
+  begin_submission(tab, "S", "Quill", on: "2027-01-20")
   expect warnings(tab) == []
   tab.type("Sent on", "2027-01-19")
   expect warnings(tab)
@@ -109,7 +100,7 @@ test "a piece that's waiting at a magazine is refused there, even for an earlier
   var book = poets.group()
   post(edit book, "S", quill, "2027-02-01")
   tab = open_with(book)
-  begin(tab, "S", "Quill", "2027-01-20")
+  begin_submission(tab, "S", "Quill", on: "2027-01-20")
   tab.click("Save")
   expect problem(tab) == ["This piece is already waiting at that magazine."]
 }

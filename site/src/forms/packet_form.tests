@@ -1,16 +1,9 @@
 import test_tabs { BrowserTab, css, role }
-import ../browsing { open_with, problem, saved }
+import ../browsing { begin_packet, chores, open_with, problem, saved, warnings }
 import ../rules/examples { date, today }
 import ../rules/poets { heron, lantern, post, quill, titles_of }
 
 with test_tabs
-
-fn begin(tab: BrowserTab, to: Str, ticking: Str) {
-  tab.click("Log a packet")
-  tab.type("Writer", "Ann")
-  tab.type("Magazine", to)
-  for title in ticking.words() { tab.click(role(:checkbox, title)) }
-}
 
 fn under(tab: BrowserTab, legend: Str) -> List<Text> {
   tab.texts(css("fieldset[aria-label='{legend}'] label"))
@@ -19,11 +12,10 @@ fn under(tab: BrowserTab, legend: Str) -> List<Text> {
 test "three poems are logged at once, fill the magazine's limits, and go with one Undo" {
   book = poets.group(terms: Magazine { ..quill, max_per_packet: 3, max_at_once: 1 })
   tab = open_with(book)
-  begin(tab, "Quill", "A B C D")
-  expect tab.texts(css("dialog li"))
-    == ["Quill takes 3 poems in a packet, and this one would have 4."]
+  begin_packet(tab, "A B C D", "Quill")
+  expect warnings(tab) == ["Quill takes 3 poems in a packet, and this one would have 4."]
   tab.click(role(:checkbox, "D"))
-  expect tab.texts(css("dialog li")) == []
+  expect warnings(tab) == []
   tab.click("Save")
   expect tab.count(css(".pending")) == 1 and tab.texts(css(".poems .title")) == ["A", "B", "C"]
   expect saved(tab).submissions.values().all(it => it.sent == today and it.magazine == quill.id)
@@ -41,37 +33,35 @@ test "poems that may go are set apart, and one that may not is named but can be 
   post(edit book, "A", lantern, "2027-02-01")
   post(edit book, "B", heron, "2027-02-01")
   tab = open_with(book)
-  begin(tab, "Lantern", "A C")
+  begin_packet(tab, "A C", "Lantern")
   expect under(tab, "These may go there") == ["C", "D"]
     and under(tab, "These may not") == ["A", "B"]
   tab.type("Magazine", "Quill")
   expect under(tab, "These may go there") == ["B", "C", "D"]
     and under(tab, "These may not") == ["A"]
-  expect tab.texts(css("dialog li"))
-    == ["“A”: Lantern is reading it exclusively, so it can’t go anywhere else."]
+  expect warnings(tab) == ["“A”: Lantern is reading it exclusively, so it can’t go anywhere else."]
   tab.click("Log it anyway")
   expect tab.texts(css(".poems .title")) == ["A", "C"]
-  expect tab.texts(css(".chore h3")) == ["A is out against the rules"]
+  expect chores(tab) == ["A is out against the rules"]
 }
 
 test "with no number per packet, the ticked poems are counted one by one" {
   var book = poets.group(terms: Magazine { ..quill, max_at_once: 2 })
   post(edit book, "S", quill, "2027-02-01")
   tab = open_with(book)
-  begin(tab, "Quill", "A")
-  expect tab.texts(css("dialog li")) == []
+  begin_packet(tab, "A", "Quill")
+  expect warnings(tab) == []
   tab.click(role(:checkbox, "B"))
-  expect tab.texts(css("dialog li"))
-    == ["Quill reads 2 pieces at once from a writer, and would have 3."]
+  expect warnings(tab) == ["Quill reads 2 pieces at once from a writer, and would have 3."]
 }
 
 test "a packet that's logged late is judged with the poems of its own day" {
   var book = poets.group(terms: Magazine { ..quill, max_per_packet: 1 })
   post(edit book, "A", quill, "2027-02-01")
   tab = open_with(book)
-  begin(tab, "Quill", "B C")
+  begin_packet(tab, "B C", "Quill")
   tab.type("Sent on", "2027-02-01")
-  expect tab.texts(css("dialog li")) == [
+  expect warnings(tab) == [
     "“B” and “C”: Quill takes 1 poem in a packet, and this writer’s packet of Feb 1 is full.",
     "Quill takes 1 poem in a packet, and this one would have 3.",
   ]
@@ -83,7 +73,7 @@ test "a packet that's empty, or has a poem that's already there, saves nothing" 
   var book = poets.group()
   post(edit book, "C", quill, "2027-02-01")
   tab = open_with(book)
-  begin(tab, "Quill", "")
+  begin_packet(tab, "", "Quill")
   tab.click("Save")
   expect problem(tab) == ["Tick the poems that are in the packet."]
   for title in ["A", "C"] { tab.click(role(:checkbox, title)) }

@@ -1,16 +1,12 @@
-import test_tabs { BrowserTab, css, open_tab }
-import ../browsing { open_with, problem, saved, update, update_packet }
+import test_tabs { css, open_tab }
+import ../browsing { open_with, outcomes, problem, saved, update, update_packet }
 import ../rules/examples { date, today }
 import ../rules/logbook { Logbook }
 import ../rules/magazines { Magazine }
 import ../rules/poets { heron, post, quill }
-import ../rules/submissions { Outcome, Sale }
+import ../rules/submissions { Sale }
 
 with test_tabs
-
-fn outcomes(tab: BrowserTab) -> List<Outcome> {
-  saved(tab).submissions.values().map(it => it.outcome)
-}
 
 fn at_both() -> Logbook {
   var book = poets.group(terms: Magazine { ..quill, rights_months: 6 })

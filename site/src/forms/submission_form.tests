@@ -1,5 +1,5 @@
-import test_tabs { BrowserTab, css, open_tab }
-import ../browsing { open_with, problem, saved, update }
+import test_tabs { css, open_tab }
+import ../browsing { begin_submission, open_with, problem, saved, update, warnings }
 import ../rules/examples { date, days_ago, magazine, send, small_book, sold, submission, today }
 import ../rules/logbook { Logbook }
 import ../rules/magazines { Magazine }
@@ -14,15 +14,9 @@ fn one_out() -> Logbook {
   book
 }
 
-fn begin(tab: BrowserTab, piece: Str, to: Str) {
-  tab.click("Log a submission")
-  tab.type("Piece", piece)
-  tab.type("Magazine", to)
-}
-
 test "a submission is logged once, even by a double click, and is there after a reload" {
   tab = open_with(small_book())
-  begin(tab, "Story 2", "Magazine 3")
+  begin_submission(tab, "Story 2", "Magazine 3")
   tab.type("Sent on", "2027-02-20")
   tab.double_click("Save")
   tab.reload()
@@ -32,15 +26,13 @@ test "a submission is logged once, even by a double click, and is there after a 
 
 test "an exclusive magazine isn't offered for a piece that's out, but the mistake can be logged" {
   tab = open_with(one_out())
-  begin(tab, "Story 1", "Magazine 1")
+  begin_submission(tab, "Story 1", "Magazine 1")
   expect tab.count(css("optgroup[label='It may go here today'] option")) == 2
-  expect tab.texts(css("dialog li"))
-    == ["Magazine 1 demands exclusivity, and this is out elsewhere."]
+  expect warnings(tab) == ["Magazine 1 demands exclusivity, and this is out elsewhere."]
   tab.click("Log it anyway")
-  begin(tab, "Story 1", "Magazine 3")
+  begin_submission(tab, "Story 1", "Magazine 3")
   expect tab.count(css("optgroup[label='It may go here today'] option")) == 0
-  expect tab.texts(css("dialog li"))
-    == ["Magazine 1 is reading it exclusively, so it can’t go anywhere else."]
+  expect warnings(tab) == ["Magazine 1 is reading it exclusively, so it can’t go anywhere else."]
 }
 
 test "the magazine that was chosen first stays chosen when a piece regroups the list" {
@@ -82,7 +74,7 @@ test "a rejection closes a submission, and Undo opens it again" {
 
 test "an old acceptance can be logged in one go, with its magazine's usual rights" {
   tab = open_with(one_out())
-  begin(tab, "Story 3", "Magazine 1")
+  begin_submission(tab, "Story 3", "Magazine 1")
   tab.type("Sent on", "2025-01-10")
   tab.type("Outcome", "Accepted")
   tab.type("Replied on", "2025-03-01")
@@ -106,8 +98,8 @@ test "a form that was left open doesn't overwrite another tab's news" {
 test "two tabs both keep what they log, and Undo goes once it could erase the other's work" {
   first = open_with(one_out())
   second = open_tab("/")
-  begin(first, "Story 2", "Magazine 3")
-  begin(second, "Story 3", "Magazine 4")
+  begin_submission(first, "Story 2", "Magazine 3")
+  begin_submission(second, "Story 3", "Magazine 4")
   first.click("Save")
   expect first.is_visible("Undo")
   second.click("Save")
@@ -125,7 +117,7 @@ test "an acceptance starts with its magazine's usual months of rights" {
 test "Undo takes back only the latest change" {
   tab = open_with(one_out())
   for piece in ["Story 2", "Story 3"] {
-    begin(tab, piece, "Magazine 3")
+    begin_submission(tab, piece, "Magazine 3")
     tab.click("Save")
   }
 
@@ -135,9 +127,9 @@ test "Undo takes back only the latest change" {
 
 test "a reply that's being logged as a second submission gets a warning" {
   tab = open_with(one_out())
-  begin(tab, "Story 1", "Magazine 2")
+  begin_submission(tab, "Story 1", "Magazine 2")
   tab.type("Outcome", "Rejected")
-  expect tab.texts(css("dialog li")) == [
+  expect warnings(tab) == [
     "Magazine 2 is reading it now. To say what came of that, cancel this and use its Update menu.",
   ]
 }
@@ -203,10 +195,9 @@ test "an old submission isn't warned about a pause that began after it was sent"
   book.put_magazine(Magazine { ..magazine(1), rest_days: 7 })
   send(edit book, 2, 1, 200, outcome: :rejected(days_ago(20)))
   tab = open_with(book)
-  begin(tab, "Story 1", "Magazine 1")
+  begin_submission(tab, "Story 1", "Magazine 1")
   tab.type("Sent on", "{days_ago(20)}")
-  expect tab.texts(css("dialog li"))
-    == ["Magazine 1 asked for a pause after a rejection, until Feb 16."]
+  expect warnings(tab) == ["Magazine 1 asked for a pause after a rejection, until Feb 16."]
   tab.type("Sent on", "{days_ago(21)}")
-  expect tab.texts(css("dialog li")) == []
+  expect warnings(tab) == []
 }

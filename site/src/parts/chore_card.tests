@@ -1,5 +1,5 @@
 import test_tabs { css, open_tab, role }
-import ../browsing { open_with, problem, saved, update }
+import ../browsing { chores, open_with, problem, saved, update }
 import ../rules/examples {
   days_ago, magazine, period, send, small_book, sold, story, submission, today,
 }
@@ -109,7 +109,7 @@ test "a breach of exclusivity is pointed out until it's put right" {
   send(edit book, 1, 1, 5)
   send(edit book, 1, 2, 3)
   tab = open_with(book)
-  expect tab.texts(css(".chore h3")) == ["Story 1 is out against the rules"]
+  expect chores(tab) == ["Story 1 is out against the rules"]
   tab.click("Withdraw from Magazine 2")
   tab.click("Log the withdrawal")
   expect tab.count(css(".chore")) == 0
@@ -213,14 +213,14 @@ test "a story that's listed for withdrawal isn't asked after, until the breach i
   book.put_magazine(Magazine { ..magazine(1), is_exclusive: true })
   for to in 1..=2 { send(edit book, 1, to, 100) }
   tab = open_with(book)
-  expect tab.texts(css(".chore h3")) == ["Story 1 is out against the rules"]
+  expect chores(tab) == ["Story 1 is out against the rules"]
   expect tab.texts(css(".next")) == ["Out against the rules", "Out against the rules"]
   tab.click("Update Story 1 at Magazine 1")
   expect tab.is_visible("Edit…") and not tab.is_visible("Write an inquiry…")
   tab.press("escape")
   tab.click("Withdraw from Magazine 2")
   tab.click("Log the withdrawal")
-  expect tab.texts(css(".chore h3")) == ["Ask after Story 1"]
+  expect chores(tab) == ["Ask after Story 1"]
   tab.click("Update Story 1 at Magazine 1")
   expect tab.is_visible("Write an inquiry…")
 }
@@ -245,7 +245,7 @@ test "a packet gets one chore and one inquiry, which covers all its poems" {
   var book = poets.group()
   post(edit book, "A B C", quill, "2026-11-21")
   tab = open_with(book)
-  expect tab.texts(css(".chore h3")) == ["Ask after A, B, and C"]
+  expect chores(tab) == ["Ask after A, B, and C"]
   tab.click("Write an inquiry to Quill")
   expect tab.value("Letter").contains("whether my poems “A”, “B”, and “C”, which I sent on")
   tab.click("Log the inquiry")
@@ -262,13 +262,13 @@ test "a last note counts the packet's inquiries, and leaves out a poem that has 
   post(edit book, "C", quill, "2026-09-01")
   post(edit book, "C", heron, "2026-09-01", outcome: sold(5))
   tab = open_with(book)
-  expect tab.texts(css(".chore h3")) == ["C has been accepted", "Time to take back A and B"]
+  expect chores(tab) == ["C has been accepted", "Time to take back A and B"]
   expect tab.has_text(css(".overdue p"), "for Quill. 2 inquiries have brought no decision.")
   tab.click("Write a last note to Quill")
   expect tab.value("Letter").contains("“A” and “B”") and not tab.value("Letter").contains("“C”")
   tab.click("Close it as unanswered")
   closed = saved(tab).submissions.values().filter(it => it.outcome == :unanswered(today))
   expect titles_of(book, closed) == "A B"
-  expect tab.texts(css(".chore h3")) == ["C has been accepted"]
+  expect chores(tab) == ["C has been accepted"]
   expect tab.texts(css(".recalls .masthead")) == ["Quill"]
 }

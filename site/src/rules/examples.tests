@@ -1,4 +1,4 @@
-// Helpers that the tests of the rules share.
+// Dates, records and a small log with numbers for names, which all the tests share.
 import time { Date }
 import ./logbook { Logbook }
 import ./magazines { Magazine, MagazineId, Months }

@@ -1,5 +1,5 @@
-// The group that the tests of packets share. Ann has the poems A to D and the story S, and Ben has
-// the poem E. The magazines have no conditions.
+// A small group with names, for any test that reads better with them than with numbers. Ann has the
+// poems A to D and the story S, and Ben has the poem E. The magazines have no conditions.
 import ./examples { date, today }
 import ./logbook { Logbook }
 import ./magazines { Magazine, MagazineId }

@@ -1,11 +1,9 @@
-import json
 import test_tabs { css, open_blank_tab, wait }
-import ../browsing { open_with, problem, update, update_packet }
+import ../browsing { chores, encoded, open_with, overwrite, problem, update, update_packet }
 import ../rules/examples { date, days_ago, magazine, send, small_book, sold }
 import ../rules/logbook { Logbook }
 import ../rules/magazines { Magazine }
 import ../rules/poets { post, quill }
-import ../store { Saved }
 
 with test_tabs
 
@@ -92,7 +90,7 @@ test "an empty log leads through its first magazine, piece and submission" {
 
 test "a writer's desk and a piece's page have only their own chores and rights" {
   tab = open_with(busy_book())
-  expect tab.texts(css(".chore h3")) == ["Ask after Story 3"]
+  expect chores(tab) == ["Ask after Story 3"]
   expect tab.texts(css("#rights a")) == ["Story 2"]
   tab.click("Member 2")
   expect tab.count(css(".chore")) == 1 and tab.count(css("#rights a")) == 0
@@ -155,13 +153,13 @@ test "a packet's row, chore, menu and forms outlast a poem that another tab dele
   }
 
   book.remove_piece(poets.piece("A").id)
-  tab.store(:unsent, "logbook", json.encode(Saved { book }))
+  overwrite(tab, encoded(book))
   if item is not none {
     tab.click(css("dialog .primary"))
     expect problem(tab) == ["This was changed in another tab. Cancel, and open it again."]
     tab.click("Cancel")
   }
 
-  expect tab.texts(css(".chore h3")) == ["Ask after B"]
+  expect chores(tab) == ["Ask after B"]
   expect tab.texts(css(".pending a")) == ["B", "Quill"]
 }

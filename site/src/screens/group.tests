@@ -1,13 +1,13 @@
-import json
-import test_tabs { BrowserTab, css, open_tab, role }
-import ../browsing { add_member, open_with, problem, saved, update }
+import test_tabs { css, open_tab, role }
+import ../browsing {
+  add_member, choose_backup, encoded, open_with, open_with_text, overwrite, problem, saved, update,
+}
 import ../rules/examples { days_ago, magazine, send, small_book, sold, story, submission, today }
 import ../rules/logbook { Logbook }
 import ../rules/magazines { Magazine }
 import ../rules/pieces { MemberId, Piece }
 import ../rules/poets { heron, post, quill }
 import ../rules/submissions { Submission }
-import ../store { Saved }
 
 with test_tabs
 
@@ -18,11 +18,6 @@ fn some_history() -> Logbook {
   for to in 2..=3 { send(edit book, 2, to, 10, outcome: :rejected(days_ago(3))) }
   send(edit book, 3, 1, 10)
   book
-}
-
-fn restore(tab: BrowserTab, contents: [u8]) {
-  tab.add_file("backup.json", "application/json", contents)
-  tab.type(css("input[type=file]"), "backup.json")
 }
 
 test "each member's record is their own" {
@@ -52,7 +47,7 @@ test "a backup carries the whole log to another computer" {
   expect not tab.is_visible("Download the log that couldn’t be read")
   expect tab.texts(css("#last-backup")) == ["The last backup was made on Mar 1, 2027."]
   other = open_tab("/group", browser: "another computer")
-  restore(other, tab.downloads()[0].body)
+  choose_backup(other, tab.downloads()[0].body)
   expect other.has_text(css("dialog"), "The backup has 3 pieces and 5 submissions.")
   other.click("Restore it")
   expect saved(other) == some_history() and other.count(css(".banner")) == 0
@@ -60,7 +55,7 @@ test "a backup carries the whole log to another computer" {
 
 test "a file that isn't a backup changes nothing" {
   tab = open_with(some_history(), address: "/group")
-  restore(tab, "\{}")
+  choose_backup(tab, "\{}")
   expect tab.is_visible("That file isn’t a backup of a submission log, or it has been damaged.")
   expect saved(tab) == some_history()
 }
@@ -78,13 +73,13 @@ test "backing out of erasing or restoring changes nothing" {
   tab.click("Start an empty log")
   tab.click("Cancel")
   expect saved(tab) == some_history()
-  restore(tab, json.encode(Saved { book: small_book() }))
+  choose_backup(tab, encoded(small_book()))
   tab.click("Cancel")
   expect saved(tab) == some_history()
 }
 
 test "a backup whose records don't hang together is refused" {
-  whole = json.encode(Saved { book: some_history() })
+  whole = encoded(some_history())
   (was, now) = each(
     (`"piece":3`, `"piece":9`),
     (`"magazine":3`, `"magazine":9`),
@@ -95,7 +90,7 @@ test "a backup whose records don't hang together is refused" {
 
   expect whole.contains(was)
   tab = open_with(small_book(), address: "/group")
-  restore(tab, whole.replace(was, now))
+  choose_backup(tab, whole.replace(was, now))
   expect tab.is_visible("That file isn’t a backup of a submission log, or it has been damaged.")
   expect saved(tab) == small_book()
 }
@@ -110,17 +105,13 @@ test "erasing the log can be undone" {
 }
 
 test "a damaged log is announced, and can be downloaded" {
-  tab = open_tab("/")
-  tab.store(:unsent, "logbook", "damaged")
-  tab.reload()
+  tab = open_with_text("damaged")
   tab.click("Download what was saved")
   expect tab.downloads()[0].text() == "damaged"
 }
 
 test "a damaged log is still announced after a change to the sample that stands in for it" {
-  tab = open_tab("/group")
-  tab.store(:unsent, "logbook", "damaged")
-  tab.reload()
+  tab = open_with_text("damaged", address: "/group")
   add_member(tab, "Noor")
   expect tab.has_text(css(".banner"), "The saved log can’t be read")
   tab.click("Download what was saved")
@@ -131,10 +122,8 @@ type Saving = add | erase | restore | undo | reload
 
 test "whatever is saved over a damaged log, it can still be downloaded as it was" {
   set_time_limit(120s)
-  damaged = json.encode(Saved { book: some_history() }).replace(`"piece":3`, `"piece":9`)
-  tab = open_tab("/group")
-  tab.store(:unsent, "logbook", damaged)
-  tab.reload()
+  damaged = encoded(some_history()).replace(`"piece":3`, `"piece":9`)
+  tab = open_with_text(damaged, address: "/group")
   for saving in [each(Saving.add, :erase, :restore), each(Saving.all)] {
     match saving {
       :add => add_member(tab, "Writer {tab.downloads().size}")
@@ -144,7 +133,7 @@ test "whatever is saved over a damaged log, it can still be downloaded as it was
         tab.click(role(:link, "Group"))
       }
       :restore => {
-        restore(tab, json.encode(Saved { book: small_book() }))
+        choose_backup(tab, encoded(small_book()))
         tab.click("Restore it")
       }
       :undo => tab.click("Undo")
@@ -168,7 +157,7 @@ test "a yes to clearing the sample doesn't erase a log that has taken its place 
   first = open_tab("/")
   first.click("Start your own log")
   second = open_tab("/group")
-  restore(second, json.encode(Saved { book: some_history() }))
+  choose_backup(second, encoded(some_history()))
   second.click("Restore it")
   expect first.has_text(css("dialog"), "The sample group will go")
   first.click("Start afresh")
@@ -228,13 +217,13 @@ test "a yes is refused just when what it would erase has changed since the quest
   )
   match destruction {
     :erase => tab.click("Start an empty log")
-    :restore => restore(tab, json.encode(Saved { book: small_book() }))
+    :restore => choose_backup(tab, encoded(small_book()))
     :delete_piece => tab.click(role(:button, "Delete"))
   }
 
   question = tab.texts(css("dialog"))
   later = history_after(meanwhile)
-  tab.store(:unsent, "logbook", json.encode(Saved { book: later }), is_heard: each(true, false))
+  overwrite(tab, encoded(later), is_heard: each(true, false))
   expect tab.texts(css("dialog")) == question
 
   var without_it = copy later
@@ -251,13 +240,13 @@ test "a yes is refused just when what it would erase has changed since the quest
 }
 
 test "a tab that missed a save can restore a backup once it has asked about the log as it is" {
-  backup = json.encode(Saved { book: Logbook() })
+  backup = encoded(Logbook())
   tab = open_with(small_book(), address: "/group")
-  restore(tab, backup)
-  tab.store(:unsent, "logbook", json.encode(Saved { book: some_history() }), is_heard: false)
+  choose_backup(tab, backup)
+  overwrite(tab, encoded(some_history()), is_heard: false)
   tab.click("Restore it")
   tab.click("Cancel")
-  restore(tab, backup)
+  choose_backup(tab, backup)
   expect tab.has_text(css("dialog"), "replace the 3 pieces and 5 submissions")
   tab.click("Restore it")
   expect saved(tab) == Logbook()
@@ -270,9 +259,9 @@ fn story_at_two() -> Logbook {
 }
 
 test "a backup isn't restored over what another tab has logged since, until it's chosen again" {
-  backup = json.encode(Saved { book: story_at_two() })
+  backup = encoded(story_at_two())
   first = open_with(story_at_two(), address: "/group")
-  restore(first, backup)
+  choose_backup(first, backup)
   second = open_tab("/")
   if each(true, false) {
     update(second, "S at Quill", "Accepted…")
@@ -294,7 +283,7 @@ test "a backup isn't restored over what another tab has logged since, until it's
   }
 
   first.click("Cancel")
-  restore(first, backup)
+  choose_backup(first, backup)
   first.click("Restore it")
   expect saved(first) == story_at_two()
 }

@@ -2,7 +2,10 @@
 // Today is March 1, 2027, and Quill is due a first inquiry after 97 days.
 import csv
 import test_tabs { BrowserTab, css, open_tab, wait }
-import ../browsing { cells, open_with, problem, saved, update, update_packet }
+import ../browsing {
+  cells, choose_backup, chores, open_with, outcomes, problem, saved, update, update_packet,
+  warnings,
+}
 import ../rules/examples { date, shortlisted, sold, today }
 import ../rules/logbook { Logbook }
 import ../rules/magazines { Magazine }
@@ -24,10 +27,6 @@ fn shortlist(tab: BrowserTab, title: Str, on: Str) {
   update(tab, "{title} at Quill", "Shortlisted…")
   tab.type("Shortlisted on", on)
   tab.click("Save")
-}
-
-fn outcomes(tab: BrowserTab) -> List<Outcome> {
-  saved(tab).submissions.values().map(it => it.outcome)
 }
 
 // Quill's waits as its chart draws them: the curve's corners, and how many have had no reply.
@@ -52,8 +51,7 @@ test "the news can't be before the sending or after today, and a backup keeps it
   tab.visit("/group")
   tab.click("Download a backup")
   other = open_tab("/group", browser: "another computer")
-  other.add_file("backup.json", "application/json", tab.downloads()[0].body)
-  other.type(css("input[type=file]"), "backup.json")
+  choose_backup(other, tab.downloads()[0].body)
   other.click("Restore it")
   expect outcomes(other) == [shortlisted("2027-02-10")]
   other.visit("/pieces/6")
@@ -114,7 +112,7 @@ test "an exclusive magazine still holds a piece that it has shortlisted" {
   tab.click("Log a submission")
   tab.type("Magazine", "Heron")
   tab.type("Outcome", "Shortlisted")
-  expect tab.texts(css("dialog li")) == [held]
+  expect warnings(tab) == [held]
   tab.click("Log it anyway")
   expect tab.texts(css(".trouble .masthead")) == ["Quill", "Heron"]
 }
@@ -134,13 +132,11 @@ test "news that's logged as a second submission is refused, and pointed to the f
   tab.click("Log a submission")
   tab.type("Magazine", "Quill")
   tab.type("Outcome", "Shortlisted")
-  expect tab.texts(css("dialog li"))
+  expect warnings(tab)
     == ["Quill is reading it now. To say what came of that, cancel this and use its Update menu."]
   tab.click("Log it anyway")
   expect problem(tab) == ["This piece is already waiting at that magazine."] and saved(tab) == book
 }
-
-fn chores(tab: BrowserTab) -> List<Text> { tab.texts(css(".chore h3")) }
 
 // Opens the page again some days later.
 fn come_back(tab: BrowserTab, days: Int) -> BrowserTab {
@@ -215,15 +211,15 @@ test "only the desk's totals count a shortlisted piece apart" {
   var book = at_quill("S", "2026-11-01")
   post(edit book, "A E", quill, "2027-02-01")
   tab = open_with(book)
-  addresses: List<Text> = ["/pieces", "/magazines", "/magazines/1", "/group"]
-  before = addresses.map(address => main_text(tab, address))
+  others: List<Text> = ["/pieces", "/magazines", "/magazines/1", "/group"]
+  before = others.map(address => main_text(tab, address))
   tab.visit("/")
   shortlist(tab, "S", "2027-02-20")
   expect tab.texts(css(".stats dd")) == ["2", "1", "0", "0"]
   tab.click("Ben")
   expect tab.texts(css(".stats dd")) == ["1", "0", "0", "0"]
   tab.reload()
-  expect addresses.map(address => main_text(tab, address)) == before
+  expect others.map(address => main_text(tab, address)) == before
 }
 
 fn main_text(tab: BrowserTab, address: Str) -> List<Text> {

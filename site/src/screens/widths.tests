@@ -1,6 +1,6 @@
 // Whatever the group types, the screens and forms fit the window.
 import test_tabs { BrowserTab, css, role }
-import ../browsing { open_with }
+import ../browsing { addresses, open_with }
 import ../rules/examples { sold, today }
 import ../rules/logbook { Logbook }
 import ../rules/magazines { Magazine }
@@ -83,11 +83,6 @@ const tails: List<Text> = [
   ", or the Quarterly of the Friends of the Public Library".repeat(2),
 ]
 
-const addresses: List<Text> = [
-  "/", "/pieces", "/pieces/1", "/pieces/2", "/pieces/6", "/magazines", "/magazines/1", "/history",
-  "/group", "/acceptances/2",
-]
-
 test "no name, title or address pushes anything out of its place on a screen" {
   set_time_limit(300s)
   tail = each(tails)
@@ -98,7 +93,7 @@ test "no name, title or address pushes anything out of its place on a screen" {
     expect_fit(tab, width, "main")
   }
 
-  for address in addresses {
+  for address in addresses([1, 2, 6], 2) {
     tab.visit(address)
     for width in [360, 700, 1024, 1366] {
       tab.resize(width, 768)

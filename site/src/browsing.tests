@@ -1,6 +1,6 @@
 // Helpers that the page tests share.
 import json
-import test_tabs { BrowserTab, css, open_tab, role }
+import test_tabs { BrowserTab, css, open_tab, role, wait }
 import ./rules/logbook { Logbook }
 import ./rules/submissions { Outcome }
 import ./store { Saved }
@@ -25,6 +25,13 @@ pub fn open_with_text(text: Str, address: Str = "/") -> BrowserTab {
   overwrite(tab, text)
   tab.reload()
   tab
+}
+
+// Opens the page again some days later.
+pub fn come_back(tab: BrowserTab, days: Int) -> BrowserTab {
+  tab.close()
+  wait(24h * days)
+  open_tab("/")
 }
 
 // The log as the page has saved it.
@@ -70,6 +77,21 @@ pub fn update_packet(tab: BrowserTab, packet: Str, item: Str) {
   tab.click(role(:menuitem, item))
 }
 
+// The piece has to be open at Quill.
+pub fn shortlist(tab: BrowserTab, title: Str, on: Str) {
+  update(tab, "{title} at Quill", "Shortlisted…")
+  tab.type("Shortlisted on", on)
+  tab.click("Save")
+}
+
+// Logs Quill's reply to one of Ann's packets. The verdicts are for A, B and C, in that order.
+pub fn log_reply(tab: BrowserTab, sent: Str, on: Str, verdicts: [Text]) {
+  update_packet(tab, "{sent} to Quill", "Log the reply…")
+  tab.type("Replied on", on)
+  for i, verdict in verdicts { tab.type("Reply to {["A", "B", "C"][i]}", verdict) }
+  tab.click("Save")
+}
+
 // The tab has to be on the group's screen.
 pub fn add_member(tab: BrowserTab, name: Str) {
   tab.click("Add a member")
@@ -92,4 +114,10 @@ pub fn chores(tab: BrowserTab) -> List<Text> { tab.texts(css(".chore h3")) }
 // The cells of one row of a table, counting from 1.
 pub fn cells(tab: BrowserTab, row: Int) -> List<Text> {
   tab.texts(css("tbody tr:nth-child({row}) :is(th, td)"))
+}
+
+// Quill's waits as its chart draws them: the curve's corners, and how many have had no reply.
+pub fn quills_chart(tab: BrowserTab) -> (Text?, Int) {
+  tab.visit("/magazines/1")
+  (tab.attribute(css(".curve"), "points"), tab.count(css(".silence")))
 }

@@ -2,10 +2,10 @@
 // March 1, 2027.
 import messages
 import test_tabs { css, role, wait }
-import ../browsing { begin_submission, open_with, problem, warnings }
+import ../browsing { begin_packet, begin_submission, open_with, problem, saved, warnings }
 import ../reasons
 import ../rules/crowded
-import ../rules/examples { date, days_ago, sold, submission, today }
+import ../rules/examples { date, days_ago, magazine, send, small_book, sold, submission, today }
 import ../rules/logbook { Logbook }
 import ../rules/magazines { Magazine }
 import ../rules/poets { heron, lantern, post, quill }
@@ -94,6 +94,32 @@ test "a packet's poems are judged and set apart by its own day" {
   // Lantern holds B now, so nothing says that it may go.
   expect tab.texts(css("dialog :is(legend, fieldset label)"))
     == ["These could go there that day", "B", "C", "D", "These couldn’t go there that day", "A"]
+}
+
+test "an old submission isn't warned about a pause that began after it was sent" {
+  var book = small_book()
+  book.put_magazine(Magazine { ..magazine(1), rest_days: 7 })
+  send(edit book, 2, 1, 200, outcome: :rejected(days_ago(20)))
+  tab = open_with(book)
+  begin_submission(tab, "Story 1", "Magazine 1")
+  tab.type("Sent on", "{days_ago(20)}")
+  expect warnings(tab) == ["Magazine 1 asked for a pause after a rejection, until Feb 16."]
+  tab.type("Sent on", "{days_ago(21)}")
+  expect warnings(tab) == []
+}
+
+test "a packet that's logged late is judged with the poems of its own day" {
+  var book = poets.group(terms: Magazine { ..quill, max_per_packet: 1 })
+  post(edit book, "A", quill, "2027-02-01")
+  tab = open_with(book)
+  begin_packet(tab, "B C", "Quill")
+  tab.type("Sent on", "2027-02-01")
+  expect warnings(tab) == [
+    "“B” and “C”: Quill takes 1 poem in a packet, and this writer’s packet of Feb 1 is full.",
+    "Quill takes 1 poem in a packet, and this one would have 3.",
+  ]
+  tab.click("Log it anyway")
+  expect saved(tab).submissions.values().map(it => it.sent) == List.filled(3, date("2027-02-01"))
 }
 
 test "a piece that's waiting at a magazine is refused there, even for an earlier day" {

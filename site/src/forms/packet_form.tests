@@ -1,6 +1,6 @@
 import test_tabs { BrowserTab, css, role }
 import ../browsing { begin_packet, chores, open_with, problem, saved, warnings }
-import ../rules/examples { date, today }
+import ../rules/examples { today }
 import ../rules/poets { heron, lantern, post, quill, titles_of }
 
 with test_tabs
@@ -53,20 +53,6 @@ test "with no number per packet, the ticked poems are counted one by one" {
   expect warnings(tab) == []
   tab.click(role(:checkbox, "B"))
   expect warnings(tab) == ["Quill reads 2 pieces at once from a writer, and would have 3."]
-}
-
-test "a packet that's logged late is judged with the poems of its own day" {
-  var book = poets.group(terms: Magazine { ..quill, max_per_packet: 1 })
-  post(edit book, "A", quill, "2027-02-01")
-  tab = open_with(book)
-  begin_packet(tab, "B C", "Quill")
-  tab.type("Sent on", "2027-02-01")
-  expect warnings(tab) == [
-    "“B” and “C”: Quill takes 1 poem in a packet, and this writer’s packet of Feb 1 is full.",
-    "Quill takes 1 poem in a packet, and this one would have 3.",
-  ]
-  tab.click("Log it anyway")
-  expect saved(tab).submissions.values().map(it => it.sent) == List.filled(3, date("2027-02-01"))
 }
 
 test "a packet that's empty, or has a poem that's already there, saves nothing" {

@@ -1,9 +1,11 @@
 import test_tabs { css, open_tab }
-import ../browsing { open_with, outcomes, problem, saved, update, update_packet }
-import ../rules/examples { date, today }
+import ../browsing {
+  log_reply, open_with, outcomes, problem, quills_chart, saved, update, update_packet,
+}
+import ../rules/examples { date, shortlisted, today }
 import ../rules/logbook { Logbook }
 import ../rules/magazines { Magazine }
-import ../rules/poets { heron, post, quill }
+import ../rules/poets { at_quill, heron, post, quill }
 import ../rules/submissions { Sale }
 
 with test_tabs
@@ -96,4 +98,35 @@ test "a reply that was left open doesn't overwrite another tab's news of one poe
   first.click("Save")
   expect problem(first) == ["This was changed in another tab. Cancel, and open it again."]
   expect outcomes(first)[..3] == [:waiting, :waiting, :withdrawn(today)]
+}
+
+test "a later reply offers a shortlisted poem again, and “Still waiting” leaves it so" {
+  tab = open_with(at_quill("A B", "2027-02-01"))
+  log_reply(tab, "Feb 1", "2027-02-10", ["Shortlisted", "Shortlisted"])
+  tab.visit("/magazines/1")
+  expect tab.has_text(css(".evidence"), "0 replies")
+  tab.visit("/")
+  update_packet(tab, "Feb 1 to Quill", "Log the reply…")
+  expect tab.texts(css(".verdict small")) == ["Shortlisted Feb 10", "Shortlisted Feb 10"]
+  tab.click("Cancel")
+
+  (verdict, news) = each(("Still waiting", "2027-02-10"), ("Shortlisted", "2027-02-21"))
+  log_reply(tab, "Feb 1", "2027-02-21", ["Rejected", verdict])
+  expect outcomes(tab) == [:rejected(date("2027-02-21")), shortlisted(news)]
+  expect quills_chart(tab) == ("0,100 20,100 20,0 20,0", 0)
+}
+
+test "neither a reply nor a correction can put a packet's news before its sending, or after today" {
+  book = at_quill("A B", "2027-02-01", outcome: shortlisted("2027-02-10"))
+  tab = open_with(book)
+  for on in ["2027-01-31", "2027-03-02"] {
+    log_reply(tab, "Feb 1", on, ["Still waiting", "Shortlisted"])
+    expect problem(tab).size == 1 and saved(tab) == book
+    tab.click("Cancel")
+  }
+
+  update_packet(tab, "Feb 1 to Quill", "Correct the packet…")
+  tab.type("Sent on", "2027-02-11")
+  tab.click("Save")
+  expect problem(tab).size == 1 and saved(tab) == book
 }

@@ -1,8 +1,11 @@
 import test_tabs { css, open_tab }
-import ../browsing { begin_submission, open_with, problem, saved, update, warnings }
-import ../rules/examples { date, days_ago, magazine, send, small_book, sold, submission, today }
+import ../browsing { begin_submission, open_with, outcomes, problem, saved, update, warnings }
+import ../rules/examples {
+  date, days_ago, magazine, send, shortlisted, small_book, sold, submission, today,
+}
 import ../rules/logbook { Logbook }
 import ../rules/magazines { Magazine }
+import ../rules/poets { at_quill }
 
 with test_tabs
 
@@ -190,14 +193,27 @@ test "a submission can't be moved to after its own inquiries" {
     == ["An inquiry is dated before this was sent. Edit the date, or remove the inquiry."]
 }
 
-test "an old submission isn't warned about a pause that began after it was sent" {
-  var book = small_book()
-  book.put_magazine(Magazine { ..magazine(1), rest_days: 7 })
-  send(edit book, 2, 1, 200, outcome: :rejected(days_ago(20)))
-  tab = open_with(book)
-  begin_submission(tab, "Story 1", "Magazine 1")
-  tab.type("Sent on", "{days_ago(20)}")
-  expect warnings(tab) == ["Magazine 1 asked for a pause after a rejection, until Feb 16."]
-  tab.type("Sent on", "{days_ago(21)}")
-  expect warnings(tab) == []
+test "a decision doesn't take the shortlisting's date, unless that's typed" {
+  tab = open_with(at_quill("S", "2026-11-01", outcome: shortlisted("2027-01-10")))
+  update(tab, "S at Quill", "Edit…")
+  tab.type("Outcome", "Rejected")
+  expect tab.value("Replied on") == "2027-03-01"
+  tab.type("Outcome", "Shortlisted")
+  expect tab.value("Shortlisted on") == "2027-01-10"
+  tab.type("Shortlisted on", "2027-02-09")
+  tab.type("Outcome", "Rejected")
+  tab.click("Save")
+  expect outcomes(tab) == [:rejected(date("2027-02-09"))]
+}
+
+test "news that's logged as a second submission is refused, and pointed to the first" {
+  book = at_quill("S", "2027-02-01")
+  tab = open_with(book, address: "/pieces/6")
+  tab.click("Log a submission")
+  tab.type("Magazine", "Quill")
+  tab.type("Outcome", "Shortlisted")
+  expect warnings(tab)
+    == ["Quill is reading it now. To say what came of that, cancel this and use its Update menu."]
+  tab.click("Log it anyway")
+  expect problem(tab) == ["This piece is already waiting at that magazine."] and saved(tab) == book
 }

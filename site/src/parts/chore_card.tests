@@ -1,12 +1,12 @@
 import test_tabs { css, open_tab, role }
-import ../browsing { chores, open_with, problem, saved, update }
+import ../browsing { chores, open_with, outcomes, problem, saved, shortlist, update }
 import ../rules/examples {
-  days_ago, magazine, period, send, small_book, sold, story, submission, today,
+  days_ago, magazine, period, send, shortlisted, small_book, sold, story, submission, today,
 }
 import ../rules/logbook { Logbook }
 import ../rules/magazines { Magazine }
 import ../rules/pieces { Piece }
-import ../rules/poets { heron, post, quill, titles_of }
+import ../rules/poets { at_quill, heron, post, quill, titles_of }
 
 with test_tabs
 
@@ -271,4 +271,26 @@ test "a last note counts the packet's inquiries, and leaves out a poem that has 
   expect titles_of(book, closed) == "A B"
   expect chores(tab) == ["C has been accepted"]
   expect tab.texts(css(".recalls .masthead")) == ["Quill"]
+}
+
+test "a last note doesn't tell an editor who shortlisted the piece that nothing was heard" {
+  asked: List<Text> = ["2026-12-15", "2027-01-30"]
+  var book = poets.group()
+  post(edit book, "S", heron, "2026-09-01", outcome: shortlisted("2026-12-01"), asked: asked)
+  tab = open_with(book)
+  tab.click("Write a last note to Heron")
+  expect tab.value("Letter").contains(
+    "\n\nAs I haven’t had a decision on my story “S”, which I sent on September 1, 2026, I’m withdrawing it so that I can send it elsewhere.\n\n"
+  )
+}
+
+test "a last note that was left open can't be logged once another tab has logged the news" {
+  first = open_with(at_quill("A B", "2026-09-01", asked: ["2026-12-15", "2027-01-30"]))
+  second = open_tab("/")
+  first.click("Write a last note to Quill")
+  shortlist(second, "B", "2027-03-01")
+  expect first.is_visible("The log has changed since this was drafted, so don’t send it.")
+  first.click("Close it as unanswered")
+  expect problem(first) == ["This was changed in another tab. Cancel, and open it again."]
+  expect outcomes(first) == [:waiting, :shortlisted(today)]
 }

@@ -55,6 +55,13 @@ pub fn post(
   }
 }
 
+// The group, with just these titles sent, all to Quill.
+pub fn at_quill(sending: Str, on: Str, outcome: Outcome = :waiting, asked: [Text] = []) -> Logbook {
+  var book = group()
+  post(edit book, sending, quill, on, outcome: outcome, asked: asked)
+  book
+}
+
 pub fn titles_of(book: Logbook, sent: [Submission]) -> Text {
   sent.map(it => Text(book.piece_of(it).title)).join(" ")
 }

@@ -1,11 +1,11 @@
 // Whatever the group types, the screens and forms fit the window.
 import test_tabs { BrowserTab, css, role }
 import ../browsing { addresses, open_with }
-import ../rules/examples { sold, today }
+import ../rules/examples { shortlisted, sold, today }
 import ../rules/logbook { Logbook }
 import ../rules/magazines { Magazine }
 import ../rules/pieces { Member, Piece }
-import ../rules/poets { heron, lantern, post, quill }
+import ../rules/poets { at_quill, heron, lantern, post, quill }
 import ../rules/submissions { Submission }
 
 with test_tabs
@@ -35,6 +35,17 @@ test "a web address doesn't push Withdraw out of the desk's column" {
     expect tab.value("Letter").starts_with("Dear editors of Heron")
     tab.click("Cancel")
   }
+}
+
+test "a poem that's both shortlisted and to be withdrawn fits a phone" {
+  set_time_limit(120s)
+  var book = at_quill("A B", "2026-11-01", outcome: shortlisted("2026-12-30"))
+  book.put_piece(Piece { ..poets.piece("A"), title: "The Orchard Ladder" })
+  post(edit book, "A", heron, "2026-11-01", outcome: sold(1))
+  tab = open_with(book)
+  tab.resize(360, 740)
+  expect tab.bounding_box(css(".packet")).width <= tab.bounding_box(css(".stats")).width
+  expect tab.bounding_boxes(css(".poems .title")).all(it => it.height < 60.0)
 }
 
 // Has every kind of card and row, with `tail` on the end of all that can be typed.

@@ -69,6 +69,16 @@ pub fn send(edit book: Logbook, piece: Int, to: Int, ago: Int, outcome: Outcome 
   )
 }
 
+// The small log, in which stories 1 and 3 are waiting at magazine 1, and story 2 has been sold.
+pub fn some_history() -> Logbook {
+  var book = small_book()
+  send(edit book, 1, 1, 10)
+  send(edit book, 2, 1, 10, outcome: sold(2))
+  for to in 2..=3 { send(edit book, 2, to, 10, outcome: :rejected(days_ago(3))) }
+  send(edit book, 3, 1, 10)
+  book
+}
+
 pub fn shortlisted(on: Str) -> Outcome { :shortlisted(date(on)) }
 
 pub fn sold(ago: Int, published: Date? = none, months: Months = 12) -> Outcome {

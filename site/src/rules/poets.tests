@@ -62,6 +62,12 @@ pub fn at_quill(sending: Str, on: Str, outcome: Outcome = :waiting, asked: [Text
   book
 }
 
+pub fn story_at_two() -> Logbook {
+  var book = group()
+  for to in [quill, heron] { post(edit book, "S", to, "2027-02-01") }
+  book
+}
+
 pub fn titles_of(book: Logbook, sent: [Submission]) -> Text {
   sent.map(it => Text(book.piece_of(it).title)).join(" ")
 }

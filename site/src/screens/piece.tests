@@ -1,9 +1,9 @@
-import test_tabs { css }
-import ../browsing { open_with, update }
-import ../rules/examples { date, days_ago, magazine, period, send, small_book, sold }
+import test_tabs { css, open_tab, role }
+import ../browsing { open_with, saved, update }
+import ../rules/examples { date, days_ago, magazine, period, send, small_book, sold, story }
 import ../rules/logbook { Logbook }
 import ../rules/pieces { Count }
-import ../rules/poets { post, quill }
+import ../rules/poets { post, quill, story_at_two }
 
 with test_tabs
 
@@ -130,4 +130,45 @@ test "a magazine that's over its limit is said to have all that it has, as the l
   tab = open_with(book, address: "/pieces/6")
   expect tab.texts(css("#not-today li"))
     == ["Quill already has {has} by this writer, and its limit is 1."]
+}
+
+test "deleting a piece that has been sent asks first, and can be undone" {
+  var book = small_book()
+  send(edit book, 1, 1, 10)
+  tab = open_with(book, address: "/pieces/1")
+  tab.click(role(:button, "Delete"))
+  tab.click("Cancel")
+  expect saved(tab) == book
+  tab.click(role(:button, "Delete"))
+  tab.click("Delete it")
+  expect tab.texts(css("tbody .title")) == ["Story 2", "Story 3"]
+  tab.click("Undo")
+  expect saved(tab) == book
+}
+
+test "deleting a piece saves the log with just it and its submissions gone" {
+  var book = small_book()
+  for piece in 2..=3 { send(edit book, piece, 1, 10) }
+  without = copy book
+  book.put_piece(story(4))
+  send(edit book, 4, 1, 10)
+  send(edit book, 4, 2, 10, outcome: sold(1))
+  tab = open_with(book, address: "/pieces/4")
+  tab.click(role(:button, "Delete"))
+  tab.click("Delete it")
+  expect saved(tab) == without
+}
+
+test "a piece isn't deleted once another tab has renamed it, but is if that renamed another" {
+  (renamed, is_refused) = each(("S", true), ("A", false))
+  first = open_with(story_at_two(), address: "/pieces/6")
+  first.click(role(:button, "Delete"))
+  second = open_tab("/pieces/{Int(poets.piece(renamed).id)}")
+  second.click("Edit")
+  second.type("Title", "Frost")
+  second.click("Save")
+  first.click("Delete it")
+  expect saved(first).pieces.has(poets.piece("S").id) == is_refused
+  expect saved(first).pieces.any((_, it) => it.title == "Frost")
+  expect first.is_visible("This was changed in another tab, so nothing was deleted.") == is_refused
 }

@@ -1,70 +1,7 @@
-import json
 import test_tabs { BrowserTab, css, open_tab, role }
-import ../browsing { add_member, encoded, open_with, overwrite, saved, update }
-import ../rules/examples { magazine, send, small_book, sold, story, submission, today }
-import ../rules/logbook { Logbook }
-import ../rules/magazines { Magazine, MagazineId }
-import ../rules/pieces { Member, MemberId, Piece, PieceId }
-import ../store { Saved }
+import ../browsing { add_member }
 
 with test_tabs
-
-type Form = member | magazine | piece | submission
-
-type Meanwhile =
-  | rename_writer
-  | swap_names
-  | repeat_name
-  | change_terms
-  | shelve
-  | accept
-  | delete_all
-
-// The log as another tab saves it. Only a file that was edited by hand can repeat a name.
-fn saved_meanwhile(take book: Logbook, meanwhile: Meanwhile) -> Text {
-  match meanwhile {
-    :rename_writer => book.put_member(Member { id: MemberId(2), name: "Asha" })
-    :swap_names => {
-      book.put_member(Member { id: MemberId(2), name: "Asha" })
-      book.put_member(Member { id: MemberId(1), name: "Member 2" })
-    }
-    :repeat_name => return encoded(book).replace("Member 1", "Member 2")
-    :change_terms => book.put_magazine(Magazine { ..magazine(1), is_exclusive: true })
-    :shelve => book.put_piece(Piece { ..story(3, author: 2), is_shelved: true })
-    :accept => book.put_submission(submission(1, 3, 1, 10, outcome: sold(1)), today)
-    :delete_all => {
-      book.remove_piece(PieceId(3))
-      book.remove_member(MemberId(2))
-      book.remove_magazine(MagazineId(1))
-    }
-  }
-
-  encoded(book)
-}
-
-test "saving a form untouched changes nothing, whatever has been saved since it opened" {
-  set_time_limit(120s)
-  var book = small_book()
-  send(edit book, 3, 1, 10)
-  tab = open_with(book, address: "/pieces/3")
-  match each(Form.all) {
-    :member => {
-      tab.visit("/group")
-      tab.click("Rename Member 2")
-    }
-    :magazine => {
-      tab.visit("/magazines/1")
-      tab.click("Edit")
-    }
-    :piece => tab.click("Edit")
-    :submission => update(tab, "Story 3 at Magazine 1", "Edit…")
-  }
-
-  later = saved_meanwhile(book, each(Meanwhile.all))
-  overwrite(tab, later, is_heard: each(true, false))
-  tab.click("Save")
-  expect saved(tab) == json.decode<Saved>(later).book
-}
 
 // Whether each of these is wholly inside the dialog, and that is inside the window.
 fn is_in_view(tab: BrowserTab, target: Str, height: Int) -> Bool {

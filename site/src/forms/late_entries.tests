@@ -2,7 +2,7 @@
 // March 1, 2027.
 import messages
 import test_tabs { css, role, wait }
-import ../browsing { begin_packet, begin_submission, open_with, problem, saved, warnings }
+import ../browsing { begin_packet, begin_submission, chores, open_with, problem, saved, warnings }
 import ../reasons
 import ../rules/crowded
 import ../rules/examples { date, days_ago, magazine, send, small_book, sold, submission, today }
@@ -29,6 +29,19 @@ test "an exclusive magazine held a piece from the day that it was sent until the
     tab.type("Sent on", day)
     expect tab.is_visible("Log it anyway") == is_held
   }
+}
+
+test "an exclusive magazine is warned of only if the piece was out elsewhere by the day" {
+  var book = poets.group(terms: Magazine { ..quill, is_exclusive: true })
+  post(edit book, "S", heron, "2027-02-25")
+  tab = open_with(book)
+  begin_submission(tab, "S", "Quill", on: "2027-02-25")
+  expect warnings(tab) == ["Quill demands exclusivity, and this was out elsewhere on Feb 25."]
+  tab.type("Sent on", "2027-02-24")
+  expect warnings(tab) == []
+  tab.click("Save")
+  expect chores(tab) == ["S is out against the rules"]
+  expect tab.texts(css(".trouble .masthead")) == ["Heron", "Quill"]
 }
 
 test "a poem that was sent before it was sold is no reprint, and is then listed for withdrawal" {

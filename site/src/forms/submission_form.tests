@@ -1,11 +1,13 @@
 import test_tabs { css, open_tab }
-import ../browsing { begin_submission, open_with, outcomes, problem, saved, update, warnings }
+import ../browsing {
+  begin_submission, chores, open_with, outcomes, problem, saved, update, warnings,
+}
 import ../rules/examples {
   date, days_ago, magazine, send, shortlisted, small_book, sold, submission, today,
 }
 import ../rules/logbook { Logbook }
 import ../rules/magazines { Magazine }
-import ../rules/poets { at_quill }
+import ../rules/poets { at_quill, heron }
 
 with test_tabs
 
@@ -216,4 +218,42 @@ test "news that's logged as a second submission is refused, and pointed to the f
     == ["Quill is reading it now. To say what came of that, cancel this and use its Update menu."]
   tab.click("Log it anyway")
   expect problem(tab) == ["This piece is already waiting at that magazine."] and saved(tab) == book
+}
+
+test "a closed submission keeps its date when its outcome is changed" {
+  book = at_quill("S", "2026-06-01", outcome: :unanswered(date("2026-12-01")))
+  tab = open_with(book, address: "/history")
+  update(tab, "S at Quill", "Edit…")
+  expect tab.value("Given up on") == "2026-12-01"
+  tab.type("Outcome", "Shortlisted")
+  expect tab.value("Shortlisted on") == "2026-12-01"
+  tab.click("Save")
+  tab.visit("/")
+  expect chores(tab) == ["Ask after S"]
+}
+
+test "a magazine's conditions are a warning only for a new submission that's still open" {
+  var book = at_quill("S", "2027-02-01")
+  book.put_magazine(Magazine { ..heron, takes_stories: false })
+  tab = open_with(book)
+  begin_submission(tab, "S", "Heron")
+  for (outcome, doing) in [("Waiting", "sending"), ("Shortlisted", "logging")] {
+    tab.type("Outcome", outcome)
+    expect tab.texts(css("dialog strong")) == ["Think twice before {doing} this"]
+    expect warnings(tab) == ["Heron takes only poems."]
+  }
+
+  tab.type("Outcome", "Rejected")
+  expect warnings(tab) == []
+  tab.click("Cancel")
+  update(tab, "S at Quill", "Edit…")
+  tab.type("Magazine", "Heron")
+  expect warnings(tab) == []
+}
+
+test "the date has the focus only when the form is opened to log a new outcome" {
+  tab = open_with(at_quill("S", "2027-02-01", outcome: shortlisted("2027-02-10")))
+  (item, focused) = each(("Rejected…", "Replied on"), ("Edit…", "Piece"))
+  update(tab, "S at Quill", item)
+  expect tab.is_focused(focused)
 }

@@ -117,3 +117,40 @@ test "a poem's rejection is news for its packet, and withdrawing it or giving it
   tab = open_with(book)
   expect chores(tab) == to_do and tab.texts(css(".next")) == [next]
 }
+
+test "an unanswered inquiry makes it “Ask again”, unless the day is the 60th after a decision" {
+  (rejected, asked, next): (Text, Text, Text) = each(
+    ("2027-01-01", "2027-01-20", "Ask from Mar 2"),
+    ("2026-12-31", "2027-01-20", "Ask again from Mar 2"),
+    ("2027-01-01", "2027-02-10", "Ask again from Mar 12"),
+    // The inquiry's 30 days end on that 60th day too.
+    ("2027-01-01", "2027-01-31", "Ask from Mar 2"),
+  )
+
+  var book = at_quill("A", "2026-09-01", outcome: :rejected(date(rejected)))
+  post(edit book, "B", quill, "2026-09-01", outcome: shortlisted("2027-01-01"), asked: [asked])
+  expect open_with(book).texts(css(".next")) == [next]
+}
+
+test "a decision whose 60th day is the magazine's own day to ask makes it “Ask from” too" {
+  (rejected, next) = each(("2027-01-07", "Ask from Mar 8"), ("2027-01-06", "Ask again from Mar 8"))
+  var book = at_quill("A", "2026-12-01", outcome: :rejected(date(rejected)))
+  post(edit book, "B", quill, "2026-12-01", asked: ["2027-01-20"])
+  expect open_with(book).texts(css(".next")) == [next]
+}
+
+test "a card names the latest news, and the shortlisting if a reply came on the same day" {
+  (on, news) = each(("2026-12-31", "shortlisting"), ("2026-12-30", "reply"))
+  var book = at_quill("A", "2026-09-01", outcome: :rejected(date("2026-12-31")))
+  post(edit book, "B", quill, "2026-09-01", outcome: shortlisted(on))
+  tab = open_with(book)
+  expect chores(tab) == ["Ask after B"]
+  expect tab.texts(css(".chore p")) == [
+    "Ann has waited 181 days for Quill. There’s been no decision since the {news} on Dec 31, 2026.",
+  ]
+}
+
+test "a card names the news even if that came too early to put the day off" {
+  tab = open_with(at_quill("S", "2026-11-01", outcome: shortlisted("2026-11-05")))
+  expect tab.has_text(css(".chore p"), "no decision since the shortlisting on Nov 5, 2026.")
+}

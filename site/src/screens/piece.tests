@@ -3,7 +3,7 @@ import ../browsing { open_with, saved, update }
 import ../rules/examples { date, days_ago, magazine, period, send, small_book, sold, story }
 import ../rules/logbook { Logbook }
 import ../rules/pieces { Count }
-import ../rules/poets { post, quill, story_at_two }
+import ../rules/poets { at_quill, heron, lantern, post, quill, story_at_two }
 
 with test_tabs
 
@@ -39,6 +39,22 @@ test "sending a piece out takes the exclusive magazine off its list" {
     "Magazine 1 demands exclusivity, and this is out elsewhere.",
     "Magazine 2 is reading it now.",
     "Magazine 4 is closed until Sep 1.",
+  ]
+}
+
+test "a piece that can go nowhere says what came of it at each magazine, or that it's closed" {
+  var book = at_quill("S", "2026-06-01", outcome: :rejected(date("2026-07-01")))
+  post(edit book, "S", heron, "2026-06-01", outcome: :withdrawn(date("2026-07-01")))
+  post(edit book, "S", lantern, "2026-06-01", outcome: :unanswered(date("2026-12-01")))
+  september = period((9, 1), (9, 30))
+  book.put_magazine(Magazine { ..magazine(4), name: "Wren", periods: [september], is_closed: true })
+  tab = open_with(book, address: "/pieces/6")
+  expect tab.is_visible("None of the group’s magazines can take it today.")
+  expect tab.texts(css("#not-today li")) == [
+    "Heron had it before it was withdrawn.",
+    "Lantern had it, and never answered.",
+    "Quill has turned it down.",
+    "Wren is closed until further notice.",
   ]
 }
 

@@ -1,7 +1,6 @@
 // A magazine's conditions, in words.
 import locale
 import time { Date }
-import ./reasons
 import ./rules/magazines { Magazine }
 import ./rules/pieces { Kind }
 import ./rules/seasons { MonthDay }
@@ -67,7 +66,7 @@ pub fn kinds(magazine: Magazine) -> Text {
 
 pub fn opening(magazine: Magazine, today: Date) -> Text {
   if not magazine.is_reading(today) {
-    return "Closed until {reasons.reopening(magazine, today, today)}"
+    return "Closed until {words.reopening(magazine.reopens(today), today)}"
   }
 
   "Open through {words.last_open_day(magazine, today) else return "Open"}"

@@ -70,6 +70,10 @@ pub fn outlook(magazine: Magazine, typical: Typical, today: Date) -> Text {
   "{speed} · open through {last_open_day(magazine, today) else return speed}"
 }
 
+pub fn reopening(opens: Date?, today: Date) -> Text {
+  date(opens else return "further notice", today)
+}
+
 pub fn last_open_day(magazine: Magazine, today: Date) -> Text? {
   closed_from = try seasons.next_change(magazine.periods, today)
   date(try closed_from.plus_days(-1), today)

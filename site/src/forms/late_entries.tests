@@ -10,6 +10,7 @@ import ../rules/logbook { Logbook }
 import ../rules/magazines { Magazine }
 import ../rules/poets { heron, lantern, post, quill }
 import ../rules/submissions { Outcome, Submission }
+import ../sending_day { SendingDay }
 
 with test_tabs
 with Intl = messages.English {}
@@ -253,8 +254,8 @@ test "only a warning's tense and years change, for any piece and magazine of the
   (later, read_on) = (a_day_later(book), days_ago(-years_later))
   for _, piece in book.pieces {
     for _, to in book.magazines {
-      expect reasons.against(later, piece, to, today, read_on)
-        == reasons.against(book, piece, to, today, today).map(it => retold(it))
+      expect reasons.against(later, piece, to, SendingDay { date: today, today: read_on })
+        == reasons.against(book, piece, to, SendingDay.now(today)).map(it => retold(it))
     }
   }
 }

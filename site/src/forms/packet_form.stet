@@ -3,11 +3,11 @@ import time { Date }
 import ../dialogs
 import ../parts/warnings { Warnings }
 import ../reasons
-import ../rules/limits
-import ../rules/magazines { Magazine, MagazineId }
-import ../rules/pieces { Count, MemberId, Piece, PieceId }
+import ../rules/magazines { MagazineId }
+import ../rules/pieces { MemberId, Piece, PieceId }
 import ../rules/placement
 import ../rules/submissions { Submission, SubmissionId }
+import ../sending_day { SendingDay }
 import ../store
 import ../words
 import ./form_dialog { FormDialog }
@@ -20,17 +20,14 @@ pub view PacketForm(poem: Piece?, magazine: MagazineId?) {
   var ticked: List<PieceId> = if poem is some(first) { [first.id] } else { [] }
   var problem: Text? = none
 
-  live day = @sent else store.today
+  live day = SendingDay { date: @sent else store.today, today: store.today }
   live terms = if @magazine_id is some(id) { store.book.magazines.get(id) } else { none }
   live poems = store.poems.filter(it => it.author == @writer)
-  live is_late = @day < store.today
-
-  // What may go today goes by the whole log, even if the clock has been set back.
-  live log_then = if @is_late { store.book.as_of(@day) } else { store.book }
+  live log = @day.log_for_suggestions(store.book)
   live free =
-    @poems.filter(it => placement.suggestions(@log_then, it, @day).any(to => to.id == @magazine_id))
+    @poems.filter(it => placement.suggestions(@log, it, @day.date).any(to => to.id == @magazine_id))
   live chosen = @poems.filter(it => @ticked.has(it.id))
-  live warnings = warnings_for(@chosen, @terms, @day)
+  live warnings = reasons.against_packet(store.book, @chosen, @terms, @day)
 
   // The browser doesn't send the form while a required field is blank.
   fn save() {
@@ -67,12 +64,12 @@ pub view PacketForm(poem: Piece?, magazine: MagazineId?) {
         <Poems legend="Poems" poems={@poems} ticked={edit @ticked}/>
       } else {
         <Poems
-          legend={if @is_late { "These could go there that day" } else { "These may go there" }}
+          legend={@day.tense("These may go there", "These could go there that day")}
           poems={@free}
           ticked={edit @ticked}
         />
         <Poems
-          legend={if @is_late { "These couldn’t go there that day" } else { "These may not" }}
+          legend={@day.tense("These may not", "These couldn’t go there that day")}
           poems={@poems.filter(it => not @free.has(it))}
           ticked={edit @ticked}
         />
@@ -105,42 +102,6 @@ view Poems(legend: Str, poems: [Piece], edit ticked: List<PieceId>) {
 // The one whose work is being shown, or else the group's only poet.
 fn first_poet() -> MemberId? {
   if store.poets.filter(it => store.shows_writer(it.id)) is [only] { only.id } else { none }
-}
-
-// Poems that have the same fault share its warning.
-fn warnings_for(poems: [Piece], magazine: Magazine?, sent: Date) -> List<Text> {
-  var faults = Map<Text, List<Piece>>()
-  for poem in poems {
-    for fault in reasons.against(store.book, poem, magazine, sent, store.today) {
-      faults.get_or_insert(fault, []).push(poem)
-    }
-  }
-
-  var warnings = faults.map((fault, named) => "{words.titles(named)}: {fault}")
-  if poems.size > 1 and magazine is some(terms) {
-    warnings.append(limits_broken(poems[0].author, poems.size, terms, sent))
-  }
-
-  warnings
-}
-
-fn limits_broken(writer: MemberId, adding: Count, magazine: Magazine, sent: Date) -> List<Text> {
-  earlier = limits.sendings(store.book, store.book.as_of(sent).sent_by(writer))
-  var warnings = List<Text>()
-  if limits.over_packet(earlier, magazine, adding, sent) is some(excess) {
-    warnings.push(
-      "{magazine.name} takes {words.poems(excess.most)} in a packet, and this one would have {excess.total}."
-    )
-  }
-
-  if limits.over_queue(earlier, magazine, :poem, adding, sent) is some(excess) {
-    have = if sent < store.today { "have had" } else { "have" }
-    warnings.push(
-      "{magazine.name} reads {words.at_once(excess.most, magazine)} at once from a writer, and would {have} {excess.total}."
-    )
-  }
-
-  warnings
 }
 
 fn save_packet(poems: [Piece], magazine: MagazineId, sent: Date) {

@@ -1,6 +1,7 @@
 import test_tabs { BrowserTab, css, role }
 import ../browsing { begin_packet, chores, open_with, problem, saved, warnings }
 import ../rules/examples { today }
+import ../rules/magazines { Magazine }
 import ../rules/poets { heron, lantern, post, quill, titles_of }
 
 with test_tabs

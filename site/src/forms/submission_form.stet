@@ -7,6 +7,7 @@ import ../reasons
 import ../rules/magazines { MagazineId, Months }
 import ../rules/pieces { PieceId }
 import ../rules/submissions { Outcome, Sale, Stage, Submission, SubmissionId }
+import ../sending_day { SendingDay }
 import ../store
 import ../words
 import ./form_dialog { FormDialog }
@@ -187,7 +188,7 @@ fn usual_rights(id: MagazineId?) -> Months? { store.book.magazines.get(try id)?.
 fn warnings_for(piece_id: PieceId?, magazine_id: MagazineId?, sent: Date) -> List<Text>? {
   piece = try store.book.pieces.get(try piece_id)
   magazine = if magazine_id is some(id) { store.book.magazines.get(id) } else { none }
-  reasons.against(store.book, piece, magazine, sent, store.today)
+  reasons.against(store.book, piece, magazine, SendingDay { date: sent, today: store.today })
 }
 
 // A reply that's logged as a new submission would leave the real one waiting for good.

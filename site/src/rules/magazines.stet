@@ -60,3 +60,8 @@ pub fn Magazine.is_reading(self, date: Date) -> Bool {
 
   not @is_closed and seasons.is_in_season(@periods, date)
 }
+
+// The day on which a magazine that isn't reading on `date` opens again, if that's known.
+pub fn Magazine.reopens(self, date: Date) -> Date? {
+  if @is_closed { none } else { seasons.next_change(@periods, date) }
+}

@@ -1,4 +1,5 @@
-// Where a piece may go on a given day, and what stands in the way elsewhere.
+// Where a piece may go on a given day, and what stands in the way elsewhere. `day` is the day of
+// sending, which is before today for a late entry.
 import time { Date }
 import ./limits { Sending }
 import ./logbook { Logbook }
@@ -52,15 +53,15 @@ pub fn Situation.new(book: Logbook, piece: Piece) -> Situation {
   Situation { piece, history: book.history(piece.id), authors_history, authors_sendings }
 }
 
-pub fn hold_on(book: Logbook, piece: Piece, today: Date) -> Hold? {
-  claim (result is none) == is_free(book, piece, today)
+pub fn hold_on(book: Logbook, piece: Piece, day: Date) -> Hold? {
+  claim (result is none) == is_free(book, piece, day)
 
   // The reason that the page gives is true.
   claim match result {
     some(:sold(it)) => book.submissions.get(it.id) == it
       and it.piece == piece.id
       and it.outcome is :accepted(sale)
-      and not sale.has_rights_back(today)
+      and not sale.has_rights_back(day)
     some(:exclusive(it)) => book.submissions.get(it.id) == it
       and it.piece == piece.id
       and it.outcome is :waiting | :shortlisted(_)
@@ -70,7 +71,7 @@ pub fn hold_on(book: Logbook, piece: Piece, today: Date) -> Hold? {
   }
 
   history = book.history(piece.id)
-  binding = history.filter(it => it.sale() is some(sale) and not sale.has_rights_back(today))
+  binding = history.filter(it => it.sale() is some(sale) and not sale.has_rights_back(day))
   if binding.max_by(it => it.rights_order()) is some(sold) { return :sold(sold) }
 
   if history.first_where(it => it.is_open() and book.magazine_of(it).is_exclusive) is some(holder) {
@@ -80,8 +81,8 @@ pub fn hold_on(book: Logbook, piece: Piece, today: Date) -> Hold? {
   if piece.is_shelved { :shelved } else { none }
 }
 
-pub fn Situation.obstacles(self, magazine: Magazine, today: Date) -> List<Obstacle> {
-  claim result.is_empty() == @is_welcome(magazine, today)
+pub fn Situation.obstacles(self, magazine: Magazine, day: Date) -> List<Obstacle> {
+  claim result.is_empty() == @is_welcome(magazine, day)
 
   var found = List<Obstacle>()
   if @history.last_where(it => it.magazine == magazine.id) is some(earlier) {
@@ -90,7 +91,7 @@ pub fn Situation.obstacles(self, magazine: Magazine, today: Date) -> List<Obstac
 
   if misfit(@piece, magazine) is some(obstacle) { found.push(obstacle) }
   if @is_reprint() and not magazine.takes_reprints { found.push(:no_reprints) }
-  if not magazine.is_reading(today) {
+  if not magazine.is_reading(day) {
     found.push(if magazine.is_closed { :closed } else { :out_of_season })
   }
 
@@ -98,16 +99,16 @@ pub fn Situation.obstacles(self, magazine: Magazine, today: Date) -> List<Obstac
     found.push(:wants_exclusivity)
   }
 
-  if limits.over_queue(@authors_sendings, magazine, @piece.kind, 1, today) is some(excess) {
+  if limits.over_queue(@authors_sendings, magazine, @piece.kind, 1, day) is some(excess) {
     found.push(:queue_full(excess.already, excess.most))
   }
 
   if @piece.kind == :poem
-      and limits.over_packet(@authors_sendings, magazine, 1, today) is some(excess) {
+      and limits.over_packet(@authors_sendings, magazine, 1, day) is some(excess) {
     found.push(:packet_full(excess.most))
   }
 
-  if @rest_left(magazine, today) is some(days) { found.push(:resting(days)) }
+  if @rest_left(magazine, day) is some(days) { found.push(:resting(days)) }
 
   found
 }
@@ -129,8 +130,8 @@ pub fn Situation.is_reprint(self) -> Bool {
 
 // How many more days the magazine asks this writer to wait, if any. On a clock that has been set
 // back, a rejection may be still to come.
-fn Situation.rest_left(self, magazine: Magazine, today: Date) -> Int? {
-  claim (result is none) == @has_rested(magazine, today)
+fn Situation.rest_left(self, magazine: Magazine, day: Date) -> Int? {
+  claim (result is none) == @has_rested(magazine, day)
 
   // Whatever day is asked about, nobody is told to wait longer than the magazine asks.
   claim if result is some(days) { 0 < days <= (magazine.rest_days else 0) }
@@ -140,16 +141,16 @@ fn Situation.rest_left(self, magazine: Magazine, today: Date) -> Int? {
   for submission in @authors_history {
     if submission.magazine == magazine.id
         and submission.outcome is :rejected(date)
-        and date <= today {
-      most_left = max(most_left, rest - time.days_between(date, today))
+        and date <= day {
+      most_left = max(most_left, rest - time.days_between(date, day))
     }
   }
 
   if most_left > 0 { most_left } else { none }
 }
 
-// The magazines that a piece may go to today. Every suggestion that the page makes comes from here.
-pub fn suggestions(book: Logbook, piece: Piece, today: Date) -> List<Magazine> {
+// The magazines that a piece may go to. Every suggestion that the page makes comes from here.
+pub fn suggestions(book: Logbook, piece: Piece, day: Date) -> List<Magazine> {
   // A piece that's out anywhere is never suggested to a magazine that demands exclusivity.
   claim every _, out in book.submissions {
     if out.piece == piece.id and out.outcome is :waiting | :shortlisted(_) {
@@ -171,7 +172,7 @@ pub fn suggestions(book: Logbook, piece: Piece, today: Date) -> List<Magazine> {
       result.all(it => it.takes_reprints)
         and sale.published is some(published)
         and published.plus_months(sale.rights_months) is some(back)
-        and back <= today
+        and back <= day
     }
   }
 
@@ -188,7 +189,7 @@ pub fn suggestions(book: Logbook, piece: Piece, today: Date) -> List<Magazine> {
           and sent.author == piece.author
           and sent.kind == :poem
           and it.magazine == next.id
-          and it.sent == today
+          and it.sent == day
       })
     }
   }
@@ -197,7 +198,7 @@ pub fn suggestions(book: Logbook, piece: Piece, today: Date) -> List<Magazine> {
   // meets.
   claim every _, magazine in book.magazines {
     result.has(magazine)
-      == (is_free(book, piece, today) and Situation(book, piece).is_welcome(magazine, today))
+      == (is_free(book, piece, day) and Situation(book, piece).is_welcome(magazine, day))
   }
 
   // Each is one of the log's magazines, with its present terms.
@@ -213,22 +214,22 @@ pub fn suggestions(book: Logbook, piece: Piece, today: Date) -> List<Magazine> {
     }
   }
 
-  if hold_on(book, piece, today) is not none { return [] }
+  if hold_on(book, piece, day) is not none { return [] }
   situation = Situation(book, piece)
-  book.magazines.values().filter(magazine => situation.obstacles(magazine, today).is_empty())
+  book.magazines.values().filter(magazine => situation.obstacles(magazine, day).is_empty())
 }
 
-spec fn is_free(book: Logbook, piece: Piece, today: Date) -> Bool {
+spec fn is_free(book: Logbook, piece: Piece, day: Date) -> Bool {
   not piece.is_shelved and every _, it in book.submissions {
     it.piece != piece.id or match it.outcome {
       :waiting | :shortlisted(_) => book.magazines.get(it.magazine)?.is_exclusive == false
-      :accepted(sale) => sale.has_rights_back(today)
+      :accepted(sale) => sale.has_rights_back(day)
       else => true
     }
   }
 }
 
-spec fn Situation.is_welcome(self, magazine: Magazine, today: Date) -> Bool {
+spec fn Situation.is_welcome(self, magazine: Magazine, day: Date) -> Bool {
   length = @piece.length
   fits = match @piece.kind {
     :story => magazine.takes_stories
@@ -242,22 +243,22 @@ spec fn Situation.is_welcome(self, magazine: Magazine, today: Date) -> Bool {
       and not (it.outcome is :accepted(_) and not magazine.takes_reprints)
   }
 
-  has_room = limits.fits_queue(@authors_sendings, magazine, @piece.kind, 1, today)
-    and (@piece.kind == :story or limits.fits_packet(@authors_sendings, magazine, 1, today))
+  has_room = limits.fits_queue(@authors_sendings, magazine, @piece.kind, 1, day)
+    and (@piece.kind == :story or limits.fits_packet(@authors_sendings, magazine, 1, day))
 
   fits
     and suits_its_history
     and has_room
-    and @has_rested(magazine, today)
-    and magazine.is_reading(today)
+    and @has_rested(magazine, day)
+    and magazine.is_reading(day)
     and (magazine.takes_reprints or not @piece.was_published)
 }
 
-spec fn Situation.has_rested(self, magazine: Magazine, today: Date) -> Bool {
+spec fn Situation.has_rested(self, magazine: Magazine, day: Date) -> Bool {
   rest = magazine.rest_days else return true
   every it in @authors_history {
     if it.magazine == magazine.id and it.outcome is :rejected(date) {
-      not (0 <= time.days_between(date, today) < rest)
+      not (0 <= time.days_between(date, day) < rest)
     }
   }
 }

@@ -10,6 +10,7 @@ import ../rules/logbook { Logbook }
 import ../rules/model
 import ../rules/pieces { Piece }
 import ../rules/submissions { Stage, Submission }
+import ../sending_day { SendingDay }
 import ../words
 
 with test_tabs
@@ -230,7 +231,7 @@ test "a magazine that's at or over its limit is said to have the model's number,
   book = crowded.book(each(0..crowded.seed_count))
   for _, piece in book.pieces {
     for _, to in book.magazines {
-      said = reasons.against(book, piece, to, today, today)
+      said = reasons.against(book, piece, to, SendingDay.now(today))
           .first_where(it => it.contains("by this writer"))
         else continue
       (held, most) = (model.in_hand(book, piece.author, to), to.max_at_once else panic("no limit"))

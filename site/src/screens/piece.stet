@@ -16,6 +16,7 @@ import ../rules/magazines { Magazine }
 import ../rules/pieces { Piece, PieceId }
 import ../rules/placement { Hold, Situation }
 import ../rules/submissions { Submission }
+import ../sending_day { SendingDay }
 import ../store
 import ../words
 
@@ -99,7 +100,7 @@ view Held(hold: Hold) {
   <section>
     <h2>"It can’t go anywhere today"</h2>
     <p class="hold">
-      <Icon name={icons.lock}/>{reasons.hold(hold, store.book, store.today, store.today)}
+      <Icon name={icons.lock}/>{reasons.hold(hold, store.book, SendingDay.now(store.today))}
     </p>
     if hold is :sold(submission) { <Rivals piece={submission.piece}/> }
     if hold is :sold(submission) and submission.sale()?.published is none {
@@ -154,7 +155,7 @@ view ClosedDoors(piece: Piece, others: [Magazine]) {
         obstacle = @situation.obstacles(magazine, store.today).first() else continue
         <li>
           <MagazineLink magazine={magazine}/>
-          " {reasons.obstacle(obstacle, piece, magazine, store.today, store.today)}."
+          " {reasons.obstacle(obstacle, piece, magazine, SendingDay.now(store.today))}."
         </li>
       }
     </ul>

@@ -10,7 +10,7 @@ import ./words
 pub table Purpose | title: Str          | subject: Str | done: Str                | notice: Str {
   inquiry         | "A polite inquiry"  | "Inquiry"    | "Log the inquiry"        | "Inquiry logged."
   sold_elsewhere  | "A withdrawal note" | "Withdrawal" | "Log the withdrawal"     | "Withdrawal logged."
-  apology         | "A withdrawal note" | "Withdrawal" | "Log the withdrawal"     | "Withdrawal logged."
+  breach          | "A withdrawal note" | "Withdrawal" | "Log the withdrawal"     | "Withdrawal logged."
   farewell        | "A last note"       | "Withdrawal" | "Close it as unanswered" | "Closed as unanswered."
 }
 
@@ -26,19 +26,19 @@ pub fn scope_of(book: Logbook, purpose: Purpose, opened: Submission) -> Scope {
     every it in result.covered { not withdrawals.is_listed(book, it) }
   }
 
-  // It names only what's waiting in this packet, and nothing twice.
+  // It names only what's open in this packet, and nothing twice.
   claim are_distinct(result.covered)
-  claim every it in result.covered { is_waiting_with(book, opened, it) }
-  claim every it in result.on_offer { is_waiting_with(book, opened, it) }
+  claim every it in result.covered { is_open_with(book, opened, it) }
+  claim every it in result.on_offer { is_open_with(book, opened, it) }
 
   // Of those, it leaves out none that it should cover or offer.
   claim every _, it in book.submissions {
-    if is_waiting_with(book, opened, it) {
+    if is_open_with(book, opened, it) {
       is_free = not withdrawals.is_listed(book, it)
       is_covered = match purpose {
         :inquiry | :farewell => is_free
         :sold_elsewhere => withdrawals.is_sold_elsewhere(book, it)
-        :apology => it == opened
+        :breach => it == opened
       }
 
       result.covered.has(it) == is_covered
@@ -47,18 +47,18 @@ pub fn scope_of(book: Logbook, purpose: Purpose, opened: Submission) -> Scope {
   }
 
   if book.submissions.get(opened.id) != opened { return Scope {} }
-  waiting = packets.of(book, opened).waiting()
-  covered = waiting.filter(it => match purpose {
+  still_open = packets.of(book, opened).open()
+  covered = still_open.filter(it => match purpose {
     :inquiry | :farewell => withdrawals.listing(book, it) is none
     :sold_elsewhere => withdrawals.listing(book, it) is some(:accepted_elsewhere)
-    :apology => it == opened
+    :breach => it == opened
   })
 
-  on_offer = waiting.filter(it => not covered.has(it) and withdrawals.listing(book, it) is none)
+  on_offer = still_open.filter(it => not covered.has(it) and withdrawals.listing(book, it) is none)
   Scope { covered, on_offer }
 }
 
-spec fn is_waiting_with(book: Logbook, opened: Submission, other: Submission) -> Bool {
+spec fn is_open_with(book: Logbook, opened: Submission, other: Submission) -> Bool {
   book.submissions.get(opened.id) == opened
     and book.submissions.get(other.id) == other
     and other.outcome is :waiting | :shortlisted(_)
@@ -83,7 +83,7 @@ pub fn draft(purpose: Purpose, opened: Submission, book: Logbook) -> Letter {
   message = match purpose {
     :inquiry => "I’m writing to ask whether {work}, {is_still} under consideration. I know how much you have to read, and I’d be glad of any news when you have a moment."
     :sold_elsewhere => "I’m writing to withdraw {work}, as {has_been} accepted elsewhere. I’m sorry for any trouble, and hope to send you something new before long."
-    :apology => "I’m writing to withdraw {work}. I sent it out by mistake while it wasn’t free, and I’m sorry for the trouble."
+    :breach => "I’m writing to withdraw {work}. I sent it out by mistake while it wasn’t free, and I’m sorry for the trouble."
     :farewell => "As I haven’t had a decision on {work}, I’m withdrawing {them} so that I can send {them} elsewhere."
   }
 
@@ -129,13 +129,13 @@ fn after_sending(purpose: Purpose, take submission: Submission, today: Date) -> 
     :inquiry => result == Submission { ..was, inquiries: result.inquiries } and every day: Date {
       result.inquiries.has(day) == (day == today or was.inquiries.has(day))
     }
-    :sold_elsewhere | :apology => result == Submission { ..was, outcome: :withdrawn(today) }
+    :sold_elsewhere | :breach => result == Submission { ..was, outcome: :withdrawn(today) }
     :farewell => result == Submission { ..was, outcome: :unanswered(today) }
   }
 
   match purpose {
     :inquiry => if not submission.inquiries.has(today) { submission.inquiries.push(today) }
-    :sold_elsewhere | :apology => submission.outcome = :withdrawn(today)
+    :sold_elsewhere | :breach => submission.outcome = :withdrawn(today)
     :farewell => submission.outcome = :unanswered(today)
   }
 

@@ -20,7 +20,7 @@ test "each letter is to its own magazine, from its own writer, and says the righ
       "Withdrawal",
       "I’m writing to withdraw {work}, as it has been accepted elsewhere.",
     ),
-    (:apology, "Withdrawal", "I’m writing to withdraw {work}. I sent it out by mistake"),
+    (:breach, "Withdrawal", "I’m writing to withdraw {work}. I sent it out by mistake"),
     (:farewell, "Withdrawal", "As I haven’t had a decision on {work}, I’m withdrawing it"),
   )
 
@@ -65,7 +65,7 @@ test "a packet's letter names what it covers and what's still on offer, and logs
       "I’m writing to withdraw my poem “A”, {sent}, as it has been accepted elsewhere. I’m sorry for any trouble, and hope to send you something new before long.{offer}",
     ),
     (
-      :apology,
+      :breach,
       1,
       "B",
       "I’m writing to withdraw my poem “B”, {sent}. I sent it out by mistake while it wasn’t free, and I’m sorry for the trouble.{offer}",
@@ -110,7 +110,7 @@ test "on made-up logs, each letter names and changes just what the model says" {
       :wait | :inquire => (:inquiry, free)
       :give_up => (:farewell, free)
       :withdraw => (:sold_elsewhere, sold_ones)
-      :untangle => (:apology, [opened])
+      :breach => (:breach, [opened])
       :correct_the_log => continue
     }
 

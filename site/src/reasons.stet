@@ -164,7 +164,7 @@ pub fn patience(wait: Patience) -> Text {
     :stated => "Its guidelines say {days}."
     :learned => "It answers nine in ten within {days}."
     :slowest_reply => "Its slowest reply took {days}."
-    :custom => "It states no reply time, so it gets the customary {days}."
+    :customary => "It states no reply time, so it gets the customary {days}."
     :least => "Even a quick magazine gets {days}."
     :most => "Even a slow magazine gets only {days}."
   }

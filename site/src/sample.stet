@@ -48,14 +48,20 @@ table Work  | title: Str                | author: Writer | kind: Kind | length: 
 }
 
 // What came of a submission, and how many days that took.
-type Fate = out | maybe(Int) | no(Int) | pulled(Int) | yes(Int) | printed(took: Int, days_ago: Int)
+type Fate =
+  | waiting
+  | maybe(Int)
+  | no(Int)
+  | pulled(Int)
+  | yes(Int)
+  | printed(took: Int, days_ago: Int)
 
 // Each is a piece, where it went, how many days ago, and what came of it.
 const journeys: List<(Work, Market, Int, Fate)> = [
   (:salt, :night_train, 410, :no(31)),
   (:salt, :tidewater, 372, :no(104)),
-  (:salt, :lantern, 131, :out),
-  (:salt, :long_acre, 126, :out),
+  (:salt, :lantern, 131, :waiting),
+  (:salt, :long_acre, 126, :waiting),
   (:salt, :heron, 118, :yes(116)),
   (:bees, :quarry, 520, :no(96)),
   (:bees, :lantern, 505, :no(19)),
@@ -63,7 +69,7 @@ const journeys: List<(Work, Market, Int, Fate)> = [
   (:ferry, :lantern, 300, :no(26)),
   (:ferry, :heron, 290, :no(71)),
   (:ferry, :night_train, 200, :no(44)),
-  (:ferry, :tidewater, 58, :out),
+  (:ferry, :tidewater, 58, :waiting),
   (:keys, :flashbulb, 96, :no(6)),
   (:keys, :lantern, 84, :no(12)),
   (:clock, :tidewater, 560, :no(76)),
@@ -72,19 +78,19 @@ const journeys: List<(Work, Market, Int, Fate)> = [
   (:clock, :heron, 255, :no(58)),
   (:monsoon, :tidewater, 480, :no(121)),
   (:monsoon, :heron, 330, :no(83)),
-  (:monsoon, :lantern, 47, :out),
-  (:monsoon, :quarry, 40, :out),
+  (:monsoon, :lantern, 47, :waiting),
+  (:monsoon, :quarry, 40, :waiting),
   (:signal, :long_acre, 540, :no(141)),
   (:signal, :lantern, 380, :no(33)),
   (:signal, :tidewater, 330, :no(97)),
-  (:signal, :night_train, 66, :out),
+  (:signal, :night_train, 66, :waiting),
   (:winter, :night_train, 690, :no(38)),
   (:winter, :long_acre, 640, :pulled(60)),
   (:winter, :lantern, 638, :printed(58, 380)),
   (:plums, :lantern, 420, :no(15)),
   (:plums, :quarry, 400, :no(132)),
   (:plums, :tidewater, 250, :no(83)),
-  (:plums, :second_wind, 12, :out),
+  (:plums, :second_wind, 12, :waiting),
   (:maps, :heron, 350, :no(64)),
   (:maps, :lantern, 340, :pulled(150)),
   (:dog, :flashbulb, 210, :no(9)),
@@ -101,9 +107,9 @@ const journeys: List<(Work, Market, Int, Fate)> = [
   (:monsoon, :stove, 220, :no(29)),
   (:ferry, :stove, 120, :no(24)),
   // These three are a packet.
-  (:frost, :quarry, 52, :out),
-  (:pears, :quarry, 52, :out),
-  (:ladder, :quarry, 52, :out),
+  (:frost, :quarry, 52, :waiting),
+  (:pears, :quarry, 52, :waiting),
+  (:ladder, :quarry, 52, :waiting),
 ]
 
 pub fn logbook(today: Date) -> Logbook {
@@ -140,7 +146,7 @@ fn fill(today: Date) -> Logbook {
 
 fn outcome(fate: Fate, sent: Date, today: Date, rights_months: Months) -> Outcome {
   match fate {
-    :out => :waiting
+    :waiting => :waiting
     :maybe(took) => :shortlisted(later(sent, took))
     :no(took) => :rejected(later(sent, took))
     :pulled(took) => :withdrawn(later(sent, took))

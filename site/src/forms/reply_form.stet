@@ -30,7 +30,7 @@ data Entry {
 pub view ReplyForm(was: Packet) {
   var about = words.packet(was, store.book, store.today)
   var replied: Date? = store.today
-  var entries = was.waiting().map(it => Entry {
+  var entries = was.open().map(it => Entry {
     id: it.id,
     title: store.book.piece_of(it).title,
     shortlisted_on: it.shortlisted_on(),

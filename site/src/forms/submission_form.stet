@@ -191,7 +191,7 @@ fn warnings_for(piece_id: PieceId?, magazine_id: MagazineId?, sent: Date) -> Lis
   reasons.against(store.book, piece, magazine, SendingDay { date: sent, today: store.today })
 }
 
-// A reply that's logged as a new submission would leave the real one waiting for good.
+// A reply that's logged as a new submission would leave the real one open for good.
 fn still_reading(piece_id: PieceId?, magazine_id: MagazineId?) -> Text? {
   magazine = try store.book.magazines.get(try magazine_id)
   if not store.book.history(try piece_id).any(it => it.is_open() and it.magazine == magazine.id) {

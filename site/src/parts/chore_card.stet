@@ -33,14 +33,14 @@ pub view ChoreCard(chore: Chore) {
         <Recalls submissions={recalled} purpose={:sold_elsewhere}/>
       </div>
     </li>
-    :untangle(piece, clashing) => <li class="chore trouble">
+    :breach(piece, in_breach) => <li class="chore trouble">
       <Icon name={icons.triangle_alert}/>
       <div>
         <h3><PieceLink piece={piece}/> " is out against the rules"</h3>
         <p>
           "A magazine that demands exclusivity isn’t the only one reading it. {writer} should withdraw it until that’s put right."
         </p>
-        <Recalls submissions={clashing} purpose={:apology}/>
+        <Recalls submissions={in_breach} purpose={:breach}/>
       </div>
     </li>
     :inquire(pending) => <FollowUp pending={pending} purpose={:inquiry} button="Write an inquiry">
@@ -76,7 +76,7 @@ view Recalls(submissions: [Submission], purpose: Purpose) {
           <MagazineLink magazine={magazine}/>
           <small>
             "Sent {words.date(submission.sent, store.today)}"
-            if purpose == :apology and magazine.is_exclusive { " · demands exclusivity" }
+            if purpose == :breach and magazine.is_exclusive { " · demands exclusivity" }
             if not magazine.contact.is_empty() { " · " <Contact contact={magazine.contact}/> }
           </small>
           if is_at_buyer {

@@ -1,4 +1,4 @@
-// One wait on the desk: a story, a lone poem, or a packet with its waiting poems.
+// One wait on the desk: a story, a lone poem, or a packet with its open poems.
 import icons { Icon }
 import widgets/floating
 import widgets/menus { Menu, MenuItem }
@@ -38,14 +38,14 @@ pub view PendingRow(pending: Pending) {
       <SubmissionMenu submission={alone}/>
     } else {
       <PacketMenu pending={pending} writer={writer}/>
-      <WaitingPoems pending={pending}/>
+      <OpenPoems pending={pending}/>
     }
   </li>
 }
 
-view WaitingPoems(pending: Pending) {
+view OpenPoems(pending: Pending) {
   <ul class="poems">
-    for poem in pending.packet.waiting() {
+    for poem in pending.packet.open() {
       <li>
         <div class="poem">
           <PieceLink piece={store.book.piece_of(poem)}/>

@@ -51,6 +51,6 @@ fn is_put_off_by_decision(pending: Pending) -> Bool {
 }
 
 fn why_not_asked(pending: Pending) -> Text {
-  listings = pending.packet.waiting().filter_map(it => withdrawals.listing(store.book, it))
+  listings = pending.packet.open().filter_map(it => withdrawals.listing(store.book, it))
   if Set.of(listings).keys() is [shared] { reasons.listing(shared) } else { "To be withdrawn" }
 }

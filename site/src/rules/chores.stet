@@ -12,7 +12,7 @@ import ./reply_times
 
 pub type Chore =
   | withdraw(Piece, List<Submission>)
-  | untangle(Piece, List<Submission>)
+  | breach(Piece, List<Submission>)
   | inquire(Pending)
   | give_up(Pending)
 
@@ -27,7 +27,7 @@ pub fn all(book: Logbook, out_now: [Pending]) -> List<Chore> {
 
   // It's on a card about exclusivity just when it's part of a breach that those wouldn't mend.
   claim every _, it in book.submissions {
-    (any chore in result { chore is :untangle(_, listed) and listed.has(it) })
+    (any chore in result { chore is :breach(_, listed) and listed.has(it) })
       == (withdrawals.stays_open(book, it) and withdrawals.is_in_breach(book, it.piece))
   }
 
@@ -40,7 +40,7 @@ pub fn all(book: Logbook, out_now: [Pending]) -> List<Chore> {
             and other.piece == held.piece
             and other.outcome is :waiting | :shortlisted(_) {
           any chore in result {
-            chore is :withdraw(_, listed) | :untangle(_, listed)
+            chore is :withdraw(_, listed) | :breach(_, listed)
               and (listed.has(held) or listed.has(other))
           }
         }
@@ -51,13 +51,13 @@ pub fn all(book: Logbook, out_now: [Pending]) -> List<Chore> {
   // Nothing is listed twice. A card has only its own piece's submissions, once each, and a piece
   // has at most one card of each kind.
   claim every chore in result {
-    if chore is :withdraw(piece, listed) | :untangle(piece, listed) {
+    if chore is :withdraw(piece, listed) | :breach(piece, listed) {
       is_list_for(book, piece, listed)
     }
   }
 
   claim every later in 0..result.size {
-    if result[later] is :withdraw(_, _) | :untangle(_, _) {
+    if result[later] is :withdraw(_, _) | :breach(_, _) {
       every earlier in 0..later { result[earlier].subject() != result[later].subject() }
     }
   }
@@ -88,7 +88,7 @@ pub fn all(book: Logbook, out_now: [Pending]) -> List<Chore> {
 
   pieces = book.pieces.values()
   recalls = pieces.filter_map(piece => recall(book, piece))
-  clashes = pieces.filter_map(piece => untangle(book, piece))
+  breaches = pieces.filter_map(piece => breach(book, piece))
   prove every j in 0..pieces.size {
     every i in 0..j { pieces[i].id != pieces[j].id }
   }
@@ -97,11 +97,11 @@ pub fn all(book: Logbook, out_now: [Pending]) -> List<Chore> {
     every i in 0..j { recalls[i].subject() != recalls[j].subject() }
   }
 
-  prove every j in 0..clashes.size {
-    every i in 0..j { clashes[i].subject() != clashes[j].subject() }
+  prove every j in 0..breaches.size {
+    every i in 0..j { breaches[i].subject() != breaches[j].subject() }
   }
 
-  recalls + clashes + out_now.filter_map(follow_up)
+  recalls + breaches + out_now.filter_map(follow_up)
 }
 
 fn recall(book: Logbook, piece: Piece) -> Chore? {
@@ -109,9 +109,9 @@ fn recall(book: Logbook, piece: Piece) -> Chore? {
   if recalled.is_empty() { none } else { :withdraw(piece, recalled) }
 }
 
-fn untangle(book: Logbook, piece: Piece) -> Chore? {
-  clashing = withdrawals.clashing(book, piece.id)
-  if clashing.is_empty() { none } else { :untangle(piece, clashing) }
+fn breach(book: Logbook, piece: Piece) -> Chore? {
+  listed = withdrawals.in_breach(book, piece.id)
+  if listed.is_empty() { none } else { :breach(piece, listed) }
 }
 
 fn follow_up(pending: Pending) -> Chore? {
@@ -123,12 +123,12 @@ fn follow_up(pending: Pending) -> Chore? {
 }
 
 // Tells a chore from the others.
-pub type Subject = acceptance(PieceId) | clash(PieceId) | wait(Envelope)
+pub type Subject = acceptance(PieceId) | breach(PieceId) | wait(Envelope)
 
 pub fn Chore.subject(self) -> Subject {
   match self {
     :withdraw(piece, _) => :acceptance(piece.id)
-    :untangle(piece, _) => :clash(piece.id)
+    :breach(piece, _) => :breach(piece.id)
     :inquire(pending) | :give_up(pending) => :wait(pending.packet.envelope)
   }
 }
@@ -136,7 +136,7 @@ pub fn Chore.subject(self) -> Subject {
 // The submissions that it asks the writer to write about.
 pub fn Chore.submissions(self) -> read List<Submission> {
   match self {
-    :withdraw(_, listed) | :untangle(_, listed) => listed
+    :withdraw(_, listed) | :breach(_, listed) => listed
     :inquire(pending) | :give_up(pending) => pending.to_ask
   }
 }

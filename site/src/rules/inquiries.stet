@@ -20,7 +20,7 @@ pub const days_after_news = 60
 pub const most_inquiries = 2
 
 // What a wait is based on.
-pub type Basis = stated | learned | slowest_reply | custom | least | most
+pub type Basis = stated | learned | slowest_reply | customary | least | most
 
 // How long to give a magazine before asking, without the days of grace.
 pub data Patience { days: Int, basis: Basis }
@@ -52,7 +52,7 @@ pub fn patience(magazine: Magazine, times: ReplyTimes) -> Patience {
     :stated => magazine.stated_days == result.days
     :learned => nine_in_ten == result.days
     :slowest_reply => nine_in_ten is none and times.curve.last()?.days == result.days
-    :custom => magazine.stated_days is none and result.days == 90
+    :customary => magazine.stated_days is none and result.days == 90
     :least => result.days == 30
     :most => shown > 365 and result.days == 365
   }
@@ -62,7 +62,7 @@ pub fn patience(magazine: Magazine, times: ReplyTimes) -> Patience {
   if magazine.stated_days is some(stated) {
     wait.extend_to(stated, :stated)
   } else if learned is none {
-    wait.extend_to(customary_days, :custom)
+    wait.extend_to(customary_days, :customary)
   }
 
   // If so many are unanswered that the curve never gets that high, the wait is at least the slowest

@@ -12,7 +12,7 @@ fn wait_for(stated_days: Days?, replies: [Int], waiting: [Int] = []) -> (Int, Ba
 
 test "until there are enough replies, the guidelines decide, or else custom does" {
   expect wait_for(60, [100, 110]) == (60, :stated)
-  expect wait_for(none, [100, 110]) == (90, :custom)
+  expect wait_for(none, [100, 110]) == (90, :customary)
   expect wait_for(14, []) == (30, :least)
 }
 

@@ -7,15 +7,15 @@ import ./pieces { Count, Kind }
 import ./submissions { Submission }
 
 // All that the limits need to know of a submission.
-pub data Sending { envelope: Envelope, is_waiting: Bool }
+pub data Sending { envelope: Envelope, is_open: Bool }
 
 pub fn sendings(book: Logbook, sent: [Submission]) -> List<Sending> {
   claim result == sent.map(it => Sending {
     envelope: packets.envelope_of(book, it),
-    is_waiting: it.outcome is :waiting | :shortlisted(_),
+    is_open: it.outcome is :waiting | :shortlisted(_),
   })
 
-  sent.map(it => Sending { envelope: packets.envelope_of(book, it), is_waiting: it.is_open() })
+  sent.map(it => Sending { envelope: packets.envelope_of(book, it), is_open: it.is_open() })
 }
 
 // A limit that would be broken, the number that already counts toward it, and what that would come
@@ -42,22 +42,22 @@ pub fn over_queue(
   claim (result is none) == fits_queue(sent, magazine, kind, adding, day)
 
   most = try magazine.max_at_once
-  waiting = sent.filter(it => it.is_waiting and it.envelope.magazine == magazine.id)
+  open = sent.filter(it => it.is_open and it.envelope.magazine == magazine.id)
   (already, total) = if magazine.max_per_packet is none {
-    (waiting.size, waiting.size + adding)
+    (open.size, open.size + adding)
   } else {
     // The day's packet counts once, whether it's new or not.
-    others = waiting.filter(it => not (kind == :poem and it.is_poem_of(day)))
+    others = open.filter(it => not (kind == :poem and it.is_poem_of(day)))
 
     // The claim is proved without this, but only by a long search.
     prove identical(
       others,
       sent
-        .filter(it => it.envelope.magazine == magazine.id and it.is_waiting)
+        .filter(it => it.envelope.magazine == magazine.id and it.is_open)
         .filter(it => kind == :story or it.envelope.story is not none or it.envelope.sent != day),
     )
 
-    (envelope_count(waiting), envelope_count(others) + 1)
+    (envelope_count(open), envelope_count(others) + 1)
   }
 
   if total > most { Excess { most, already, total } } else { none }
@@ -77,7 +77,7 @@ pub spec fn fits_packet(sent: [Sending], magazine: Magazine, adding: Int, day: D
   already + adding <= most
 }
 
-// Whether what would then be waiting would be within "Pieces per writer at once".
+// Whether what would then be open would be within "Pieces per writer at once".
 pub spec fn fits_queue(
   sent: [Sending],
   magazine: Magazine,
@@ -86,7 +86,7 @@ pub spec fn fits_queue(
   day: Date,
 ) -> Bool {
   most = magazine.max_at_once else return true
-  there = sent.filter(it => it.envelope.magazine == magazine.id and it.is_waiting)
+  there = sent.filter(it => it.envelope.magazine == magazine.id and it.is_open)
   if magazine.max_per_packet is none { return there.size + adding <= most }
   others =
     there.filter(it => kind == :story or it.envelope.story is not none or it.envelope.sent != day)

@@ -187,7 +187,7 @@ spec fn Logbook.could_be_true(self, submission: Submission, today: Date) -> Bool
 
 // Puts all of them, or else none.
 pub fn Logbook.put_submissions(edit self, batch: [Submission], today: Date) {
-  // They're refused only if one would be by itself, or if two would wait at one magazine as one
+  // They're refused only if one would be by itself, or if two would be open at one magazine as one
   // piece.
   claim if fails {
     any it in batch {

@@ -16,7 +16,7 @@ pub fn piece_of(book: Logbook, sent: Submission) -> Piece {
   book.pieces.get(sent.piece) else panic("a test's piece is in its log")
 }
 
-pub fn is_out(sent: Submission) -> Bool { sent.outcome is :waiting | :shortlisted(_) }
+pub fn is_open(sent: Submission) -> Bool { sent.outcome is :waiting | :shortlisted(_) }
 
 pub fn shortlisting_of(sent: Submission) -> Date? {
   if sent.outcome is :shortlisted(day) { day } else { none }
@@ -61,7 +61,7 @@ fn sales_against(book: Logbook, open: Submission) -> List<Submission> {
 }
 
 pub fn to_withdraw(book: Logbook, piece: Piece) -> List<Submission> {
-  sendings(book, piece).filter(it => is_out(it) and not sales_against(book, it).is_empty())
+  sendings(book, piece).filter(it => is_open(it) and not sales_against(book, it).is_empty())
 }
 
 // The magazines that think the piece is theirs today.
@@ -72,7 +72,7 @@ pub fn owners(book: Logbook, piece: Piece) -> List<Text> {
 }
 
 pub fn in_breach(book: Logbook, piece: Piece) -> List<Submission> {
-  rest = sendings(book, piece).filter(it => is_out(it) and not to_withdraw(book, piece).has(it))
+  rest = sendings(book, piece).filter(it => is_open(it) and not to_withdraw(book, piece).has(it))
   rest.filter(one => rest.any(other => {
     other != one and rest.any(it => magazine_of(book, it).is_exclusive)
   }))
@@ -83,7 +83,7 @@ pub fn may_go(book: Logbook, piece: Piece, to: Magazine) -> Bool {
   if piece.was_published and not to.takes_reprints { return false }
   for sent in sendings(book, piece) {
     if sent.magazine == to.id { return false }
-    if is_out(sent) and (to.is_exclusive or magazine_of(book, sent).is_exclusive) { return false }
+    if is_open(sent) and (to.is_exclusive or magazine_of(book, sent).is_exclusive) { return false }
 
     if sent.outcome is :accepted(sale) and not (is_back(sale, today) and to.takes_reprints) {
       return false
@@ -102,22 +102,22 @@ pub fn may_go(book: Logbook, piece: Piece, to: Magazine) -> Bool {
 pub fn breaks_a_limit(book: Logbook, sending: [Piece], to: Magazine) -> Bool {
   writers = book.submissions.values()
     .filter(it => it.magazine == to.id and piece_of(book, it).author == sending[0].author)
-  there = writers.map(it => (piece_of(book, it).kind, it.sent, is_out(it)))
+  there = writers.map(it => (piece_of(book, it).kind, it.sent, is_open(it)))
     + sending.map(it => (it.kind, today, true))
-  waiting = there.filter(it => it.2)
-  most_in_packet = to.max_per_packet else return waiting.size > (to.max_at_once else 99_999)
+  open = there.filter(it => it.2)
+  most_in_packet = to.max_per_packet else return open.size > (to.max_at_once else 99_999)
   todays_poems = there.count(it => it.0 == :poem and it.1 == today)
   if sending[0].kind == :poem and todays_poems > most_in_packet { return true }
-  days_of_poems = Set.of(waiting.filter(it => it.0 == :poem).map(it => it.1))
-  waiting.count(it => it.0 == :story) + days_of_poems.size > (to.max_at_once else 99_999)
+  days_of_poems = Set.of(open.filter(it => it.0 == :poem).map(it => it.1))
+  open.count(it => it.0 == :story) + days_of_poems.size > (to.max_at_once else 99_999)
 }
 
 // How much of a writer's work a magazine has, as its limit on pieces at once counts it.
 pub fn in_hand(book: Logbook, writer: MemberId, to: Magazine) -> Int {
   there =
     packets(book).filter(it => it[0].magazine == to.id and piece_of(book, it[0]).author == writer)
-  if to.max_per_packet is none { return there.sum(packet => packet.count(it => is_out(it))) }
-  there.count(packet => packet.any(it => is_out(it)))
+  if to.max_per_packet is none { return there.sum(packet => packet.count(it => is_open(it))) }
+  there.count(packet => packet.any(it => is_open(it)))
 }
 
 fn fits(piece: Piece, to: Magazine) -> Bool {
@@ -144,12 +144,12 @@ fn has_today(period: Period) -> Bool {
 }
 
 // What the desk should ask for about an open submission.
-pub type Step = wait | inquire | give_up | withdraw | correct_the_log | untangle
+pub type Step = wait | inquire | give_up | withdraw | correct_the_log | breach
 
 pub fn next_step(book: Logbook, open: Submission) -> Step {
   if sales_against(book, open).any(it => it.magazine == open.magazine) { return :correct_the_log }
   if to_withdraw(book, piece_of(book, open)).has(open) { return :withdraw }
-  if in_breach(book, piece_of(book, open)).has(open) { return :untangle }
+  if in_breach(book, piece_of(book, open)).has(open) { return :breach }
   if time.days_between(open.sent, today) < inquiry_day(book, magazine_of(book, open)) {
     return :wait
   }
@@ -162,15 +162,15 @@ pub fn next_step(book: Logbook, open: Submission) -> Step {
   if days.size - answered < 2 { :inquire } else { :give_up }
 }
 
-// The waiting poems of a packet that its inquiry or last note would name.
+// The open poems of a packet that its inquiry or last note would name.
 pub fn to_ask(book: Logbook, packet: [Submission]) -> List<Submission> {
-  packet.filter(it => is_out(it) and next_step(book, it) is :wait | :inquire | :give_up)
+  packet.filter(it => is_open(it) and next_step(book, it) is :wait | :inquire | :give_up)
 }
 
-// What the desk should say of a packet that has something waiting.
+// What the desk should say of a packet that has something open.
 pub fn packet_step(book: Logbook, packet: [Submission]) -> Step {
   if to_ask(book, packet).first() is some(poem) { return next_step(book, poem) }
-  steps = packet.filter(it => is_out(it)).map(it => next_step(book, it))
+  steps = packet.filter(it => is_open(it)).map(it => next_step(book, it))
   if steps.all(it => it == steps[0]) { steps[0] } else { :withdraw }
 }
 

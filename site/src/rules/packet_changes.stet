@@ -18,15 +18,15 @@ pub fn log_reply(
 ) {
   claim if fails { identical(book, old book) }
 
-  // Each decision on a waiting poem of this packet is logged, and nothing else is touched.
+  // Each decision on an open poem of this packet is logged, and nothing else is touched.
   claim if succeeds {
     every id, it in old book.submissions {
-      is_waiting_here = it.outcome is :waiting | :shortlisted(_)
+      is_open_here = it.outcome is :waiting | :shortlisted(_)
         and packets.envelope_of(old book, it) == was.envelope
       book.submissions.get(id) == match decisions.get(id) {
-        some(:rejected) if is_waiting_here => Submission { ..it, outcome: :rejected(replied) }
-        some(:shortlisted) if is_waiting_here => Submission { ..it, outcome: :shortlisted(replied) }
-        some(:accepted(published, rights_months)) if is_waiting_here => Submission {
+        some(:rejected) if is_open_here => Submission { ..it, outcome: :rejected(replied) }
+        some(:shortlisted) if is_open_here => Submission { ..it, outcome: :shortlisted(replied) }
+        some(:accepted(published, rights_months)) if is_open_here => Submission {
           ..it,
           outcome: :accepted(Sale { accepted: replied, published, rights_months }),
         }
@@ -36,9 +36,9 @@ pub fn log_reply(
   }
 
   if packets.find(book, was.envelope) != was { fail Refusal.changed_elsewhere }
-  decided = was.waiting()
+  decided = was.open()
     .filter_map(it => Submission { ..it, outcome: (try decisions.get(it.id)).on(replied) })
-  prove are_distinct(was.waiting())
+  prove are_distinct(was.open())
   prove are_distinct(decided)
   prove every it in was.submissions {
     if it.is_open() and decisions.get(it.id) is some(decision) {

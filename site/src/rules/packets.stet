@@ -83,7 +83,7 @@ pub fn of(book: Logbook, submission: Submission) -> Packet {
   find(book, envelope_of(book, submission))
 }
 
-pub fn Packet.waiting(self) -> List<Submission> { @submissions.filter(it => it.is_open()) }
+pub fn Packet.open(self) -> List<Submission> { @submissions.filter(it => it.is_open()) }
 
 // The different days on which any of its poems was asked after.
 pub fn Packet.inquiries(self) -> List<Date> {

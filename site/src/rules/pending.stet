@@ -10,14 +10,14 @@ import ./withdrawals
 
 pub data Pending {
   packet: Packet,
-  // Those of its submissions that are waiting, and aren't listed for withdrawal.
+  // Those of its submissions that are open, and aren't listed for withdrawal.
   to_ask: List<Submission>,
   magazine: Magazine,
   days_out: Int,
   typical: Typical,
   wait: Patience,
   due_after: Int,
-  // It's none if all that's waiting is listed for withdrawal, when there's nothing else to do.
+  // It's none if all that's open is listed for withdrawal, when there's nothing else to do.
   advice: Advice?,
 }
 
@@ -32,7 +32,7 @@ pub fn learn_all(book: Logbook, today: Date) -> Map<MagazineId, ReplyTimes> {
 
 // The longest wait comes first.
 pub fn all(book: Logbook, times: Map<MagazineId, ReplyTimes>, today: Date) -> List<Pending> {
-  // Every packet that has something out is here once and whole, and no other is.
+  // Every packet that has something open is here once and whole, and no other is.
   claim every _, out in book.submissions {
     if out.outcome is :waiting | :shortlisted(_) {
       any it in result { it.packet.envelope == packets.envelope_of(book, out) }
@@ -40,7 +40,7 @@ pub fn all(book: Logbook, times: Map<MagazineId, ReplyTimes>, today: Date) -> Li
   }
 
   claim every it in result {
-    packets.is_whole(book, it.packet) and not it.packet.waiting().is_empty()
+    packets.is_whole(book, it.packet) and not it.packet.open().is_empty()
   }
 
   claim are_apart(result)
@@ -59,7 +59,7 @@ pub fn all(book: Logbook, times: Map<MagazineId, ReplyTimes>, today: Date) -> Li
     }
   }
 
-  out = packets.group(book, book.submissions.values()).filter(it => not it.waiting().is_empty())
+  out = packets.group(book, book.submissions.values()).filter(it => not it.open().is_empty())
   by_age = out.sorted_by(it => it.envelope.sent)
 
   // The claims are proved without this, but only by a long search.

@@ -51,10 +51,10 @@ pub fn next_change(periods: [Period], date: Date) -> Date? {
   }
 
   if periods.is_empty() { return none }
-  is_open = is_in_season(periods, date)
+  was_in_season = is_in_season(periods, date)
   for days in 1..=366 {
     later = try date.plus_days(days)
-    if is_in_season(periods, later) != is_open { return later }
+    if is_in_season(periods, later) != was_in_season { return later }
   }
 
   none

@@ -27,11 +27,11 @@ pub fn of(book: Logbook, piece: Piece, today: Date) -> Standing {
         or any _, it in book.submissions { it.piece == piece.id and it.outcome is :accepted(_) })
   }
 
-  is_out = book.history(piece.id).any(it => it.is_open())
+  has_open = book.history(piece.id).any(it => it.is_open())
   match placement.hold_on(book, piece, today) {
     some(:sold(_)) => :sold
     some(:exclusive(_)) => :held
-    _ if is_out => :out
+    _ if has_open => :out
     some(:shelved) => :shelved
     none => if Situation(book, piece).is_reprint() { :reprintable } else { :ready }
   }

@@ -70,6 +70,7 @@ pub fn Submission.stage(self) -> Stage {
   }
 }
 
+// In the code, "open" always takes in a shortlisted submission, and "waiting" never does.
 pub fn Submission.is_open(self) -> Bool { @outcome is :waiting | :shortlisted(_) }
 
 pub fn Submission.shortlisted_on(self) -> Date? {

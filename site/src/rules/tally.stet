@@ -4,8 +4,8 @@ import ./submissions { Submission }
 pub data Tally { waiting: Int, shortlisted: Int, accepted: Int, rejected: Int }
 
 pub fn of(submissions: [Submission]) -> Tally {
-  // Whatever is out is counted once, shortlisted or not.
-  claim result.out() == submissions.count(it => it.is_open())
+  // Whatever is open is counted once, shortlisted or not.
+  claim result.open() == submissions.count(it => it.is_open())
 
   Tally {
     waiting: submissions.count(it => it.outcome is :waiting),
@@ -15,6 +15,6 @@ pub fn of(submissions: [Submission]) -> Tally {
   }
 }
 
-pub fn Tally.out(self) -> Int { @waiting + @shortlisted }
+pub fn Tally.open(self) -> Int { @waiting + @shortlisted }
 
 pub fn Tally.replies(self) -> Int { @accepted + @rejected }

@@ -60,7 +60,7 @@ pub fn causes(book: Logbook, piece: PieceId) -> List<Submission> {
   book.history(piece).filter(sold => recalled.any(open => overrides(sold, open)))
 }
 
-// Whether a submission is waiting at the very magazine that accepted the piece, as it is when a
+// Whether a submission is open at the very magazine that accepted the piece, as it is when a
 // reply has been logged as a second submission. A letter of withdrawal would call off the sale.
 pub fn is_at_buyer(book: Logbook, open: Submission) -> Bool {
   claim result
@@ -80,7 +80,7 @@ fn overrides(sold: Submission, open: Submission) -> Bool {
 // The open submissions of a piece that's at an exclusive magazine and somewhere else at once. The
 // page never suggests that, but it logs what a writer really did, and a magazine can change its
 // terms. Those that have to be withdrawn anyway are left out, so that no magazine is named twice.
-pub fn clashing(book: Logbook, piece: PieceId) -> List<Submission> {
+pub fn in_breach(book: Logbook, piece: PieceId) -> List<Submission> {
   // In a breach, each magazine that would still be reading the piece is listed. Otherwise none is.
   claim every _, it in book.submissions {
     result.has(it) == (it.piece == piece and stays_open(book, it) and is_in_breach(book, piece))
@@ -123,7 +123,7 @@ pub fn listing(book: Logbook, submission: Submission) -> Listing? {
     return if is_at_buyer(book, submission) { :accepted_there } else { :accepted_elsewhere }
   }
 
-  if clashing(book, submission.piece).has(submission) { :in_breach } else { none }
+  if in_breach(book, submission.piece).has(submission) { :in_breach } else { none }
 }
 
 // Whether a submission is listed for withdrawal, after an acceptance or for a breach.

@@ -40,15 +40,15 @@ test "what was sent on the day of an acceptance is listed, even if the rights ca
   expect to_tell(book) == [1]
 }
 
-test "a piece clashes while it's at an exclusive magazine and at another" {
+test "a piece is in breach while it's at an exclusive magazine and at another" {
   var book = small_book()
   send(edit book, 1, 1, 30)
   send(edit book, 1, 2, 30)
-  expect clashing(book, PieceId(1)).is_empty()
+  expect in_breach(book, PieceId(1)).is_empty()
   book.put_magazine(Magazine { ..magazine(2), is_exclusive: true })
-  expect clashing(book, PieceId(1)).size == 2
+  expect in_breach(book, PieceId(1)).size == 2
   book.put_submission(submission(1, 1, 1, 30, outcome: :withdrawn(today)), today)
-  expect clashing(book, PieceId(1)).is_empty()
+  expect in_breach(book, PieceId(1)).is_empty()
 }
 
 test "when a reprint is accepted, the first sale isn't named as a cause" {

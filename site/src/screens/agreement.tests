@@ -24,11 +24,11 @@ fn card(book: Logbook, piece: Piece, listed: [Submission]) -> List<Text> {
 
 fn open_of(book: Logbook, pieces: [Piece]) -> List<Submission> {
   book.submissions.values()
-    .filter(it => model.is_out(it) and pieces.has(model.piece_of(book, it)))
+    .filter(it => model.is_open(it) and pieces.has(model.piece_of(book, it)))
     .sorted_by(it => it.sent)
 }
 
-// The packets in which any of these pieces is waiting.
+// The packets in which any of these pieces is open.
 fn packets_out(book: Logbook, pieces: [Piece]) -> List<List<Submission>> {
   open = open_of(book, pieces)
   model.packets(book).filter(packet => packet.any(it => open.has(it))).sorted_by(it => it[0].sent)
@@ -79,7 +79,7 @@ fn expect_chores(tab: BrowserTab, book: Logbook, pieces: [Piece]) {
 fn expect_out_now(tab: BrowserTab, book: Logbook, pieces: [Piece]) {
   out = packets_out(book, pieces)
   expect tab.texts(css(".pending a")) == out.flat_map(packet => {
-    named = titles(book, packet.filter(it => model.is_out(it)))
+    named = titles(book, packet.filter(it => model.is_open(it)))
     at: List<Text> = [Text(model.magazine_of(book, packet[0]).name)]
     if packet.size == 1 { named + at } else { at + named }
   })
@@ -88,11 +88,11 @@ fn expect_out_now(tab: BrowserTab, book: Logbook, pieces: [Piece]) {
   marked = out
     .filter(it => it.size > 1)
     .flat_map(
-      packet => packet.filter(it => model.is_out(it) and not model.to_ask(book, packet).has(it))
+      packet => packet.filter(it => model.is_open(it) and not model.to_ask(book, packet).has(it))
     )
   expect tab.texts(css(".listing")).map(step_shown) == marked.map(it => model.next_step(book, it))
 
-  open = out.flat_map(packet => packet.filter(model.is_out))
+  open = out.flat_map(packet => packet.filter(model.is_open))
   news = open.filter_map(model.shortlisting_of)
   expect tab.texts(css(".pending .badge"))
     == news.map(day => "Shortlisted {words.date(day, today)}")
@@ -104,7 +104,7 @@ table step_shown(words: Text) -> model.Step {
   "Time to move on"        => :give_up
   "To be withdrawn"        => :withdraw
   "Already accepted there" => :correct_the_log
-  "Out against the rules"  => :untangle
+  "Out against the rules"  => :breach
   else                     => :wait
 }
 
@@ -275,7 +275,7 @@ test "the made-up logs have the awkward cases in them" {
     }
   }
 
-  for step in ["withdraw", "correct_the_log", "untangle", "inquire", "give_up", "wait"] {
+  for step in ["withdraw", "correct_the_log", "breach", "inquire", "give_up", "wait"] {
     for circumstance in [
       "in the drawer", "exclusive", "closed", "out of season", "in a packet", "shortlisted",
     ] {

@@ -42,7 +42,7 @@ view MemberRow(member: Member) {
     <div class="what">
       <span class="title">{member.name}</span>
       <small>
-        "{@written.with_noun("piece", "pieces")} · {@totals.out()} out · {@totals.accepted} accepted · {@totals.rejected} rejected"
+        "{@written.with_noun("piece", "pieces")} · {@totals.open()} out · {@totals.accepted} accepted · {@totals.rejected} rejected"
       </small>
     </div>
     if @written == 0 {

@@ -78,7 +78,7 @@ view Figures(magazine: Magazine) {
       <dt>"Its guidelines say"</dt>
       <dd>{magazine.stated_days.map(it => words.days(it)) else "–"}</dd>
     </div>
-    <div><dt>"Waiting now"</dt><dd>{@totals.out()}</dd></div>
+    <div><dt>"Waiting now"</dt><dd>{@totals.open()}</dd></div>
     <div><dt>"Accepted"</dt><dd>"{@totals.accepted} of {@totals.replies()}"</dd></div>
   </dl>
 }

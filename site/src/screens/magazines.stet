@@ -20,7 +20,7 @@ data Row {
   // The column sorts by the number, and shows the words.
   usual_days: Int?,
   usual: Text?,
-  waiting: Int,
+  open: Int,
   accepted: Int,
   replies: Int,
 }
@@ -39,7 +39,7 @@ fn row_for(magazine: Magazine) -> Row {
     is_reading: magazine.is_reading(store.today),
     usual_days: typical.at_least(),
     usual: words.typical_wait(typical),
-    waiting: totals.out(),
+    open: totals.open(),
     accepted: totals.accepted,
     replies: totals.replies(),
   }
@@ -52,7 +52,7 @@ view Magazines() at "/magazines" in Layout {
     column("exclusivity", "Terms", filter: true),
     column("opening", "Today"),
     column("usual_days", "Usual reply"),
-    column("waiting", "Waiting"),
+    column("open", "Waiting"),
     column("accepted", "Accepted"),
   ]
   live rows = store.magazines.map(row_for)

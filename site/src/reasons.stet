@@ -150,11 +150,14 @@ fn seen(earlier: Submission, day: SendingDay) -> Text {
   }
 }
 
-// Why a wait gets no inquiry.
-pub table listing(why: Listing) -> Str {
-  :accepted_elsewhere => "To be withdrawn"
-  :accepted_there     => "Already accepted there"
-  :in_breach          => "Out against the rules"
+// Why some submissions get no inquiry, given why each of them is listed for withdrawal.
+pub fn listed(listings: [Listing]) -> Str {
+  match Set.of(listings).keys() {
+    [:accepted_there] => "Already accepted there"
+    [:in_breach] => "Out against the rules"
+    // They've been accepted elsewhere, or they're listed for different reasons.
+    else => "To be withdrawn"
+  }
 }
 
 // Why a magazine is given as long as it is before an inquiry.

@@ -5,6 +5,7 @@ import ../dialogs
 import ../letters { Purpose }
 import ../reasons
 import ../rules/chores { Chore }
+import ../rules/inquiries
 import ../rules/pending { Pending }
 import ../rules/pieces { Piece, PieceId }
 import ../rules/submissions { Submission }
@@ -124,12 +125,12 @@ fn waited(pending: Pending, writer: Str) -> Text {
 }
 
 fn why_ask(pending: Pending) -> Text {
-  if pending.packet.unanswered_inquiries().max() is some(asked) {
-    return "There’s been no decision since the inquiry on {words.date(asked, store.today)}."
+  (event, day) = match inquiries.latest_event(pending.packet) {
+    :sending => return reasons.patience(pending.wait)
+    :inquiry(asked) => ("inquiry", asked)
+    :shortlisting(news) => ("shortlisting", news)
+    :decision(news) => ("reply", news)
   }
 
-  news = pending.packet.latest_news() else return reasons.patience(pending.wait)
-  is_shortlisting = pending.packet.submissions.any(it => it.shortlisted_on() == news)
-  what = if is_shortlisting { "shortlisting" } else { "reply" }
-  "There’s been no decision since the {what} on {words.date(news, store.today)}."
+  "There’s been no decision since the {event} on {words.date(day, store.today)}."
 }

@@ -51,7 +51,7 @@ view OpenPoems(pending: Pending) {
           <PieceLink piece={store.book.piece_of(poem)}/>
           <ShortlistBadge submission={poem}/>
           if not pending.to_ask.has(poem) and withdrawals.listing(store.book, poem) is some(why) {
-            <small class="listing">{reasons.listing(why)}</small>
+            <small class="listing">{reasons.listed([why])}</small>
           }
         </div>
         <SubmissionMenu submission={poem}/>

@@ -29,28 +29,24 @@ pub view WaitMeter(pending: Pending) {
   </div>
 }
 
-fn percent(days: Int, pending: Pending) -> Int { min(100, days * 100 / pending.due_after) }
+fn percent(days: Int, pending: Pending) -> Int { min(100, days * 100 / pending.due.days) }
 
 fn next_step(pending: Pending) -> Text {
-  asked = pending.packet.unanswered_inquiries().size
-  match pending.advice else return why_not_asked(pending) {
-    :wait(days) if asked >= inquiries.most_inquiries =>
-      "Wait until {words.date_in(days, store.today)}"
-    :wait(days) if asked == 0 or is_put_off_by_decision(pending) =>
-      "Ask from {words.date_in(days, store.today)}"
-    :wait(days) => "Ask again from {words.date_in(days, store.today)}"
+  advice = pending.advice else {
+    listings = pending.packet.open().filter_map(it => withdrawals.listing(store.book, it))
+    return reasons.listed(listings)
+  }
+
+  match advice {
+    :wait(days) => "{until_due(pending)} {words.date_in(days, store.today)}"
     :inquire => "Inquiry due"
     :give_up => "Time to move on"
   }
 }
 
-fn is_put_off_by_decision(pending: Pending) -> Bool {
-  pending.packet.submissions.any(it => {
-    it.was_answered() and it.days_out(store.today) + inquiries.days_after_news == pending.due_after
-  })
-}
-
-fn why_not_asked(pending: Pending) -> Text {
-  listings = pending.packet.open().filter_map(it => withdrawals.listing(store.book, it))
-  if Set.of(listings).keys() is [shared] { reasons.listing(shared) } else { "To be withdrawn" }
+// The owner chose not to say "again" when a decision on another poem has set the day.
+fn until_due(pending: Pending) -> Str {
+  asked = pending.packet.unanswered_inquiries().size
+  if asked >= inquiries.most_inquiries { return "Wait until" }
+  if asked == 0 or pending.due.set_by is :decision(_) { "Ask from" } else { "Ask again from" }
 }

@@ -1,4 +1,4 @@
-// When it's polite to ask a magazine for news.
+// When it's polite to ask a magazine for news, and why.
 import time { Date }
 import ./magazines { Magazine }
 import ./packets { Packet }
@@ -87,35 +87,62 @@ fn Patience.extend_to(edit self, days: Int, basis: Basis) {
   if days > @days or (days == @days and @basis == :least) { self = Patience { days, basis } }
 }
 
-// How many days after it was sent a packet is next due an inquiry, or to be given up.
-pub fn due_after(packet: Packet, wait: Patience) -> Int {
-  claim result >= wait.days + 7
+// What a packet's wait can be counted from. A decision is the acceptance or rejection of a poem.
+pub type Event = sending | inquiry(Date) | shortlisting(Date) | decision(Date)
+
+// A packet is next due an inquiry, or to be given up, this many days after it was sent.
+pub data Due { days: Int, set_by: Event }
+
+// Each event asks for a wait of its own, and the one whose wait ends last sets the day. On a tie,
+// a decision wins.
+pub fn due(packet: Packet, wait: Patience) -> Due {
+  claim result.days >= wait.days + 7
 
   // An editor always has a month to answer an inquiry.
   claim every asked in packet.inquiries() {
-    result >= time.days_between(packet.envelope.sent, asked) + 30
+    result.days >= time.days_between(packet.envelope.sent, asked) + 30
   }
 
   // One who has sent news has 60 days to decide what's left.
   claim every it in packet.submissions {
-    if it.news() is some(news) { result >= time.days_between(packet.envelope.sent, news) + 60 }
+    if it.news() is some(news) {
+      result.days >= time.days_between(packet.envelope.sent, news) + 60
+    }
   }
 
-  // It's no later than those three call for.
-  claim result == wait.days + 7
-    or (any asked in packet.inquiries() {
-      result == time.days_between(packet.envelope.sent, asked) + 30
-    })
-    or (packet.latest_news() is some(news)
-      and result == time.days_between(packet.envelope.sent, news) + 60)
+  // It's no later than those three call for, and the event that it names is one that calls for it.
+  claim match result.set_by {
+    :sending => result.days == wait.days + 7
+    :inquiry(asked) => packet.inquiries().has(asked)
+      and result.days == time.days_between(packet.envelope.sent, asked) + 30
+    :shortlisting(news) | :decision(news) => packet.latest_news() == news
+      and result.days == time.days_between(packet.envelope.sent, news) + 60
+  }
 
-  var due = wait.days + grace_days
+  sent = packet.envelope.sent
+  var last = Due { days: wait.days + grace_days, set_by: :sending }
   for asked in packet.inquiries() {
-    due = max(due, time.days_between(packet.envelope.sent, asked) + days_between_inquiries)
+    last.put_off(time.days_between(sent, asked) + days_between_inquiries, :inquiry(asked))
   }
 
-  news = packet.latest_news() else return due
-  max(due, time.days_between(packet.envelope.sent, news) + days_after_news)
+  news = packet.latest_news() else return last
+  is_decision = packet.submissions.any(it => it.was_answered() and it.news() == news)
+  event: Event = if is_decision { :decision(news) } else { :shortlisting(news) }
+  last.put_off(time.days_between(sent, news) + days_after_news, event)
+  last
+}
+
+fn Due.put_off(edit self, days: Int, event: Event) {
+  if days >= @days { self = Due { days, set_by: event } }
+}
+
+// The event since which nothing has happened. It needn't be the one that set the day, since early
+// news puts nothing off. On one day, a shortlisting comes after a decision, and answers an inquiry.
+pub fn latest_event(packet: Packet) -> Event {
+  if packet.unanswered_inquiries().max() is some(asked) { return :inquiry(asked) }
+  news = packet.latest_news() else return :sending
+  is_shortlisting = packet.submissions.any(it => it.shortlisted_on() == news)
+  if is_shortlisting { :shortlisting(news) } else { :decision(news) }
 }
 
 pub type Advice = wait(days_left: Int) | inquire | give_up
@@ -146,10 +173,10 @@ pub fn advice(packet: Packet, wait: Patience, today: Date) -> Advice {
   // Until then, the days that are left count down to the day that it's due.
   claim if result is :wait(days) {
     days > 0
-      and max(0, time.days_between(packet.envelope.sent, today)) + days == due_after(packet, wait)
+      and max(0, time.days_between(packet.envelope.sent, today)) + days == due(packet, wait).days
   }
 
-  days_left = due_after(packet, wait) - packet.days_since_sent(today)
+  days_left = due(packet, wait).days - packet.days_since_sent(today)
   if days_left > 0 { return :wait(days_left) }
   if packet.unanswered_inquiries().size >= most_inquiries { :give_up } else { :inquire }
 }

@@ -1,6 +1,6 @@
 // The packets that are out now, and how each wait is going.
 import time { Date }
-import ./inquiries { Advice, Patience }
+import ./inquiries { Advice, Due, Patience }
 import ./logbook { Logbook }
 import ./magazines { Magazine, MagazineId }
 import ./packets { Packet }
@@ -16,7 +16,7 @@ pub data Pending {
   days_out: Int,
   typical: Typical,
   wait: Patience,
-  due_after: Int,
+  due: Due,
   // It's none if all that's open is listed for withdrawal, when there's nothing else to do.
   advice: Advice?,
 }
@@ -97,7 +97,7 @@ fn assess(
     days_out: packet.days_since_sent(today),
     typical: learned.typical(),
     wait,
-    due_after: inquiries.due_after(packet, wait),
+    due: inquiries.due(packet, wait),
     advice: if to_ask.is_empty() { none } else { inquiries.advice(packet, wait, today) },
   }
 }
@@ -113,7 +113,7 @@ pub spec fn is_assessed(
     and times.get(it.packet.envelope.magazine) is some(learned)
     and it.typical == learned.typical()
     and it.wait == inquiries.patience(it.magazine, learned)
-    and it.due_after == inquiries.due_after(it.packet, it.wait)
+    and it.due == inquiries.due(it.packet, it.wait)
     and it.days_out == max(0, time.days_between(it.packet.envelope.sent, today))
 
   // Only a withdrawal takes the place of advice. A magazine that has stopped reading still owes its

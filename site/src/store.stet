@@ -9,7 +9,7 @@ import ./rules/chores
 import ./rules/logbook { Logbook, Refusal }
 import ./rules/magazines { Magazine }
 import ./rules/pending
-import ./rules/pieces { MemberId, Piece }
+import ./rules/pieces { Member, MemberId, Piece }
 import ./rules/placement
 import ./rules/reply_times { ReplyTimes }
 import ./rules/submissions { Submission }
@@ -114,13 +114,41 @@ pub fn change_or_explain(notice: Str, make_change: pure fn(edit Logbook) fails R
   change(notice, make_change) catch why { toasts.show(reasons.refusal(why), kind: :error) }
 }
 
-// `was` is the submission as the person saw it, which is none for a new one.
-pub fn save_submission(submission: Submission, was: Submission?, notice: Str) {
+// In each of these, `was` is the record as its form showed it, which is none for a new one.
+pub fn save_member(member: Member, was: Member?) {
+  change("{member.name} saved.", book => {
+    refuse_if_changed(book.members, member.id, was)
+    book.put_member(member)
+  })
+}
+
+pub fn save_magazine(magazine: Magazine, was: Magazine?) {
+  change("{magazine.name} saved.", book => {
+    refuse_if_changed(book.magazines, magazine.id, was)
+    book.put_magazine(magazine)
+  })
+}
+
+// An author who's new joins the group.
+pub fn save_piece(piece: Piece, was: Piece?, author: Member) {
+  change("“{piece.title}” saved.", book => {
+    refuse_if_changed(book.pieces, piece.id, was)
+    if not book.members.has(author.id) { book.put_member(author) }
+    book.put_piece(piece)
+  })
+}
+
+pub fn save_submission(submission: Submission, was: Submission?) {
   today_now = @today
-  change(notice, book => {
-    if book.submissions.get(submission.id) != was { fail Refusal.changed_elsewhere }
+  change(if was is none { "Submission logged." } else { "Submission updated." }, book => {
+    refuse_if_changed(book.submissions, submission.id, was)
     book.put_submission(submission, today_now)
   })
+}
+
+// A form that was left open mustn't overwrite what another tab has saved since.
+fn refuse_if_changed<K: Key, V: Equal>(records: Map<K, V>, id: K, was: V?) {
+  if records.get(id) != was { fail Refusal.changed_elsewhere }
 }
 
 // `was` is the log that the person agreed to lose.

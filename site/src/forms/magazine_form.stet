@@ -1,6 +1,5 @@
 import ../dialogs
 import ../reasons
-import ../rules/logbook { Refusal }
 import ../rules/magazines { Magazine, MagazineId, Months }
 import ../rules/pieces { Name }
 import ../store
@@ -33,7 +32,12 @@ pub view MagazineForm(was: Magazine?) {
       return
     }
 
-    save_magazine(magazine, was) catch why { @problem = reasons.refusal(why) }
+    store.save_magazine(magazine, was) catch why {
+      @problem = reasons.refusal(why)
+      return
+    }
+
+    dialogs.close()
   }
 
   <FormDialog
@@ -126,13 +130,4 @@ view Lengths(edit terms: Magazine) {
       }
     </div>
   </fieldset>
-}
-
-fn save_magazine(magazine: Magazine, was: Magazine?) {
-  store.change("{magazine.name} saved.", book => {
-    if book.magazines.get(magazine.id) != was { fail Refusal.changed_elsewhere }
-    book.put_magazine(magazine)
-  })
-
-  dialogs.close()
 }

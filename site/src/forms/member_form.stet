@@ -1,6 +1,5 @@
 import ../dialogs
 import ../reasons
-import ../rules/logbook { Refusal }
 import ../rules/pieces { Member, MemberId, Name }
 import ../store
 import ./form_dialog { FormDialog }
@@ -16,7 +15,12 @@ pub view MemberForm(was: Member?) {
     }
 
     member = Member { id: was?.id else MemberId(store.new_id()), name }
-    save_member(member, was) catch why { @problem = reasons.refusal(why) }
+    store.save_member(member, was) catch why {
+      @problem = reasons.refusal(why)
+      return
+    }
+
+    dialogs.close()
   }
 
   <FormDialog
@@ -27,13 +31,4 @@ pub view MemberForm(was: Member?) {
   >
     <label>"Name" <input value={edit @typed}/></label>
   </FormDialog>
-}
-
-fn save_member(member: Member, was: Member?) {
-  store.change("{member.name} saved.", book => {
-    if book.members.get(member.id) != was { fail Refusal.changed_elsewhere }
-    book.put_member(member)
-  })
-
-  dialogs.close()
 }

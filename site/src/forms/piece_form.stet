@@ -3,7 +3,6 @@ import text_search
 import widgets/combobox { Combobox }
 import ../dialogs
 import ../reasons
-import ../rules/logbook { Refusal }
 import ../rules/pieces { Count, Kind, Member, MemberId, Name, Piece, PieceId, is_same_name }
 import ../store
 import ./form_dialog { FormDialog }
@@ -42,13 +41,18 @@ pub view PieceForm(was: Piece?) {
       return
     }
 
-    save_piece(author, piece, was) catch why {
+    store.save_piece(piece, was, author) catch why {
       @problem = if why == :name_taken {
         "{author.name} already has a piece with that title."
       } else {
         reasons.refusal(why)
       }
+
+      return
     }
+
+    dialogs.close()
+    if was is none { router.push("/pieces/{Int(piece.id)}") }
   }
 
   <FormDialog
@@ -106,15 +110,4 @@ fn member_meant(typed: Str, opened_for: Member?) -> Member? {
   }
 
   store.members.first_where(it => is_same_name(it.name, typed))
-}
-
-fn save_piece(author: Member, piece: Piece, was: Piece?) {
-  store.change("“{piece.title}” saved.", book => {
-    if book.pieces.get(piece.id) != was { fail Refusal.changed_elsewhere }
-    if not book.members.has(author.id) { book.put_member(author) }
-    book.put_piece(piece)
-  })
-
-  dialogs.close()
-  if was is none { router.push("/pieces/{Int(piece.id)}") }
 }

@@ -79,8 +79,7 @@ pub view SubmissionForm(
   // The browser doesn't send the form while a required field is blank.
   fn save() {
     submission = entry() else return
-    notice = if was is none { "Submission logged." } else { "Submission updated." }
-    store.save_submission(submission, was, notice) catch why {
+    store.save_submission(submission, was) catch why {
       @problem = reasons.refusal(why)
       return
     }

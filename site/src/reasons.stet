@@ -55,6 +55,16 @@ pub fn against_packet(book: Logbook, poems: [Piece], to: Magazine?, day: Sending
   warnings
 }
 
+// The warning against logging an outcome anew, if the magazine has the piece open.
+pub fn still_reading(book: Logbook, piece: Piece, at: Magazine?) -> Text? {
+  magazine = try at
+  if not book.history(piece.id).any(it => it.is_open() and it.magazine == magazine.id) {
+    return none
+  }
+
+  "{magazine.name} is reading it now. To say what came of that, cancel this and use its Update menu."
+}
+
 fn faults(then: Logbook, piece: Piece, to: Magazine?, day: SendingDay) -> List<Text> {
   var found = List<Text>()
   if placement.hold_on(then, piece, day.date) is some(why) { found.push(hold(why, then, day)) }

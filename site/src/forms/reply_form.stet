@@ -3,13 +3,13 @@ import router
 import time { Date }
 import ../dialogs
 import ../reasons
-import ../rules/magazines { Months }
 import ../rules/packet_changes { Decision }
 import ../rules/packets { Packet }
 import ../rules/submissions { SubmissionId }
 import ../store
 import ../words
 import ./form_dialog { FormDialog }
+import ./sale_fields { SaleEntry, SaleFields }
 
 table Verdict | label: Str {
   accepted    | "Accepted"
@@ -23,8 +23,7 @@ data Entry {
   title: Text,
   shortlisted_on: Date?,
   verdict: Verdict = :rejected,
-  published: Date? = none,
-  rights_months: Months?,
+  sale: SaleEntry,
 }
 
 pub view ReplyForm(was: Packet) {
@@ -34,7 +33,7 @@ pub view ReplyForm(was: Packet) {
     id: it.id,
     title: store.book.piece_of(it).title,
     shortlisted_on: it.shortlisted_on(),
-    rights_months: store.book.magazine_of(it).rights_months,
+    sale: SaleEntry { rights_months: store.book.magazine_of(it).rights_months },
   })
 
   var problem: Text? = none
@@ -59,9 +58,7 @@ pub view ReplyForm(was: Packet) {
       for i, _ in @entries key i { <EntryFields entry={edit @entries[i]}/> }
     </ul>
     if @entries.any(it => it.verdict == :accepted) {
-      <small class="muted">
-        "Reprint rights return that many months after publication. Leave the date blank until you know it."
-      </small>
+      <small class="muted">{sale_fields.hint}</small>
     }
   </FormDialog>
 }
@@ -80,25 +77,7 @@ view EntryFields(edit entry: Entry) {
       </select>
     </div>
     if @entry.verdict == :accepted {
-      <div class="fields">
-        <label>
-          "Publication date"
-          <input
-            type="date"
-            aria-label="Publication date for {@entry.title}"
-            value={edit @entry.published}
-          />
-        </label>
-        <label>
-          "Months of rights"
-          <input
-            inputmode="numeric"
-            required
-            aria-label="Months of rights for {@entry.title}"
-            value={edit @entry.rights_months}
-          />
-        </label>
-      </div>
+      <SaleFields entry={edit @entry.sale} title={@entry.title}/>
     }
   </li>
 }
@@ -107,7 +86,8 @@ fn decisions_of(entries: [Entry]) -> Map<SubmissionId, Decision>? {
   var decisions = Map<SubmissionId, Decision>()
   for entry in entries {
     match entry.verdict {
-      :accepted => decisions[entry.id] = :accepted(entry.published, try entry.rights_months)
+      :accepted =>
+        decisions[entry.id] = :accepted(entry.sale.published, try entry.sale.rights_months)
       :rejected => decisions[entry.id] = :rejected
       :shortlisted => decisions[entry.id] = :shortlisted
       :waiting => {}

@@ -6,12 +6,14 @@ import ../parts/warnings { Warnings }
 import ../reasons
 import ../rules/magazines { MagazineId, Months }
 import ../rules/pieces { PieceId }
-import ../rules/submissions { Outcome, Sale, Stage, Submission, SubmissionId }
+import ../rules/submissions { Stage, Submission, SubmissionId }
 import ../sending_day { SendingDay }
 import ../store
 import ../words
 import ./form_dialog { FormDialog }
+import ./outcome_fields { OutcomeFields }
 import ./pickers { MagazinePicker, PiecePicker }
+import ./sale_fields { SaleFields }
 
 pub view SubmissionForm(
   piece: PieceId?,
@@ -22,46 +24,19 @@ pub view SubmissionForm(
   var piece_id = piece
   var magazine_id = magazine
   var sent: Date? = was?.sent else store.today
-  var stage = first_stage
-  var dated: Date? = first_date(was, first_stage)
-  var is_date_typed = false
-  var published = was?.sale()?.published
-  var rights_months: Months? = was?.sale()?.rights_months else usual_rights(magazine)
-
-  // The months follow the magazine's usual terms only until they've been typed or saved.
-  var are_months_agreed = was?.sale() is not none
+  var outcome = outcome_fields.entry_for(was, first_stage, usual_rights(magazine))
   var inquiries: List<Date> = was?.inquiries else []
   var note = was?.note else ""
   var problem: Text? = none
 
-  live warnings = if was is not none {
-    []
-  } else if @stage != :waiting and still_reading(@piece_id, @magazine_id) is some(warning) {
-    [warning]
-  } else if @stage is :waiting | :shortlisted {
-    warnings_for(@piece_id, @magazine_id, @sent else store.today) else []
+  // The warnings read this, and not all of the outcome, so that typing its date doesn't redo them.
+  live stage = @outcome.stage
+
+  // An edit only corrects the record, so it gets no warning.
+  live warnings = if was is none {
+    warnings_for(@piece_id, @magazine_id, @sent, @stage)
   } else {
     []
-  }
-
-  // A decision that took the shortlisting's date would make the magazine look quicker than it is.
-  fn follow_stage() {
-    if was?.stage() == :shortlisted and not @is_date_typed { @dated = first_date(was, @stage) }
-  }
-
-  fn outcome() -> Outcome? {
-    match @stage {
-      :waiting => :waiting
-      :shortlisted => :shortlisted(try @dated)
-      :accepted => :accepted(Sale {
-        accepted: try @dated,
-        published: @published,
-        rights_months: try @rights_months,
-      })
-      :rejected => :rejected(try @dated)
-      :withdrawn => :withdrawn(try @dated)
-      :unanswered => :unanswered(try @dated)
-    }
   }
 
   fn entry() -> Submission? {
@@ -70,7 +45,7 @@ pub view SubmissionForm(
       piece: try @piece_id,
       magazine: try @magazine_id,
       sent: try @sent,
-      outcome: try outcome(),
+      outcome: try @outcome.outcome(),
       inquiries: @inquiries,
       note: @note.trim(),
     }
@@ -79,20 +54,10 @@ pub view SubmissionForm(
   // The browser doesn't send the form while a required field is blank.
   fn save() {
     submission = entry() else return
-    store.save_submission(submission, was) catch why {
-      @problem = reasons.refusal(why)
-      return
-    }
-
-    dialogs.close()
-
-    // The piece's page begins with whom to tell.
-    if @stage == :accepted and was?.sale() is none {
-      router.push("/pieces/{Int(submission.piece)}")
-    }
+    save_and_close(submission, was) catch why { @problem = reasons.refusal(why) }
   }
 
-  is_news = was is some(earlier) and earlier.stage() != first_stage
+  is_opened_for_new_stage = was is some(earlier) and earlier.stage() != first_stage
 
   <FormDialog
     title={if was is none { "Log a submission" } else { "Update a submission" }}
@@ -105,7 +70,7 @@ pub view SubmissionForm(
       <MagazinePicker
         chosen={edit @magazine_id}
         piece={if was is none { @piece_id } else { none }}
-        on.change={if not @are_months_agreed { @rights_months = usual_rights(@magazine_id) }}
+        on.change={@outcome.sale.suggest_months(usual_rights(@magazine_id))}
       />
     </div>
     <Warnings
@@ -114,53 +79,14 @@ pub view SubmissionForm(
     />
     <div class="fields">
       <label>"Sent on" <input type="date" required value={edit @sent}/></label>
-      <label>
-        "Outcome"
-        <select value={edit @stage} on.change={follow_stage()}>
-          for choice in Stage.all { <option value={choice.name}>{choice.label}</option> }
-        </select>
-      </label>
-      if @stage != :waiting {
-        <label>
-          {date_label(@stage)}
-          <input
-            type="date"
-            required
-            autofocus={is_news}
-            value={edit @dated}
-            on.input={@is_date_typed = true}
-          />
-        </label>
-      }
+      <OutcomeFields entry={edit @outcome} was={was} has_focus={is_opened_for_new_stage}/>
     </div>
     if @stage == :accepted {
-      <div class="fields">
-        <label>
-          "Publication date"
-          <input type="date" autofocus={was?.sale() is not none} value={edit @published}/>
-        </label>
-        <label>
-          "Months of rights"
-          <input
-            inputmode="numeric"
-            required
-            value={edit @rights_months}
-            on.input={@are_months_agreed = true}
-          />
-        </label>
-        <small class="hint">
-          "Reprint rights return that many months after publication. Leave the date blank until you know it."
-        </small>
-      </div>
+      <SaleFields entry={edit @outcome.sale} has_focus={was?.sale() is not none}>
+        <small class="hint">{sale_fields.hint}</small>
+      </SaleFields>
     }
-    for asked in @inquiries key asked {
-      <p class="row muted inquiry">
-        "Inquired on {words.date(asked, store.today)}"
-        <button type="button" class="link" on.click={@inquiries.retain(it => it != asked)}>
-          "Remove"
-        </button>
-      </p>
-    }
+    <Inquiries inquiries={edit @inquiries}/>
     <label>
       "Note"
       <textarea
@@ -171,31 +97,45 @@ pub view SubmissionForm(
   </FormDialog>
 }
 
-fn first_date(was: Submission?, stage: Stage) -> Date {
-  if was?.stage() == stage { was?.outcome_date() else store.today } else { store.today }
-}
-
-table date_label(stage: Stage) -> Str {
-  :shortlisted => "Shortlisted on"
-  :withdrawn   => "Withdrawn on"
-  :unanswered  => "Given up on"
-  else         => "Replied on"
+view Inquiries(edit inquiries: List<Date>) {
+  for asked in @inquiries key asked {
+    <p class="row muted inquiry">
+      "Inquired on {words.date(asked, store.today)}"
+      <button type="button" class="link" on.click={@inquiries.retain(it => it != asked)}>
+        "Remove"
+      </button>
+    </p>
+  }
 }
 
 fn usual_rights(id: MagazineId?) -> Months? { store.book.magazines.get(try id)?.rights_months }
 
-fn warnings_for(piece_id: PieceId?, magazine_id: MagazineId?, sent: Date) -> List<Text>? {
-  piece = try store.book.pieces.get(try piece_id)
+fn warnings_for(
+  piece_id: PieceId?,
+  magazine_id: MagazineId?,
+  sent: Date?,
+  stage: Stage,
+) -> List<Text> {
+  piece = store.book.pieces.get(piece_id else return []) else return []
   magazine = if magazine_id is some(id) { store.book.magazines.get(id) } else { none }
-  reasons.against(store.book, piece, magazine, SendingDay { date: sent, today: store.today })
-}
 
-// A reply that's logged as a new submission would leave the real one open for good.
-fn still_reading(piece_id: PieceId?, magazine_id: MagazineId?) -> Text? {
-  magazine = try store.book.magazines.get(try magazine_id)
-  if not store.book.history(try piece_id).any(it => it.is_open() and it.magazine == magazine.id) {
-    return none
+  // An outcome that's logged as a new submission would leave the real one open for good.
+  if stage != :waiting and reasons.still_reading(store.book, piece, magazine) is some(warning) {
+    return [warning]
   }
 
-  "{magazine.name} is reading it now. To say what came of that, cancel this and use its Update menu."
+  // Once a submission has ended, it's too late for the magazine's conditions to matter.
+  if stage is not :waiting | :shortlisted { return [] }
+  day = SendingDay { date: sent else store.today, today: store.today }
+  reasons.against(store.book, piece, magazine, day)
+}
+
+fn save_and_close(submission: Submission, was: Submission?) {
+  store.save_submission(submission, was)
+  dialogs.close()
+
+  // After a new acceptance, the piece's page begins with whom to tell.
+  if submission.sale() is not none and was?.sale() is none {
+    router.push("/pieces/{Int(submission.piece)}")
+  }
 }

@@ -8,6 +8,7 @@ import ../rules/examples {
 import ../rules/logbook { Logbook }
 import ../rules/magazines { Magazine }
 import ../rules/poets { at_quill, heron }
+import ../rules/submissions { Sale }
 
 with test_tabs
 
@@ -86,6 +87,7 @@ test "an old acceptance can be logged in one go, with its magazine's usual right
   tab.type("Publication date", "2025-09-15")
   tab.click("Save")
   sale = Sale { accepted: date("2025-03-01"), published: date("2025-09-15"), rights_months: 6 }
+
   expect saved(tab).history(PieceId(3)).map(it => it.outcome) == [:accepted(sale)]
 }
 
@@ -178,6 +180,7 @@ test "what's entered is what's saved, whichever field is filled in last" {
 
   tab.click("Save")
   sale = Sale { accepted: date("2025-03-01"), published: date("2025-09-15"), rights_months: 18 }
+
   expect saved(tab).history(PieceId(3)).map(it => (Int(it.magazine), it.sent, it.outcome, it.note))
     == [(1, date("2025-01-10"), :accepted(sale), "No. 7")]
 }

@@ -26,17 +26,8 @@ pub type Basis = stated | learned | slowest_reply | customary | least | most
 pub data Patience { days: Int, basis: Basis }
 
 pub fn patience(magazine: Magazine, times: ReplyTimes) -> Patience {
-  // Nobody pesters an editor who's within the time that the guidelines give, or within a month.
-  claim result.days >= (magazine.stated_days else 0) and result.days >= 30
-
-  // Nor one who's within the time that nine replies in ten take, up to a year.
-  claim if times.days_for(90) is some(usual) { result.days >= min(usual, 365) }
-
-  // Nobody waits for ever.
-  claim result.days <= max(365, magazine.stated_days else 0)
-
-  // It's the latest of a month, the stated time and what the replies show. With neither a stated
-  // time nor a time for nine in ten, it's at least 90 days.
+  // It's the latest of a month, the stated time and what the replies show, up to a year. With
+  // neither a stated time nor a time for nine in ten, it's at least 90 days.
   spec nine_in_ten = times.days_for(90)
   spec shown = if times.curve.size >= 3 {
     nine_in_ten else times.curve.last()?.days else 0

@@ -132,13 +132,12 @@ pub fn Logbook.put_piece(edit self, piece: Piece) {
 pub fn Logbook.put_submission(edit self, submission: Submission, today: Date) {
   // Only what can't be true is refused. No magazine's conditions come into it.
   claim succeeds == (old self).could_be_true(submission, today)
-  claim if fails { identical(self, old self) }
-  claim if succeeds { @submissions.get(submission.id) == submission }
-  claim if succeeds {
+  claim if fails {
+    identical(self, old self)
+  } else {
     is_put(old @submissions, @submissions, submission.id, submission)
   }
 
-  claim every id, other in old @submissions { id == submission.id or @submissions.get(id) == other }
   claim identical(self, Logbook { ..old self, submissions: @submissions })
 
   if not @pieces.has(submission.piece) or not @magazines.has(submission.magazine) {

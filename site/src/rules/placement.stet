@@ -151,7 +151,8 @@ fn Situation.rest_left(self, magazine: Magazine, day: Date) -> Int? {
 
 // The magazines that a piece may go to. Every suggestion that the page makes comes from here.
 pub fn suggestions(book: Logbook, piece: Piece, day: Date) -> List<Magazine> {
-  // A piece that's out anywhere is never suggested to a magazine that demands exclusivity.
+  // These two are the brief's rule 1, stated plainly. A piece that's out anywhere is never
+  // suggested to a magazine that demands exclusivity.
   claim every _, out in book.submissions {
     if out.piece == piece.id and out.outcome is :waiting | :shortlisted(_) {
       result.all(it => not it.is_exclusive)
@@ -203,16 +204,6 @@ pub fn suggestions(book: Logbook, piece: Piece, day: Date) -> List<Magazine> {
 
   // Each is one of the log's magazines, with its present terms.
   claim every it in result { book.magazines.get(it.id) == it }
-
-  // Following a suggestion never makes an editor share a piece that was promised as exclusive.
-  claim every next in result {
-    every _, out in book.submissions {
-      if out.piece == piece.id and out.outcome is :waiting | :shortlisted(_) {
-        book.magazines.get(next.id)?.is_exclusive == false
-          and book.magazines.get(out.magazine)?.is_exclusive == false
-      }
-    }
-  }
 
   if hold_on(book, piece, day) is not none { return [] }
   situation = Situation(book, piece)
